@@ -1,0 +1,13 @@
+// The kraken's arms, which are known by the letters A to Z.
+
+pub const arm_count = 26
+
+pub data Arm { index: Int } where 0 <= index < arm_count
+
+pub Arm is Ordered
+
+pub Arm is Shown {
+  fn text(self) -> Text { "{Char(u8(65 + @index))}" }
+}
+
+pub const all_arms: List<Arm> = List.filled_by(arm_count, index => Arm { index })

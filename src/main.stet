@@ -1,0 +1,28 @@
+// The Kraken Juggles: a cooperative juggling toy, played over TCP with a line-by-line client.
+
+import cli
+import net
+import tasks
+import server/listener
+import ./harbor { Shared }
+import ./talk
+
+data Options is cli.Cli {
+  listen: net.Address,  // where players connect
+}
+
+// The exit code is 2 for a bad option, and 1 for any other failure.
+fn main() {
+  Options { listen: address } = cli.read<Options>("kraken")
+  with Shared = harbor.new() {
+    has_listened = listener.serve(
+      address.host,
+      address.port,
+      talk.options,
+      port => Console.line("listening on {address.line_with_port(port)}"),
+      talk.handle_connection,
+      talk.send_goodbye,
+    )
+    if not has_listened { tasks.quit(1) }
+  }
+}
