@@ -1,0 +1,130 @@
+// Where every boat is. Only this module moves a boat, so its claims cover the whole program.
+//
+// On each beat, an arm first catches the boat that's due, if any, and may then throw one.
+import ./arm { Arm }
+
+pub const fleet_size = 234
+
+pub type Boat = Int where 0 <= it < fleet_size
+
+// `left` is the number of beats until the boat comes down.
+pub data Flight { from: Arm, to: Arm, height: Int, left: Int } where 1 <= left <= height
+
+pub type Place = afloat | held(Arm) | flying(Flight)
+
+pub fn Place.is_held_by(self, arm: Arm) -> Bool { self is :held(holder) and holder == arm }
+
+pub fn Place.is_due(self, arm: Arm, beats: Int) -> Bool {
+  self is :flying(flight) and flight.to == arm and flight.left == beats
+}
+
+pub fn Place.is_just_thrown_by(self, arm: Arm) -> Bool {
+  self is :flying(flight) and flight.from == arm and flight.left == flight.height
+}
+
+// The arm that holds the boat, or will catch it.
+pub fn Place.keeper(self) -> Arm? {
+  match self {
+    :afloat => none
+    :held(arm) => arm
+    :flying(flight) => flight.to
+  }
+}
+
+pub type Sky { pub readonly places: List<Place> = List.filled(fleet_size, Place.afloat) }
+  // Every boat is in just one place.
+  claim @places.size == fleet_size
+
+  // No arm is due to catch two boats on the same beat.
+  claim every i, one in @places {
+    every j, other in @places {
+      if i != j and one is :flying(a) and other is :flying(b) { a.to != b.to or a.left != b.left }
+    }
+  }
+
+pub type ThrowError = already_thrown | nothing_held | collision(with_boat: Boat)
+
+pub fn Sky.has_thrown(self, arm: Arm) -> Bool { @places.any(place => place.is_just_thrown_by(arm)) }
+
+pub fn Sky.held_count(self, arm: Arm) -> Int { @places.count(place => place.is_held_by(arm)) }
+
+// The number of boats that these arms hold or are due to catch.
+pub fn Sky.boats_of(self, arms: [Arm]) -> Int {
+  @places.count(place => place.keeper() is some(arm) and arms.has(arm))
+}
+
+pub fn Sky.due(self, arm: Arm, beats: Int) -> Boat? {
+  try @places.find_where(place => place.is_due(arm, beats))
+}
+
+// Throws one of the boats that `from` holds, and returns it.
+pub fn Sky.throw(edit self, from: Arm, to: Arm, height: Int) -> Boat fails ThrowError {
+  require height >= 1
+
+  // A throw is refused for these three reasons alone, and then nothing changes.
+  claim fails
+    == ((old self).has_thrown(from)
+      or not (old @places).any(place => place is :held(arm) and arm == from)
+      or (old @places).any(place => place is :flying(f) and f.to == to and f.left == height))
+  claim if fails { @places == old @places }
+  claim if succeeds {
+    (old @places)[result] == :held(from)
+      and @places
+        == (old @places).with_item_at(result, :flying(Flight { from, to, height, left: height }))
+  }
+
+  if @has_thrown(from) { fail ThrowError.already_thrown }
+  boat = @places.find_where(place => place.is_held_by(from)) else fail ThrowError.nothing_held
+  if @due(to, height) is some(other) { fail ThrowError.collision(other) }
+  @places[boat] = :flying(Flight { from, to, height, left: height })
+  boat
+}
+
+// Moves on to the next beat.
+pub fn Sky.advance(edit self) {
+  // Each flight gets one beat shorter, and ends in the arm that it was thrown to.
+  claim every boat, before in old @places {
+    match before {
+      :flying(f) if f.left == 1 => @places[boat] == :held(f.to)
+      :flying(f) => @places[boat] is :flying(g) and g.to == f.to and g.left == f.left - 1
+      else => @places[boat] == before
+    }
+  }
+
+  @places = @places.map(place => place.a_beat_later())
+}
+
+fn Place.a_beat_later(self) -> Place {
+  :flying(flight) = self else return self
+  if flight.left == 1 {
+    :held(flight.to)
+  } else {
+    :flying(Flight { ..flight, left: flight.left - 1 })
+  }
+}
+
+// Lifts a boat out of the water. Returns none if no boat is afloat.
+pub fn Sky.scoop(edit self, arm: Arm) -> Boat? {
+  claim match result {
+    some(boat) =>
+      (old @places)[boat] == :afloat and @places == (old @places).with_item_at(boat, :held(arm))
+    none => not @places.has(:afloat) and @places == old @places
+  }
+
+  boat = try @places.find(:afloat)
+  @places[boat] = :held(arm)
+  boat
+}
+
+// Sets a boat down on the water. Returns none if the arm isn't holding one.
+pub fn Sky.set_afloat(edit self, arm: Arm) -> Boat? {
+  claim match result {
+    some(boat) =>
+      (old @places)[boat] == :held(arm) and @places == (old @places).with_item_at(boat, :afloat)
+    none => not @places.has(:held(arm)) and @places == old @places
+  }
+
+  boat = try @places.find_where(place => place.is_held_by(arm))
+  @places[boat] = :afloat
+  boat
+}
