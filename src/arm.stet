@@ -11,3 +11,10 @@ pub Arm is Shown {
 }
 
 pub const all_arms: List<Arm> = List.filled_by(arm_count, index => Arm { index })
+
+pub fn from_letter(letter: u8) -> Arm? {
+  if letter.is_letter() { Arm { index: Int(letter.lower_ascii()) - 97 } } else { none }
+}
+
+expect all_arms.all(arm => from_letter("{arm}"[0]) == arm)
+expect from_letter('z') == all_arms[25] and from_letter('[') is none

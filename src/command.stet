@@ -1,18 +1,28 @@
 // Reads the lines that visitors type.
+import ./arm { Arm }
 
 const max_name_size = 12
+pub const max_height = 99
 
 // Everyone sees a name, so it mustn't be able to pass for a message or to control a terminal.
 pub type Name = Text
   where 1 <= it.size <= max_name_size, it.bytes.all(byte => byte.is_letter() or byte.is_digit())
 
-pub type Command = play(Name) | help | quit
+pub type Height = Int where 1 <= it <= max_height
+
+pub type Command = play(Name) | move(Move) | look | help | quit
+
+// The commands that need an arm. A throw with no receiver goes to the thrower.
+pub type Move = throw(height: Height, to: Arm?) | scoop | float
 
 // A line that isn't a command, with advice for whoever typed it.
 pub data Mistake { advice: Text }
 
 pub const help = """
   play NAME      take an arm of the kraken
+  throw 4 B      throw a boat to arm B, to land in 4 beats (or `throw 4`, to yourself)
+  scoop, float   lift a boat out of the water, or set one down
+  look           who has what
   help           this list
   quit           go home
   """
@@ -24,11 +34,35 @@ pub fn parse(line: Str) -> Command {
     "play" => :play(Name.of(rest) else fail Mistake {
       advice: "a name is 1 to {max_name_size} letters or digits, as in `play ann`",
     })
+    "throw" => :move(parse_throw(rest) else fail Mistake {
+      advice: "give a height from 1 to {max_height} and an arm's letter, as in `throw 4 B`",
+    })
+    "scoop" if rest.is_empty() => :move(:scoop)
+    "float" if rest.is_empty() => :move(:float)
+    "look" if rest.is_empty() => :look
     "help" if rest.is_empty() => :help
     "quit" if rest.is_empty() => :quit
     else => fail Mistake { advice: "that isn't a command, but `help` lists them" }
   }
 }
+
+fn parse_arm(word: Str) -> Arm? {
+  if word.size == 1 { arm.from_letter(word[0]) } else { none }
+}
+
+fn parse_throw(text: Str) -> Move? {
+  end = text.bytes.find_where(byte => not byte.is_digit()) else text.size
+  height = try Height.of(try text[..end].parse_digits(10))
+  receiver = text[end..].trim()
+  :throw(height, if receiver.is_empty() { none } else { some(try parse_arm(receiver)) })
+}
+
+expect parse("throw 99") == :move(:throw(99, none))
+expect ["throw 4b", "throw 4  B"].all(line => parse(line) == :move(:throw(4, Arm { index: 1 })))
+
+expect parse(
+  "throw {each("", "0", "100", "-1", "4 bob", "4é", "99999999999999999999")}"
+) fails Mistake { .. }
 
 expect parse("  PLAY  Ann ") == :play("Ann")
 expect parse("play") fails Mistake { .. }

@@ -1,8 +1,9 @@
 // The state that all connections share: who is here, and what each of them has yet to be sent.
 import shared_state { SharedState, Table, Tx, Visitor }
 import tasks
-import ./arm { Arm, all_arms }
-import ./command { Command, Name }
+import ./arm { Arm }
+import ./command { Command, Move, Name }
+import ./show { Refused, Show }
 
 const max_outbox_size = 256 << 10  // A guest who falls further behind than this is disconnected.
 
@@ -16,14 +17,7 @@ pub data Outbox { text: Text = "", is_last: Bool = false }
 // One connection. A guest who has no arm watches from the quay.
 type Guest { arm: Arm? = none, outbox: Outbox = Outbox {} }
 
-pub type Harbor {
-  guests: Table<Int, Guest> = Table(),
-  next_guest: Int = 0,
-  names: Map<Arm, Name> = Map(),
-}
-
-// A command that isn't allowed just now. Its change is dropped, so it has no effect.
-pub data Refused { reason: Text }
+pub type Harbor { guests: Table<Int, Guest> = Table(), next_guest: Int = 0, show: Show = Show() }
 
 fn Harbor.visit_tables(edit self, edit visitor: Visitor) { @guests.visit(edit visitor) }
 
@@ -37,8 +31,10 @@ pub fn Harbor.tell(edit self, edit tx: Tx, id: Int, line: Str) {
   tx.wake_all(output_added.derive(id))
 }
 
-fn Harbor.tell_everyone(edit self, edit tx: Tx, line: Str) {
-  for id in @guests.keys() { @tell(edit tx, id, line) }
+fn Harbor.spread_news(edit self, edit tx: Tx) {
+  for line in @show.take_news() {
+    for id in @guests.keys() { @tell(edit tx, id, "* {line}") }
+  }
 }
 
 pub fn Harbor.has_output(self, id: Int) -> Bool { @guests.at(id).outbox.text != "" }
@@ -59,31 +55,42 @@ pub fn Harbor.arrive(edit self, edit tx: Tx) -> Int {
 pub fn Harbor.depart(edit self, edit tx: Tx, id: Int) {
   played = @guests.at(id).arm
   @guests.remove(id)
-  arm = played else return
-  name = @names.swap_remove(arm) else panic("an arm that's played has a name")
-  @tell_everyone(edit tx, "* {name} lets go of arm {arm}.")
+  if played is some(arm) { @show.exit(arm) }
+  @spread_news(edit tx)
 }
 
+pub fn Harbor.end_beat(edit self, edit tx: Tx) {
+  @show.next_beat()
+  @spread_news(edit tx)
+}
+
+// A command that's refused has no effect, since a change that fails is dropped.
 pub fn Harbor.run(edit self, edit tx: Tx, id: Int, order: Command) {
   match order {
-    :play(name) => @play(edit tx, id, name)
+    :play(name) => @play(id, name)
+    :move(move) => @make_move(id, move)
+    :look => @tell(edit tx, id, @show.summary())
     :help => @tell(edit tx, id, command.help)
     :quit => {
       @tell(edit tx, id, "The kraken waves goodbye.")
       @guests.at_to_edit(id).outbox.is_last = true
     }
   }
+
+  @spread_news(edit tx)
 }
 
-fn Harbor.play(edit self, edit tx: Tx, id: Int, name: Name) {
+fn Harbor.play(edit self, id: Int, name: Name) {
   if @guests.at(id).arm is some(arm) { fail Refused { reason: "you already have arm {arm}" } }
-  if @names.any((_, other) => other.equals_no_case_ascii(name)) {
-    fail Refused { reason: "that name is taken" }
-  }
-
-  arm = all_arms.first_where(each => not @names.has(each))
-    else fail Refused { reason: "every arm is taken, but you can watch" }
-  @names[arm] = name
+  arm = @show.enter(name)
   @guests.at_to_edit(id).arm = arm
-  @tell_everyone(edit tx, "* {name} takes arm {arm}.")
+}
+
+fn Harbor.make_move(edit self, id: Int, move: Move) {
+  arm = @guests.at(id).arm else fail Refused { reason: "take an arm first, with `play NAME`" }
+  match move {
+    :throw(height, to) => @show.throw(arm, to else arm, height)
+    :scoop => @show.scoop(arm)
+    :float => @show.set_afloat(arm)
+  }
 }

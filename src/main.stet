@@ -2,18 +2,22 @@
 
 import cli
 import net
+import shared_state
 import tasks
 import server/listener
 import ./harbor { Shared }
 import ./talk
 
+type BeatLength = Duration where it >= 10ms, "must be at least 10ms"
+
 data Options is cli.Cli {
-  listen: net.Address,  // where players connect
+  listen: net.Address,    // where players connect
+  beat: BeatLength = 1s,  // how long a beat lasts
 }
 
 // The exit code is 2 for a bad option, and 1 for any other failure.
 fn main() {
-  Options { listen: address } = cli.read<Options>("kraken")
+  Options { listen: address, beat } = cli.read<Options>("kraken")
   with Shared = harbor.new() {
     has_listened = listener.serve(
       address.host,
@@ -22,7 +26,15 @@ fn main() {
       port => Console.line("listening on {address.line_with_port(port)}"),
       talk.handle_connection,
       talk.send_goodbye,
+      background: () => keep_time(beat),
     )
     if not has_listened { tasks.quit(1) }
+  }
+}
+
+// If the machine stalls, the beats go on from there and don't rush to catch up.
+fn keep_time(beat: Duration) {
+  while tasks.sleep(beat) is :woke {
+    shared_state.change(Shared, (state, tx) => state.end_beat(edit tx))
   }
 }

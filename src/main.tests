@@ -1,9 +1,12 @@
 // These tests run the real main on a simulated network and clock.
 import tasks
-import server/scenarios { checkpoint, close, send_sigterm, write_bytes }
+import server/scenarios { checkpoint, close, send_sigterm, wait, write_bytes }
+
+// A beat is long enough that a test's commands fall on the same one until it waits.
+const beat = 10m
 
 fn with_server(scenario: fn()) {
-  scenarios.run(main, settings: ["--listen", "127.0.0.1:8090"], scenario)
+  scenarios.run(main, settings: ["--listen", "127.0.0.1:8090", "--beat", "10m"], scenario)
 }
 
 // Sends text on the named connection, which stays open, and returns what arrives within a second.
@@ -16,14 +19,14 @@ fn receive(connection: Str) -> Text { send(connection, "") }
 test "each player gets an arm, which is free again when they go" with scenarios {
   with_server(() => {
     expect receive("ann").starts_with("The Kraken Juggles!")
-    expect send("ann", "play ann\n").starts_with("* ann takes arm A.\n")
+    expect send("ann", "play ann\n").starts_with("* ann takes arm A, with 3 boats.\n")
     expect send("ann", "play anne\n") == "Refused: you already have arm A.\n"
     expect send("bob", "play ANN\n").ends_with("Refused: that name is taken.\n")
-    expect send("bob", "play bob\r\n").starts_with("* bob takes arm B.\n")
+    expect send("bob", "play bob\r\n").starts_with("* bob takes arm B, with 3 boats.\n")
 
     close("ann")
     expect receive("bob") == "* ann lets go of arm A.\n"
-    expect send("cy", "play ann\n").contains("* ann takes arm A.\n")
+    expect send("cy", "play ann\n").contains("* ann takes arm A, with 3 boats.\n")
   })
 }
 
@@ -67,5 +70,31 @@ test "a shutdown doesn't wait for an idle guest" with scenarios {
     expect since.exit_codes() == [0]
     expect checkpoint().at - since.at < 1000
     expect receive("ann") == "The kraken is going to sleep.\n"
+  })
+}
+
+test "a boat is passed, and a throw that would land with it is refused" with scenarios {
+  with_server(() => {
+    expect send("ann", "throw 3\n").ends_with("Refused: take an arm first, with `play NAME`.\n")
+    _ = send("ann", "play ann\n")
+    _ = send("bob", "play bob\n")
+    expect send("ann", "throw 2 B\n")
+      .ends_with("* ann throws the Merry Anchovy to bob, to land in 2 beats.\n")
+    expect send("bob", "throw 2\n")
+      .ends_with("Refused: arm B is due to catch the Merry Anchovy on that beat.\n")
+
+    wait(beat)
+    expect send("bob", "look\n").contains("B bob: 3 held, 1 due\n")
+    wait(beat)
+    expect send("bob", "look\n").contains("A ann: 2 held, 0 due\nB bob: 4 held, 0 due\n")
+  })
+}
+
+test "of players who throw for one catch at once, just one gets it" with scenarios {
+  with_server(() => {
+    for i in 0..3 { _ = send("p{i}", "play p{i}\n") }
+    replies = simulate(only: [], () => tasks.map_index(3, i => send("p{i}", "throw 5 A\n")))
+    expect replies.count(reply => reply.contains("Refused: arm A is due to catch")) == 2
+    expect send("p0", "look\n").ends_with("Boats: 8 held, 1 flying, 225 afloat.\n")
   })
 }

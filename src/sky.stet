@@ -42,6 +42,9 @@ pub type Sky { pub readonly places: List<Place> = List.filled(fleet_size, Place.
     }
   }
 
+// All the boats start afloat.
+pub fn Sky.new() -> Sky { Sky {} }
+
 pub type ThrowError = already_thrown | nothing_held | collision(with_boat: Boat)
 
 pub fn Sky.has_thrown(self, arm: Arm) -> Bool { @places.any(place => place.is_just_thrown_by(arm)) }

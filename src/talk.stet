@@ -4,7 +4,8 @@ import shared_state
 import tasks
 import server/listener
 import ./command { Mistake }
-import ./harbor { Refused, Shared }
+import ./harbor { Shared }
+import ./show { Refused }
 
 const max_line_size = 8 << 10
 

@@ -16,7 +16,7 @@ fn main() {
   client.add("play ann\nquit\n".bytes)
   var heard = List<u8>()
   while client.next() is some(bytes) { heard.extend(bytes) }
-  if not heard.contains("* ann takes arm A.\n") { panic("ann got no arm") }
+  if not heard.contains("* ann takes arm A") { panic("ann got no arm") }
 
   if exec.stop(server, :term, 10s) is not :exited(0) { panic("the server didn't stop cleanly") }
 }

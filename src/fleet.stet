@@ -1,0 +1,18 @@
+// The boats' names.
+import ./sky { Boat }
+
+const moods: List<Text> = [
+  "Merry", "Plucky", "Salty", "Dizzy", "Gallant", "Soggy", "Nimble", "Drowsy", "Brave",
+]
+
+const creatures: List<Text> = [
+  "Anchovy", "Barnacle", "Cockle", "Dab", "Eel", "Flounder", "Gannet", "Herring", "Isopod",
+  "Jellyfish", "Kipper", "Limpet", "Mussel", "Narwhal", "Oyster", "Puffin", "Quahog", "Ray",
+  "Sprat", "Tern", "Urchin", "Vendace", "Whelk", "Xema", "Yellowtail", "Zander",
+]
+
+pub fn name(boat: Boat) -> Text {
+  "the {moods[boat % moods.size]} {creatures[boat % creatures.size]}"
+}
+
+expect Set.of(List.filled_by(sky.fleet_size, boat => name(boat))).size == sky.fleet_size
