@@ -1,5 +1,6 @@
 // Reads the lines that visitors type.
 import ./arm { Arm }
+import ./chart
 
 const max_name_size = 12
 pub const max_height = 99
@@ -10,7 +11,7 @@ pub type Name = Text
 
 pub type Height = Int where 1 <= it <= max_height
 
-pub type Command = play(Name) | move(Move) | look | help | quit
+pub type Command = play(Name) | move(Move) | chart(chart.Setting) | look | help | quit
 
 // The commands that need an arm. A throw with no receiver goes to the thrower.
 pub type Move = throw(height: Height, to: Arm?) | scoop | float
@@ -22,6 +23,8 @@ pub const help = """
   play NAME      take an arm of the kraken
   throw 4 B      throw a boat to arm B, to land in 4 beats (or `throw 4`, to yourself)
   scoop, float   lift a boat out of the water, or set one down
+  chart A C      chart just these arms (or `chart on`, `chart off`)
+  (empty line)   pause the chart while you type, or start it again
   look           who has what
   help           this list
   quit           go home
@@ -39,6 +42,9 @@ pub fn parse(line: Str) -> Command {
     })
     "scoop" if rest.is_empty() => :move(:scoop)
     "float" if rest.is_empty() => :move(:float)
+    "chart" => :chart(parse_chart(rest)
+      else fail Mistake { advice: "try `chart on`, `chart off` or some arms, as in `chart A C`" })
+    "" => :chart(:toggle)
     "look" if rest.is_empty() => :look
     "help" if rest.is_empty() => :help
     "quit" if rest.is_empty() => :quit
@@ -57,6 +63,20 @@ fn parse_throw(text: Str) -> Move? {
   :throw(height, if receiver.is_empty() { none } else { some(try parse_arm(receiver)) })
 }
 
+fn parse_chart(text: Str) -> chart.Setting? {
+  match text.lower_ascii() {
+    "" | "on" => :on([])
+    "off" => :off
+    else => {
+      var arms = List<Arm>()
+      for word in text.words() { arms.push_unique(try parse_arm(word)) }
+      :on(arms)
+    }
+  }
+}
+
+expect parse("chart c A c") == :chart(:on([Arm { index: 2 }, Arm { index: 0 }]))
+expect parse("chart bob") fails Mistake { .. }
 expect parse("throw 99") == :move(:throw(99, none))
 expect ["throw 4b", "throw 4  B"].all(line => parse(line) == :move(:throw(4, Arm { index: 1 })))
 

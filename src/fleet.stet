@@ -15,4 +15,7 @@ pub fn name(boat: Boat) -> Text {
   "the {moods[boat % moods.size]} {creatures[boat % creatures.size]}"
 }
 
+// What stands for the boat on the chart.
+pub fn letter(boat: Boat) -> Text { creatures[boat % creatures.size][..1].lower_ascii() }
+
 expect Set.of(List.filled_by(sky.fleet_size, boat => name(boat))).size == sky.fleet_size

@@ -2,6 +2,7 @@
 import shared_state { SharedState, Table, Tx, Visitor }
 import tasks
 import ./arm { Arm }
+import ./chart
 import ./command { Command, Move, Name }
 import ./show { Refused, Show }
 
@@ -15,7 +16,7 @@ pub shared port Shared = SharedState<Harbor>
 pub data Outbox { text: Text = "", is_last: Bool = false }
 
 // One connection. A guest who has no arm watches from the quay.
-type Guest { arm: Arm? = none, outbox: Outbox = Outbox {} }
+type Guest { arm: Arm? = none, view: chart.View = chart.View(), outbox: Outbox = Outbox {} }
 
 pub type Harbor { guests: Table<Int, Guest> = Table(), next_guest: Int = 0, show: Show = Show() }
 
@@ -60,6 +61,12 @@ pub fn Harbor.depart(edit self, edit tx: Tx, id: Int) {
 }
 
 pub fn Harbor.end_beat(edit self, edit tx: Tx) {
+  row = chart.cells(@show)
+  for id in @guests.keys() {
+    lines = @guests.at_to_edit(id).view.draw(row)
+    for line in lines { @tell(edit tx, id, line) }
+  }
+
   @show.next_beat()
   @spread_news(edit tx)
 }
@@ -69,6 +76,10 @@ pub fn Harbor.run(edit self, edit tx: Tx, id: Int, order: Command) {
   match order {
     :play(name) => @play(id, name)
     :move(move) => @make_move(id, move)
+    :chart(setting) => {
+      message = @guests.at_to_edit(id).view.set(setting)
+      @tell(edit tx, id, message)
+    }
     :look => @tell(edit tx, id, @show.summary())
     :help => @tell(edit tx, id, command.help)
     :quit => {

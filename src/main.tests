@@ -98,3 +98,16 @@ test "of players who throw for one catch at once, just one gets it" with scenari
     expect send("p0", "look\n").ends_with("Boats: 8 held, 1 flying, 225 afloat.\n")
   })
 }
+
+test "a guest on the quay sees the chart, until they pause it" with scenarios {
+  with_server(() => {
+    _ = send("ann", "play ann\nthrow 5\n")
+    _ = receive("guest")
+    wait(beat)
+    expect receive("guest") == "  A ann\n  a 5   |....a....\n"
+    expect send("guest", "\n").starts_with("The chart is paused.")
+    wait(beat)
+    expect receive("guest") == ""
+    expect receive("ann").ends_with("  (2)   |...a.....\n")
+  })
+}

@@ -26,7 +26,7 @@ pub fn Show.take_news(edit self) -> List<Text> { replace(edit @news, []) }
 // The arms that have a player, in alphabetical order.
 pub fn Show.arms(self) -> List<Arm> { @names.keys().sorted() }
 
-fn Show.name(self, arm: Arm) -> Text { @names.get(arm) else panic("arm {arm} has no player") }
+pub fn Show.name(self, arm: Arm) -> Text { @names.get(arm) else panic("arm {arm} has no player") }
 
 fn Show.check_played(self, arm: Arm) {
   if not @names.has(arm) { fail Refused { reason: "nobody has arm {arm}" } }

@@ -1,0 +1,104 @@
+// The scrolling chart, which has a row for each beat and a column for each arm:
+//
+//     A ann             B bob
+//     a 3B  |bcd......  d 3A  |efa......
+//
+// Here ann throws boat a to arm B with a height of 3, and catches b, c and d on the next three
+// beats. From row to row, each boat drifts left toward the arm that will catch it.
+import ./arm { Arm }
+import ./fleet
+import ./show { Show }
+
+const beats_ahead = 9
+const throw_width = 6
+const column_width = 18
+const rows_per_heading = 20
+
+// One beat of one arm.
+pub data Cell { arm: Arm, title: Text, text: Text, is_active: Bool }
+
+// Call this once the beat's throws have been made.
+pub fn cells(show: Show) -> List<Cell> {
+  show.arms().map(arm => Cell {
+    arm,
+    title: "{arm} {show.name(arm)}",
+    text: "{hand(show, arm).pad_end(throw_width)}|{incoming(show, arm)}",
+    is_active: show.sky.places.any(place => place is :flying(f) and (f.from == arm or f.to == arm)),
+  })
+}
+
+// What the arm threw on this beat, or else how many boats it's holding.
+fn hand(show: Show, arm: Arm) -> Text {
+  for boat, place in show.sky.places {
+    if place is :flying(flight) and place.is_just_thrown_by(arm) {
+      receiver = if flight.to == arm { "" } else { "{flight.to}" }
+      return "{fleet.letter(boat)} {flight.height}{receiver}"
+    }
+  }
+
+  held = show.sky.held_count(arm)
+  if held == 0 { "" } else { "({held})" }
+}
+
+fn incoming(show: Show, arm: Arm) -> Text {
+  var text = ""
+  for beats in 1..=beats_ahead {
+    text.add(if show.sky.due(arm, beats) is some(boat) { fleet.letter(boat) } else { "." })
+  }
+
+  if show.sky.places.any(place => place is :flying(f) and f.to == arm and f.left > beats_ahead) {
+    text.add("+")
+  }
+
+  text
+}
+
+// With no arms, `on` shows them all.
+pub type Setting = on(List<Arm>) | off | toggle
+
+// One guest's chart.
+pub type View {
+  is_on: Bool = true,
+  arms: List<Arm> = [],
+  heading: Text = "",
+  rows_since_heading: Int = 0,
+}
+
+pub fn View.new() -> View { View {} }
+
+// Returns a message for the guest.
+pub fn View.set(edit self, setting: Setting) -> Text {
+  self = match setting {
+    :on(arms) => View { arms }
+    :off => View { is_on: false, arms: @arms }
+    :toggle => View { is_on: not @is_on, arms: @arms }
+  }
+
+  if @is_on { "The chart is on." } else { "The chart is paused. An empty line starts it again." }
+}
+
+// Returns the lines to send for a beat. The chart stands still while nothing on it is flying.
+pub fn View.draw(edit self, row: [Cell]) -> List<Text> {
+  if not @is_on { return [] }
+  shown = row.filter(cell => @arms.is_empty() or @arms.has(cell.arm))
+  if not shown.any(cell => cell.is_active) {
+    @heading = ""
+    return []
+  }
+
+  var lines = List<Text>()
+  heading = in_columns(shown.map(cell => cell.title))
+  if heading != @heading or @rows_since_heading == rows_per_heading {
+    lines.push(heading)
+    @heading = heading
+    @rows_since_heading = 0
+  }
+
+  lines.push(in_columns(shown.map(cell => cell.text)))
+  @rows_since_heading += 1
+  lines
+}
+
+fn in_columns(texts: [Text]) -> Text {
+  "  {texts.map(text => text.pad_end(column_width)).join("").trim_end()}"
+}

@@ -1,0 +1,43 @@
+const a = Arm { index: 0 }
+const b = Arm { index: 1 }
+
+fn ann_and_bob() -> Show {
+  var show = Show()
+  _ = show.enter("ann")
+  _ = show.enter("bob")
+  show
+}
+
+fn View.draw_beat(edit self, edit show: Show) -> List<Text> {
+  lines = @draw(cells(show))
+  show.next_beat()
+  lines
+}
+
+test "boats drift toward the arm that will catch them" {
+  var show = ann_and_bob(), view = View()
+  expect view.draw_beat(edit show) == []
+
+  show.throw(a, b, 3)
+  expect view.draw_beat(edit show)
+    == ["  A ann             B bob", "  a 3B  |.........  (3)   |..a......"]
+  show.throw(b, b, 10)
+  expect view.draw_beat(edit show) == ["  (2)   |.........  d 10  |.a.......+"]
+  expect view.draw_beat(edit show) == ["  (2)   |.........  (2)   |a.......d"]
+  expect view.draw_beat(edit show) == ["  (2)   |.........  (3)   |.......d."]
+}
+
+test "a guest picks the arms to see, and can pause the chart" {
+  var show = ann_and_bob(), view = View()
+  show.throw(b, b, 99)
+  _ = view.set(:on([a]))
+  expect view.draw_beat(edit show) == []
+  _ = view.set(:on([b]))
+  _ = view.set(:toggle)
+  expect view.draw_beat(edit show) == []
+  _ = view.set(:toggle)
+  expect view.draw_beat(edit show) == ["  B bob", "  (2)   |.........+"]
+
+  for _ in 1..rows_per_heading { expect view.draw_beat(edit show).size == 1 }
+  expect view.draw_beat(edit show).size == 2
+}
