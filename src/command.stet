@@ -52,7 +52,7 @@ pub fn parse(line: Str) -> Command {
   }
 }
 
-fn parse_arm(word: Str) -> Arm? {
+pub fn parse_arm(word: Str) -> Arm? {
   if word.size == 1 { arm.from_letter(word[0]) } else { none }
 }
 

@@ -1,0 +1,109 @@
+// Repeating patterns. Each arm has a row, which gives its throw on each beat of the period.
+import ./arm { Arm }
+
+// A height of 0 is a rest, on which the arm neither catches nor throws.
+pub data Throw { height: Size, to: Arm }
+
+pub type Rows = Map<Arm, List<Throw>>
+
+// A beat of one arm's row, counting from 0.
+pub data Slot { arm: Arm, beat: Int }
+
+pub type Fault =
+  | empty
+  | uneven_rows
+  | outsider(Arm)     // A throw goes to this arm, which has no row.
+  | passed_rest(Arm)  // This arm names another as the receiver of a 0.
+  // These two throws come down in one place, or one comes down on the other's rest.
+  | clash(Slot, Slot)
+
+pub type Pattern { pub readonly rows: Rows, pub readonly period: Size }
+  claim can_repeat(@rows, @period)
+
+pub spec fn can_repeat(rows: Rows, period: Int) -> Bool {
+  period >= 1 and every from, row in rows {
+    row.size == period and every beat, throw in row { is_sound(rows, period, from, beat, throw) }
+  }
+}
+
+// A rest counts as landing on itself, so that no boat can come down on it.
+pub spec fn is_sound(rows: Rows, period: Int, from: Arm, beat: Int, throw: Throw) -> Bool {
+  period >= 1
+    and rows.has(throw.to)
+    and (throw.height > 0 or throw.to == from)
+    and every arm, row in rows {
+      every at, other in row {
+        if other.to == throw.to and (at + other.height) % period == (beat + throw.height) % period {
+          arm == from and at == beat
+        }
+      }
+    }
+}
+
+pub fn Pattern.new(take rows: Rows, period: Size) -> Pattern fails Fault {
+  claim succeeds == can_repeat(old rows, period)
+  claim if succeeds { identical(result.rows, old rows) and result.period == period }
+
+  if period == 0 { fail Fault.empty }
+  if rows.any((_, row) => row.size != period) { fail Fault.uneven_rows }
+  for from, row in rows { check_row(rows, period, from, row) }
+  Pattern { rows, period }
+}
+
+fn check_row(rows: Rows, period: Size, from: Arm, row: [Throw]) fails Fault {
+  require period >= 1
+  claim succeeds == every beat, throw in row { is_sound(rows, period, from, beat, throw) }
+
+  for beat, throw in row { check_throw(rows, period, Slot { arm: from, beat }, throw) }
+}
+
+fn check_throw(rows: Rows, period: Size, slot: Slot, throw: Throw) fails Fault {
+  require period >= 1
+  claim succeeds == is_sound(rows, period, slot.arm, slot.beat, throw)
+
+  if not rows.has(throw.to) { fail Fault.outsider(throw.to) }
+  if throw.height == 0 and throw.to != slot.arm { fail Fault.passed_rest(slot.arm) }
+  landing = (slot.beat + throw.height) % period
+  for arm, row in rows {
+    for beat, other in row {
+      is_itself = arm == slot.arm and beat == slot.beat
+      if other.to == throw.to and (beat + other.height) % period == landing and not is_itself {
+        fail Fault.clash(slot, Slot { arm, beat })
+      }
+    }
+  }
+}
+
+// In alphabetical order.
+pub fn Pattern.arms(self) -> List<Arm> { @rows.keys().sorted() }
+
+// The throw that `arm` makes on `beat`, which may be in any repeat of the pattern.
+pub fn Pattern.throw_at(self, arm: Arm, beat: Int) -> Throw { @rows[arm][beat.floor_mod(@period)] }
+
+// In each period, a boat that's in use spends just that many beats in the air. So the heights add
+// up to the period times the number of boats.
+pub fn Pattern.boats(self) -> Int {
+  @rows.values().sum(row => row.sum(throw => throw.height)) / @period
+}
+
+// However long a pattern is repeated, no two of its boats come down to one arm on one beat.
+pub proof fn never_collides(pattern: Pattern, one: Arm, first: Size, other: Arm, second: Size) {
+  require pattern.rows.has(one), pattern.rows.has(other), one != other or first != second
+
+  spec a = pattern.throw_at(one, first)
+  spec b = pattern.throw_at(other, second)
+  claim a.to != b.to or first + a.height != second + b.height
+
+  lands_alike(first, a.height, pattern.period)
+  lands_alike(second, b.height, pattern.period)
+  prove is_sound(pattern.rows, pattern.period, one, first % pattern.period, a)
+  prove b == pattern.rows[other][second % pattern.period]
+}
+
+proof fn lands_alike(beat: Int, height: Int, period: Int) {
+  require beat >= 0, height >= 0, period >= 1
+  claim (beat % period + height) % period == (beat + height) % period
+
+  spec reduced = beat % period + height
+  division_is_unique(beat + height, period, beat / period + reduced / period, reduced % period)
+}
