@@ -1,0 +1,92 @@
+// Alters a pattern when it gains or loses a boat or an arm, keeping as much of it as it can.
+//
+// Two changes keep a pattern sound: raising or lowering a throw by the period, which adds or
+// removes a boat, and having two throws trade the places where they land.
+import ./arm { Arm }
+import ./pattern { Pattern, Rows, Slot, Throw }
+
+fn finish(take rows: Rows, period: Size) -> Pattern {
+  Pattern(rows, period) catch fault { panic("arranged a pattern with the fault {fault}") }
+}
+
+fn slots(pattern: Pattern) -> List<Slot> {
+  pattern.arms().flat_map(arm => List.filled_by(pattern.period, beat => Slot { arm, beat }))
+}
+
+// Raises the lowest throws, or lowers the highest, until the pattern uses this many boats.
+pub fn with_boats(pattern: Pattern, boats: Size) -> Pattern {
+  period = pattern.period
+  all_slots = slots(pattern)
+  var rows = copy pattern.rows
+  for _ in pattern.boats()..boats {
+    lowest = all_slots.min_by(slot => rows[slot.arm][slot.beat].height) else panic("no throws")
+    rows[lowest.arm][lowest.beat].height += period
+  }
+
+  for _ in boats..pattern.boats() {
+    highest = all_slots.max_by(slot => rows[slot.arm][slot.beat].height) else panic("no throws")
+    edit throw = rows[highest.arm][highest.beat]
+    least = if throw.to == highest.arm { 0 } else { 1 }
+    if throw.height - period < least { return relay(pattern.arms(), boats) }
+    throw.height -= period
+  }
+
+  finish(rows, period)
+}
+
+// A pattern for any number of boats, in which one of them is handed around all the arms.
+fn relay(arms: [Arm], boats: Size) -> Pattern {
+  var rows = Rows()
+  for index, arm in arms {
+    rows[arm] = List.filled(arms.size, Throw { height: 0, to: arm })
+    if boats > 0 {
+      rows[arm][index] = Throw { height: 1, to: arms[(index + 1) % arms.size] }
+    }
+  }
+
+  pattern = finish(rows, arms.size)
+  if boats > 1 { with_boats(pattern, boats) } else { pattern }
+}
+
+// Weaves in a newcomer, who makes throws of one height. The host's highest throw goes to the
+// newcomer, who sends a boat on to where that one used to land.
+pub fn with_arm(pattern: Pattern, host: Arm, newcomer: Arm, height: Size) -> Pattern {
+  require pattern.rows.has(host), not pattern.rows.has(newcomer), height >= 1
+
+  period = pattern.period
+  var rows = copy pattern.rows
+  rows[newcomer] = List.filled(period, Throw { height, to: newcomer })
+  beat = rows[host].find_max_by(throw => throw.height) else panic("a row is never empty")
+  if rows[host][beat].height == 0 { rows[host][beat].height = period }
+
+  given = rows[host][beat]
+  rows[host][beat].to = newcomer
+  rows[newcomer][(beat + given.height - height).floor_mod(period)].to = given.to
+  finish(rows, period)
+}
+
+// Closes the gap that an arm leaves. A throw to it goes to the arm that got the boat next, at the
+// nearest height that lands on the same beat of the pattern.
+pub fn without_arm(pattern: Pattern, leaver: Arm) -> Pattern {
+  require pattern.rows.has(leaver), pattern.rows.size >= 2
+
+  period = pattern.period
+  var rows = copy pattern.rows
+  rows.swap_remove(leaver)
+  for slot in slots(pattern) {
+    if slot.arm == leaver { continue }
+    edit throw = rows[slot.arm][slot.beat]
+    var detour = 0
+    while throw.to == leaver {
+      next = pattern.throw_at(leaver, slot.beat + throw.height + detour)
+      throw.to = next.to
+      detour += next.height
+    }
+
+    extra = detour % period
+    is_lower_nearer = 2 * extra > period and throw.height + extra > period
+    throw.height += if is_lower_nearer { extra - period } else { extra }
+  }
+
+  finish(rows, period)
+}
