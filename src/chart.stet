@@ -4,7 +4,8 @@
 //     a 3B  |bcd......  d 3A  |efa......
 //
 // Here ann throws boat a to arm B with a height of 3, and catches b, c and d on the next three
-// beats. From row to row, each boat drifts left toward the arm that will catch it.
+// beats. From row to row, each boat drifts left toward the arm that will catch it. A * marks a
+// connecting throw.
 import ./arm { Arm }
 import ./fleet
 import ./show { Show }
@@ -32,7 +33,8 @@ fn hand(show: Show, arm: Arm) -> Text {
   for boat, place in show.sky.places {
     if place is :flying(flight) and place.is_just_thrown_by(arm) {
       receiver = if flight.to == arm { "" } else { "{flight.to}" }
-      return "{fleet.letter(boat)} {flight.height}{receiver}"
+      mark = if show.is_connecting(arm) { "*" } else { "" }
+      return "{fleet.letter(boat)} {flight.height}{receiver}{mark}"
     }
   }
 

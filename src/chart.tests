@@ -8,11 +8,7 @@ fn ann_and_bob() -> Show {
   show
 }
 
-fn View.draw_beat(edit self, edit show: Show) -> List<Text> {
-  lines = @draw(cells(show))
-  show.next_beat()
-  lines
-}
+fn View.draw_beat(edit self, edit show: Show) -> List<Text> { @draw(show.next_beat()) }
 
 test "boats drift toward the arm that will catch them" {
   var show = ann_and_bob(), view = View()

@@ -14,7 +14,7 @@ pub type Height = Int where 1 <= it <= max_height
 pub type Command = play(Name) | move(Move) | chart(chart.Setting) | look | help | quit
 
 // The commands that need an arm. A throw with no receiver goes to the thrower.
-pub type Move = throw(height: Height, to: Arm?) | scoop | float
+pub type Move = throw(height: Height, to: Arm?) | scoop | float | juggle(Text) | stop
 
 // A line that isn't a command, with advice for whoever typed it.
 pub data Mistake { advice: Text }
@@ -23,6 +23,8 @@ pub const help = """
   play NAME      take an arm of the kraken
   throw 4 B      throw a boat to arm B, to land in 4 beats (or `throw 4`, to yourself)
   scoop, float   lift a boat out of the water, or set one down
+  juggle 531     repeat a pattern: a height for each beat, whose average is your number of boats
+  stop           drop out of your pattern
   chart A C      chart just these arms (or `chart on`, `chart off`)
   (empty line)   pause the chart while you type, or start it again
   look           who has what
@@ -42,6 +44,8 @@ pub fn parse(line: Str) -> Command {
     })
     "scoop" if rest.is_empty() => :move(:scoop)
     "float" if rest.is_empty() => :move(:float)
+    "juggle" => :move(:juggle(rest))
+    "stop" if rest.is_empty() => :move(:stop)
     "chart" => :chart(parse_chart(rest)
       else fail Mistake { advice: "try `chart on`, `chart off` or some arms, as in `chart A C`" })
     "" => :chart(:toggle)

@@ -4,6 +4,7 @@ import tasks
 import ./arm { Arm }
 import ./chart
 import ./command { Command, Move, Name }
+import ./notation
 import ./show { Refused, Show }
 
 const max_outbox_size = 256 << 10  // A guest who falls further behind than this is disconnected.
@@ -61,13 +62,12 @@ pub fn Harbor.depart(edit self, edit tx: Tx, id: Int) {
 }
 
 pub fn Harbor.end_beat(edit self, edit tx: Tx) {
-  row = chart.cells(@show)
+  row = @show.next_beat()
   for id in @guests.keys() {
     lines = @guests.at_to_edit(id).view.draw(row)
     for line in lines { @tell(edit tx, id, line) }
   }
 
-  @show.next_beat()
   @spread_news(edit tx)
 }
 
@@ -103,5 +103,7 @@ fn Harbor.make_move(edit self, id: Int, move: Move) {
     :throw(height, to) => @show.throw(arm, to else arm, height)
     :scoop => @show.scoop(arm)
     :float => @show.set_afloat(arm)
+    :juggle(written) => @show.juggle(arm, notation.parse(written, arm))
+    :stop => @show.stop(arm)
   }
 }

@@ -111,3 +111,23 @@ test "a guest on the quay sees the chart, until they pause it" with scenarios {
     expect receive("ann").ends_with("  (2)   |...a.....\n")
   })
 }
+
+test "a player juggles a pattern that uses their boats" with scenarios {
+  with_server(() => {
+    _ = send("ann", "play ann\n")
+    expect send("ann", "juggle 543\n").starts_with("? two boats would land together")
+    expect send("ann", "juggle 53\n")
+      == "Refused: that pattern uses 4 boats, not the 3 committed to it.\n"
+    expect send("ann", "juggle 441\n")
+      == "* New pattern for ann: 4 4 1\n* Connecting throws: 3 3 3\n"
+    wait(beat * 5)
+    expect receive("ann").lines() == [
+      "  A ann",
+      "  a 3*  |..a......",
+      "  b 3*  |.ab......",
+      "  c 3*  |abc......",
+      "  a 4   |bc.a.....",
+      "  b 4   |c.ab.....",
+    ]
+  })
+}

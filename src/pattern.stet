@@ -80,11 +80,13 @@ pub fn Pattern.arms(self) -> List<Arm> { @rows.keys().sorted() }
 // The throw that `arm` makes on `beat`, which may be in any repeat of the pattern.
 pub fn Pattern.throw_at(self, arm: Arm, beat: Int) -> Throw { @rows[arm][beat.floor_mod(@period)] }
 
+pub fn Pattern.total_height(self) -> Int {
+  @rows.values().sum(row => row.sum(throw => throw.height))
+}
+
 // In each period, a boat that's in use spends just that many beats in the air. So the heights add
 // up to the period times the number of boats.
-pub fn Pattern.boats(self) -> Int {
-  @rows.values().sum(row => row.sum(throw => throw.height)) / @period
-}
+pub fn Pattern.boats(self) -> Int { @total_height() / @period }
 
 // However long a pattern is repeated, no two of its boats come down to one arm on one beat.
 pub proof fn never_collides(pattern: Pattern, one: Arm, first: Size, other: Arm, second: Size) {

@@ -1,7 +1,12 @@
 // The game: who has which arm, and what they may do with it.
+import ./act { Act }
+import ./arrange
 import ./arm { Arm, all_arms }
+import ./chart
 import ./command { Name }
 import ./fleet
+import ./notation
+import ./pattern { Pattern }
 import ./sky { Sky }
 
 const starting_boats = 3
@@ -15,6 +20,7 @@ pub data Refused { reason: Text }
 pub type Show {
   pub readonly sky: Sky = Sky(),
   pub readonly names: Map<Arm, Name> = Map(),
+  acts: List<Act> = [],  // No arm is in more than one.
   news: List<Text> = [],
 }
 
@@ -49,6 +55,7 @@ pub fn Show.enter(edit self, name: Name) -> Arm {
 
 pub fn Show.exit(edit self, arm: Arm) {
   @news.push("{@name(arm)} lets go of arm {arm}.")
+  @withdraw(arm)
   @names.swap_remove(arm)
   @empty_idle_arms()
 }
@@ -76,6 +83,7 @@ pub fn Show.throw(edit self, from: Arm, to: Arm, height: Int) {
   way = if to == from { "straight up" } else { "to {@name(to)}" }
   due = height.with_noun("beat", "beats")
   @news.push("{@name(from)} throws {fleet.name(boat)} {way}, to land in {due}.")
+  @recover([from, to])
 }
 
 pub fn Show.scoop(edit self, arm: Arm) {
@@ -85,16 +93,74 @@ pub fn Show.scoop(edit self, arm: Arm) {
 
   boat = @sky.scoop(arm) else fail Refused { reason: "no boat is afloat" }
   @news.push("{@name(arm)} scoops up {fleet.name(boat)}.")
+  @recover([arm])
 }
 
 pub fn Show.set_afloat(edit self, arm: Arm) {
   boat = @sky.set_afloat(arm) else fail Refused { reason: "you aren't holding a boat" }
   @news.push("{@name(arm)} sets {fleet.name(boat)} afloat.")
+  @recover([arm])
 }
 
-pub fn Show.next_beat(edit self) {
+fn Show.act_index(self, arm: Arm) -> Int? { @acts.find_where(act => act.has(arm)) }
+
+pub fn Show.is_connecting(self, arm: Arm) -> Bool {
+  @acts.any(act => act.has(arm) and act.is_connecting())
+}
+
+fn Show.names_in(self, pattern: Pattern) -> Text {
+  pattern.arms().map(arm => @name(arm)).join(" & ")
+}
+
+pub fn Show.juggle(edit self, arm: Arm, pattern: Pattern) {
+  if pattern.arms() != [arm] {
+    fail Refused { reason: "the pattern needs just a row for {arm}" }
+  }
+
+  act = Act(pattern, @sky) catch e {
+    fail Refused {
+      reason: "that pattern uses {boats(e.used)}, not the {e.committed} committed to it",
+    }
+  }
+
+  @begin(act)
+}
+
+pub fn Show.stop(edit self, arm: Arm) {
+  if @act_index(arm) is none { fail Refused { reason: "you aren't in a pattern" } }
+  @news.push("{@name(arm)} stops juggling.")
+  @withdraw(arm)
+}
+
+fn Show.withdraw(edit self, arm: Arm) { @acts.retain(act => not act.has(arm)) }
+
+// The act takes the place of any that its arms were in.
+fn Show.begin(edit self, take act: Act) {
+  @news.push("New pattern for {@names_in(act.pattern)}: {notation.text(act.pattern)}")
+  @news.push(act.describe_route())
+  @acts.retain(other => not other.pattern.rows.any((arm, _) => act.has(arm)))
+  @acts.push(act)
+}
+
+// Begins a pattern of the server's own, altered to use the boats that its arms have now.
+fn Show.begin_fitted(edit self, pattern: Pattern) {
+  fitted = arrange.with_boats(pattern, @sky.boats_of(pattern.arms()))
+  @begin(Act(fitted, @sky) catch _ { panic("a fitted pattern uses the boats that it's given") })
+}
+
+// Call this whenever a boat of these arms is moved by hand, since their plans no longer hold.
+fn Show.recover(edit self, arms: [Arm]) {
+  for act in @acts.filter(act => arms.any(arm => act.has(arm))) { @begin_fitted(act.pattern) }
+}
+
+// Ends the beat, and returns its row of the chart.
+pub fn Show.next_beat(edit self) -> List<chart.Cell> {
+  for act in @acts { act.perform(edit @sky) }
+  row = chart.cells(self)
   @sky.advance()
   @empty_idle_arms()
+  for edit act in @acts { act.next_beat() }
+  row
 }
 
 // Describes the arms, and counts the boats.
@@ -103,6 +169,11 @@ pub fn Show.summary(self) -> Text {
   for arm in @arms() {
     held = @sky.held_count(arm)
     lines.push("{arm} {@name(arm)}: {held} held, {@sky.boats_of([arm]) - held} due")
+  }
+
+  for act in @acts {
+    verb = if act.is_connecting() { "connecting to" } else { "juggling" }
+    lines.push("{@names_in(act.pattern)}, {verb} {notation.text(act.pattern)}")
   }
 
   held = @sky.places.count(place => place is :held(_))

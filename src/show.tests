@@ -9,7 +9,7 @@ fn show_with(names: [Str]) -> Show {
 }
 
 fn Show.play_beats(edit self, count: Int) {
-  for _ in 0..count { @next_beat() }
+  for _ in 0..count { _ = @next_beat() }
 }
 
 test "a player who goes leaves their boats afloat, even those that are still to come down" {
@@ -37,4 +37,58 @@ test "an arm scoops up to its quota, and sets down only what it holds" {
   expect show.scoop(a) fails Refused { .. }
   for _ in 0..9 { show.set_afloat(a) }
   expect show.set_afloat(a) fails Refused { reason: "you aren't holding a boat" }
+}
+
+fn Show.juggle_text(edit self, arm: Arm, written: Str) {
+  @juggle(arm, notation.parse(written, arm))
+}
+
+// What the first arm on the chart does on each of the next beats.
+fn Show.watch(edit self, count: Int) -> Text {
+  List.filled_by(count, _ => copy @next_beat()[0].text[..6].trim()).join(", ")
+}
+
+test "a pattern is accepted only with exactly the arm's boats" {
+  var show = show_with(["ann", "bob"])
+  expect show.juggle_text(a, "4") fails Refused {
+    reason: "that pattern uses 4 boats, not the 3 committed to it",
+  }
+
+  expect show.juggle_text(a, "31") fails Refused { .. }
+  expect show.juggle_text(a, "B: 3") fails Refused { .. }
+
+  // A boat that's on its way counts.
+  show.throw(b, a, 7)
+  expect show.juggle_text(a, "3") fails Refused { .. }
+  show.juggle_text(a, "4")
+}
+
+test "an arm connects from one pattern to the next, and repeats it until it stops" {
+  var show = show_with(["ann"])
+  show.juggle_text(a, "3")
+  expect show.watch(5) == "a 3*, b 3*, c 3*, a 3, b 3"
+  _ = show.take_news()
+  show.juggle_text(a, "51")
+  expect show.take_news() == ["New pattern for ann: 5 1", "Connecting throws: 4"]
+  expect show.watch(5) == "c 4*, a 5, b 1, b 5, c 1"
+  show.stop(a)
+  expect show.watch(5) == "(1), (2), (2), (3), (3)"
+  expect show.stop(a) fails Refused { .. }
+}
+
+test "a pattern takes in a boat that's thrown to it or scooped, and gives one up" {
+  var show = show_with(["ann", "bob"])
+  show.juggle_text(a, "3")
+  show.play_beats(4)
+  show.throw(b, a, 5)
+  show.play_beats(9)
+  expect show.summary().contains("ann, juggling 4\n")
+  show.scoop(a)
+  show.play_beats(9)
+  expect show.summary().contains("ann, juggling 5\n")
+  show.set_afloat(a)
+  show.play_beats(9)
+  show.throw(a, b, 1)
+  show.play_beats(9)
+  expect show.summary().contains("ann, juggling 3\n")
 }

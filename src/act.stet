@@ -1,0 +1,60 @@
+// An act is some arms repeating a pattern together, or on their way into it.
+import ./arm { Arm }
+import ./notation
+import ./pattern { Pattern, Throw }
+import ./route { Route }
+import ./sky { Sky }
+
+// `age` counts the beats since the pattern was accepted.
+pub type Act { pub readonly pattern: Pattern, route: Route, age: Size = 0 }
+
+pub data WrongCount { used: Int, committed: Int }
+
+// This is the only way for a pattern to be accepted, whoever thought of it.
+pub fn Act.new(pattern: Pattern, sky: Sky) -> Act fails WrongCount {
+  // The average height on a beat is exactly the number of boats that the arms hold or are due.
+  claim succeeds == (pattern.total_height() == committed(pattern, sky) * pattern.period)
+  claim if succeeds { identical(result.pattern, pattern) }
+
+  boats = sky.boats_of(pattern.arms())
+  if pattern.total_height() != boats * pattern.period {
+    fail WrongCount { used: pattern.boats(), committed: boats }
+  }
+
+  Act { pattern, route: route.find(sky, pattern) }
+}
+
+pub spec fn committed(pattern: Pattern, sky: Sky) -> Int {
+  sky.places.count(place => match place {
+    :afloat => false
+    :held(arm) => pattern.rows.has(arm)
+    :flying(flight) => pattern.rows.has(flight.to)
+  })
+}
+
+pub fn Act.has(self, arm: Arm) -> Bool { @pattern.rows.has(arm) }
+
+pub fn Act.is_connecting(self) -> Bool { @age < @route.length }
+
+// Makes this beat's throws.
+pub fn Act.perform(self, edit sky: Sky) {
+  for arm in @pattern.arms() {
+    throw = @route.throw_at(@pattern, arm, @age)
+    if throw.height == 0 { continue }
+    _ = sky.throw(arm, throw.to, throw.height) catch e {
+      panic("an act is planned again whenever its boats are disturbed, but got {e}")
+    }
+  }
+}
+
+pub fn Act.next_beat(edit self) { @age += 1 }
+
+// Says how the act gets into its pattern.
+pub fn Act.describe_route(self) -> Text {
+  first = @route.throws.filter_map((_, row) => row.find_where(throw => throw.height > 0)).min()
+    else return "No connecting throws are needed."
+  var rows = copy @route.throws
+  for _, edit row in rows { row.remove_range(0, first) }
+  wait = if first == 0 { "" } else { ", after {first.with_noun("beat", "beats")}" }
+  "Connecting throws{wait}: {notation.rows_text(rows)}"
+}
