@@ -5,8 +5,15 @@ import ./pattern { Pattern, Throw }
 import ./route { Route }
 import ./sky { Sky }
 
-// `age` counts the beats since the pattern was accepted.
-pub type Act { pub readonly pattern: Pattern, route: Route, age: Size = 0 }
+pub type Act {
+  pub readonly pattern: Pattern,
+  route: Route,
+  age: Size = 0,  // The number of beats since the pattern was accepted.
+  pub proposal: Proposal? = none,
+}
+
+// A pattern that one of the arms would like to go on to.
+pub data Proposal { pattern: Pattern, waiting_for: List<Arm> }
 
 pub data WrongCount { used: Int, committed: Int }
 

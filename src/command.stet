@@ -14,7 +14,14 @@ pub type Height = Int where 1 <= it <= max_height
 pub type Command = play(Name) | move(Move) | chart(chart.Setting) | look | help | quit
 
 // The commands that need an arm. A throw with no receiver goes to the thrower.
-pub type Move = throw(height: Height, to: Arm?) | scoop | float | juggle(Text) | stop
+pub type Move =
+  | throw(height: Height, to: Arm?)
+  | scoop
+  | float
+  | juggle(Text)
+  | join(Arm)
+  | agree
+  | stop
 
 // A line that isn't a command, with advice for whoever typed it.
 pub data Mistake { advice: Text }
@@ -24,6 +31,10 @@ pub const help = """
   throw 4 B      throw a boat to arm B, to land in 4 beats (or `throw 4`, to yourself)
   scoop, float   lift a boat out of the water, or set one down
   juggle 531     repeat a pattern: a height for each beat, whose average is your number of boats
+  join B         be woven into arm B's pattern, along with your boats
+  juggle A: 3B 3 | B: 3A 3
+                 propose a pattern to your partners, with a row for each arm
+  agree          accept a partner's proposal
   stop           drop out of your pattern
   chart A C      chart just these arms (or `chart on`, `chart off`)
   (empty line)   pause the chart while you type, or start it again
@@ -45,6 +56,9 @@ pub fn parse(line: Str) -> Command {
     "scoop" if rest.is_empty() => :move(:scoop)
     "float" if rest.is_empty() => :move(:float)
     "juggle" => :move(:juggle(rest))
+    "join" => :move(:join(parse_arm(rest)
+      else fail Mistake { advice: "give an arm's letter, as in `join B`" }))
+    "agree" if rest.is_empty() => :move(:agree)
     "stop" if rest.is_empty() => :move(:stop)
     "chart" => :chart(parse_chart(rest)
       else fail Mistake { advice: "try `chart on`, `chart off` or some arms, as in `chart A C`" })

@@ -104,6 +104,8 @@ fn Harbor.make_move(edit self, id: Int, move: Move) {
     :scoop => @show.scoop(arm)
     :float => @show.set_afloat(arm)
     :juggle(written) => @show.juggle(arm, notation.parse(written, arm))
+    :join(host) => @show.join(arm, host)
+    :agree => @show.agree(arm)
     :stop => @show.stop(arm)
   }
 }

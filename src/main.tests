@@ -131,3 +131,29 @@ test "a player juggles a pattern that uses their boats" with scenarios {
     ]
   })
 }
+
+test "the others keep juggling when a partner's connection drops" with scenarios {
+  with_server(() => {
+    _ = send("ann", "play ann\njuggle 3\n")
+    expect send("bob", "play bob\njoin a\n")
+      .contains("* New pattern for ann & bob: A: 3B | B: 3A\n")
+    expect send("bob", "juggle 4A 2 | A: 4B 2\n").starts_with("* bob proposes A: 4B 2 | B: 4A 2")
+    expect send("ann", "agree\n").contains("* New pattern for ann & bob: A: 4B 2 | B: 4A 2\n")
+    wait(beat * 8)
+    close("ann")
+    expect receive("bob").contains("* ann lets go of arm A.\n* New pattern for bob: 4 2\n")
+    wait(beat * 8)
+    expect send("bob", "look\n")
+      .ends_with("bob, juggling 4 2\nBoats: 1 held, 2 flying, 231 afloat.\n")
+  })
+}
+
+test "players who join each other at once keep all their boats going" with scenarios {
+  with_server(() => {
+    for i in 0..3 { _ = send("p{i}", "play p{i}\njuggle 3\n") }
+    _ = simulate(only: [], () => tasks.map_index(3, i => send("p{i}", "join {"BAA"[i..i + 1]}\n")))
+    wait(beat * 8)
+    seen = send("p0", "look\n")
+    expect seen.ends_with("Boats: 3 held, 6 flying, 225 afloat.\n")
+  })
+}

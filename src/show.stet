@@ -1,5 +1,5 @@
 // The game: who has which arm, and what they may do with it.
-import ./act { Act }
+import ./act { Act, Proposal }
 import ./arrange
 import ./arm { Arm, all_arms }
 import ./chart
@@ -112,18 +112,60 @@ fn Show.names_in(self, pattern: Pattern) -> Text {
   pattern.arms().map(arm => @name(arm)).join(" & ")
 }
 
-pub fn Show.juggle(edit self, arm: Arm, pattern: Pattern) {
-  if pattern.arms() != [arm] {
-    fail Refused { reason: "the pattern needs just a row for {arm}" }
-  }
+// The arms that share a pattern with this one, or else just this one.
+fn Show.troupe(self, arm: Arm) -> List<Arm> {
+  if @act_index(arm) is some(index) { @acts[index].pattern.arms() } else { [arm] }
+}
 
-  act = Act(pattern, @sky) catch e {
+fn Show.accept(self, pattern: Pattern) -> Act {
+  Act(pattern, @sky) catch e {
     fail Refused {
       reason: "that pattern uses {boats(e.used)}, not the {e.committed} committed to it",
     }
   }
+}
 
-  @begin(act)
+// Begins the pattern, or puts it to the others if the arm is in a troupe.
+pub fn Show.juggle(edit self, arm: Arm, pattern: Pattern) {
+  troupe = @troupe(arm)
+  if pattern.arms() != troupe {
+    rows = troupe.map(each => "{each}").join(" and ")
+    fail Refused { reason: "the pattern needs a row for {rows}, and for no arm that hasn't joined" }
+  }
+
+  act = @accept(pattern)
+  if troupe.size == 1 { return @begin(act) }
+
+  index = @act_index(arm) else panic("a troupe has an act")
+  @acts[index].proposal = Proposal { pattern, waiting_for: troupe.filter(each => each != arm) }
+  @news.push("{@name(arm)} proposes {notation.text(pattern)} - partners, type `agree`.")
+}
+
+pub fn Show.agree(edit self, arm: Arm) {
+  unasked = Refused { reason: "no proposal is waiting for you" }
+  index = @act_index(arm) else fail unasked
+  edit proposal = @acts[index].proposal else fail unasked
+  if not proposal.waiting_for.has(arm) { fail unasked }
+
+  proposal.waiting_for.retain(each => each != arm)
+  Proposal { pattern, waiting_for } = copy proposal
+  @news.push("{@name(arm)} agrees.")
+  if waiting_for.is_empty() { @begin(@accept(pattern)) }
+}
+
+// Takes an arm into the host's pattern, along with its boats.
+pub fn Show.join(edit self, arm: Arm, host: Arm) {
+  @check_played(host)
+  if host == arm { fail Refused { reason: "that's your own arm" } }
+  index = @act_index(host) else fail Refused { reason: "{@name(host)} isn't in a pattern" }
+  pattern = @acts[index].pattern
+  if pattern.rows.has(arm) { fail Refused { reason: "you're in that pattern already" } }
+
+  @news.push("{@name(arm)} joins {@name(host)}.")
+  @withdraw(arm)
+
+  // An arm that brings no boats is woven in all the same, and shares the others'.
+  @begin_fitted(arrange.with_arm(pattern, host, arm, max(@sky.boats_of([arm]), 1)))
 }
 
 pub fn Show.stop(edit self, arm: Arm) {
@@ -132,7 +174,12 @@ pub fn Show.stop(edit self, arm: Arm) {
   @withdraw(arm)
 }
 
-fn Show.withdraw(edit self, arm: Arm) { @acts.retain(act => not act.has(arm)) }
+// Takes an arm out of its pattern, if it's in one. The others carry on with the boats they have.
+fn Show.withdraw(edit self, arm: Arm) {
+  index = @act_index(arm) else return
+  pattern = @acts.remove(index).pattern
+  if pattern.rows.size > 1 { @begin_fitted(arrange.without_arm(pattern, arm)) }
+}
 
 // The act takes the place of any that its arms were in.
 fn Show.begin(edit self, take act: Act) {
@@ -174,6 +221,10 @@ pub fn Show.summary(self) -> Text {
   for act in @acts {
     verb = if act.is_connecting() { "connecting to" } else { "juggling" }
     lines.push("{@names_in(act.pattern)}, {verb} {notation.text(act.pattern)}")
+    if act.proposal is some(proposal) {
+      waiting = proposal.waiting_for.map(arm => @name(arm)).join(" & ")
+      lines.push("  waiting for {waiting} to agree to {notation.text(proposal.pattern)}")
+    }
   }
 
   held = @sky.places.count(place => place is :held(_))

@@ -1,5 +1,6 @@
 const a = Arm { index: 0 }
 const b = Arm { index: 1 }
+const c = Arm { index: 2 }
 
 fn show_with(names: [Str]) -> Show {
   var show = Show {}
@@ -91,4 +92,55 @@ test "a pattern takes in a boat that's thrown to it or scooped, and gives one up
   show.throw(a, b, 1)
   show.play_beats(9)
   expect show.summary().contains("ann, juggling 3\n")
+}
+
+fn troupe_of_three() -> Show {
+  var show = show_with(["ann", "bob", "cy"])
+  show.juggle_text(a, "3")
+  show.join(b, a)
+  show.join(c, b)
+  show.play_beats(5)
+  show
+}
+
+test "players join a pattern, and it carries on when they leave" {
+  var show = troupe_of_three()
+  expect show.summary().contains("ann & bob & cy, juggling A: 3B | B: 3C | C: 3A\n")
+  expect show.join(a, c) fails Refused { reason: "you're in that pattern already" }
+  expect show.join(a, a) fails Refused { reason: "that's your own arm" }
+
+  show.exit(a)
+  show.play_beats(5)
+  expect show.summary().contains("bob & cy, juggling B: 3C | C: 3B\n")
+  expect show.summary().ends_with("2 held, 4 flying, 228 afloat.")
+
+  show.stop(b)
+  expect show.join(c, b) fails Refused { reason: "bob isn't in a pattern" }
+  expect show.summary().contains("cy, juggling 3\n")
+}
+
+test "a troupe's pattern changes once all its players agree" {
+  var show = troupe_of_three()
+  expect show.agree(b) fails Refused { .. }
+  expect show.juggle_text(a, "3") fails Refused { .. }
+  expect show.juggle_text(a, "A: 3 | B: 3 | C: 4") fails Refused { .. }
+
+  show.juggle_text(a, "A: 1 | B: 4C | C: 4B")
+  expect show.agree(a) fails Refused { .. }
+  show.agree(b)
+  expect show.agree(b) fails Refused { .. }
+  show.play_beats(9)
+  expect show.summary().contains("C: 3A\n  waiting for cy to agree to A: 1 | B: 4C | C: 4B\n")
+
+  show.agree(c)
+  show.play_beats(9)
+  expect show.summary().contains("juggling A: 1 | B: 4C | C: 4B\nBoats")
+}
+
+test "a proposal lapses when the troupe changes" {
+  var show = troupe_of_three()
+  show.juggle_text(a, "A: 1 | B: 4C | C: 4B")
+  show.agree(b)
+  show.stop(b)
+  expect show.agree(c) fails Refused { .. }
 }
