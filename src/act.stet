@@ -43,6 +43,9 @@ pub fn Act.has(self, arm: Arm) -> Bool { @pattern.rows.has(arm) }
 
 pub fn Act.is_connecting(self) -> Bool { @age < @route.length }
 
+// Whether the last beat completed the pattern's first full period.
+pub fn Act.has_just_gone_round(self) -> Bool { @age == @route.length + @pattern.period }
+
 // Makes this beat's throws.
 pub fn Act.perform(self, edit sky: Sky) {
   for arm in @pattern.arms() {

@@ -21,7 +21,10 @@ type Guest { arm: Arm? = none, view: chart.View = chart.View(), outbox: Outbox =
 
 pub type Harbor { guests: Table<Int, Guest> = Table(), next_guest: Int = 0, show: Show = Show() }
 
-fn Harbor.visit_tables(edit self, edit visitor: Visitor) { @guests.visit(edit visitor) }
+fn Harbor.visit_tables(edit self, edit visitor: Visitor) {
+  @guests.visit(edit visitor)
+  @show.visit_tables(edit visitor)
+}
 
 pub fn new() -> SharedState<Harbor> { shared_state.new(Harbor {}, Harbor.visit_tables) }
 

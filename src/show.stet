@@ -1,7 +1,9 @@
 // The game: who has which arm, and what they may do with it.
+import shared_state { Visitor }
 import ./act { Act, Proposal }
 import ./arrange
 import ./arm { Arm, all_arms }
+import ./audience { Audience }
 import ./chart
 import ./command { Name }
 import ./fleet
@@ -21,10 +23,13 @@ pub type Show {
   pub readonly sky: Sky = Sky(),
   pub readonly names: Map<Arm, Name> = Map(),
   acts: List<Act> = [],  // No arm is in more than one.
+  audience: Audience = Audience(),
   news: List<Text> = [],
 }
 
 pub fn Show.new() -> Show { Show {} }
+
+pub fn Show.visit_tables(edit self, edit visitor: Visitor) { @audience.visit_tables(edit visitor) }
 
 // Returns the announcements that were made since the last call.
 pub fn Show.take_news(edit self) -> List<Text> { replace(edit @news, []) }
@@ -207,7 +212,32 @@ pub fn Show.next_beat(edit self) -> List<chart.Cell> {
   @sky.advance()
   @empty_idle_arms()
   for edit act in @acts { act.next_beat() }
+  for act in @acts.filter(act => act.has_just_gone_round()) { @seek_applause(act.pattern) }
   row
+}
+
+const cheers: List<Text> = [
+  "Hooray!",
+  "Again, again!",
+  "I can see my house!",
+  "Bravo, bravo!",
+  "Hold on to your hats!",
+  "Higher!",
+  "Wheeee!",
+]
+
+fn Show.seek_applause(edit self, pattern: Pattern) {
+  if not @audience.watch(pattern) { return }
+  boat = @sky.places.find_where(place => place.keeper() is some(arm) and pattern.rows.has(arm))
+    else panic("a pattern that's worth watching has a boat")
+  count = @audience.seen_count()
+  @news.push(
+    `\o/ \o/ \o/  `
+      + "The passengers cheer for {@names_in(pattern)}: they've never seen {notation.text(pattern)}!"
+  )
+  @news.push(
+    "\"{cheers[count % cheers.size]}\" shouts someone aboard {fleet.name(boat)}. Patterns seen: {count}."
+  )
 }
 
 // Describes the arms, and counts the boats.

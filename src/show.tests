@@ -144,3 +144,28 @@ test "a proposal lapses when the troupe changes" {
   show.stop(b)
   expect show.agree(c) fails Refused { .. }
 }
+
+fn Show.count_cheers(edit self, beats: Int) -> Int {
+  @play_beats(beats)
+  @take_news().count(line => line.contains("The passengers cheer"))
+}
+
+test "a new pattern gets one cheer, when it has been juggled right through" {
+  var show = show_with(["ann", "bob"])
+  show.juggle_text(a, "531")
+  expect show.count_cheers(5) == 0  // There are three connecting throws first.
+  expect show.count_cheers(1) == 1
+  expect show.count_cheers(20) == 0
+
+  show.juggle_text(b, "153")
+  expect show.count_cheers(20) == 0
+
+  // A pattern that's abandoned partway is still new afterward.
+  show.juggle_text(a, "441")
+  expect show.count_cheers(2) == 0
+  show.juggle_text(a, "531")
+  expect show.count_cheers(20) == 0
+  show.juggle_text(a, "441")
+  show.juggle_text(b, "441")
+  expect show.count_cheers(20) == 1
+}
