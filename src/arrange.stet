@@ -5,7 +5,8 @@
 import ./arm { Arm }
 import ./pattern { Pattern, Rows, Slot, Throw }
 
-fn finish(take rows: Rows, period: Size) -> Pattern {
+// For rows that were only ever changed in those ways.
+pub fn finish(take rows: Rows, period: Size) -> Pattern {
   Pattern(rows, period) catch fault { panic("arranged a pattern with the fault {fault}") }
 }
 

@@ -20,6 +20,10 @@ pub fn Audience.visit_tables(edit self, edit visitor: Visitor) {
 
 pub fn Audience.seen_count(self) -> Int { @seen.size() }
 
+pub fn Audience.is_new(self, pattern: Pattern) -> Bool {
+  shapes(pattern).any(shape => not @seen.has(shape))
+}
+
 // Returns true if any of the pattern was new to them.
 pub fn Audience.watch(edit self, pattern: Pattern) -> Bool {
   var is_new = false

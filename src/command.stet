@@ -19,6 +19,7 @@ pub type Move =
   | scoop
   | float
   | juggle(Text)
+  | surprise
   | join(Arm)
   | agree
   | stop
@@ -31,6 +32,7 @@ pub const help = """
   throw 4 B      throw a boat to arm B, to land in 4 beats (or `throw 4`, to yourself)
   scoop, float   lift a boat out of the water, or set one down
   juggle 531     repeat a pattern: a height for each beat, whose average is your number of boats
+  surprise       have the kraken think of a pattern that the passengers haven't seen
   join B         be woven into arm B's pattern, along with your boats
   juggle A: 3B 3 | B: 3A 3
                  propose a pattern to your partners, with a row for each arm
@@ -58,6 +60,7 @@ pub fn parse(line: Str) -> Command {
     "juggle" => :move(:juggle(rest))
     "join" => :move(:join(parse_arm(rest)
       else fail Mistake { advice: "give an arm's letter, as in `join B`" }))
+    "surprise" if rest.is_empty() => :move(:surprise)
     "agree" if rest.is_empty() => :move(:agree)
     "stop" if rest.is_empty() => :move(:stop)
     "chart" => :chart(parse_chart(rest)

@@ -1,4 +1,5 @@
 // The state that all connections share: who is here, and what each of them has yet to be sent.
+import random
 import shared_state { SharedState, Table, Tx, Visitor }
 import tasks
 import ./arm { Arm }
@@ -108,6 +109,10 @@ fn Harbor.make_move(edit self, id: Int, move: Move) {
     :float => @show.set_afloat(arm)
     :juggle(written) => @show.juggle(arm, notation.parse(written, arm))
     :join(host) => @show.join(arm, host)
+    :surprise => {
+      var rng = random.new(Random.below(1 << 60))
+      @show.surprise(arm, edit rng)
+    }
     :agree => @show.agree(arm)
     :stop => @show.stop(arm)
   }

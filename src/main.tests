@@ -157,3 +157,14 @@ test "players who join each other at once keep all their boats going" with scena
     expect seen.ends_with("Boats: 3 held, 6 flying, 225 afloat.\n")
   })
 }
+
+test "a surprise gets a cheer" with scenarios {
+  with_server(() => {
+    _ = send("ann", "play ann\n")
+    for _ in 0..3 {
+      expect send("ann", "surprise\n").starts_with("* New pattern for ann: ")
+      wait(beat * 12)
+      expect receive("ann").count("The passengers cheer for ann") == 1
+    }
+  })
+}

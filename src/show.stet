@@ -1,4 +1,5 @@
 // The game: who has which arm, and what they may do with it.
+import random { Rng }
 import shared_state { Visitor }
 import ./act { Act, Proposal }
 import ./arrange
@@ -7,6 +8,7 @@ import ./audience { Audience }
 import ./chart
 import ./command { Name }
 import ./fleet
+import ./invent
 import ./notation
 import ./pattern { Pattern }
 import ./sky { Sky }
@@ -144,6 +146,14 @@ pub fn Show.juggle(edit self, arm: Arm, pattern: Pattern) {
   index = @act_index(arm) else panic("a troupe has an act")
   @acts[index].proposal = Proposal { pattern, waiting_for: troupe.filter(each => each != arm) }
   @news.push("{@name(arm)} proposes {notation.text(pattern)} - partners, type `agree`.")
+}
+
+pub fn Show.surprise(edit self, arm: Arm, edit rng: Rng) {
+  troupe = @troupe(arm)
+  count = @sky.boats_of(troupe)
+  pattern = invent.unseen(troupe, count, @audience, edit rng)
+    else fail Refused { reason: "the kraken can't think of anything new with {boats(count)}" }
+  @juggle(arm, pattern)
 }
 
 pub fn Show.agree(edit self, arm: Arm) {

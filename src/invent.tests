@@ -1,0 +1,20 @@
+import ./arm { all_arms }
+
+test "each invention has the right arms and boats, and is new" (seed: u32) {
+  (arm_count, boats) = each((1, 1), (1, 3), (3, 2), (2, 7), (5, 15))
+  arms = all_arms[..arm_count]
+  var audience = Audience(), rng = random.new(seed)
+  for _ in 0..5 {
+    pattern = unseen(arms, boats, audience, edit rng) else panic("no pattern")
+    expect pattern.arms() == arms and pattern.boats() == boats
+    expect audience.watch(pattern)
+  }
+}
+
+test "three boats are good for hundreds of surprises, and no boats for none" {
+  var audience = Audience(), rng = random.new(1)
+  expect unseen(all_arms[..1], 0, audience, edit rng) is none
+  for _ in 0..300 {
+    expect audience.watch(unseen(all_arms[..1], 3, audience, edit rng) else panic("no pattern"))
+  }
+}
