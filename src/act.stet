@@ -3,7 +3,7 @@ import ./arm { Arm }
 import ./notation
 import ./pattern { Pattern, Throw }
 import ./route { Route }
-import ./sky { Sky }
+import ./sky { Place, Sky }
 
 pub type Act {
   pub readonly pattern: Pattern,
@@ -23,7 +23,15 @@ pub fn Act.new(pattern: Pattern, sky: Sky) -> Act fails WrongCount {
   claim succeeds == (pattern.total_height() == committed(pattern, sky) * pattern.period)
   claim if succeeds { identical(result.pattern, pattern) }
 
-  boats = sky.boats_of(pattern.arms())
+  arms = pattern.arms()
+  boats = sky.boats_of(arms)
+  prove every arm: Arm { arms.has(arm) == pattern.rows.has(arm) }
+  proof count_same(
+    sky.places,
+    place => place.keeper() is some(arm) and arms.has(arm),
+    place => is_committed(place, pattern),
+  )
+  prove boats == committed(pattern, sky)
   if pattern.total_height() != boats * pattern.period {
     fail WrongCount { used: pattern.boats(), committed: boats }
   }
@@ -32,11 +40,15 @@ pub fn Act.new(pattern: Pattern, sky: Sky) -> Act fails WrongCount {
 }
 
 pub spec fn committed(pattern: Pattern, sky: Sky) -> Int {
-  sky.places.count(place => match place {
+  sky.places.count(place => is_committed(place, pattern))
+}
+
+pub spec fn is_committed(place: Place, pattern: Pattern) -> Bool {
+  match place {
     :afloat => false
     :held(arm) => pattern.rows.has(arm)
     :flying(flight) => pattern.rows.has(flight.to)
-  })
+  }
 }
 
 pub fn Act.has(self, arm: Arm) -> Bool { @pattern.rows.has(arm) }

@@ -14,25 +14,36 @@ fn slots(pattern: Pattern) -> List<Slot> {
   pattern.arms().flat_map(arm => List.filled_by(pattern.period, beat => Slot { arm, beat }))
 }
 
-// Raises the lowest throws, or lowers the highest, until the pattern uses this many boats.
+// Raises the lowest throws, or lowers the highest, until the pattern uses this many boats. If its
+// throws are too low to spare a boat, it's replaced by a relay.
 pub fn with_boats(pattern: Pattern, boats: Size) -> Pattern {
-  period = pattern.period
+  if boats >= pattern.boats() { return raised(pattern, boats) }
+  lowered(pattern, boats) else relay(pattern.arms(), boats)
+}
+
+fn raised(pattern: Pattern, boats: Size) -> Pattern {
   all_slots = slots(pattern)
   var rows = copy pattern.rows
   for _ in pattern.boats()..boats {
     lowest = all_slots.min_by(slot => rows[slot.arm][slot.beat].height) else panic("no throws")
-    rows[lowest.arm][lowest.beat].height += period
+    rows[lowest.arm][lowest.beat].height += pattern.period
   }
 
+  finish(rows, pattern.period)
+}
+
+fn lowered(pattern: Pattern, boats: Size) -> Pattern? {
+  all_slots = slots(pattern)
+  var rows = copy pattern.rows
   for _ in boats..pattern.boats() {
     highest = all_slots.max_by(slot => rows[slot.arm][slot.beat].height) else panic("no throws")
     edit throw = rows[highest.arm][highest.beat]
     least = if throw.to == highest.arm { 0 } else { 1 }
-    if throw.height - period < least { return relay(pattern.arms(), boats) }
-    throw.height -= period
+    if throw.height - pattern.period < least { return none }
+    throw.height -= pattern.period
   }
 
-  finish(rows, period)
+  finish(rows, pattern.period)
 }
 
 // A pattern for any number of boats, in which one of them is handed around all the arms.
@@ -45,8 +56,7 @@ fn relay(arms: [Arm], boats: Size) -> Pattern {
     }
   }
 
-  pattern = finish(rows, arms.size)
-  if boats > 1 { with_boats(pattern, boats) } else { pattern }
+  raised(finish(rows, arms.size), boats)
 }
 
 // Weaves in a newcomer, who makes throws of one height. The host's highest throw goes to the
