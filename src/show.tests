@@ -169,3 +169,116 @@ test "a new pattern gets one cheer, when it has been juggled right through" {
   show.juggle_text(b, "441")
   expect show.count_cheers(20) == 1
 }
+
+type Who = Int where 0 <= it < 4
+type Height = Int where 1 <= it <= 12
+
+type Step =
+  | come_or_go(Who)
+  | throw(Who, to: Who, height: Height)
+  | scoop(Who)
+  | float(Who)
+  | surprise(Who, is_agreed: Bool)
+  | join(Who, host: Who)
+  | agree(Who)
+  | stop(Who)
+  | wait(Height)
+
+fn Show.played(self, who: Int) -> Arm {
+  @arms().get(who) else fail Refused { reason: "there's no such player" }
+}
+
+fn Show.take_step(edit self, step: Step, edit rng: Rng) {
+  match step {
+    :come_or_go(who) => {
+      if @arms().get(who) is some(arm) { return @exit(arm) }
+      _ = @enter(Name.of("p{rng.below(99)}") else panic("a bad name"))
+    }
+    :throw(who, to, height) => @throw(@played(who), @played(to), height)
+    :scoop(who) => @scoop(@played(who))
+    :float(who) => @set_afloat(@played(who))
+    :surprise(who, is_agreed) => {
+      arm = @played(who)
+      @surprise(arm, edit rng)
+      if is_agreed {
+        for partner in @troupe(arm).filter(other => other != arm) { @agree(partner) }
+      }
+    }
+    :join(who, host) => @join(@played(who), @played(host))
+    :agree(who) => @agree(@played(who))
+    :stop(who) => @stop(@played(who))
+    :wait(beats) => {
+      for _ in 0..beats { @play_checked_beat() }
+    }
+  }
+}
+
+// An arm that has got into its pattern never has a boat to spare. The beat itself panics
+// if the sky refuses one of the acts' throws.
+fn Show.play_checked_beat(edit self) {
+  for act in @acts.filter(act => not act.is_connecting()) {
+    for arm in act.pattern.arms() { expect @sky.held_count(arm) <= 1 }
+  }
+
+  _ = @next_beat()
+  @check_acts()
+}
+
+fn Show.check_acts(self) {
+  for arm in all_arms {
+    expect @acts.count(act => act.has(arm)) <= Int(@names.has(arm))
+  }
+
+  for act in @acts {
+    expect @sky.boats_of(act.pattern.arms()) == act.pattern.boats()
+  }
+
+  for place in @sky.places {
+    if place is :held(arm) { expect @names.has(arm) }
+  }
+}
+
+// Takes the steps, and then checks that every act gets into its pattern and keeps it up.
+fn play_out(steps: [Step], edit rng: Rng) {
+  var show = troupe_of_three()
+  for step in steps {
+    show.take_step(step, edit rng) catch _ {}
+    show.check_acts()
+  }
+
+  for _ in 0..60 { show.play_checked_beat() }
+  expect not show.acts.any(act => act.is_connecting())
+}
+
+test "whatever the players do, each pattern has its boats and can be juggled" (
+  steps: List<Step>,
+  seed: u8,
+) {
+  var rng = random.new(seed)
+  play_out(steps, edit rng)
+}
+
+test "so it is in a long and busy day" {
+  var rng = random.new(each(0..5))
+  steps = List.filled_by(1500, _ => {
+    (who, other, height) = (rng.below(4), rng.below(4), 1 + rng.below(12))
+    choices: List<Step> = [
+      :come_or_go(who),
+      :come_or_go(3),
+      :throw(who, other, height),
+      :scoop(who),
+      :float(who),
+      :surprise(who, true),
+      :surprise(who, false),
+      :join(who, other),
+      :join(other, who),
+      :agree(who),
+      :stop(who),
+      :wait(1),
+      :wait(height),
+    ]
+    choices[rng.below(choices.size)]
+  })
+
+  play_out(steps, edit rng)
+}
