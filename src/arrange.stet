@@ -5,8 +5,18 @@
 import ./arm { Arm }
 import ./pattern { Pattern, Rows, Slot, Throw }
 
-// For rows that were only ever changed in those ways.
+// Makes a pattern of rows that were only changed in those ways, shortening `4 4` to `4`.
 pub fn finish(take rows: Rows, period: Size) -> Pattern {
+  whole = sound(rows, period)
+  shortest = whole.shortest_period(whole.arms())
+  if shortest == period { return whole }
+
+  var shorter = copy whole.rows
+  for _, edit row in shorter { row.truncate(shortest) }
+  sound(shorter, shortest)
+}
+
+fn sound(take rows: Rows, period: Size) -> Pattern {
   Pattern(rows, period) catch fault { panic("arranged a pattern with the fault {fault}") }
 }
 

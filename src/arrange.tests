@@ -6,6 +6,7 @@ const b = Arm { index: 1 }
 const c = Arm { index: 2 }
 
 expect text(with_boats(parse("3", a), 4)) == "4"
+expect text(with_boats(parse("42", a), 4)) == "4"
 expect text(with_boats(parse("531", a), 4)) == "5 3 4"
 expect text(with_boats(parse("534", a), 0)) == "0"
 expect text(with_boats(parse("A: 1B | B: 1A", a), 1)) == "A: 1B 0 | B: 0 1A"

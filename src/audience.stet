@@ -50,7 +50,7 @@ fn shapes(pattern: Pattern) -> List<Text> {
     linked = read_from(pattern, arm, 0, pattern.period).arms
     done.extend(linked)
 
-    period = shortest_period(pattern, linked)
+    period = pattern.shortest_period(linked)
     least = linked
         .flat_map(
           first => List.filled_by(period, beat => read_from(pattern, first, beat, period).throws)
@@ -80,17 +80,4 @@ fn read_from(pattern: Pattern, first: Arm, start: Int, period: Int) -> Reading {
   }
 
   Reading { arms, throws }
-}
-
-fn shortest_period(pattern: Pattern, arms: [Arm]) -> Int {
-  for period in 1..pattern.period {
-    repeats = arms.all(arm => {
-      row = pattern.rows[arm]
-      row[period..] + row[..period] == row
-    })
-
-    if repeats { return period }
-  }
-
-  pattern.period
 }

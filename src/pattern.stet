@@ -80,6 +80,15 @@ pub fn Pattern.arms(self) -> List<Arm> { @rows.keys().sorted() }
 // The throw that `arm` makes on `beat`, which may be in any repeat of the pattern.
 pub fn Pattern.throw_at(self, arm: Arm, beat: Int) -> Throw { @rows[arm][beat.floor_mod(@period)] }
 
+// The fewest beats after which these arms' rows repeat.
+pub fn Pattern.shortest_period(self, arms: [Arm]) -> Size {
+  for period in 1..@period {
+    if arms.all(arm => @rows[arm][period..] + @rows[arm][..period] == @rows[arm]) { return period }
+  }
+
+  @period
+}
+
 pub fn Pattern.total_height(self) -> Int {
   @rows.values().sum(row => row.sum(throw => throw.height))
 }
