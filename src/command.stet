@@ -43,6 +43,10 @@ pub const help = """
   look           who has what
   help           this list
   quit           go home
+
+  The chart has a row for each beat. `a 3B  |bc.d.....` is an arm throwing boat a to arm B with a
+  height of 3, while it's due to catch b, c and d in 1, 2 and 4 beats. A * marks a connecting
+  throw, a + a boat that's above the chart, and (2) an arm that's just holding two boats.
   """
 
 pub fn parse(line: Str) -> Command {

@@ -78,7 +78,7 @@ pub fn Harbor.end_beat(edit self, edit tx: Tx) {
 // A command that's refused has no effect, since a change that fails is dropped.
 pub fn Harbor.run(edit self, edit tx: Tx, id: Int, order: Command) {
   match order {
-    :play(name) => @play(id, name)
+    :play(name) => @play(edit tx, id, name)
     :move(move) => @make_move(id, move)
     :chart(setting) => {
       message = @guests.at_to_edit(id).view.set(setting)
@@ -95,10 +95,12 @@ pub fn Harbor.run(edit self, edit tx: Tx, id: Int, order: Command) {
   @spread_news(edit tx)
 }
 
-fn Harbor.play(edit self, id: Int, name: Name) {
+fn Harbor.play(edit self, edit tx: Tx, id: Int, name: Name) {
   if @guests.at(id).arm is some(arm) { fail Refused { reason: "you already have arm {arm}" } }
   arm = @show.enter(name)
   @guests.at_to_edit(id).arm = arm
+  @spread_news(edit tx)
+  @tell(edit tx, id, "Try `juggle 3`, `juggle 531` or `surprise`. An empty line pauses the chart.")
 }
 
 fn Harbor.make_move(edit self, id: Int, move: Move) {

@@ -19,7 +19,7 @@ fn receive(connection: Str) -> Text { send(connection, "") }
 test "each player gets an arm, which is free again when they go" with scenarios {
   with_server(() => {
     expect receive("ann").starts_with("The Kraken Juggles!")
-    expect send("ann", "play ann\n").starts_with("* ann takes arm A, with 3 boats.\n")
+    expect send("ann", "play ann\n").starts_with("* ann takes arm A, with 3 boats.\nTry `juggle 3`")
     expect send("ann", "play anne\n") == "Refused: you already have arm A.\n"
     expect send("bob", "play ANN\n").ends_with("Refused: that name is taken.\n")
     expect send("bob", "play bob\r\n").starts_with("* bob takes arm B, with 3 boats.\n")
