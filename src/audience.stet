@@ -1,6 +1,6 @@
 // The passengers, and the patterns that they've seen.
 import shared_state { Queue, Table, Visitor }
-import ./arm { Arm }
+import ./arm { Arm, arm_count }
 import ./pattern { Pattern }
 
 const usual_memory = 100_000
@@ -69,11 +69,19 @@ data Reading { arms: List<Arm>, throws: List<(Int, Int)> }
 // Reads the first arm's row from beat `start`, and then the row of each arm that's come up so far.
 fn read_from(pattern: Pattern, first: Arm, start: Int, period: Int) -> Reading {
   var arms: List<Arm> = [first], throws = List<(Int, Int)>(), next = 0
+  var positions: List<Int?> = List.filled(arm_count, none)
+  positions[first.index] = 0
   while next < arms.size {
+    row = pattern.rows[arms[next]]
     for beat in start..start + period {
-      throw = pattern.throw_at(arms[next], beat)
-      arms.push_unique(throw.to)
-      throws.push((throw.height, arms.find(throw.to) else panic("it was just added")))
+      throw = row[beat % row.size]
+      position = positions[throw.to.index] else arms.size
+      if position == arms.size {
+        arms.push(throw.to)
+        positions[throw.to.index] = position
+      }
+
+      throws.push((throw.height, position))
     }
 
     next += 1
