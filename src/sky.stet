@@ -66,7 +66,7 @@ pub fn Sky.throw(edit self, from: Arm, to: Arm, height: Int) -> Boat fails Throw
 
   // A throw is refused for these three reasons alone, and then nothing changes.
   claim fails
-    == ((old self).has_thrown(from)
+    == ((old @places).any(place => place is :flying(f) and f.from == from and f.left == f.height)
       or not (old @places).any(place => place is :held(arm) and arm == from)
       or (old @places).any(place => place is :flying(f) and f.to == to and f.left == height))
   claim if fails { @places == old @places }
@@ -89,7 +89,7 @@ pub fn Sky.advance(edit self) {
   claim every boat, before in old @places {
     match before {
       :flying(f) if f.left == 1 => @places[boat] == :held(f.to)
-      :flying(f) => @places[boat] is :flying(g) and g.to == f.to and g.left == f.left - 1
+      :flying(f) => @places[boat] == :flying(Flight { ..f, left: f.left - 1 })
       else => @places[boat] == before
     }
   }
