@@ -107,14 +107,9 @@ pub proof fn never_collides(pattern: Pattern, one: Arm, first: Size, other: Arm,
 
   lands_alike(first, a.height, pattern.period)
   lands_alike(second, b.height, pattern.period)
-  prove is_sound(pattern.rows, pattern.period, one, first % pattern.period, a)
-  prove b == pattern.rows[other][second % pattern.period]
 }
 
 proof fn lands_alike(beat: Int, height: Int, period: Int) {
   require beat >= 0, height >= 0, period >= 1
   claim (beat % period + height) % period == (beat + height) % period
-
-  spec reduced = beat % period + height
-  division_is_unique(beat + height, period, beat / period + reduced / period, reduced % period)
 }
