@@ -1,3 +1,85 @@
 # The Kraken Juggles
 
-A cooperative juggling toy: a TCP server that players reach with a plain line-by-line client.
+A cooperative juggling toy. Each player is one of the kraken's arms, and throws the harbor's
+rowboats to land on future beats. It's a TCP server, and any line-by-line client will do, such as
+`nc 127.0.0.1 7000` or telnet.
+
+    stet build
+    tmp/main --listen 127.0.0.1:7000 --beat 1s
+
+There are no passwords, and nothing is saved.
+
+## Playing
+
+Type `play ann`, and then `juggle 531`:
+
+    * New pattern for ann: 5 3 1
+    * Connecting throws: 3 3 3
+      A ann
+      a 3*  |..a......
+      b 3*  |.ab......
+      c 3*  |abc......
+      a 5   |bc..a....
+      b 3   |c.ba.....
+      c 1   |cba......
+    * \o/ \o/ \o/  The passengers cheer for ann: they've never seen 5 3 1!
+
+The chart has a row for each beat and a column for each arm. `a 5` is a throw of boat a with a
+height of 5, and `a 5B` would be one to arm B. After the bar come the arm's catches on the next nine
+beats, so each boat drifts left until it's caught. A `*` marks a connecting throw, a `+` a boat
+that's above the chart, and `(2)` an arm that's just holding two boats.
+
+| Type | To |
+|-|-|
+| `play ann` | take an arm, with three boats. Until then, you watch |
+| `throw 4 B`, `throw 4` | throw a boat to arm B or to yourself, to land in 4 beats |
+| `scoop`, `float` | lift a boat out of the water, or set down one that you're holding |
+| `juggle 441` | repeat a pattern |
+| `surprise` | have the kraken think of a pattern that the passengers haven't seen |
+| `join B` | be woven into arm B's pattern, along with your boats |
+| `juggle A: 3B 3 \| B: 3A 3` | propose a pattern to your partners, with a row for each arm |
+| `agree` | accept a partner's proposal, which begins once you all have |
+| `stop` | drop out of your pattern, and leave the others to carry on |
+| an empty line | pause the chart while you type, or start it again |
+| `chart A C`, `chart on`, `chart off` | chart some arms, all of them or none. Four fit in 80 columns |
+| `look`, `help`, `quit` | see who has what, list the commands, or go home |
+
+Patterns are written in siteswap, as jugglers write them. Each digit is one beat's height, a letter
+after it is the receiver, `0` is a rest, and a height over 9 goes in parentheses, as in `(12)`. Each
+row's heights are averaged, and the averages have to add up to the number of boats that the arms
+have. With three boats, try `3`, `423`, `51` and `55500`.
+
+## What's proved
+
+- No arm is ever due to catch two boats on the same beat.
+- There are always 234 boats, and each is held, flying or afloat.
+- The sky (src/sky.stet) refuses a throw just when it would collide, or the arm holds no boat, or it
+  has already thrown on this beat. A refusal moves no boat. Otherwise one boat flies to the given
+  arm, and each beat brings it one nearer until that arm holds it.
+- Rows make a pattern just when they're of one length, pass only among their own arms, and never
+  bring two boats down together or one on a rest. Then no two of the pattern's throws land together,
+  however long it's repeated.
+- A pattern is accepted just when its heights add up to its period times the number of boats that
+  its arms hold or are due to catch. That goes for the server's own patterns too.
+
+## What's only tested
+
+- That this sum is the number of boats that a pattern really takes, by juggling every small pattern.
+- That connecting throws lead into the pattern, and that a pattern still has its boats after any
+  join, departure or throw by hand. Every throw goes through the proved check as it's made. If the
+  check ever refused one of the server's own, the server would stop with a panic.
+- Reading commands and patterns, proposals, the chart, the cheers and surprises.
+- Connections: races between players, a guest who stops reading, and shutting down. test/run.stet
+  runs the built server with all 26 arms and 234 boats in one pattern, before 500 guests.
+
+## The code
+
+| In src/ | |
+|-|-|
+| sky, arm, fleet | where each boat is, and the names of arms and boats |
+| pattern, notation | what can repeat, and how it's written |
+| route, act | connecting throws, and a pattern in progress |
+| arrange, invent | altering a pattern, and making one up |
+| audience | which patterns count as new |
+| show, chart | the game, and its picture |
+| command, harbor, talk, main | the protocol, the shared state, a connection, and the beat |
