@@ -59,6 +59,11 @@ pub fn Act.has(self, arm: Arm) -> Bool { @pattern.rows.has(arm) }
 
 pub fn Act.is_connecting(self) -> Bool { @age < @route.length }
 
+// An arm that has thrown by hand waits out that beat of the route, so its throw isn't one of these.
+pub fn Act.has_connecting_throw(self, arm: Arm) -> Bool {
+  @has(arm) and @is_connecting() and @route.throws[arm][@age].height > 0
+}
+
 // Whether the last beat completed the pattern's first full period.
 pub fn Act.has_just_gone_round(self) -> Bool { @age == @route.length + @pattern.period }
 

@@ -33,7 +33,7 @@ fn hand(show: Show, arm: Arm) -> Text {
   for boat, place in show.sky.places {
     if place is :flying(flight) and place.is_just_thrown_by(arm) {
       receiver = if flight.to == arm { "" } else { "{flight.to}" }
-      mark = if show.is_connecting(arm) { "*" } else { "" }
+      mark = if show.has_connecting_throw(arm) { "*" } else { "" }
       return "{fleet.letter(boat)} {flight.height}{receiver}{mark}"
     }
   }

@@ -111,8 +111,8 @@ pub fn Show.set_afloat(edit self, arm: Arm) {
 
 fn Show.act_index(self, arm: Arm) -> Int? { @acts.find_where(act => act.has(arm)) }
 
-pub fn Show.is_connecting(self, arm: Arm) -> Bool {
-  @acts.any(act => act.has(arm) and act.is_connecting())
+pub fn Show.has_connecting_throw(self, arm: Arm) -> Bool {
+  @acts.any(act => act.has_connecting_throw(arm))
 }
 
 fn Show.names_in(self, pattern: Pattern) -> Text {

@@ -77,6 +77,16 @@ test "an arm connects from one pattern to the next, and repeats it until it stop
   expect show.stop(a) fails Refused { .. }
 }
 
+test "a throw by hand isn't marked as a connecting throw" {
+  var show = show_with(["ann"])
+  show.juggle_text(a, "3")
+  show.play_beats(6)
+  _ = show.take_news()
+  show.throw(a, a, 7)
+  expect show.take_news().last() == "Connecting throws, after 3 beats: 2 2"
+  expect show.watch(6) == "a 7, (1), (2), b 2*, c 2*, b 3"
+}
+
 test "a pattern takes in a boat that's thrown to it or scooped, and gives one up" {
   var show = show_with(["ann", "bob"])
   show.juggle_text(a, "3")
