@@ -26,6 +26,8 @@
   its way, since a pattern's future throws are planned again around it.
 - When a pattern gains or loses a boat or an arm, the server alters it to fit, without a vote. The
   server's own throws may be higher than 99.
+- Every wait before the connecting throws, or before a pattern that needs none, is announced. The
+  current beat counts as the first of the wait.
 - A pattern may have no boats. It's then all rests, until someone scoops one up.
 - A proposal is replaced by the next one. It lapses when an arm joins or leaves, or one of the
   pattern's boats is moved by hand.

@@ -82,10 +82,13 @@ pub fn Act.next_beat(edit self) { @age += 1 }
 
 // Says how the act gets into its pattern.
 pub fn Act.describe_route(self) -> Text {
+  if @route.length == 0 { return "No connecting throws are needed." }
   first = @route.throws.filter_map((_, row) => row.find_where(throw => throw.height > 0)).min()
-    else return "No connecting throws are needed."
+    else return "No connecting throws are needed. The pattern begins after {beats(@route.length)}."
   var rows = copy @route.throws
   for _, edit row in rows { row.remove_range(0, first) }
-  wait = if first == 0 { "" } else { ", after {first.with_noun("beat", "beats")}" }
+  wait = if first == 0 { "" } else { ", after {beats(first)}" }
   "Connecting throws{wait}: {notation.rows_text(rows)}"
 }
+
+fn beats(count: Int) -> Text { count.with_noun("beat", "beats") }

@@ -87,6 +87,25 @@ test "a throw by hand isn't marked as a connecting throw" {
   expect show.watch(6) == "a 7, (1), (2), b 2*, c 2*, b 3"
 }
 
+test "a pattern that the boats already suit begins at once" {
+  var show = show_with(["ann"])
+  show.juggle_text(a, "3")
+  show.play_beats(6)
+  show.juggle_text(a, "441")
+  expect show.take_news().last() == "No connecting throws are needed."
+  expect show.watch(3) == "a 4, b 4, c 1"
+}
+
+test "a wait is announced even if no connecting throws follow it" {
+  var show = show_with(["ann"])
+  for _ in 0..2 { show.set_afloat(a) }
+  show.throw(a, a, 99)
+  show.juggle_text(a, "1")
+  expect show.take_news().last()
+    == "No connecting throws are needed. The pattern begins after 99 beats."
+  expect show.watch(101) == "c 99{", ".repeat(99)}c 1, c 1"
+}
+
 test "a pattern takes in a boat that's thrown to it or scooped, and gives one up" {
   var show = show_with(["ann", "bob"])
   show.juggle_text(a, "3")
