@@ -1,3 +1,5 @@
+import ./spectator { Spectator }
+
 const a = Arm { index: 0 }
 const b = Arm { index: 1 }
 const c = Arm { index: 2 }
@@ -217,7 +219,7 @@ fn Show.played(self, who: Int) -> Arm {
   @arms().get(who) else fail Refused { reason: "there's no such player" }
 }
 
-fn Show.take_step(edit self, step: Step, edit rng: Rng) {
+fn Show.take_step(edit self, step: Step, edit spectator: Spectator, edit rng: Rng) {
   match step {
     :come_or_go(who) => {
       if @arms().get(who) is some(arm) { return @exit(arm) }
@@ -237,19 +239,20 @@ fn Show.take_step(edit self, step: Step, edit rng: Rng) {
     :agree(who) => @agree(@played(who))
     :stop(who) => @stop(@played(who))
     :wait(beats) => {
-      for _ in 0..beats { @play_checked_beat() }
+      for _ in 0..beats { @play_checked_beat(edit spectator) }
     }
   }
 }
 
 // An arm that has got into its pattern never has a boat to spare. The beat itself panics
 // if the sky refuses one of the acts' throws.
-fn Show.play_checked_beat(edit self) {
+fn Show.play_checked_beat(edit self, edit spectator: Spectator) {
   for act in @acts.filter(act => not act.is_connecting()) {
     for arm in act.pattern.arms() { expect @sky.held_count(arm) <= 1 }
   }
 
-  _ = @next_beat()
+  for line in @take_news() { spectator.hear(line) }
+  spectator.watch(@next_beat())
   @check_acts()
 }
 
@@ -269,17 +272,19 @@ fn Show.check_acts(self) {
 
 // Takes the steps, and then checks that every act gets into its pattern and keeps it up.
 fn play_out(steps: [Step], edit rng: Rng) {
-  var show = troupe_of_three()
-  for step in steps {
-    show.take_step(step, edit rng) catch _ {}
+  var show = Show {}, spectator = Spectator()
+  for name in ["ann", "bob", "cy"] { _ = show.enter(Name.of(name) else panic("a bad name")) }
+  show.juggle_text(a, "3")
+  for step in [Step.join(1, 0), :join(2, 1), :wait(5)] + steps {
+    show.take_step(step, edit spectator, edit rng) catch _ {}
     show.check_acts()
   }
 
-  for _ in 0..60 { show.play_checked_beat() }
+  for _ in 0..60 { show.play_checked_beat(edit spectator) }
   expect not show.acts.any(act => act.is_connecting())
 }
 
-test "whatever the players do, each pattern has its boats and can be juggled" (
+test "whatever the players do, each pattern has its boats and is juggled as announced" (
   steps: List<Step>,
   seed: u8,
 ) {
