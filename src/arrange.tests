@@ -1,5 +1,7 @@
+import random
 import ./arm { all_arms }
 import ./notation { parse, text }
+import ./samples
 
 const a = Arm { index: 0 }
 const b = Arm { index: 1 }
@@ -48,5 +50,27 @@ test "any changes leave a sound pattern with the right arms and boats" (changes:
     }
 
     expect pattern.arms() == arms.sorted()
+  }
+}
+
+test "so they do with any number of arms, and rows of any length" (seed: u32) {
+  var rng = random.new(seed), arms = copy all_arms
+  rng.shuffle(edit arms)
+  newcomer = arms.pop() else panic("there are arms")
+  arms.truncate(1 + rng.below(arms.size))
+  boats = rng.below([4, 235][rng.below(2)])
+  before = samples.draw(arms, boats, 1 + rng.below(notation.max_period), edit rng)
+
+  joined = with_arm(before, arms[0], newcomer, 1 + rng.below(234))
+  expect joined.arms() == (arms + [newcomer]).sorted()
+
+  leaver = arms[rng.below(arms.size)]
+  left = without_arm(joined, leaver)
+  expect left.arms() == joined.arms().filter(arm => arm != leaver)
+
+  for pattern in [before, left] {
+    count = rng.below([4, 235][rng.below(2)])
+    fitted = with_boats(pattern, count)
+    expect fitted.arms() == pattern.arms() and fitted.boats() == count
   }
 }

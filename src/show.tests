@@ -1,3 +1,4 @@
+import ./samples
 import ./spectator { Spectator }
 
 const a = Arm { index: 0 }
@@ -315,4 +316,56 @@ test "so it is in a long and busy day" {
   })
 
   play_out(steps, edit rng)
+}
+
+// Any move at all, with the server's highest throws and longest rows.
+fn Show.make_any_move(edit self, edit rng: Rng) {
+  (arm, other) = (@played(rng.below(@names.size)), @played(rng.below(@names.size)))
+  troupe = @troupe(arm)
+  match rng.below(16) {
+    0 if @names.size > 1 => @exit(arm)
+    0 | 1 => _ = @enter(Name.of("p{rng.below(999)}") else panic("a bad name"))
+    2 => @throw(arm, other, command.max_height)
+    3 | 4 => @throw(arm, other, 1 + rng.below(command.max_height))
+    5 | 6 => @scoop(arm)
+    7 => @set_afloat(arm)
+    8 => @stop(arm)
+    9..=12 => @join(arm, other)
+    13 => @surprise(arm, edit rng)
+    else => {
+      period = 1 + rng.below(notation.max_period)
+      @juggle(arm, samples.draw(troupe, @sky.boats_of(troupe), period, edit rng))
+    }
+  }
+
+  for partner in troupe {
+    @agree(partner) catch _ {}
+  }
+}
+
+test "so it is with up to 26 arms and all the boats" (seed: u32) {
+  set_time_limit(120s)
+  var show = Show {}, spectator = Spectator(), rng = random.new(seed)
+  (arms, boats_each) = [(1, 9), (3, 1), (8, 5), (26, 9)][rng.below(4)]
+  for index in 0..arms {
+    arm = show.enter(Name.of("q{index}") else panic("a bad name"))
+    for _ in starting_boats..boats_each { show.scoop(arm) }
+    for _ in boats_each..starting_boats { show.set_afloat(arm) }
+    if arm == a { show.juggle_text(a, "{boats_each}") } else { show.join(arm, a) }
+  }
+
+  for _ in 0..40 {
+    show.make_any_move(edit rng) catch _ {}
+    show.check_acts()
+    for _ in 0..[0, 0, 1, 1, 2, 30][rng.below(6)] { show.play_checked_beat(edit spectator) }
+  }
+
+  // At worst, every boat has to come down, and then one arm has to throw them all.
+  highest = show.sky.places.map(place => if place is :flying(f) { f.left } else { 0 }).max() else 0
+  for _ in 0..=highest + show.sky.boats_of(all_arms) {
+    if show.acts.any(act => act.is_connecting()) { show.play_checked_beat(edit spectator) }
+  }
+
+  expect not show.acts.any(act => act.is_connecting())
+  for _ in 0..2 * notation.max_period { show.play_checked_beat(edit spectator) }
 }
