@@ -1,3 +1,5 @@
+import ./samples
+
 // Juggles the rows for a while, taking a new boat whenever an arm has none to throw. Returns how
 // many boats that took, or none if two landed together or one wasn't thrown again.
 fn boats_by_juggling(rows: Rows, period: Int) -> Int? {
@@ -21,15 +23,7 @@ fn boats_by_juggling(rows: Rows, period: Int) -> Int? {
 
 test "every small pattern is judged, and its boats are counted, as juggling it would" {
   (arms, period, heights) = each((1, 1, 9), (1, 4, 7), (2, 2, 5), (3, 1, 5))
-  choices = heights * arms
-  for number in 0..choices.pow(arms * period) {
-    var rows = Rows(), rest = number
-    for index in 0..arms * period {
-      throw = Throw { height: rest % heights, to: Arm { index: rest % choices / heights } }
-      rows.get_or_insert(Arm { index: index / period }, []).push(throw)
-      rest /= choices
-    }
-
+  for rows in samples.all_rows(arms, period, heights) {
     boats = some(Pattern(rows, period).boats()) catch _ { none }
     expect boats == boats_by_juggling(rows, period)
   }

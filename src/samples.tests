@@ -1,4 +1,4 @@
-// Draws patterns for other modules' tests.
+// Makes patterns for other modules' tests.
 import random { Rng }
 import ./arm { Arm }
 import ./command { max_height }
@@ -28,4 +28,19 @@ pub fn draw(arms: [Arm], boats: Size, period: Size, edit rng: Rng) -> Pattern {
   }
 
   Pattern(rows, period) catch fault { panic("drew a pattern with the fault {fault}") }
+}
+
+// Every way to fill in these rows with heights below `heights`, whether or not it can repeat.
+pub fn all_rows(arms: Int, period: Int, heights: Int) -> List<Rows> {
+  choices = heights * arms
+  List.filled_by(choices.pow(arms * period), number => {
+    var rows = Rows(), rest = number
+    for index in 0..arms * period {
+      throw = Throw { height: rest % heights, to: Arm { index: rest % choices / heights } }
+      rows.get_or_insert(Arm { index: index / period }, []).push(throw)
+      rest /= choices
+    }
+
+    rows
+  })
 }

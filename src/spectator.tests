@@ -1,6 +1,10 @@
 // A spectator reads the announcements and the chart as a guest would, and expects the chart to show
-// just what was announced. It knows nothing else of the game, and reads the text for itself.
+// just what was announced, and a cheer for each pattern that's new. It knows nothing else of the
+// game, and reads the text for itself.
+import ./arm { Arm }
 import ./chart { Cell }
+import ./pattern { Throw }
+import ./plain_audience { PlainAudience }
 
 // A throw as it's written. The receiver is "" if it's the thrower.
 data Toss { height: Int, to: Text }
@@ -12,6 +16,7 @@ type Rows = Map<Text, List<Toss>>
 
 // What was announced for a troupe.
 data Promise {
+  cheer: Text,  // as in "ann & bob: they've never seen A: 3B | B: 3A!"
   pattern: Rows,
   wait: Int = 0,
   connecting: Rows = Rows(),
@@ -26,6 +31,8 @@ pub type Spectator {
   by_hand: Map<Text, Toss> = Map(),  // this beat's, by the arm's letter
   beat: Int = 0,
   landings: Map<(Text, Int), Text> = Map(),  // the boat that comes down to an arm on a beat
+  audience: PlainAudience = PlainAudience(),
+  cheers_owed: List<Text> = [],
 }
 
 pub fn Spectator.new() -> Spectator { Spectator {} }
@@ -64,11 +71,18 @@ pub fn Spectator.hear(edit self, line: Str) {
     troupe = names.split_text(" & ").map(name => copy @letters[name])
     for letter in troupe { @release(letter) }
     pattern = read_rows(throws else "", troupe)
-    @promises.push(Promise { pattern, starts: List.filled_by(pattern[troupe[0]].size, at => at) })
+    @promises.push(Promise {
+      cheer: "{names}: they've never seen{throws else ""}!",
+      pattern,
+      starts: List.filled_by(pattern[troupe[0]].size, at => at),
+    })
   } else if line.contains("onnecting throws") {
     edit promise = @promises[@promises.size - 1]
     if heading.contains("after") { promise.wait = beats_in(heading) }
     if throws is some(text) { promise.connecting = read_rows(text, promise.pattern.keys()) }
+  } else if line.cut_text("The passengers cheer for ").1 is some(cheer) {
+    expect @cheers_owed.first() == cheer
+    @cheers_owed.remove(0)
   } else if words[1] == "takes" {
     @letters[words[0]] = words[3][..1]
   } else if words[1] is "lets" | "stops" | "joins" {
@@ -82,6 +96,8 @@ pub fn Spectator.hear(edit self, line: Str) {
 
 // Reads one beat's row of the chart.
 pub fn Spectator.watch(edit self, row: [Cell]) {
+  expect @cheers_owed == []
+
   var seen = Map<Text, (Toss, Bool)>()
   for cell in row {
     letter = cell.title[..1]
@@ -100,7 +116,14 @@ pub fn Spectator.watch(edit self, row: [Cell]) {
     if not @promises.any(promise => promise.pattern.has(letter)) { expect hand == (rest, false) }
   }
 
-  for edit promise in @promises { promise.check(seen) }
+  for edit promise in @promises {
+    promise.check(seen)
+    has_gone_round = promise.age == promise.lead_in() + promise.pattern.values()[0].size
+    if has_gone_round and @audience.watch(with_arms(promise.pattern)) {
+      @cheers_owed.push(promise.cheer)
+    }
+  }
+
   for cell in row {
     @check_catches(cell.title[..1], cell.text.cut('|').1 else "")
   }
@@ -121,8 +144,27 @@ fn Spectator.note_landing(edit self, from: Str, toss: Toss, boat: Str) {
   expect @landings.put((to, @beat + toss.height), boat) is none
 }
 
+fn arm_named(letter: Str) -> Arm { Arm { index: Int(letter[0]) - 65 } }
+
+fn with_arms(rows: Rows) -> pattern.Rows {
+  Map.of_pairs(
+    rows.map(
+      (letter, row) => (
+        arm_named(letter),
+        row.map(toss => Throw {
+          height: toss.height,
+          to: arm_named(if toss.to == "" { letter } else { toss.to }),
+        }),
+      )
+    )
+  )
+}
+
+// The number of beats before the pattern itself.
+fn Promise.lead_in(self) -> Int { @wait + (@connecting.values().first()?.size else 0) }
+
 fn Promise.check(edit self, seen: Map<Text, (Toss, Bool)>) {
-  lead_in = @wait + (@connecting.values().first()?.size else 0)
+  lead_in = @lead_in()
   for letter, row in @pattern {
     if @age < @wait {
       expect seen[letter] == (rest, false)
