@@ -20,7 +20,7 @@ pub data WrongCount { used: Int, committed: Int }
 // This is the only way for a pattern to be accepted, whoever thought of it.
 pub fn Act.new(pattern: Pattern, sky: Sky) -> Act fails WrongCount {
   // The average height on a beat is exactly the number of boats that the arms hold or are due.
-  claim succeeds == (heights(pattern) == committed(pattern, sky) * pattern.period)
+  claim succeeds == (pattern.heights() == committed(pattern, sky) * pattern.period)
   claim if succeeds { identical(result.pattern, pattern) }
 
   arms = pattern.arms()
@@ -37,10 +37,6 @@ pub fn Act.new(pattern: Pattern, sky: Sky) -> Act fails WrongCount {
   }
 
   Act { pattern, route: route.find(sky, pattern) }
-}
-
-pub spec fn heights(pattern: Pattern) -> Int {
-  pattern.rows.values().sum(row => row.sum(throw => throw.height))
 }
 
 pub spec fn committed(pattern: Pattern, sky: Sky) -> Int {

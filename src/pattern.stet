@@ -1,6 +1,8 @@
 // Repeating patterns. Each arm has a row, which gives its throw on each beat of the period.
 import ./arm { Arm }
 
+part proofs/pattern, proofs/boats
+
 // A height of 0 is a rest, on which the arm neither catches nor throws.
 pub data Throw { height: Size, to: Arm }
 
@@ -78,7 +80,53 @@ fn check_throw(rows: Rows, period: Size, slot: Slot, throw: Throw) fails Fault {
 pub fn Pattern.arms(self) -> List<Arm> { @rows.keys().sorted() }
 
 // The throw that `arm` makes on `beat`, which may be in any repeat of the pattern.
-pub fn Pattern.throw_at(self, arm: Arm, beat: Int) -> Throw { @rows[arm][beat.floor_mod(@period)] }
+pub fn Pattern.throw_at(self, arm: Arm, beat: Int) -> Throw {
+  claim result == @throw_on(arm, beat)
+
+  @rows[arm][beat.floor_mod(@period)]
+}
+
+// The same, for any arm and beat at all, as if the pattern had always been running.
+pub spec fn Pattern.throw_on(self, arm: Arm, beat: Int) -> Throw {
+  opaque
+  if @rows.has(arm) { @rows[arm][beat.floor_mod(@period)] } else { Throw { height: 0, to: arm } }
+}
+
+// An arm's turn to throw, in any repeat of the pattern.
+pub spec data Turn { arm: Arm, beat: Int }
+
+pub spec fn Pattern.lands(self, turn: Turn, arm: Arm, beat: Int) -> Bool {
+  throw = @throw_on(turn.arm, turn.beat)
+  @rows.has(turn.arm) and throw.to == arm and turn.beat + throw.height == beat
+}
+
+// Whether the boat that `arm` catches on `beat` was thrown before `now`.
+pub spec fn Pattern.is_in_air(self, now: Int, arm: Arm, beat: Int) -> Bool {
+  opaque
+  any turn: Turn { turn.beat < now and @lands(turn, arm, beat) }
+}
+
+pub spec fn Pattern.heights(self) -> Int {
+  @rows.values().sum(row => row.sum(throw => throw.height))
+}
+
+// The beats from `now` until one of a slot's throws lands.
+pub spec fn Pattern.next_landing(self, slot: Slot, now: Int) -> Int {
+  (slot.beat + @throw_on(slot.arm, slot.beat).height - now).floor_mod(@period)
+}
+
+// The number of a slot's throws that were made before `now`, and land then or later.
+pub spec fn Pattern.boats_up_from(self, slot: Slot, now: Int) -> Int {
+  -(@next_landing(slot, now) - @throw_on(slot.arm, slot.beat).height).floor_div(@period)
+}
+
+pub spec fn Pattern.has_slot(self, slot: Slot) -> Bool {
+  @rows.has(slot.arm) and 0 <= slot.beat < @period
+}
+
+pub spec fn Pattern.is_each_slot(self, slots: [Slot]) -> Bool {
+  slots.all_distinct(slot => slot) and every slot: Slot { slots.has(slot) == @has_slot(slot) }
+}
 
 // The fewest beats after which these arms' rows repeat.
 pub fn Pattern.shortest_period(self, arms: [Arm]) -> Size {
@@ -95,7 +143,12 @@ pub fn Pattern.total_height(self) -> Int {
 
 // In each period, a boat that's in use spends just that many beats in the air. So the heights add
 // up to the period times the number of boats.
-pub fn Pattern.boats(self) -> Int { @total_height() / @period }
+pub fn Pattern.boats(self) -> Int {
+  claim result * @period == @heights()
+
+  proof heights_divide(self)
+  @total_height() / @period
+}
 
 // However long a pattern is repeated, no two of its boats come down to one arm on one beat.
 pub proof fn never_collides(pattern: Pattern, one: Arm, first: Size, other: Arm, second: Size) {
