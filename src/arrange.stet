@@ -3,7 +3,7 @@
 // Two changes keep a pattern sound: raising or lowering a throw by the period, which adds or
 // removes a boat, and having two throws trade the places where they land.
 import ./arm { Arm }
-import ./pattern { Pattern, Rows, Slot, Throw }
+import ./pattern { Pattern, Rows, Throw }
 
 // Makes a pattern of rows that were only changed in those ways, shortening `4 4` to `4`.
 pub fn finish(take rows: Rows, period: Size) -> Pattern {
@@ -20,10 +20,6 @@ fn sound(take rows: Rows, period: Size) -> Pattern {
   Pattern(rows, period) catch fault { panic("arranged a pattern with the fault {fault}") }
 }
 
-fn slots(pattern: Pattern) -> List<Slot> {
-  pattern.arms().flat_map(arm => List.filled_by(pattern.period, beat => Slot { arm, beat }))
-}
-
 // Raises the lowest throws, or lowers the highest, until the pattern uses this many boats. If its
 // throws are too low to spare a boat, it's replaced by a relay.
 pub fn with_boats(pattern: Pattern, boats: Size) -> Pattern {
@@ -32,7 +28,7 @@ pub fn with_boats(pattern: Pattern, boats: Size) -> Pattern {
 }
 
 fn raised(pattern: Pattern, boats: Size) -> Pattern {
-  all_slots = slots(pattern)
+  all_slots = pattern.slots()
   var rows = copy pattern.rows
   for _ in pattern.boats()..boats {
     lowest = all_slots.min_by(slot => rows[slot.arm][slot.beat].height) else panic("no throws")
@@ -43,7 +39,7 @@ fn raised(pattern: Pattern, boats: Size) -> Pattern {
 }
 
 fn lowered(pattern: Pattern, boats: Size) -> Pattern? {
-  all_slots = slots(pattern)
+  all_slots = pattern.slots()
   var rows = copy pattern.rows
   for _ in boats..pattern.boats() {
     highest = all_slots.max_by(slot => rows[slot.arm][slot.beat].height) else panic("no throws")
@@ -94,7 +90,7 @@ pub fn without_arm(pattern: Pattern, leaver: Arm) -> Pattern {
   period = pattern.period
   var rows = copy pattern.rows
   rows.swap_remove(leaver)
-  for slot in slots(pattern) {
+  for slot in pattern.slots() {
     if slot.arm == leaver { continue }
     edit throw = rows[slot.arm][slot.beat]
     var detour = 0

@@ -11,6 +11,11 @@ pub type Rows = Map<Arm, List<Throw>>
 // A beat of one arm's row, counting from 0.
 pub data Slot { arm: Arm, beat: Int }
 
+// An arm has a boat to throw, this many beats from now.
+pub data Catch { beat: Int, arm: Arm }
+
+pub fn Catch.shifted(self, beats: Int) -> Catch { Catch { beat: @beat + beats, arm: @arm } }
+
 pub type Fault =
   | empty
   | uneven_rows
@@ -77,7 +82,23 @@ fn check_throw(rows: Rows, period: Size, slot: Slot, throw: Throw) fails Fault {
 }
 
 // In alphabetical order.
-pub fn Pattern.arms(self) -> List<Arm> { @rows.keys().sorted() }
+pub fn Pattern.arms(self) -> List<Arm> {
+  claim result.all_distinct(arm => arm)
+  claim every arm: Arm { result.has(arm) == @rows.has(arm) }
+
+  @rows.keys().sorted()
+}
+
+// Row by row, in alphabetical order.
+pub fn Pattern.slots(self) -> List<Slot> {
+  claim @is_each_slot(result)
+
+  arms = @arms()
+  slots = arms.flat_map(arm => List.filled_by(@period, beat => Slot { arm, beat }))
+  proof grid_is_complete(arms, @period)
+  prove slots == grid(arms, @period)
+  slots
+}
 
 // The throw that `arm` makes on `beat`, which may be in any repeat of the pattern.
 pub fn Pattern.throw_at(self, arm: Arm, beat: Int) -> Throw {
@@ -110,16 +131,6 @@ pub spec fn Pattern.heights(self) -> Int {
   @rows.values().sum(row => row.sum(throw => throw.height))
 }
 
-// The beats from `now` until one of a slot's throws lands.
-pub spec fn Pattern.next_landing(self, slot: Slot, now: Int) -> Int {
-  (slot.beat + @throw_on(slot.arm, slot.beat).height - now).floor_mod(@period)
-}
-
-// The number of a slot's throws that were made before `now`, and land then or later.
-pub spec fn Pattern.boats_up_from(self, slot: Slot, now: Int) -> Int {
-  -(@next_landing(slot, now) - @throw_on(slot.arm, slot.beat).height).floor_div(@period)
-}
-
 pub spec fn Pattern.has_slot(self, slot: Slot) -> Bool {
   @rows.has(slot.arm) and 0 <= slot.beat < @period
 }
@@ -148,6 +159,64 @@ pub fn Pattern.boats(self) -> Int {
 
   proof heights_divide(self)
   @total_height() / @period
+}
+
+// The catches that would be coming at `phase`, if the pattern had always been running.
+pub fn Pattern.catches_at(self, phase: Int) -> List<Catch> {
+  claim result.all_distinct(each => each)
+  claim every each: Catch { result.has(each) == @awaits(phase, each) }
+
+  // So the number of boats that a pattern really keeps up is its average height.
+  claim result.size * @period == @heights()
+
+  slots = @slots()
+  var catches = List<Catch>()
+  for done, slot in slots {
+    invariant catches.size == slots[..done].sum(each => @boats_up_from(each, phase))
+    invariant catches.all_distinct(each => each)
+    invariant every each: Catch {
+      catches.has(each) == any from in slots[..done] { @sends(from, phase, each) }
+    }
+
+    more = @catches_from(slot, phase)
+    prove every each in more { not catches.has(each) } by {
+      prove every from in slots[..done] { not @sends(from, phase, each) } by {
+        sent_once(self, from, slot, phase, each)
+      }
+    }
+
+    catches.append(more)
+  }
+
+  proof boats_add_up(self, slots, phase)
+  prove every each: Catch { catches.has(each) == @awaits(phase, each) } by {
+    awaited_is_sent(self, slots, phase, each)
+  }
+
+  catches
+}
+
+pub spec fn Pattern.awaits(self, phase: Int, each: Catch) -> Bool {
+  each.beat >= 0 and @is_in_air(phase, each.arm, phase + each.beat)
+}
+
+// One slot's share of those catches, which are a period apart.
+fn Pattern.catches_from(self, slot: Slot, phase: Int) -> List<Catch> {
+  claim result.size == @boats_up_from(slot, phase) and result.all_distinct(each => each)
+  claim every each: Catch { result.has(each) == @sends(slot, phase, each) }
+
+  throw = @throw_at(slot.arm, slot.beat)
+  first = (slot.beat + throw.height - phase).floor_mod(@period)
+  count = -(first - throw.height).floor_div(@period)
+  catches = List.filled_by(count, repeat => Catch { beat: first + repeat * @period, arm: throw.to })
+  prove every each: Catch { catches.has(each) == @sends(slot, phase, each) } by {
+    spec repeat = each.beat.floor_div(@period)
+    in_series(first, throw.height, @period, each.beat)
+    if @sends(slot, phase, each) { prove catches[repeat] == each }
+    if catches.find(each) is some(at) { mod_is(each.beat, @period, at, first) }
+  }
+
+  catches
 }
 
 // However long a pattern is repeated, no two of its boats come down to one arm on one beat.

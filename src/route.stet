@@ -1,14 +1,11 @@
 // Works out the connecting throws that take some arms from wherever their boats are into a pattern.
 import ./arm { Arm }
-import ./pattern { Pattern, Rows, Throw }
+import ./pattern { Catch, Pattern, Rows, Throw }
 import ./sky { Sky }
 
 // Each arm makes the `length` throws in its row, starting on this beat, where a 0 is a wait. Then
 // the pattern carries on from its beat number `phase`.
 pub data Route { throws: Rows, length: Size, phase: Size }
-
-// An arm has a boat to throw, this many beats from now.
-data Catch { beat: Int, arm: Arm }
 
 // Returns a shortest route in which no boat is thrown twice.
 //
@@ -20,7 +17,7 @@ pub fn find(sky: Sky, pattern: Pattern) -> Route {
 
   arms = pattern.arms()
   coming = coming_catches(sky, arms)
-  wanted = List.filled_by(pattern.period, phase => Set.of(wanted_catches(pattern, phase)))
+  wanted = List.filled_by(pattern.period, phase => Set.of(pattern.catches_at(phase)))
   busy = arms.filter(arm => sky.has_thrown(arm))
   var length = 0
   loop {
@@ -40,31 +37,12 @@ pub fn find(sky: Sky, pattern: Pattern) -> Route {
   }
 }
 
-fn Catch.shifted(self, beats: Int) -> Catch { Catch { beat: @beat + beats, arm: @arm } }
-
 fn coming_catches(sky: Sky, arms: [Arm]) -> List<Catch> {
   sky.places.filter_map(place => match place {
     :held(arm) if arms.has(arm) => Catch { beat: 0, arm }
     :flying(flight) if arms.has(flight.to) => Catch { beat: flight.left, arm: flight.to }
     else => none
   })
-}
-
-// The catches that would be coming at `phase`, if the pattern had always been running.
-fn wanted_catches(pattern: Pattern, phase: Int) -> List<Catch> {
-  var catches = List<Catch>()
-  for arm in pattern.arms() {
-    for ago in 1..=pattern.period {
-      throw = pattern.throw_at(arm, phase - ago)
-      var beat = throw.height - ago
-      while beat >= 0 {
-        catches.push(Catch { beat, arm: throw.to })
-        beat -= pattern.period
-      }
-    }
-  }
-
-  catches
 }
 
 // Throws each early boat to a gap. An arm makes its throws on the route's last beats, which keeps
