@@ -31,6 +31,35 @@ pub fn Place.keeper(self) -> Arm? {
   }
 }
 
+// Whether the boat is this many beats from the arm. One that the arm holds is 0 beats away.
+pub spec fn Place.is_away(self, arm: Arm, beats: Int) -> Bool {
+  match self {
+    :afloat => false
+    :held(holder) => holder == arm and beats == 0
+    :flying(flight) => flight.to == arm and flight.left == beats
+  }
+}
+
+pub spec fn Place.is_nearer(self, arm: Arm, beats: Int) -> Bool {
+  match self {
+    :afloat => false
+    :held(holder) => holder == arm and 0 < beats
+    :flying(flight) => flight.to == arm and flight.left < beats
+  }
+}
+
+pub spec fn boats_at(places: [Place], arm: Arm, beats: Int) -> Int {
+  places.count(place => place.is_away(arm, beats))
+}
+
+pub spec fn boats_before(places: [Place], arm: Arm, beats: Int) -> Int {
+  places.count(place => place.is_nearer(arm, beats))
+}
+
+pub spec fn just_threw(places: [Place], arm: Arm) -> Bool {
+  any place in places { place is :flying(f) and f.from == arm and f.left == f.height }
+}
+
 pub type Sky { pub readonly places: List<Place> = List.filled(fleet_size, Place.afloat) }
   // Every boat is in just one place.
   claim @places.size == fleet_size

@@ -172,3 +172,16 @@ proof fn comes_from(pattern: Pattern, from: Slot, arm: Arm, beat: Int) {
   mod_of_sum(beat, -throw.height, pattern.period)
   mod_of_sum(from.beat + throw.height, -throw.height, pattern.period)
 }
+
+// A boat that's in the air comes down to one of the pattern's arms, and no throw is endless.
+pub proof fn in_air_is_near(pattern: Pattern, now: Int, arm: Arm, beat: Int) {
+  claim if pattern.is_in_air(now, arm, beat) { pattern.rows.has(arm) and beat - now < 1 << 56 }
+
+  prove every turn: Turn {
+    if turn.beat < now and pattern.lands(turn, arm, beat) {
+      pattern.rows.has(arm) and beat - now < 1 << 56
+    }
+  } by {
+    stays_inside(pattern, turn.arm, turn.beat)
+  }
+}
