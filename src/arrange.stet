@@ -7,6 +7,8 @@ import ./pattern { Pattern, Rows, Throw }
 
 // Makes a pattern of rows that were only changed in those ways, shortening `4 4` to `4`.
 pub fn finish(take rows: Rows, period: Size) -> Pattern {
+  claim every arm: Arm { result.rows.has(arm) == (old rows).has(arm) }
+
   whole = sound(rows, period)
   shortest = whole.shortest_period(whole.arms())
   if shortest == period { return whole }
@@ -23,6 +25,8 @@ fn sound(take rows: Rows, period: Size) -> Pattern {
 // Raises the lowest throws, or lowers the highest, until the pattern uses this many boats. If its
 // throws are too low to spare a boat, it's replaced by a relay.
 pub fn with_boats(pattern: Pattern, boats: Size) -> Pattern {
+  claim every arm: Arm { result.rows.has(arm) == pattern.rows.has(arm) }
+
   if boats >= pattern.boats() { return raised(pattern, boats) }
   lowered(pattern, boats) else relay(pattern.arms(), boats)
 }
@@ -54,8 +58,12 @@ fn lowered(pattern: Pattern, boats: Size) -> Pattern? {
 
 // A pattern for any number of boats, in which one of them is handed around all the arms.
 fn relay(arms: [Arm], boats: Size) -> Pattern {
+  claim every arm: Arm { result.rows.has(arm) == arms.has(arm) }
+
   var rows = Rows()
   for index, arm in arms {
+    invariant every each: Arm { rows.has(each) == arms[..index].has(each) }
+
     rows[arm] = List.filled(arms.size, Throw { height: 0, to: arm })
     if boats > 0 {
       rows[arm][index] = Throw { height: 1, to: arms[(index + 1) % arms.size] }
@@ -69,6 +77,9 @@ fn relay(arms: [Arm], boats: Size) -> Pattern {
 // newcomer, who sends a boat on to where that one used to land.
 pub fn with_arm(pattern: Pattern, host: Arm, newcomer: Arm, height: Size) -> Pattern {
   require pattern.rows.has(host), not pattern.rows.has(newcomer), height >= 1
+  claim every arm: Arm {
+    result.rows.has(arm) == (pattern.rows.has(arm) or arm == newcomer)
+  }
 
   period = pattern.period
   var rows = copy pattern.rows
@@ -86,6 +97,9 @@ pub fn with_arm(pattern: Pattern, host: Arm, newcomer: Arm, height: Size) -> Pat
 // nearest height that lands on the same beat of the pattern.
 pub fn without_arm(pattern: Pattern, leaver: Arm) -> Pattern {
   require pattern.rows.has(leaver), pattern.rows.size >= 2
+  claim every arm: Arm {
+    result.rows.has(arm) == (pattern.rows.has(arm) and arm != leaver)
+  }
 
   period = pattern.period
   var rows = copy pattern.rows

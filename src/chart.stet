@@ -6,9 +6,11 @@
 // Here ann throws boat a to arm B with a height of 3, and catches b, c and d on the next three
 // beats. From row to row, each boat drifts left toward the arm that will catch it. A * marks a
 // connecting throw.
+import ./act { Act }
 import ./arm { Arm }
+import ./command { Name }
 import ./fleet
-import ./show { Show }
+import ./sky { Sky }
 
 const beats_ahead = 9
 const throw_width = 6
@@ -19,36 +21,36 @@ const rows_per_heading = 20
 pub data Cell { arm: Arm, title: Text, text: Text, is_active: Bool }
 
 // Call this once the beat's throws have been made.
-pub fn cells(show: Show) -> List<Cell> {
-  show.arms().map(arm => Cell {
+pub fn cells(sky: Sky, names: Map<Arm, Name>, acts: [Act]) -> List<Cell> {
+  names.keys().sorted().map(arm => Cell {
     arm,
-    title: "{arm} {show.name(arm)}",
-    text: "{hand(show, arm).pad_end(throw_width)}|{incoming(show, arm)}",
-    is_active: show.sky.places.any(place => place is :flying(f) and (f.from == arm or f.to == arm)),
+    title: "{arm} {names[arm]}",
+    text: "{hand(sky, acts, arm).pad_end(throw_width)}|{incoming(sky, arm)}",
+    is_active: sky.places.any(place => place is :flying(f) and (f.from == arm or f.to == arm)),
   })
 }
 
 // What the arm threw on this beat, or else how many boats it's holding.
-fn hand(show: Show, arm: Arm) -> Text {
-  for boat, place in show.sky.places {
+fn hand(sky: Sky, acts: [Act], arm: Arm) -> Text {
+  for boat, place in sky.places {
     if place is :flying(flight) and place.is_just_thrown_by(arm) {
       receiver = if flight.to == arm { "" } else { "{flight.to}" }
-      mark = if show.has_connecting_throw(arm) { "*" } else { "" }
+      mark = if acts.any(act => act.has_connecting_throw(arm)) { "*" } else { "" }
       return "{fleet.letter(boat)} {flight.height}{receiver}{mark}"
     }
   }
 
-  held = show.sky.held_count(arm)
+  held = sky.held_count(arm)
   if held == 0 { "" } else { "({held})" }
 }
 
-fn incoming(show: Show, arm: Arm) -> Text {
+fn incoming(sky: Sky, arm: Arm) -> Text {
   var text = ""
   for beats in 1..=beats_ahead {
-    text.add(if show.sky.due(arm, beats) is some(boat) { fleet.letter(boat) } else { "." })
+    text.add(if sky.due(arm, beats) is some(boat) { fleet.letter(boat) } else { "." })
   }
 
-  if show.sky.places.any(place => place is :flying(f) and f.to == arm and f.left > beats_ahead) {
+  if sky.places.any(place => place is :flying(f) and f.to == arm and f.left > beats_ahead) {
     text.add("+")
   }
 

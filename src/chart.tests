@@ -1,3 +1,5 @@
+import ./show { Show }
+
 const a = Arm { index: 0 }
 const b = Arm { index: 1 }
 

@@ -1,6 +1,6 @@
 // Works out the connecting throws that take some arms from wherever their boats are into a pattern.
 import ./arm { Arm }
-import ./pattern { Catch, Pattern, Rows, Throw, Turn, in_air_is_near }
+import ./pattern { Catch, Pattern, Rows, Throw, Turn, in_air_is_near, stays_inside }
 import ./sky { Place, Sky, boats_at, boats_before, just_threw }
 
 part proofs/fill, proofs/find
@@ -259,6 +259,29 @@ fn written(arms: [Arm], length: Size, turns: [Catch], gaps: [Catch]) -> Rows {
 }
 
 // The throw that `arm` makes when `beat` beats of the route have gone by.
-pub fn Route.throw_at(self, pattern: Pattern, arm: Arm, beat: Int) -> Throw {
+pub fn Route.throw_at(self, pattern: Pattern, arm: Arm, beat: Size) -> Throw {
+  proved require @leads_into(pattern), pattern.rows.has(arm)
+  claim result == @throw_on(pattern, arm, beat)
+  claim result.height == 0 or pattern.rows.has(result.to)
+
+  proof stays_among(self, pattern, arm, beat)
   if beat < @length { @throws[arm][beat] } else { pattern.throw_at(arm, @phase + beat - @length) }
+}
+
+spec fn Route.throw_on(self, pattern: Pattern, arm: Arm, beat: Int) -> Throw {
+  if beat < @length {
+    toss(@throws, Turn { arm, beat })
+  } else {
+    pattern.throw_on(arm, @phase + beat - @length)
+  }
+}
+
+proof fn stays_among(route: Route, pattern: Pattern, arm: Arm, beat: Int) {
+  require route.leads_into(pattern), pattern.rows.has(arm)
+
+  spec throw = route.throw_on(pattern, arm, beat)
+  claim throw.height == 0 or pattern.rows.has(throw.to)
+
+  stays_inside(pattern, arm, route.phase + beat - route.length)
+  in_air_is_near(pattern, route.phase, throw.to, route.phase + (beat + throw.height - route.length))
 }

@@ -1,7 +1,7 @@
 // The game: who has which arm, and what they may do with it.
 import random { Rng }
 import shared_state { Visitor }
-import ./act { Act, Proposal }
+import ./act { Act, Proposal, are_apart, are_undisturbed, perform_all }
 import ./arrange
 import ./arm { Arm, all_arms }
 import ./audience { Audience }
@@ -11,7 +11,7 @@ import ./fleet
 import ./invent
 import ./notation
 import ./pattern { Pattern }
-import ./sky { Sky }
+import ./sky { Sky, leaves_alone }
 
 const starting_boats = 3
 
@@ -24,10 +24,18 @@ pub data Refused { reason: Text }
 pub type Show {
   pub readonly sky: Sky = Sky(),
   pub readonly names: Map<Arm, Name> = Map(),
-  acts: List<Act> = [],  // No arm is in more than one.
+  acts: List<Act> = [],
   audience: Audience = Audience(),
   news: List<Text> = [],
 }
+  // No arm is in two patterns, and each arm that's in one has a player.
+  claim are_apart(@acts)
+  claim every act in @acts {
+    every arm, _ in act.pattern.rows { @names.has(arm) }
+  }
+
+  // A pattern has exactly its boats for as long as it runs.
+  claim every act in @acts { act.suits(@sky.places) }
 
 pub fn Show.new() -> Show { Show {} }
 
@@ -55,9 +63,25 @@ pub fn Show.enter(edit self, name: Name) -> Arm {
   arm = all_arms.first_where(each => not @names.has(each))
     else fail Refused { reason: "every arm is taken, but you can watch" }
   @names[arm] = name
-  for _ in @sky.boats_of([arm])..starting_boats { _ = @sky.scoop(arm) else break }
+  spec before = @sky.places
+  stock(edit @sky, arm)
+  proof are_undisturbed(@acts, before, @sky.places)
   @news.push("{name} takes arm {arm}, with {boats(@sky.boats_of([arm]))}.")
   arm
+}
+
+fn stock(edit sky: Sky, arm: Arm) {
+  claim every other: Arm {
+    other == arm or leaves_alone(old sky.places, sky.places, other)
+  }
+
+  for _ in sky.boats_of([arm])..starting_boats {
+    invariant every other: Arm {
+      other == arm or leaves_alone(old sky.places, sky.places, other)
+    }
+
+    _ = sky.scoop(arm) else break
+  }
 }
 
 pub fn Show.exit(edit self, arm: Arm) {
@@ -69,14 +93,22 @@ pub fn Show.exit(edit self, arm: Arm) {
 
 // An arm that has no player still catches what's due to it, and sets it down on the water.
 fn Show.empty_idle_arms(edit self) {
+  spec before = @sky.places
   for arm in all_arms {
+    invariant every played, _ in @names { leaves_alone(before, @sky.places, played) }
+
     if @names.has(arm) { continue }
-    while @sky.set_afloat(arm) is not none {}
+    while @sky.set_afloat(arm) is not none {
+      invariant every played, _ in @names { leaves_alone(before, @sky.places, played) }
+    }
   }
+
+  proof are_undisturbed(@acts, before, @sky.places)
 }
 
 pub fn Show.throw(edit self, from: Arm, to: Arm, height: Int) {
   @check_played(to)
+  spec before = @sky.places
   boat = @sky.throw(from, to, height) catch e {
     fail Refused {
       reason: match e {
@@ -87,10 +119,12 @@ pub fn Show.throw(edit self, from: Arm, to: Arm, height: Int) {
     }
   }
 
+  upset = take_upset(edit @acts, [from, to])
+  proof are_undisturbed(@acts, before, @sky.places)
   way = if to == from { "straight up" } else { "to {@name(to)}" }
   due = height.with_noun("beat", "beats")
   @news.push("{@name(from)} throws {fleet.name(boat)} {way}, to land in {due}.")
-  @recover([from, to])
+  @recover(upset)
 }
 
 pub fn Show.scoop(edit self, arm: Arm) {
@@ -98,22 +132,24 @@ pub fn Show.scoop(edit self, arm: Arm) {
     fail Refused { reason: "an arm with {scoop_quota} boats leaves the rest for the others" }
   }
 
+  spec before = @sky.places
   boat = @sky.scoop(arm) else fail Refused { reason: "no boat is afloat" }
+  upset = take_upset(edit @acts, [arm])
+  proof are_undisturbed(@acts, before, @sky.places)
   @news.push("{@name(arm)} scoops up {fleet.name(boat)}.")
-  @recover([arm])
+  @recover(upset)
 }
 
 pub fn Show.set_afloat(edit self, arm: Arm) {
+  spec before = @sky.places
   boat = @sky.set_afloat(arm) else fail Refused { reason: "you aren't holding a boat" }
+  upset = take_upset(edit @acts, [arm])
+  proof are_undisturbed(@acts, before, @sky.places)
   @news.push("{@name(arm)} sets {fleet.name(boat)} afloat.")
-  @recover([arm])
+  @recover(upset)
 }
 
 fn Show.act_index(self, arm: Arm) -> Int? { @acts.find_where(act => act.has(arm)) }
-
-pub fn Show.has_connecting_throw(self, arm: Arm) -> Bool {
-  @acts.any(act => act.has_connecting_throw(arm))
-}
 
 fn Show.names_in(self, pattern: Pattern) -> Text {
   pattern.arms().map(arm => @name(arm)).join(" & ")
@@ -191,6 +227,8 @@ pub fn Show.stop(edit self, arm: Arm) {
 
 // Takes an arm out of its pattern, if it's in one. The others carry on with the boats they have.
 fn Show.withdraw(edit self, arm: Arm) {
+  claim every act in @acts { not act.has(arm) }
+
   index = @act_index(arm) else return
   pattern = @acts.remove(index).pattern
   if pattern.rows.size > 1 { @begin_fitted(arrange.without_arm(pattern, arm)) }
@@ -198,6 +236,14 @@ fn Show.withdraw(edit self, arm: Arm) {
 
 // The act takes the place of any that its arms were in.
 fn Show.begin(edit self, take act: Act) {
+  require every arm, _ in act.pattern.rows { @names.has(arm) }
+  proved require act.suits(@sky.places)
+  claim every arm: Arm {
+    if @acts.any(each => each.has(arm)) {
+      (old act).has(arm) or (old @acts).any(each => each.has(arm))
+    }
+  }
+
   @news.push("New pattern for {@names_in(act.pattern)}: {notation.text(act.pattern)}")
   @news.push(act.describe_route())
   @acts.retain(other => not other.pattern.rows.any((arm, _) => act.has(arm)))
@@ -210,18 +256,30 @@ fn Show.begin_fitted(edit self, pattern: Pattern) {
   @begin(Act(fitted, @sky) catch _ { panic("a fitted pattern uses the boats that it's given") })
 }
 
-// Call this whenever a boat of these arms is moved by hand, since their plans no longer hold.
-fn Show.recover(edit self, arms: [Arm]) {
-  for act in @acts.filter(act => arms.any(arm => act.has(arm))) { @begin_fitted(act.pattern) }
+// Takes out the acts of arms whose boats were moved by hand, since their plans no longer hold.
+fn take_upset(edit acts: List<Act>, arms: [Arm]) -> List<Act> {
+  proved require are_apart(acts)
+  claim are_apart(acts)
+  claim every act in acts {
+    (any was in old acts { identical(was, act) }) and every arm in arms { not act.has(arm) }
+  }
+
+  upset = acts.filter(act => arms.any(arm => act.has(arm)))
+  acts.retain(act => not arms.any(arm => act.has(arm)))
+  upset
+}
+
+fn Show.recover(edit self, upset: [Act]) {
+  for act in upset { @begin_fitted(act.pattern) }
 }
 
 // Ends the beat, and returns its row of the chart.
 pub fn Show.next_beat(edit self) -> List<chart.Cell> {
-  for act in @acts { act.perform(edit @sky) }
-  row = chart.cells(self)
+  perform_all(@acts, edit @sky)
+  row = chart.cells(@sky, @names, @acts)
   @sky.advance()
-  @empty_idle_arms()
   for edit act in @acts { act.next_beat() }
+  @empty_idle_arms()
   for act in @acts.filter(act => act.has_just_gone_round()) { @seek_applause(act.pattern) }
   row
 }

@@ -60,6 +60,17 @@ pub spec fn just_threw(places: [Place], arm: Arm) -> Bool {
   any place in places { place is :flying(f) and f.from == arm and f.left == f.height }
 }
 
+pub spec fn Place.involves(self, arm: Arm) -> Bool {
+  self == :held(arm) or (self is :flying(flight) and (flight.from == arm or flight.to == arm))
+}
+
+// No boat was moved to or from this arm.
+pub spec fn leaves_alone(before: [Place], after: [Place], arm: Arm) -> Bool {
+  before.size == after.size and every boat, place in before {
+    after[boat] == place or not (place.involves(arm) or after[boat].involves(arm))
+  }
+}
+
 pub type Sky { pub readonly places: List<Place> = List.filled(fleet_size, Place.afloat) }
   // Every boat is in just one place.
   claim @places.size == fleet_size
@@ -123,7 +134,17 @@ pub fn Sky.advance(edit self) {
     }
   }
 
+  claim @places == a_beat_on(old @places)
+
   @places = @places.map(place => place.a_beat_later())
+}
+
+pub spec fn a_beat_on(places: [Place]) -> List<Place> {
+  places.map(place => match place {
+    :flying(f) if f.left == 1 => Place.held(f.to)
+    :flying(f) => :flying(Flight { ..f, left: f.left - 1 })
+    else => place
+  })
 }
 
 fn Place.a_beat_later(self) -> Place {
