@@ -5,6 +5,8 @@ import ./pattern { Pattern, Throw }
 import ./route { Route }
 import ./sky { Place, Sky, a_beat_on, leaves_alone }
 
+part proofs/act
+
 pub type Act {
   pub readonly pattern: Pattern,
   route: Route,
@@ -59,7 +61,18 @@ pub spec fn is_committed(place: Place, pattern: Pattern) -> Bool {
 }
 
 // Whether the act can carry on from here.
-pub spec fn Act.suits(self, places: [Place]) -> Bool { uses_its_boats(@pattern, places) }
+pub spec fn Act.suits(self, places: [Place]) -> Bool {
+  uses_its_boats(@pattern, places) and @is_on_course(@age, places)
+}
+
+spec fn Act.is_on_course(self, age: Int, places: [Place]) -> Bool {
+  every arm, _ in @pattern.rows { @route.is_on_course(@pattern, age, places, arm) }
+}
+
+// Whether the act has made this beat's throws, so that it will suit the next beat.
+pub spec fn Act.is_done(self, places: [Place]) -> Bool {
+  uses_its_boats(@pattern, places) and @is_on_course(@age + 1, a_beat_on(places))
+}
 
 pub spec fn Act.is_left_alone(self, before: [Place], after: [Place]) -> Bool {
   every arm, _ in @pattern.rows { leaves_alone(before, after, arm) }
@@ -89,42 +102,79 @@ pub fn Act.has_just_gone_round(self) -> Bool { @age == @route.length + @pattern.
 // Makes this beat's throws.
 pub fn perform_all(acts: [Act], edit sky: Sky) {
   proved require are_apart(acts), every act in acts { act.suits(sky.places) }
-  claim every act in acts { act.suits(a_beat_on(sky.places)) }
 
-  for act in acts {
-    invariant every each in acts { each.suits(sky.places) }
+  // The sky never refuses one of them.
+  claim never panics
+  claim every act in acts { act.is_done(sky.places) }
+
+  for index, act in acts {
+    invariant every at, each in acts {
+      if at < index { each.is_done(sky.places) } else { each.suits(sky.places) }
+    }
 
     spec before = sky.places
     act.perform(edit sky)
     proof are_undisturbed(acts, before, sky.places)
   }
-
-  prove every act in acts { act.suits(a_beat_on(sky.places)) } by {
-    keeps_its_boats(act.pattern, sky.places)
-  }
 }
 
 fn Act.perform(self, edit sky: Sky) {
-  claim committed(@pattern, sky.places) == committed(@pattern, old sky.places)
+  proved require @suits(sky.places)
+  claim never panics
+  claim @is_done(sky.places)
   claim every arm: Arm {
     @pattern.rows.has(arm) or leaves_alone(old sky.places, sky.places, arm)
   }
 
-  for arm in @pattern.arms() {
+  arms = @pattern.arms()
+  for index, arm in arms {
+    invariant @route.has_made(@pattern, @age, arms[..index], old sky.places, sky.places)
     invariant committed(@pattern, sky.places) == committed(@pattern, old sky.places)
     invariant every other: Arm {
       @pattern.rows.has(other) or leaves_alone(old sky.places, sky.places, other)
     }
 
+    spec done = arms[..index]
+    spec places = sky.places
+    prove arms[..index + 1] == done + [arm]
     throw = @route.throw_at(@pattern, arm, @age)
-    if throw.height == 0 { continue }
-    _ = sky.throw(arm, throw.to, throw.height) catch e {
+    if throw.height == 0 {
+      proof route.after_rest(@route, @pattern, @age, done, old sky.places, places, arm)
+      continue
+    }
+
+    proof route.can_throw(@route, @pattern, @age, done, old sky, places, arm)
+    _boat = sky.throw(arm, throw.to, throw.height) catch e {
       panic("an act is planned again whenever its boats are disturbed, but got {e}")
+    }
+
+    proof route.after_throw(@route, @pattern, @age, done, old sky.places, places, arm, _boat)
+  }
+
+  prove @is_on_course(@age + 1, a_beat_on(sky.places)) by {
+    prove every arm, _ in @pattern.rows {
+      @route.is_on_course(@pattern, @age + 1, a_beat_on(sky.places), arm)
+    } by {
+      route.stays_on_course(@route, @pattern, @age, arms, old sky, sky.places, arm)
     }
   }
 }
 
-pub fn Act.next_beat(edit self) { @age += 1 }
+// Moves the boats and the acts on to the next beat.
+pub fn advance_all(edit acts: List<Act>, edit sky: Sky) {
+  proved require every act in acts { act.is_done(sky.places) }
+  claim acts.size == old acts.size
+  claim every index, act in acts {
+    identical(act.pattern, (old acts)[index].pattern) and act.suits(sky.places)
+  }
+
+  prove every act in acts { uses_its_boats(act.pattern, a_beat_on(sky.places)) } by {
+    keeps_its_boats(act.pattern, sky.places)
+  }
+
+  sky.advance()
+  for edit act in acts { act.age += 1 }
+}
 
 // Says how the act gets into its pattern.
 pub fn Act.describe_route(self) -> Text {
@@ -138,25 +188,3 @@ pub fn Act.describe_route(self) -> Text {
 }
 
 fn beats(count: Int) -> Text { count.with_noun("beat", "beats") }
-
-// An act isn't upset when other arms' boats are moved.
-proof fn is_undisturbed(act: Act, before: [Place], after: [Place]) {
-  require before.size == after.size, act.is_left_alone(before, after)
-  claim committed(act.pattern, after) == committed(act.pattern, before)
-
-  prove after.map(place => is_committed(place, act.pattern))
-    == before.map(place => is_committed(place, act.pattern))
-}
-
-pub proof fn are_undisturbed(acts: [Act], before: [Place], after: [Place]) {
-  require before.size == after.size
-  claim every act in acts {
-    if act.is_left_alone(before, after) and act.suits(before) { act.suits(after) }
-  } by {
-    is_undisturbed(act, before, after)
-  }
-}
-
-proof fn keeps_its_boats(pattern: Pattern, places: [Place]) {
-  claim committed(pattern, a_beat_on(places)) == committed(pattern, places)
-}

@@ -1,9 +1,15 @@
 // Works out the connecting throws that take some arms from wherever their boats are into a pattern.
 import ./arm { Arm }
-import ./pattern { Catch, Pattern, Rows, Throw, Turn, in_air_is_near, stays_inside }
-import ./sky { Place, Sky, boats_at, boats_before, just_threw }
+import ./pattern {
+  Catch, Pattern, Rows, Throw, Turn, catches_when_it_throws, in_air_is_near, in_air_next,
+  is_not_yet_in_air, land_apart, stays_inside,
+}
+import ./sky {
+  Flight, Place, Sky, a_beat_on, boats_at, boats_before, just_threw, leaves_alone,
+  counts_are_left_alone, one_a_beat, one_beat_more, one_beat_nearer,
+}
 
-part proofs/fill, proofs/find
+part proofs/fill, proofs/find, proofs/beat
 
 // Each arm makes the `length` throws in its row, starting on this beat, where a 0 is a wait. Then
 // the pattern carries on from its beat number `phase`.
@@ -268,20 +274,10 @@ pub fn Route.throw_at(self, pattern: Pattern, arm: Arm, beat: Size) -> Throw {
   if beat < @length { @throws[arm][beat] } else { pattern.throw_at(arm, @phase + beat - @length) }
 }
 
-spec fn Route.throw_on(self, pattern: Pattern, arm: Arm, beat: Int) -> Throw {
+pub spec fn Route.throw_on(self, pattern: Pattern, arm: Arm, beat: Int) -> Throw {
   if beat < @length {
     toss(@throws, Turn { arm, beat })
   } else {
     pattern.throw_on(arm, @phase + beat - @length)
   }
-}
-
-proof fn stays_among(route: Route, pattern: Pattern, arm: Arm, beat: Int) {
-  require route.leads_into(pattern), pattern.rows.has(arm)
-
-  spec throw = route.throw_on(pattern, arm, beat)
-  claim throw.height == 0 or pattern.rows.has(throw.to)
-
-  stays_inside(pattern, arm, route.phase + beat - route.length)
-  in_air_is_near(pattern, route.phase, throw.to, route.phase + (beat + throw.height - route.length))
 }

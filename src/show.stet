@@ -1,7 +1,7 @@
 // The game: who has which arm, and what they may do with it.
 import random { Rng }
 import shared_state { Visitor }
-import ./act { Act, Proposal, are_apart, are_undisturbed, perform_all }
+import ./act { Act, Proposal, advance_all, are_apart, are_undisturbed, perform_all }
 import ./arrange
 import ./arm { Arm, all_arms }
 import ./audience { Audience }
@@ -34,7 +34,7 @@ pub type Show {
     every arm, _ in act.pattern.rows { @names.has(arm) }
   }
 
-  // A pattern has exactly its boats for as long as it runs.
+  // A pattern has exactly its boats for as long as it runs, and they're where its throws need them.
   claim every act in @acts { act.suits(@sky.places) }
 
 pub fn Show.new() -> Show { Show {} }
@@ -277,8 +277,7 @@ fn Show.recover(edit self, upset: [Act]) {
 pub fn Show.next_beat(edit self) -> List<chart.Cell> {
   perform_all(@acts, edit @sky)
   row = chart.cells(@sky, @names, @acts)
-  @sky.advance()
-  for edit act in @acts { act.next_beat() }
+  advance_all(edit @acts, edit @sky)
   @empty_idle_arms()
   for act in @acts.filter(act => act.has_just_gone_round()) { @seek_applause(act.pattern) }
   row

@@ -3,6 +3,8 @@
 // On each beat, an arm first catches the boat that's due, if any, and may then throw one.
 import ./arm { Arm }
 
+part proofs/sky
+
 pub const fleet_size = 234
 
 pub type Boat = Int where 0 <= it < fleet_size

@@ -185,3 +185,22 @@ pub proof fn in_air_is_near(pattern: Pattern, now: Int, arm: Arm, beat: Int) {
     stays_inside(pattern, turn.arm, turn.beat)
   }
 }
+
+pub proof fn is_not_yet_in_air(pattern: Pattern, from: Arm, now: Int) {
+  require pattern.rows.has(from)
+
+  spec throw = pattern.throw_on(from, now)
+  claim not pattern.is_in_air(now, throw.to, now + throw.height)
+
+  prove every turn: Turn {
+    if pattern.lands(turn, throw.to, now + throw.height) { turn.beat == now }
+  } by {
+    land_apart(pattern, from, now, turn.arm, turn.beat)
+  }
+}
+
+pub proof fn in_air_next(pattern: Pattern, now: Int, arm: Arm, beat: Int) {
+  claim pattern.is_in_air(now + 1, arm, beat)
+    == (pattern.is_in_air(now, arm, beat)
+      or any from, _ in pattern.rows { pattern.lands(Turn { arm: from, beat: now }, arm, beat) })
+}
