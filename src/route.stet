@@ -5,7 +5,7 @@ import ./pattern {
   is_not_yet_in_air, land_apart, stays_inside,
 }
 import ./sky {
-  Flight, Place, Sky, a_beat_on, boats_at, boats_before, just_threw, leaves_alone,
+  Flight, Place, Sky, a_beat_on, boats_at, boats_before, just_threw, leaves_alone, longest_flight,
   counts_are_left_alone, one_a_beat, one_beat_more, one_beat_nearer,
 }
 
@@ -73,45 +73,62 @@ pub fn find(sky: Sky, pattern: Pattern) -> Route {
   claim result.leads_into(pattern)
   claim every arm, _ in pattern.rows { result.is_on_course(pattern, 0, sky.places, arm) }
 
+  // At worst, the highest boat has to come down, and one arm has to throw them all.
+  claim terminates
+  claim result.length <= longest_flight(sky.places) + sky.boats_of(pattern.arms()) + 1
+
   arms = pattern.arms()
   coming = coming_catches(sky, arms)
   wanted = List.filled_by(pattern.period, phase => wanted_at(pattern, phase))
   busy = arms.filter(arm => sky.has_thrown(arm))
+  spec limit = longest_flight(sky.places) + coming.size + 1
   var length = 0
   loop {
-    invariant length >= 0
+    invariant 0 <= length <= limit
+    decreases limit - length
 
     early = coming.filter(each => each.beat < length)
     late = late_catches(coming, length)
-    has_time = arms.all(arm => early.count(each => each.arm == arm) + Int(busy.has(arm)) <= length)
-
-    // Two boats in one hand would count as the same catch.
-    if has_time and Set.of(late).size == late.size {
-      if wanted.find_where(catches => late.all(each => catches.has(each))) is some(phase) {
-        gaps = gaps_in(wanted[phase], late, length)
-        spec filled = gaps
-        prove wanted[phase].size == coming.size
-        proof count_splits(
-          coming,
-          _ => true,
-          each => each.beat < length,
-          each => each.beat >= length,
-        )
-        route = Route { throws: fill(arms, length, early, gaps), length, phase }
-        prove every each: Catch { wanted[phase].has(each) == pattern.awaits(phase, each) }
-        prove are_gaps(filled, route, pattern, late)
-        proof gaps_lead_in(route, pattern, late, filled)
-        prove every arm in arms { route.is_on_course(pattern, 0, sky.places, arm) } by {
-          prove busy.has(arm) == just_threw(sky.places, arm)
-          sets_out(route, pattern, sky.places, arms, filled, arm)
-        }
-
-        return route
+    proof all_come_down(sky.places, arms, length)
+    if has_time(arms, busy, early, length) and phase_for(late, wanted) is some(phase) {
+      gaps = gaps_in(wanted[phase], late, length)
+      spec filled = gaps
+      prove wanted[phase].size == coming.size
+      proof count_splits(coming, _ => true, each => each.beat < length, each => each.beat >= length)
+      route = Route { throws: fill(arms, length, early, gaps), length, phase }
+      prove every each: Catch { wanted[phase].has(each) == pattern.awaits(phase, each) }
+      prove are_gaps(filled, route, pattern, late)
+      proof gaps_lead_in(route, pattern, late, filled)
+      prove every arm in arms { route.is_on_course(pattern, 0, sky.places, arm) } by {
+        prove busy.has(arm) == just_threw(sky.places, arm)
+        sets_out(route, pattern, sky.places, arms, filled, arm)
       }
+
+      return route
     }
 
     length += 1
   }
+}
+
+// An arm that's busy has already thrown on this beat.
+fn has_time(arms: [Arm], busy: [Arm], early: [Catch], length: Size) -> Bool {
+  arms.all(arm => early.count(each => each.arm == arm) + Int(busy.has(arm)) <= length)
+}
+
+// The first phase that wants all the late catches.
+fn phase_for(late: [Catch], wanted: [Set<Catch>]) -> Int? {
+  claim if result is some(phase) {
+    0 <= phase < wanted.size
+      and late.all_distinct(each => each)
+      and every each in late { wanted[phase].has(each) }
+  }
+
+  claim if late.size == 0 and wanted.size > 0 { result is not none }
+
+  // Two boats in one hand would count as the same catch.
+  if Set.of(late).size != late.size { return none }
+  try wanted.find_where(catches => late.all(each => catches.has(each)))
 }
 
 fn coming_catches(sky: Sky, arms: [Arm]) -> List<Catch> {

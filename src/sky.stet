@@ -58,6 +58,15 @@ pub spec fn boats_before(places: [Place], arm: Arm, beats: Int) -> Int {
   places.count(place => place.is_nearer(arm, beats))
 }
 
+pub spec fn longest_flight(places: [Place]) -> Int {
+  claim result >= 0 and every place in places {
+    if place is :flying(f) { f.left <= result }
+  }
+
+  last = places.last() else return 0
+  max(longest_flight(places[..places.size - 1]), if last is :flying(f) { f.left } else { 0 })
+}
+
 pub spec fn just_threw(places: [Place], arm: Arm) -> Bool {
   any place in places { place is :flying(f) and f.from == arm and f.left == f.height }
 }

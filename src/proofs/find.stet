@@ -158,3 +158,12 @@ proof fn sets_out(
     late_are_thrown_for(route, pattern, late, gaps, arm, turn.beat)
   }
 }
+
+proof fn all_come_down(places: [Place], arms: [Arm], length: Int) {
+  spec coming = catches_of(places, arms)
+  spec early = coming.filter(each => each.beat < length)
+  claim every arm in arms { early.count(each => each.arm == arm) <= coming.size }
+  claim if length > longest_flight(places) { coming.count(each => each.beat >= length) == 0 }
+
+  prove every each in coming { each.beat <= longest_flight(places) }
+}
