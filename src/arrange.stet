@@ -3,19 +3,40 @@
 // Two changes keep a pattern sound: raising or lowering a throw by the period, which adds or
 // removes a boat, and having two throws trade the places where they land.
 import ./arm { Arm }
-import ./pattern { Pattern, Rows, Throw }
+import ./pattern { Pattern, Rows, Slot, Throw, can_be_shortened, can_repeat, heights_in }
+
+part proofs/arrange
 
 // Makes a pattern of rows that were only changed in those ways, shortening `4 4` to `4`.
 pub fn finish(take rows: Rows, period: Size) -> Pattern {
   claim every arm: Arm { result.rows.has(arm) == (old rows).has(arm) }
+  claim result.heights() * period == heights_in(old rows) * result.period
 
   whole = sound(rows, period)
   shortest = whole.shortest_period(whole.arms())
   if shortest == period { return whole }
 
-  var shorter = copy whole.rows
-  for _, edit row in shorter { row.truncate(shortest) }
+  shorter = cut_short(whole.rows, shortest)
+  proof can_be_shortened(whole, shorter, shortest)
   sound(shorter, shortest)
+}
+
+fn cut_short(rows: Rows, period: Size) -> Rows {
+  claim result.keys() == rows.keys()
+  claim every arm, row in result { row == rows[arm][..period] }
+
+  arms = rows.keys()
+  var shorter = Rows()
+  for done, arm in arms {
+    invariant shorter.keys() == arms[..done]
+    invariant every each, row in shorter {
+      rows.has(each) and period <= rows[each].size and row == rows[each][..period]
+    }
+
+    shorter[arm] = copy rows[arm][..period]
+  }
+
+  shorter
 }
 
 fn sound(take rows: Rows, period: Size) -> Pattern {
@@ -26,31 +47,60 @@ fn sound(take rows: Rows, period: Size) -> Pattern {
 // throws are too low to spare a boat, it's replaced by a relay.
 pub fn with_boats(pattern: Pattern, boats: Size) -> Pattern {
   claim every arm: Arm { result.rows.has(arm) == pattern.rows.has(arm) }
+  claim result.heights() == boats * result.period
+  claim before sound(rows, period) { can_repeat(rows, period) }
 
   if boats >= pattern.boats() { return raised(pattern, boats) }
   lowered(pattern, boats) else relay(pattern.arms(), boats)
 }
 
 fn raised(pattern: Pattern, boats: Size) -> Pattern {
+  proved require pattern.heights() <= boats * pattern.period
+  claim every arm: Arm { result.rows.has(arm) == pattern.rows.has(arm) }
+  claim result.heights() == boats * result.period
+
   all_slots = pattern.slots()
   var rows = copy pattern.rows
-  for _ in pattern.boats()..boats {
+  for count in pattern.boats()..boats {
+    invariant every arm: Arm { rows.has(arm) == pattern.rows.has(arm) }
+    invariant can_repeat(rows, pattern.period) and heights_in(rows) == count * pattern.period
+
+    spec before = rows
     lowest = all_slots.min_by(slot => rows[slot.arm][slot.beat].height) else panic("no throws")
     rows[lowest.arm][lowest.beat].height += pattern.period
+    proof a_period_apart(before, rows, pattern.period, lowest, rows[lowest.arm][lowest.beat].height)
   }
 
   finish(rows, pattern.period)
 }
 
 fn lowered(pattern: Pattern, boats: Size) -> Pattern? {
+  proved require pattern.heights() >= boats * pattern.period
+  claim if result is some(fitted) {
+    fitted.heights() == boats * fitted.period
+      and every arm: Arm { fitted.rows.has(arm) == pattern.rows.has(arm) }
+  }
+
   all_slots = pattern.slots()
   var rows = copy pattern.rows
-  for _ in boats..pattern.boats() {
+  for count in boats..pattern.boats() {
+    invariant every arm: Arm { rows.has(arm) == pattern.rows.has(arm) }
+    invariant can_repeat(rows, pattern.period)
+    invariant heights_in(rows) == pattern.heights() - (count - boats) * pattern.period
+
+    spec before = rows
     highest = all_slots.max_by(slot => rows[slot.arm][slot.beat].height) else panic("no throws")
     edit throw = rows[highest.arm][highest.beat]
     least = if throw.to == highest.arm { 0 } else { 1 }
     if throw.height - pattern.period < least { return none }
     throw.height -= pattern.period
+    proof a_period_apart(
+      before,
+      rows,
+      pattern.period,
+      highest,
+      rows[highest.arm][highest.beat].height,
+    )
   }
 
   finish(rows, pattern.period)
@@ -58,18 +108,27 @@ fn lowered(pattern: Pattern, boats: Size) -> Pattern? {
 
 // A pattern for any number of boats, in which one of them is handed around all the arms.
 fn relay(arms: [Arm], boats: Size) -> Pattern {
+  proved require arms.size >= 1, arms.all_distinct(arm => arm)
   claim every arm: Arm { result.rows.has(arm) == arms.has(arm) }
+  claim result.heights() == boats * result.period
 
   var rows = Rows()
   for index, arm in arms {
     invariant every each: Arm { rows.has(each) == arms[..index].has(each) }
+    invariant every at in 0..index { is_relay_row(rows[arms[at]], arms, at, boats > 0) }
+    invariant heights_in(rows) == if boats > 0 { index } else { 0 }
 
-    rows[arm] = List.filled(arms.size, Throw { height: 0, to: arm })
+    var row = List.filled(arms.size, Throw { height: 0, to: arm })
     if boats > 0 {
-      rows[arm][index] = Throw { height: 1, to: arms[(index + 1) % arms.size] }
+      row[index] = Throw { height: 1, to: arms[(index + 1) % arms.size] }
     }
+
+    prove row.sum(throw => throw.height) == Int(boats > 0)
+    prove is_relay_row(row, arms, index, boats > 0) and not rows.has(arm)
+    rows[arm] = row
   }
 
+  proof relay_repeats(rows, arms, boats > 0)
   raised(finish(rows, arms.size), boats)
 }
 

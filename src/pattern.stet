@@ -1,7 +1,7 @@
 // Repeating patterns. Each arm has a row, which gives its throw on each beat of the period.
 import ./arm { Arm }
 
-part proofs/pattern, proofs/boats
+part proofs/pattern, proofs/boats, proofs/shorten
 
 // A height of 0 is a rest, on which the arm neither catches nor throws.
 pub data Throw { height: Size, to: Arm }
@@ -127,8 +127,10 @@ pub spec fn Pattern.is_in_air(self, now: Int, arm: Arm, beat: Int) -> Bool {
   any turn: Turn { turn.beat < now and @lands(turn, arm, beat) }
 }
 
-pub spec fn Pattern.heights(self) -> Int {
-  @rows.values().sum(row => row.sum(throw => throw.height))
+pub spec fn Pattern.heights(self) -> Int { heights_in(@rows) }
+
+pub spec fn heights_in(rows: Rows) -> Int {
+  rows.values().sum(row => row.sum(throw => throw.height))
 }
 
 pub spec fn Pattern.has_slot(self, slot: Slot) -> Bool {
@@ -141,6 +143,9 @@ pub spec fn Pattern.is_each_slot(self, slots: [Slot]) -> Bool {
 
 // The fewest beats after which these arms' rows repeat.
 pub fn Pattern.shortest_period(self, arms: [Arm]) -> Size {
+  claim 1 <= result <= @period
+  claim result == @period or every arm in arms { @repeats_after(arm, result) }
+
   for period in 1..@period {
     if arms.all(arm => @rows[arm][period..] + @rows[arm][..period] == @rows[arm]) { return period }
   }

@@ -252,6 +252,8 @@ fn Show.begin(edit self, take act: Act) {
 
 // Begins a pattern of the server's own, altered to use the boats that its arms have now.
 fn Show.begin_fitted(edit self, pattern: Pattern) {
+  claim Act.new never failed
+
   fitted = arrange.with_boats(pattern, @sky.boats_of(pattern.arms()))
   @begin(Act(fitted, @sky) catch _ { panic("a fitted pattern uses the boats that it's given") })
 }

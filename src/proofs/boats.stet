@@ -51,8 +51,7 @@ proof fn slots_have_all_heights(pattern: Pattern, slots: [Slot]) {
     grid(arms, pattern.period),
     slot => pattern.throw_on(slot.arm, slot.beat).height,
   )
-  prove arms.map(arm => row_height(pattern.rows, arm))
-    == pattern.rows.values().map(row => row.sum(throw => throw.height))
+  height_by_arm(pattern.rows)
 }
 
 // The beats from `now` until one of a slot's throws lands.
