@@ -3,9 +3,12 @@
 // Two changes keep a pattern sound: raising or lowering a throw by the period, which adds or
 // removes a boat, and having two throws trade the places where they land.
 import ./arm { Arm }
-import ./pattern { Pattern, Rows, Slot, Throw, can_be_shortened, can_repeat, heights_in }
+import ./pattern {
+  Pattern, Rows, Slot, Throw, can_be_shortened, can_repeat, heights_in, is_sound, mod_of_sum,
+  repeats, slots_land_apart, stays_inside,
+}
 
-part proofs/arrange
+part proofs/arrange, proofs/weave
 
 // Makes a pattern of rows that were only changed in those ways, shortening `4 4` to `4`.
 pub fn finish(take rows: Rows, period: Size) -> Pattern {
@@ -140,43 +143,89 @@ pub fn with_arm(pattern: Pattern, host: Arm, newcomer: Arm, height: Size) -> Pat
     result.rows.has(arm) == (pattern.rows.has(arm) or arm == newcomer)
   }
 
+  claim before sound(rows, period) { can_repeat(rows, period) }
+
   period = pattern.period
   var rows = copy pattern.rows
   rows[newcomer] = List.filled(period, Throw { height, to: newcomer })
+  proof with_steady_row(pattern.rows, rows, period, newcomer, height)
   beat = rows[host].find_max_by(throw => throw.height) else panic("a row is never empty")
-  if rows[host][beat].height == 0 { rows[host][beat].height = period }
+  if rows[host][beat].height == 0 {
+    spec resting = rows
+    rows[host][beat].height = period
+    proof a_period_apart(resting, rows, period, Slot { arm: host, beat }, period)
+  }
 
+  spec apart = rows
   given = rows[host][beat]
+  onward = (beat + given.height - height).floor_mod(period)
   rows[host][beat].to = newcomer
-  rows[newcomer][(beat + given.height - height).floor_mod(period)].to = given.to
+  rows[newcomer][onward].to = given.to
+  proof mod_of_sum(beat + given.height - height, height, period)
+  proof traded(apart, rows, period, Slot { arm: host, beat }, Slot { arm: newcomer, beat: onward })
   finish(rows, period)
 }
 
-// Closes the gap that an arm leaves. A throw to it goes to the arm that got the boat next, at the
-// nearest height that lands on the same beat of the pattern.
+// Closes the gap that an arm leaves.
 pub fn without_arm(pattern: Pattern, leaver: Arm) -> Pattern {
   require pattern.rows.has(leaver), pattern.rows.size >= 2
   claim every arm: Arm {
     result.rows.has(arm) == (pattern.rows.has(arm) and arm != leaver)
   }
 
-  period = pattern.period
-  var rows = copy pattern.rows
-  rows.swap_remove(leaver)
-  for slot in pattern.slots() {
-    if slot.arm == leaver { continue }
-    edit throw = rows[slot.arm][slot.beat]
-    var detour = 0
-    while throw.to == leaver {
-      next = pattern.throw_at(leaver, slot.beat + throw.height + detour)
-      throw.to = next.to
-      detour += next.height
+  claim before sound(rows, period) { can_repeat(rows, period) }
+
+  arms = pattern.rows.keys()
+  var rows = Rows()
+  for done, arm in arms {
+    invariant every each: Arm {
+      rows.has(each) == (arms[..done].has(each) and each != leaver)
     }
 
-    extra = detour % period
-    is_lower_nearer = 2 * extra > period and throw.height + extra > period
-    throw.height += if is_lower_nearer { extra - period } else { extra }
+    invariant are_shortcuts(pattern, leaver, rows)
+
+    if arm == leaver { continue }
+    rows[arm] =
+      List.filled_by(pattern.period, beat => shortcut(pattern, leaver, Slot { arm, beat }))
   }
 
-  finish(rows, period)
+  proof shortcuts_repeat(pattern, leaver, rows)
+  finish(rows, pattern.period)
+}
+
+// A throw to the leaver goes to the arm that got the boat next, at the nearest height that lands on
+// the same beat of the pattern.
+fn shortcut(pattern: Pattern, leaver: Arm, slot: Slot) -> Throw {
+  require pattern.rows.has(slot.arm), slot.arm != leaver, 0 <= slot.beat < pattern.period
+  claim is_shortcut(pattern, leaver, slot, result)
+  claim terminates
+
+  period = pattern.period
+  first = pattern.throw_at(slot.arm, slot.beat)
+  var to = first.to, detour = 0
+  spec var throws = 1
+  proof stays_inside(pattern, slot.arm, slot.beat)
+  while to == leaver {
+    invariant goes_by(pattern, slot, throws, leaver) and throws <= period + 1
+    invariant detour >= 0 and (first.height > 0 or (to == slot.arm and detour == 0))
+    invariant followed(pattern, slot, throws)
+      == Slot { arm: to, beat: (slot.beat + first.height + detour).floor_mod(period) }
+    decreases period + 1 - throws
+
+    proof stays_in_slots(pattern, slot, throws)
+    proof repeats(pattern, leaver, slot.beat + first.height + detour)
+    next = pattern.throw_at(leaver, slot.beat + first.height + detour)
+    to = next.to
+    detour += next.height
+    spec throws += 1
+    proof path_is_short(pattern, leaver, slot, throws)
+  }
+
+  extra = detour % period
+  is_lower_nearer = 2 * extra > period and first.height + extra > period
+  throw = Throw { height: first.height + if is_lower_nearer { extra - period } else { extra }, to }
+  proof mod_of_sum(detour, slot.beat + first.height, period)
+  proof mod_of_period(slot.beat + throw.height, period)
+  proof ends_path(pattern, leaver, slot, Throws { count: throws }, throw)
+  throw
 }

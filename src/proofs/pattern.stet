@@ -35,7 +35,7 @@ proof fn grid_is_complete(arms: [Arm], period: Size) {
 }
 
 // The slot that a slot's throw comes down in.
-spec fn Pattern.landing(self, slot: Slot) -> Slot {
+pub spec fn Pattern.landing(self, slot: Slot) -> Slot {
   throw = @throw_on(slot.arm, slot.beat)
   Slot { arm: throw.to, beat: (slot.beat + throw.height).floor_mod(@period) }
 }
@@ -50,7 +50,7 @@ proof fn mod_is(n: Int, period: Int, repeats: Int, rest: Int) {
   claim n.floor_mod(period) == rest
 }
 
-proof fn mod_of_sum(a: Int, b: Int, period: Int) {
+pub proof fn mod_of_sum(a: Int, b: Int, period: Int) {
   require period >= 1
   claim (a.floor_mod(period) + b).floor_mod(period) == (a + b).floor_mod(period)
 
@@ -69,7 +69,7 @@ pub proof fn stays_inside(pattern: Pattern, arm: Arm, beat: Int) {
   prove is_sound(pattern.rows, pattern.period, arm, at, pattern.rows[arm][at])
 }
 
-proof fn slots_land_apart(pattern: Pattern, one: Slot, other: Slot) {
+pub proof fn slots_land_apart(pattern: Pattern, one: Slot, other: Slot) {
   require pattern.has_slot(one), pattern.has_slot(other)
   claim pattern.has_slot(pattern.landing(one))
   claim if pattern.landing(one) == pattern.landing(other) { one == other }
@@ -79,7 +79,7 @@ proof fn slots_land_apart(pattern: Pattern, one: Slot, other: Slot) {
   prove is_sound(pattern.rows, pattern.period, one.arm, one.beat, pattern.rows[one.arm][one.beat])
 }
 
-proof fn repeats(pattern: Pattern, arm: Arm, beat: Int) {
+pub proof fn repeats(pattern: Pattern, arm: Arm, beat: Int) {
   require pattern.rows.has(arm)
 
   spec slot = Slot { arm, beat: beat.floor_mod(pattern.period) }
