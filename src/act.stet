@@ -78,6 +78,10 @@ pub spec fn Act.is_left_alone(self, before: [Place], after: [Place]) -> Bool {
   every arm, _ in @pattern.rows { leaves_alone(before, after, arm) }
 }
 
+pub spec fn is_in(acts: [Act], arm: Arm) -> Bool {
+  any act in acts { act.pattern.rows.has(arm) }
+}
+
 // No arm is in two of the acts.
 pub spec fn are_apart(acts: [Act]) -> Bool {
   every i, one in acts {
@@ -106,6 +110,9 @@ pub fn perform_all(acts: [Act], edit sky: Sky) {
   // The sky never refuses one of them.
   claim never panics
   claim every act in acts { act.is_done(sky.places) }
+  claim every boat, place in old sky.places {
+    if place is :flying(_) { sky.places[boat] == place }
+  }
 
   for index, act in acts {
     invariant every at, each in acts {
@@ -122,6 +129,10 @@ fn Act.perform(self, edit sky: Sky) {
   proved require @suits(sky.places)
   claim never panics
   claim @is_done(sky.places)
+  claim every boat, place in old sky.places {
+    if place is :flying(_) { sky.places[boat] == place }
+  }
+
   claim every arm: Arm {
     @pattern.rows.has(arm) or leaves_alone(old sky.places, sky.places, arm)
   }
@@ -163,7 +174,7 @@ fn Act.perform(self, edit sky: Sky) {
 // Moves the boats and the acts on to the next beat.
 pub fn advance_all(edit acts: List<Act>, edit sky: Sky) {
   proved require every act in acts { act.is_done(sky.places) }
-  claim acts.size == old acts.size
+  claim sky.places == a_beat_on(old sky.places) and acts.size == old acts.size
   claim every index, act in acts {
     identical(act.pattern, (old acts)[index].pattern) and act.suits(sky.places)
   }
@@ -174,6 +185,18 @@ pub fn advance_all(edit acts: List<Act>, edit sky: Sky) {
 
   sky.advance()
   for edit act in acts { act.age += 1 }
+}
+
+// Once its connecting throws are over, an arm holds one boat on each beat that it throws, and none
+// on a rest. So the pattern uses every boat that's committed to it.
+pub proof fn has_no_boat_to_spare(act: Act, sky: Sky, arm: Arm) {
+  require act.suits(sky.places), act.has(arm), not act.is_connecting()
+
+  spec throw = act.pattern.throw_on(arm, act.route.phase + act.age - act.route.length)
+  claim sky.places.count(place => place == :held(arm)) == Int(throw.height > 0)
+
+  route.holds_its_boat(act.route, act.pattern, act.age, sky, arm)
+  count_same(sky.places, place => place == :held(arm), place => place.is_away(arm, 0))
 }
 
 // Says how the act gets into its pattern.

@@ -1,7 +1,7 @@
 // The game: who has which arm, and what they may do with it.
 import random { Rng }
 import shared_state { Visitor }
-import ./act { Act, Proposal, advance_all, are_apart, are_undisturbed, perform_all }
+import ./act { Act, Proposal, advance_all, are_apart, are_undisturbed, is_in, perform_all }
 import ./arrange
 import ./arm { Arm, all_arms }
 import ./audience { Audience }
@@ -11,7 +11,7 @@ import ./fleet
 import ./invent
 import ./notation
 import ./pattern { Pattern }
-import ./sky { Sky, leaves_alone }
+import ./sky { Flight, Sky, leaves_alone }
 
 const starting_boats = 3
 
@@ -36,6 +36,13 @@ pub type Show {
 
   // A pattern has exactly its boats for as long as it runs, and they're where its throws need them.
   claim every act in @acts { act.suits(@sky.places) }
+
+  // Only the beat moves a boat that's in the air.
+  claim every method except [next_beat] {
+    every boat, place in old @sky.places {
+      if place is :flying(_) { @sky.places[boat] == place }
+    }
+  }
 
 pub fn Show.new() -> Show { Show {} }
 
@@ -93,20 +100,51 @@ pub fn Show.exit(edit self, arm: Arm) {
 
 // An arm that has no player still catches what's due to it, and sets it down on the water.
 fn Show.empty_idle_arms(edit self) {
-  spec before = @sky.places
-  for arm in all_arms {
-    invariant every played, _ in @names { leaves_alone(before, @sky.places, played) }
+  claim every boat, place in old @sky.places {
+    @sky.places[boat] == if place is :held(arm) and not @names.has(arm) { :afloat } else { place }
+  }
 
-    if @names.has(arm) { continue }
-    while @sky.set_afloat(arm) is not none {
-      invariant every played, _ in @names { leaves_alone(before, @sky.places, played) }
+  spec before = @sky.places
+  for done, arm in all_arms {
+    invariant every boat, place in before {
+      is_idle = place is :held(holder) and not @names.has(holder) and holder.index < done
+      @sky.places[boat] == if is_idle { :afloat } else { place }
     }
+
+    if not @names.has(arm) { empty(edit @sky, arm) }
   }
 
   proof are_undisturbed(@acts, before, @sky.places)
 }
 
+fn empty(edit sky: Sky, arm: Arm) {
+  claim every boat, place in old sky.places {
+    sky.places[boat] == if place == :held(arm) { :afloat } else { place }
+  }
+
+  while sky.set_afloat(arm) is not none {
+    invariant every boat, place in old sky.places {
+      sky.places[boat] == place or (place == :held(arm) and sky.places[boat] == :afloat)
+    }
+  }
+}
+
 pub fn Show.throw(edit self, from: Arm, to: Arm, height: Int) {
+  claim if fails { identical(@sky, old @sky) and identical(@acts, old @acts) }
+  claim if succeeds {
+    any boat, place in old @sky.places {
+      place == :held(from)
+        and @sky.places == (old @sky.places).with_item_at(boat, :flying(Flight {
+          from,
+          to,
+          height,
+          left: height,
+        }))
+    }
+  }
+
+  claim every arm: Arm { is_in(@acts, arm) == is_in(old @acts, arm) }
+
   @check_played(to)
   spec before = @sky.places
   boat = @sky.throw(from, to, height) catch e {
@@ -128,6 +166,8 @@ pub fn Show.throw(edit self, from: Arm, to: Arm, height: Int) {
 }
 
 pub fn Show.scoop(edit self, arm: Arm) {
+  claim every each: Arm { is_in(@acts, each) == is_in(old @acts, each) }
+
   if @sky.boats_of([arm]) >= scoop_quota {
     fail Refused { reason: "an arm with {scoop_quota} boats leaves the rest for the others" }
   }
@@ -141,6 +181,8 @@ pub fn Show.scoop(edit self, arm: Arm) {
 }
 
 pub fn Show.set_afloat(edit self, arm: Arm) {
+  claim every each: Arm { is_in(@acts, each) == is_in(old @acts, each) }
+
   spec before = @sky.places
   boat = @sky.set_afloat(arm) else fail Refused { reason: "you aren't holding a boat" }
   upset = take_upset(edit @acts, [arm])
@@ -206,6 +248,12 @@ pub fn Show.agree(edit self, arm: Arm) {
 
 // Takes an arm into the host's pattern, along with its boats.
 pub fn Show.join(edit self, arm: Arm, host: Arm) {
+  claim if succeeds {
+    @acts.any(act => act.has(arm) and act.has(host)) and every other: Arm {
+      other == arm or is_in(@acts, other) == is_in(old @acts, other)
+    }
+  }
+
   @check_played(host)
   if host == arm { fail Refused { reason: "that's your own arm" } }
   index = @act_index(host) else fail Refused { reason: "{@name(host)} isn't in a pattern" }
@@ -227,22 +275,36 @@ pub fn Show.stop(edit self, arm: Arm) {
 
 // Takes an arm out of its pattern, if it's in one. The others carry on with the boats they have.
 fn Show.withdraw(edit self, arm: Arm) {
-  claim every act in @acts { not act.has(arm) }
+  claim every other: Arm {
+    is_in(@acts, other) == (is_in(old @acts, other) and other != arm)
+  }
+
+  claim every act in old @acts {
+    act.has(arm) or any kept in @acts { identical(kept, act) }
+  }
 
   index = @act_index(arm) else return
   pattern = @acts.remove(index).pattern
   if pattern.rows.size > 1 { @begin_fitted(arrange.without_arm(pattern, arm)) }
 }
 
+// The last act has the pattern's arms, and the others are the old ones that have none of them.
+spec fn is_begun(pattern: Pattern, before: [Act], after: [Act]) -> Bool {
+  after.size > 0
+    and (every arm: Arm { after[after.size - 1].has(arm) == pattern.rows.has(arm) })
+    and (every act in after[..after.size - 1] {
+      any was in before { identical(was, act) }
+    })
+    and every was in before {
+      (any arm, _ in pattern.rows { was.has(arm) }) or any act in after { identical(was, act) }
+    }
+}
+
 // The act takes the place of any that its arms were in.
 fn Show.begin(edit self, take act: Act) {
   require every arm, _ in act.pattern.rows { @names.has(arm) }
   proved require act.suits(@sky.places)
-  claim every arm: Arm {
-    if @acts.any(each => each.has(arm)) {
-      (old act).has(arm) or (old @acts).any(each => each.has(arm))
-    }
-  }
+  claim is_begun(old act.pattern, old @acts, @acts)
 
   @news.push("New pattern for {@names_in(act.pattern)}: {notation.text(act.pattern)}")
   @news.push(act.describe_route())
@@ -253,6 +315,7 @@ fn Show.begin(edit self, take act: Act) {
 // Begins a pattern of the server's own, altered to use the boats that its arms have now.
 fn Show.begin_fitted(edit self, pattern: Pattern) {
   claim Act.new never failed
+  claim is_begun(pattern, old @acts, @acts)
 
   fitted = arrange.with_boats(pattern, @sky.boats_of(pattern.arms()))
   @begin(Act(fitted, @sky) catch _ { panic("a fitted pattern uses the boats that it's given") })
@@ -261,7 +324,11 @@ fn Show.begin_fitted(edit self, pattern: Pattern) {
 // Takes out the acts of arms whose boats were moved by hand, since their plans no longer hold.
 fn take_upset(edit acts: List<Act>, arms: [Arm]) -> List<Act> {
   proved require are_apart(acts)
-  claim are_apart(acts)
+  claim are_apart(acts) and are_apart(result)
+  claim every arm: Arm {
+    Int(is_in(old acts, arm)) == Int(is_in(acts, arm)) + Int(is_in(result, arm))
+  }
+
   claim every act in acts {
     (any was in old acts { identical(was, act) }) and every arm in arms { not act.has(arm) }
   }
@@ -272,11 +339,31 @@ fn take_upset(edit acts: List<Act>, arms: [Arm]) -> List<Act> {
 }
 
 fn Show.recover(edit self, upset: [Act]) {
-  for act in upset { @begin_fitted(act.pattern) }
+  proved require are_apart(upset), every arm: Arm { not (is_in(upset, arm) and is_in(@acts, arm)) }
+  claim every arm: Arm {
+    is_in(@acts, arm) == (is_in(old @acts, arm) or is_in(upset, arm))
+  }
+
+  for done, act in upset {
+    invariant every arm: Arm {
+      is_in(@acts, arm) == (is_in(old @acts, arm) or is_in(upset[..done], arm))
+    }
+
+    @begin_fitted(act.pattern)
+  }
 }
 
 // Ends the beat, and returns its row of the chart.
 pub fn Show.next_beat(edit self) -> List<chart.Cell> {
+  // Each flight gets one beat shorter, and ends in its arm, or on the water if that has no player.
+  claim every boat, place in old @sky.places {
+    match place {
+      :flying(f) if f.left > 1 => @sky.places[boat] == :flying(Flight { ..f, left: f.left - 1 })
+      :flying(f) => @sky.places[boat] == if @names.has(f.to) { :held(f.to) } else { :afloat }
+      else => true
+    }
+  }
+
   perform_all(@acts, edit @sky)
   row = chart.cells(@sky, @names, @acts)
   advance_all(edit @acts, edit @sky)

@@ -113,7 +113,7 @@ proof fn thrown_for_next(route: Route, pattern: Pattern, age: Int, arm: Arm, bea
 }
 
 // An arm that's on course holds a boat for its throw. In the pattern, it holds no other.
-proof fn holds_its_boat(route: Route, pattern: Pattern, age: Int, sky: Sky, arm: Arm) {
+pub proof fn holds_its_boat(route: Route, pattern: Pattern, age: Int, sky: Sky, arm: Arm) {
   spec throws = route.throw_on(pattern, arm, age).height > 0
 
   require route.leads_into(pattern),
