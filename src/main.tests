@@ -168,3 +168,37 @@ test "a surprise gets a cheer" with scenarios {
     }
   })
 }
+
+test "a player scoops, floats and stops, and turns the chart off and on" with scenarios {
+  with_server(() => {
+    _ = send("ann", "play ann\n")
+    expect send("ann", "scoop\n") == "* ann scoops up the Dizzy Dab.\n"
+    expect send("ann", "float\n") == "* ann sets the Merry Anchovy afloat.\n"
+    expect send("ann", "join bob\n") == "? give an arm's letter, as in `join B`\n"
+    expect send("ann", "juggle 3\nlook\n").contains("ann, connecting to 3\n")
+    expect send("ann", "chart off\n").starts_with("The chart is paused.")
+    wait(beat)
+    expect send("ann", "stop\nchart on\n") == "* ann stops juggling.\nThe chart is on.\n"
+    wait(beat)
+    expect receive("ann") == "  A ann\n  (2)   |.b.......\n"
+  })
+}
+
+test "a last agreement that races with a scoop never starts a pattern that's a boat short"
+    with scenarios {
+  with_server(() => {
+    _ = send("ann", "play ann\njuggle 3\n")
+    _ = send("bob", "play bob\njoin A\njuggle A: 5 | B: 1\n")
+    replies = simulate(
+      only: [],
+      () => tasks.map([("ann", "agree\n"), ("bob", "scoop\n")], ((who, line)) => send(who, line)),
+    )
+
+    // Either the scoop alters the new pattern, or it alters the old one and the proposal lapses.
+    has_lapsed = replies[0].contains("Refused: no proposal is waiting for you.")
+    pattern = if has_lapsed { "A: 4B | B: 3A" } else { "A: 5 | B: 2" }
+    wait(beat * 12)
+    expect send("ann", "look\n")
+      .ends_with("juggling {pattern}\nBoats: 2 held, 5 flying, 227 afloat.\n")
+  })
+}
