@@ -139,15 +139,12 @@ fn Act.perform(self, edit sky: Sky) {
 
   arms = @pattern.arms()
   for index, arm in arms {
+    // This is all that the steps below need to know of the earlier arms' throws.
     invariant @route.has_made(@pattern, @age, arms[..index], old sky.places, sky.places)
     invariant committed(@pattern, sky.places) == committed(@pattern, old sky.places)
-    invariant every other: Arm {
-      @pattern.rows.has(other) or leaves_alone(old sky.places, sky.places, other)
-    }
 
     spec done = arms[..index]
     spec places = sky.places
-    prove arms[..index + 1] == done + [arm]
     throw = @route.throw_at(@pattern, arm, @age)
     if throw.height == 0 {
       proof route.after_rest(@route, @pattern, @age, done, old sky.places, places, arm)
@@ -196,7 +193,6 @@ pub proof fn has_no_boat_to_spare(act: Act, sky: Sky, arm: Arm) {
   claim sky.places.count(place => place == :held(arm)) == Int(throw.height > 0)
 
   route.holds_its_boat(act.route, act.pattern, act.age, sky, arm)
-  count_same(sky.places, place => place == :held(arm), place => place.is_away(arm, 0))
 }
 
 // Says how the act gets into its pattern.

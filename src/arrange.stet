@@ -204,7 +204,6 @@ fn shortcut(pattern: Pattern, leaver: Arm, slot: Slot) -> Throw {
   first = pattern.throw_at(slot.arm, slot.beat)
   var to = first.to, detour = 0
   spec var throws = 1
-  proof stays_inside(pattern, slot.arm, slot.beat)
   while to == leaver {
     invariant goes_by(pattern, slot, throws, leaver) and throws <= period + 1
     invariant detour >= 0 and (first.height > 0 or (to == slot.arm and detour == 0))
@@ -226,6 +225,5 @@ fn shortcut(pattern: Pattern, leaver: Arm, slot: Slot) -> Throw {
   throw = Throw { height: first.height + if is_lower_nearer { extra - period } else { extra }, to }
   proof mod_of_sum(detour, slot.beat + first.height, period)
   proof mod_of_period(slot.beat + throw.height, period)
-  proof ends_path(pattern, leaver, slot, Throws { count: throws }, throw)
   throw
 }

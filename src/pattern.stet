@@ -96,7 +96,6 @@ pub fn Pattern.slots(self) -> List<Slot> {
   arms = @arms()
   slots = arms.flat_map(arm => List.filled_by(@period, beat => Slot { arm, beat }))
   proof grid_is_complete(arms, @period)
-  prove slots == grid(arms, @period)
   slots
 }
 
@@ -178,7 +177,6 @@ pub fn Pattern.catches_at(self, phase: Int) -> List<Catch> {
   var catches = List<Catch>()
   for done, slot in slots {
     invariant catches.size == slots[..done].sum(each => @boats_up_from(each, phase))
-    invariant catches.all_distinct(each => each)
     invariant every each: Catch {
       catches.has(each) == any from in slots[..done] { @sends(from, phase, each) }
     }
@@ -218,7 +216,6 @@ fn Pattern.catches_from(self, slot: Slot, phase: Int) -> List<Catch> {
     spec repeat = each.beat.floor_div(@period)
     in_series(first, throw.height, @period, each.beat)
     if @sends(slot, phase, each) { prove catches[repeat] == each }
-    if catches.find(each) is some(at) { mod_is(each.beat, @period, at, first) }
   }
 
   catches

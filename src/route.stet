@@ -189,10 +189,7 @@ fn fill(arms: [Arm], length: Size, early: [Catch], take gaps: List<Catch>) -> Ro
   claim fills_each_once(result, old gaps)
 
   var turns = last_turns(arms, length, early)
-  spec unpaired = turns
   pair_up(edit turns, edit gaps)
-  proof same_catches(turns, unpaired)
-  proof same_catches(gaps, old gaps)
   rows = written(arms, length, turns, gaps)
   proof written_fills(rows, turns, gaps)
   rows
@@ -209,8 +206,6 @@ fn last_turns(arms: [Arm], length: Size, early: [Catch]) -> List<Catch> {
 
   var turns = List<Catch>()
   for done, arm in arms {
-    invariant turns.size == arms[..done].sum(one => early.count(each => each.arm == one))
-    invariant turns.all_distinct(turn => turn)
     invariant every turn: Catch {
       turns.has(turn) == is_last_turn(arms[..done], length, early, turn.arm, turn.beat)
     }

@@ -6,8 +6,6 @@ proof fn is_undisturbed(act: Act, before: [Place], after: [Place]) {
   claim if act.suits(before) { act.suits(after) }
   claim if act.is_done(before) { act.is_done(after) }
 
-  prove after.map(place => is_committed(place, act.pattern))
-    == before.map(place => is_committed(place, act.pattern))
   prove committed(act.pattern, after) == committed(act.pattern, before)
   prove every arm, _ in act.pattern.rows {
     (not act.route.is_on_course(act.pattern, act.age, before, arm)

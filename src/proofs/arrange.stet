@@ -53,8 +53,4 @@ proof fn relay_repeats(rows: Rows, arms: [Arm], has_boat: Bool) {
     every arm: Arm { rows.has(arm) == arms.has(arm) }
   require every index, arm in arms { is_relay_row(rows[arm], arms, index, has_boat) }
   claim can_repeat(rows, arms.size)
-
-  prove every n in 0..=arms.size {
-    n % arms.size == if n == arms.size { 0 } else { n }
-  }
 }

@@ -43,9 +43,6 @@ proof fn stays_among(route: Route, pattern: Pattern, arm: Arm, beat: Int) {
 
   spec throw = route.throw_on(pattern, arm, beat)
   claim throw.height == 0 or pattern.rows.has(throw.to)
-
-  stays_inside(pattern, arm, route.phase + beat - route.length)
-  in_air_is_near(pattern, route.phase, throw.to, route.phase + (beat + throw.height - route.length))
 }
 
 // A throw goes to one of the pattern's catches that has no boat yet, and no other throw does.
@@ -57,10 +54,7 @@ proof fn fills_a_gap(route: Route, pattern: Pattern, age: Int, from: Arm) {
   claim pattern.rows.has(throw.to) and age + throw.height >= route.length
   claim not route.is_thrown_for(pattern, age, throw.to, age + throw.height)
 
-  stays_among(route, pattern, from, age)
-  if age < route.length {
-    prove is_tossed_to(route.throws, Turn { arm: from, beat: age }, throw.to, age + throw.height)
-  } else {
+  if age >= route.length {
     is_not_yet_in_air(pattern, from, route.phase + age - route.length)
   }
 }
@@ -72,12 +66,9 @@ proof fn throws_land_apart(route: Route, pattern: Pattern, age: Int, one: Arm, o
 
   claim if route.is_thrown_to(pattern, age, other, throw.to, throw.height) { one == other }
 
+  // Connecting throws land apart because the route leads into the pattern. The others do by this.
   spec beat = route.phase + age - route.length
   land_apart(pattern, one, beat, other, beat)
-  if age < route.length and route.is_thrown_to(pattern, age, other, throw.to, throw.height) {
-    prove is_tossed_to(route.throws, Turn { arm: other, beat: age }, throw.to, age + throw.height)
-    prove Turn { arm: one, beat: age } == Turn { arm: other, beat: age }
-  }
 }
 
 // The catches that have been thrown for grow by just this beat's throws.
@@ -87,27 +78,14 @@ proof fn thrown_for_next(route: Route, pattern: Pattern, age: Int, arm: Arm, bea
     == (route.is_thrown_for(pattern, age, arm, beat)
       or any from, _ in pattern.rows { route.is_thrown_to(pattern, age, from, arm, beat - age) })
 
+  // In the pattern, this beat's throws go up. Before it, they're struck off those still to be made.
   if age >= route.length {
     in_air_next(pattern, route.phase + age - route.length, arm, route.phase + beat - route.length)
-    prove every turn: Turn {
-      not (turn.beat >= age and is_tossed_to(route.throws, turn, arm, beat))
-    }
-  } else if pattern.rows.keys()
-        .first_where(from => route.is_thrown_to(pattern, age, from, arm, beat - age))
-      is some(from) {
-    spec now = Turn { arm: from, beat: age }
-    prove is_tossed_to(route.throws, now, arm, beat)
-    prove every turn: Turn {
-      if is_tossed_to(route.throws, turn, arm, beat) { turn == now }
-    }
-
-    prove pattern.is_in_air(route.phase, arm, route.phase + beat - route.length)
-  } else {
+  } else if not any from, _ in pattern.rows {
+    route.is_thrown_to(pattern, age, from, arm, beat - age)
+  } {
     prove every turn: Turn {
       if is_tossed_to(route.throws, turn, arm, beat) { turn.beat != age }
-    } by {
-      prove pattern.rows.has(turn.arm)
-      prove turn.beat != age or route.is_thrown_to(pattern, age, turn.arm, arm, beat - age)
     }
   }
 }
@@ -190,21 +168,10 @@ pub proof fn can_throw(
 
   holds_its_boat(route, pattern, age, before, from)
   fills_a_gap(route, pattern, age, from)
-  prove every other in done {
-    not route.is_thrown_to(pattern, age, other, throw.to, throw.height)
-  } by {
-    throws_land_apart(route, pattern, age, from, other)
-  }
 
   due_as_planned(route, pattern, age, before.places, Turn {
     arm: throw.to,
     beat: age + throw.height,
-  })
-
-  due_as_made(route, pattern, age, done, before.places, places, Turn { arm: from, beat: 0 })
-  due_as_made(route, pattern, age, done, before.places, places, Turn {
-    arm: throw.to,
-    beat: throw.height,
   })
 }
 
@@ -234,29 +201,7 @@ pub proof fn after_throw(
   spec after = places.with_item_at(boat, flight)
   claim route.has_made(pattern, age, done + [from], before, after)
 
-  fills_a_gap(route, pattern, age, from)
   prove every arm: Arm { (done + [from]).has(arm) == (done.has(arm) or arm == from) }
-  prove every turn: Turn {
-    (any one in done + [from] { route.is_thrown_to(pattern, age, one, turn.arm, turn.beat) })
-      == ((any one in done { route.is_thrown_to(pattern, age, one, turn.arm, turn.beat) })
-        or route.is_thrown_to(pattern, age, from, turn.arm, turn.beat))
-  }
-
-  prove every turn: Turn {
-    boats_at(after, turn.arm, turn.beat)
-      == boats_at(places, turn.arm, turn.beat)
-        - Int(turn.arm == from and turn.beat == 0)
-        + Int(route.is_thrown_to(pattern, age, from, turn.arm, turn.beat))
-  } by {
-    count_with(places, boat, flight, place => place.is_away(turn.arm, turn.beat))
-  }
-
-  prove every arm: Arm {
-    boats_before(after, arm, route.length - age)
-      == boats_before(places, arm, route.length - age) - Int(arm == from and age < route.length)
-  } by {
-    count_with(places, boat, flight, place => place.is_nearer(arm, route.length - age))
-  }
 }
 
 pub proof fn after_rest(
@@ -271,12 +216,6 @@ pub proof fn after_rest(
   require route.has_made(pattern, age, done, before, places),
     route.throw_on(pattern, from, age).height == 0
   claim route.has_made(pattern, age, done + [from], before, places)
-
-  prove every arm: Arm { (done + [from]).has(arm) == (done.has(arm) or arm == from) }
-  prove every turn: Turn {
-    (any one in done + [from] { route.is_thrown_to(pattern, age, one, turn.arm, turn.beat) })
-      == any one in done { route.is_thrown_to(pattern, age, one, turn.arm, turn.beat) }
-  }
 }
 
 proof fn due_next(
@@ -303,8 +242,6 @@ proof fn due_next(
 
   spec beats = turn.beat - age
   thrown_for_next(route, pattern, age, arm, turn.beat)
-  due_as_planned(route, pattern, age, before.places, turn)
-  due_as_made(route, pattern, age, done, before.places, places, Turn { arm, beat: beats })
   if done.first_where(from => route.is_thrown_to(pattern, age, from, arm, beats)) is some(from) {
     fills_a_gap(route, pattern, age, from)
   }
@@ -316,7 +253,6 @@ proof fn due_next(
     holds_its_boat(route, pattern, age, before, arm)
     due_as_made(route, pattern, age, done, before.places, places, Turn { arm, beat: 0 })
     one_beat_more(before.places, arm, 0)
-    prove boats_at(places, arm, 0) == 0
   }
 }
 
@@ -336,15 +272,7 @@ pub proof fn stays_on_course(
     every one: Arm { done.has(one) == pattern.rows.has(one) }
   claim route.is_on_course(pattern, age + 1, a_beat_on(places), arm)
 
-  spec early = boats_before(before.places, arm, route.length - age)
   one_beat_nearer(places, arm, route.length - age - 1)
-  prove not just_threw(a_beat_on(places), arm)
-  if age + 1 < route.length {
-    prove boats_before(a_beat_on(places), arm, route.length - (age + 1))
-      == early - Int(early == route.length - age)
-  } else {
-    prove boats_before(a_beat_on(places), arm, route.length - (age + 1)) == 0
-  }
 
   prove every turn: Turn {
     if turn.arm == arm and turn.beat >= max(age + 1, route.length) {
@@ -370,8 +298,7 @@ pub proof fn holds_its_course(
     route.is_on_course(pattern, age, after, arm)
   }
 
-  counts_are_left_alone(before, after, arm, route.length - age)
-  prove just_threw(after, arm) == just_threw(before, arm)
+  // The same boats are coming to it, at the same times.
   prove every turn: Turn {
     boats_at(after, arm, turn.beat - age) == boats_at(before, arm, turn.beat - age)
   } by {

@@ -7,8 +7,6 @@ proof fn same_members_sum(a: [Slot], b: [Slot], f: fn(Slot) -> Int) {
   claim a.sum(f) == b.sum(f)
 
   if a.last() is some(final) and b.find(final) is some(at) {
-    distinct_without(b, at, slot => slot)
-    sum_without(b, at, f)
     same_members_sum(a[..a.size - 1], b.without(at), f)
   }
 }
@@ -22,14 +20,8 @@ proof fn grid_sum(pattern: Pattern, arms: [Arm]) {
     spec others = arms[..arms.size - 1]
     spec row = range_list(0, pattern.period).map(beat => Slot { arm, beat })
     grid_sum(pattern, others)
-    prove grid(arms, pattern.period) == grid(others, pattern.period) + row
-    prove every beat in 0..pattern.period {
-      pattern.throw_on(arm, beat) == pattern.rows[arm][beat]
-    } by {
-      in_first_period(pattern, arm, beat)
-    }
+    prove every beat in 0..pattern.period { pattern.throw_on(arm, beat) == pattern.rows[arm][beat] }
 
-    prove row.map(slot => pattern.throw_on(slot.arm, slot.beat)) == pattern.rows[arm]
     prove row.sum(slot => pattern.throw_on(slot.arm, slot.beat).height)
       == row_height(pattern.rows, arm)
   }
@@ -51,7 +43,6 @@ proof fn slots_have_all_heights(pattern: Pattern, slots: [Slot]) {
     grid(arms, pattern.period),
     slot => pattern.throw_on(slot.arm, slot.beat).height,
   )
-  height_by_arm(pattern.rows)
 }
 
 // The beats from `now` until one of a slot's throws lands.
@@ -67,17 +58,14 @@ spec fn Pattern.boats_up_from(self, slot: Slot, now: Int) -> Int {
 // The beats from `now` until a slot next comes round.
 spec fn Pattern.wait_for(self, slot: Slot, now: Int) -> Int { (slot.beat - now).floor_mod(@period) }
 
-// A slot's boats are a period apart, from its next landing to just short of its next turn's.
+// A slot's boats are a period apart, so they span its height, give or take the waits at each end.
 proof fn slot_count(pattern: Pattern, slot: Slot, now: Int) {
   spec height = pattern.throw_on(slot.arm, slot.beat).height
   claim pattern.boats_up_from(slot, now) * pattern.period
     == height - pattern.wait_for(pattern.landing(slot), now) + pattern.wait_for(slot, now)
 
-  spec first = pattern.next_landing(slot, now)
   mod_of_sum(slot.beat + height, -now, pattern.period)
   mod_of_sum(slot.beat + height - now, -height, pattern.period)
-  prove pattern.wait_for(pattern.landing(slot), now) == first
-  prove (first - height).floor_mod(pattern.period) == pattern.wait_for(slot, now)
 }
 
 // The waits cancel out, since the landings are just the slots in another order.
@@ -135,10 +123,6 @@ proof fn sent_on(pattern: Pattern, slot: Slot, now: Int, each: Catch) {
   spec beat = now + each.beat - throw.height
   claim beat < now and beat.floor_mod(pattern.period) == slot.beat
   claim pattern.lands(Turn { arm: slot.arm, beat }, each.arm, now + each.beat)
-
-  mod_of_sum(each.beat, now - throw.height, pattern.period)
-  mod_of_sum(slot.beat + throw.height - now, now - throw.height, pattern.period)
-  repeats(pattern, slot.arm, beat)
 }
 
 proof fn sent_once(pattern: Pattern, one: Slot, other: Slot, now: Int, each: Catch) {
@@ -159,7 +143,6 @@ proof fn sent_by_turn(pattern: Pattern, turn: Turn, now: Int, each: Catch) {
   claim pattern.sends(Slot { arm: turn.arm, beat: turn.beat.floor_mod(pattern.period) }, now, each)
 
   repeats(pattern, turn.arm, turn.beat)
-  mod_of_sum(turn.beat, pattern.throw_on(turn.arm, turn.beat).height - now, pattern.period)
 }
 
 proof fn awaited_is_sent(pattern: Pattern, slots: [Slot], now: Int, each: Catch) {
@@ -173,7 +156,6 @@ proof fn awaited_is_sent(pattern: Pattern, slots: [Slot], now: Int, each: Catch)
       if turn.beat < now and pattern.lands(turn, each.arm, now + each.beat) { false }
     } by {
       sent_by_turn(pattern, turn, now, each)
-      prove slots.has(Slot { arm: turn.arm, beat: turn.beat.floor_mod(pattern.period) })
     }
   }
 }

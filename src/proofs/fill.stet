@@ -59,15 +59,6 @@ spec fn fills_each_once(rows: Rows, gaps: [Catch]) -> Bool {
     }
 }
 
-proof fn same_catches(a: [Catch], b: [Catch]) {
-  require is_permutation(a, b), b.all_distinct(each => each)
-  claim a.size == b.size and a.all_distinct(each => each)
-  claim every each: Catch { a.has(each) == b.has(each) }
-
-  permutation_size(a, b)
-  permutation_distinct(a, b, each => each)
-}
-
 proof fn written_fills(rows: Rows, turns: [Catch], gaps: [Catch]) {
   require turns.size == gaps.size, are_written(rows, turns, gaps), gaps.all_distinct(gap => gap)
   require every index, turn in turns { turn.beat < gaps[index].beat }
@@ -75,10 +66,6 @@ proof fn written_fills(rows: Rows, turns: [Catch], gaps: [Catch]) {
   claim every turn: Turn {
     (toss(rows, turn).height > 0)
       == any each in turns { each.arm == turn.arm and each.beat == turn.beat }
-  }
-
-  prove every index, gap in gaps {
-    is_tossed_to(rows, Turn { arm: turns[index].arm, beat: turns[index].beat }, gap.arm, gap.beat)
   }
 }
 
@@ -90,13 +77,6 @@ proof fn counts_by_arm(arms: [Arm], catches: [Catch]) {
   if arms.last() is some(arm) {
     spec others = arms[..arms.size - 1]
     counts_by_arm(others, catches)
-    prove every one: Arm { Int(arms.has(one)) == Int(others.has(one)) + Int(one == arm) }
-    count_splits(
-      catches,
-      each => arms.has(each.arm),
-      each => others.has(each.arm),
-      each => each.arm == arm,
-    )
   }
 }
 

@@ -58,14 +58,6 @@ proof fn shifted_are_counted(coming: [Catch], length: Size, arm: Arm, beat: Int)
   }
 }
 
-proof fn counted_once(catches: [Catch], arm: Arm, beat: Int) {
-  require catches.all_distinct(each => each)
-  claim catches.count(each => each.arm == arm and each.beat == beat)
-    == Int(has_catch(catches, arm, beat))
-
-  if catches.size > 0 { counted_once(catches[..catches.size - 1], arm, beat) }
-}
-
 proof fn late_are_counted(
   places: [Place],
   arms: [Arm],
@@ -80,7 +72,6 @@ proof fn late_are_counted(
 
   each_is_counted(places, arms, arm, beat)
   shifted_are_counted(catches_of(places, arms), length, arm, beat)
-  counted_once(late, arm, beat - length)
 }
 
 // The catches that the pattern awaits are the late ones and the gaps, which the route fills.
@@ -118,13 +109,8 @@ proof fn late_are_thrown_for(
   require are_gaps(gaps, route, pattern, late), beat >= route.length
   claim route.is_thrown_for(pattern, 0, arm, beat) == has_catch(late, arm, beat - route.length)
 
-  in_air_is_near(pattern, route.phase, arm, route.phase + beat - route.length)
   if pattern.is_in_air(route.phase, arm, route.phase + beat - route.length) {
     prove pattern.awaits(route.phase, Catch { beat: beat - route.length, arm })
-    prove has_catch(late, arm, beat - route.length) != has_catch(gaps, arm, beat)
-    prove has_catch(gaps, arm, beat) == any turn: Turn {
-      turn.beat >= 0 and is_tossed_to(route.throws, turn, arm, beat)
-    }
   }
 }
 
@@ -164,6 +150,4 @@ proof fn all_come_down(places: [Place], arms: [Arm], length: Int) {
   spec early = coming.filter(each => each.beat < length)
   claim every arm in arms { early.count(each => each.arm == arm) <= coming.size }
   claim if length > longest_flight(places) { coming.count(each => each.beat >= length) == 0 }
-
-  prove every each in coming { each.beat <= longest_flight(places) }
 }

@@ -19,17 +19,10 @@ proof fn grid_is_complete(arms: [Arm], period: Size) {
     spec row = range_list(0, period).map(beat => Slot { arm, beat })
     grid_is_complete(others, period)
     prove grid(arms, period) == grid(others, period) + row
-    prove every beat in 0..period { row[beat] == Slot { arm, beat } }
-    prove every slot in grid(others, period) { slot.arm != arm }
     prove every slot: Slot {
       row.has(slot) == (slot.arm == arm and 0 <= slot.beat < period)
     } by {
       if slot.arm == arm and 0 <= slot.beat < period { prove row[slot.beat] == slot }
-    }
-
-    prove every each: Arm { arms.has(each) == (others.has(each) or each == arm) }
-    prove every slot: Slot {
-      grid(arms, period).has(slot) == (grid(others, period).has(slot) or row.has(slot))
     }
   }
 }
@@ -40,11 +33,6 @@ pub spec fn Pattern.landing(self, slot: Slot) -> Slot {
   Slot { arm: throw.to, beat: (slot.beat + throw.height).floor_mod(@period) }
 }
 
-proof fn in_first_period(pattern: Pattern, arm: Arm, beat: Int) {
-  require pattern.rows.has(arm), 0 <= beat < pattern.period
-  claim pattern.throw_on(arm, beat) == pattern.rows[arm][beat]
-}
-
 proof fn mod_is(n: Int, period: Int, repeats: Int, rest: Int) {
   require 0 <= rest < period, n == period * repeats + rest
   claim n.floor_mod(period) == rest
@@ -53,9 +41,6 @@ proof fn mod_is(n: Int, period: Int, repeats: Int, rest: Int) {
 pub proof fn mod_of_sum(a: Int, b: Int, period: Int) {
   require period >= 1
   claim (a.floor_mod(period) + b).floor_mod(period) == (a + b).floor_mod(period)
-
-  spec sum = a.floor_mod(period) + b
-  mod_is(a + b, period, a.floor_div(period) + sum.floor_div(period), sum.floor_mod(period))
 }
 
 // Throws stay among the pattern's arms, and a rest isn't passed.
@@ -64,19 +49,12 @@ pub proof fn stays_inside(pattern: Pattern, arm: Arm, beat: Int) {
 
   spec throw = pattern.throw_on(arm, beat)
   claim pattern.rows.has(throw.to) and (throw.height > 0 or throw.to == arm)
-
-  spec at = beat.floor_mod(pattern.period)
-  prove is_sound(pattern.rows, pattern.period, arm, at, pattern.rows[arm][at])
 }
 
 pub proof fn slots_land_apart(pattern: Pattern, one: Slot, other: Slot) {
   require pattern.has_slot(one), pattern.has_slot(other)
   claim pattern.has_slot(pattern.landing(one))
   claim if pattern.landing(one) == pattern.landing(other) { one == other }
-
-  in_first_period(pattern, one.arm, one.beat)
-  in_first_period(pattern, other.arm, other.beat)
-  prove is_sound(pattern.rows, pattern.period, one.arm, one.beat, pattern.rows[one.arm][one.beat])
 }
 
 pub proof fn repeats(pattern: Pattern, arm: Arm, beat: Int) {
@@ -86,9 +64,6 @@ pub proof fn repeats(pattern: Pattern, arm: Arm, beat: Int) {
   spec throw = pattern.throw_on(arm, beat)
   claim pattern.throw_on(arm, slot.beat) == throw
   claim pattern.landing(slot).beat == (beat + throw.height).floor_mod(pattern.period)
-
-  mod_of_sum(beat, 0, pattern.period)
-  mod_of_sum(beat, throw.height, pattern.period)
 }
 
 // This is `never_collides`, for the beats before the first one too.
@@ -103,11 +78,6 @@ pub proof fn land_apart(pattern: Pattern, one: Arm, first: Int, other: Arm, seco
 
   repeats(pattern, one, first)
   repeats(pattern, other, second)
-  slots_land_apart(
-    pattern,
-    Slot { arm: one, beat: first.floor_mod(pattern.period) },
-    Slot { arm: other, beat: second.floor_mod(pattern.period) },
-  )
 }
 
 // There are as many throws as slots, and no two land together, so one lands in every slot.
@@ -117,16 +87,6 @@ proof fn every_slot_is_landed_in(pattern: Pattern, slots: [Slot]) {
   claim every slot in slots { slots.has(pattern.landing(slot)) }
   claim every slot in slots {
     any from in slots { pattern.landing(from) == slot }
-  }
-
-  prove every i in 0..slots.size {
-    every j in 0..i { pattern.landing(slots[i]) != pattern.landing(slots[j]) }
-  } by {
-    slots_land_apart(pattern, slots[i], slots[j])
-  }
-
-  prove every slot in slots { slots.has(pattern.landing(slot)) } by {
-    slots_land_apart(pattern, slot, slot)
   }
 
   pigeonhole(slots, slot => pattern.landing(slot), slots)
@@ -150,13 +110,8 @@ pub proof fn catches_when_it_throws(pattern: Pattern, arm: Arm, beat: Int) {
   } else {
     grid_is_complete(pattern.rows.keys(), period)
     every_slot_is_landed_in(pattern, slots)
-    prove slots.has(slot)
     if slots.first_where(from => pattern.landing(from) == slot) is some(from) {
-      spec height = pattern.throw_on(from.arm, from.beat).height
-      prove pattern.has_slot(from)
       comes_from(pattern, from, arm, beat)
-      stays_inside(pattern, from.arm, beat - height)
-      prove pattern.lands(Turn { arm: from.arm, beat: beat - height }, arm, beat)
     }
   }
 }
@@ -176,14 +131,6 @@ proof fn comes_from(pattern: Pattern, from: Slot, arm: Arm, beat: Int) {
 // A boat that's in the air comes down to one of the pattern's arms, and no throw is endless.
 pub proof fn in_air_is_near(pattern: Pattern, now: Int, arm: Arm, beat: Int) {
   claim if pattern.is_in_air(now, arm, beat) { pattern.rows.has(arm) and beat - now < 1 << 56 }
-
-  prove every turn: Turn {
-    if turn.beat < now and pattern.lands(turn, arm, beat) {
-      pattern.rows.has(arm) and beat - now < 1 << 56
-    }
-  } by {
-    stays_inside(pattern, turn.arm, turn.beat)
-  }
 }
 
 pub proof fn is_not_yet_in_air(pattern: Pattern, from: Arm, now: Int) {

@@ -9,10 +9,8 @@ proof fn turned(pattern: Pattern, arm: Arm, beats: Int, beat: Int) {
   require pattern.repeats_after(arm, beats)
   claim pattern.throw_on(arm, beat + beats) == pattern.throw_on(arm, beat)
 
-  spec row = pattern.rows[arm]
   spec at = beat.floor_mod(pattern.period)
   mod_of_sum(beat, beats, pattern.period)
-  prove (row[beats..] + row[..beats])[at] == row[at]
   if at + beats < pattern.period {
     mod_is(at + beats, pattern.period, 0, at + beats)
   } else {
@@ -48,8 +46,6 @@ proof fn apart_when_short(pattern: Pattern, beats: Int, one: Slot, other: Slot) 
   turned_often(pattern, one.arm, beats, one.beat, n)
   turned_often(pattern, other.arm, beats, other.beat, m)
   land_apart(pattern, one.arm, one.beat + n * beats, other.arm, other.beat + m * beats)
-  mod_is(one.beat + n * beats, beats, n, one.beat)
-  mod_is(other.beat + m * beats, beats, m, other.beat)
 }
 
 spec fn Pattern.height_up_to(self, arm: Arm, beat: Int) -> Int {
@@ -65,10 +61,7 @@ proof fn height_of_start(pattern: Pattern, arm: Arm, beats: Int) {
   decreases beats
   claim pattern.height_up_to(arm, beats) == pattern.rows[arm][..beats].sum(throw => throw.height)
 
-  if beats > 0 {
-    in_first_period(pattern, arm, beats - 1)
-    height_of_start(pattern, arm, beats - 1)
-  }
+  if beats > 0 { height_of_start(pattern, arm, beats - 1) }
 }
 
 proof fn height_of_repeat(pattern: Pattern, arm: Arm, beats: Int, beat: Int) {
@@ -108,15 +101,11 @@ proof fn same_averages(pattern: Pattern, rows: Rows, beats: Int, arms: [Arm]) {
     height_of_repeats(pattern, arm, pattern.period, beats)
     height_of_start(pattern, arm, beats)
     height_of_start(pattern, arm, pattern.period)
-    prove row_height(rows, arm) * pattern.period == row_height(pattern.rows, arm) * beats
   }
 }
 
 proof fn height_by_arm(rows: Rows) {
   claim heights_in(rows) == rows.keys().sum(arm => row_height(rows, arm))
-
-  prove rows.keys().map(arm => row_height(rows, arm))
-    == rows.values().map(row => row.sum(throw => throw.height))
 }
 
 pub proof fn can_be_shortened(pattern: Pattern, rows: Rows, beats: Int) {
@@ -135,9 +124,6 @@ pub proof fn can_be_shortened(pattern: Pattern, rows: Rows, beats: Int) {
         and rows.has(throw.to)
         and (throw.height > 0 or throw.to == arm)
     }
-  } by {
-    in_first_period(pattern, arm, beat)
-    stays_inside(pattern, arm, beat)
   }
 
   prove every from, row in rows {
@@ -156,5 +142,4 @@ pub proof fn can_be_shortened(pattern: Pattern, rows: Rows, beats: Int) {
 
   same_averages(pattern, rows, beats, rows.keys())
   height_by_arm(rows)
-  height_by_arm(pattern.rows)
 }

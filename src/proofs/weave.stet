@@ -1,15 +1,6 @@
 // Why the rows can still repeat after an arm joins or leaves.
 part of arrange
 
-// The newcomer's row makes the same throw on every beat, so it lands on every beat once.
-proof fn steady_row(one: Int, other: Int, height: Int, period: Int) {
-  require 0 <= one < period, 0 <= other < period, height >= 0
-  claim if (one + height) % period == (other + height) % period { one == other }
-
-  mod_of_sum(one + height, -height, period)
-  mod_of_sum(other + height, -height, period)
-}
-
 proof fn with_steady_row(before: Rows, after: Rows, period: Int, newcomer: Arm, height: Size) {
   require can_repeat(before, period), not before.has(newcomer)
   require every arm: Arm { arm == newcomer or after.get(arm) == before.get(arm) }
@@ -17,14 +8,6 @@ proof fn with_steady_row(before: Rows, after: Rows, period: Int, newcomer: Arm, 
     and row.size == period
     and every throw in row { throw == Throw { height, to: newcomer } }
   claim can_repeat(after, period)
-
-  prove every one in 0..period {
-    every other in 0..period {
-      if (one + height) % period == (other + height) % period { one == other }
-    }
-  } by {
-    steady_row(one, other, height, period)
-  }
 }
 
 // Two throws that land on the same beat can trade receivers.
@@ -83,10 +66,7 @@ proof fn stays_in_slots(pattern: Pattern, slot: Slot, throws: Int) {
   decreases throws
   claim pattern.has_slot(followed(pattern, slot, throws))
 
-  if throws > 0 {
-    stays_in_slots(pattern, slot, throws - 1)
-    slots_land_apart(pattern, followed(pattern, slot, throws - 1), slot)
-  }
+  if throws > 0 { stays_in_slots(pattern, slot, throws - 1) }
 }
 
 // Traced backward, two such paths that meet are the same all the way.
@@ -96,7 +76,6 @@ proof fn paths_never_meet(pattern: Pattern, leaver: Arm, one: Slot, m: Int, othe
   claim if followed(pattern, one, m) == followed(pattern, other, n) { one == other and m == n }
 
   stays_in_slots(pattern, one, m - 1)
-  stays_in_slots(pattern, other, n - 1)
   slots_land_apart(pattern, followed(pattern, one, m - 1), followed(pattern, other, n - 1))
   if m > 1 and n > 1 { paths_never_meet(pattern, leaver, one, m - 1, other, n - 1) }
 }
@@ -115,10 +94,6 @@ proof fn path_is_short(pattern: Pattern, leaver: Arm, slot: Slot, throws: Int) {
     paths_never_meet(pattern, leaver, slot, counts[i], slot, counts[j])
   }
 
-  prove every count in counts { 0 <= followed(pattern, slot, count).beat < pattern.period } by {
-    stays_in_slots(pattern, slot, count)
-  }
-
   pigeonhole_in_range(counts, count => followed(pattern, slot, count).beat, 0, pattern.period)
 }
 
@@ -133,17 +108,6 @@ spec fn is_shortcut(pattern: Pattern, leaver: Arm, slot: Slot, throw: Throw) -> 
       and end.arm == throw.to
       and end.beat == (slot.beat + throw.height) % pattern.period
   }
-}
-
-proof fn ends_path(pattern: Pattern, leaver: Arm, slot: Slot, throws: Throws, throw: Throw) {
-  spec end = followed(pattern, slot, throws.count)
-
-  require goes_by(pattern, slot, throws.count, leaver),
-    throw.to != leaver,
-    throw.height > 0 or throw.to == slot.arm
-  require end.arm == throw.to, end.beat == (slot.beat + throw.height) % pattern.period
-
-  claim is_shortcut(pattern, leaver, slot, throw)
 }
 
 proof fn shortcuts_land_apart(
