@@ -25,7 +25,7 @@ pub fn Act.new(pattern: Pattern, sky: Sky) -> Act fails WrongCount {
   // The average height on a beat is exactly the number of boats that the arms hold or are due.
   claim succeeds == uses_its_boats(pattern, sky.places)
   claim if succeeds {
-    identical(result.pattern, pattern) and result.suits(sky.places)
+    identical(result.pattern, pattern) and result.proposal is none and result.suits(sky.places)
   }
 
   arms = pattern.arms()
@@ -173,7 +173,7 @@ pub fn advance_all(edit acts: List<Act>, edit sky: Sky) {
   proved require every act in acts { act.is_done(sky.places) }
   claim sky.places == a_beat_on(old sky.places) and acts.size == old acts.size
   claim every index, act in acts {
-    identical(act.pattern, (old acts)[index].pattern) and act.suits(sky.places)
+    identical(act, Act { ..(old acts)[index], age: act.age }) and act.suits(sky.places)
   }
 
   prove every act in acts { uses_its_boats(act.pattern, a_beat_on(sky.places)) } by {

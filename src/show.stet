@@ -34,6 +34,13 @@ pub type Show {
     every arm, _ in act.pattern.rows { @names.has(arm) }
   }
 
+  // A proposal is for the same arms as the pattern that it would replace.
+  claim every act in @acts {
+    if act.proposal is some(proposal) {
+      every arm: Arm { proposal.pattern.rows.has(arm) == act.pattern.rows.has(arm) }
+    }
+  }
+
   // A pattern has exactly its boats for as long as it runs, and they're where its throws need them.
   claim every act in @acts { act.suits(@sky.places) }
 
@@ -212,6 +219,8 @@ fn Show.accept(self, pattern: Pattern) -> Act {
 
 // Begins the pattern, or puts it to the others if the arm is in a troupe.
 pub fn Show.juggle(edit self, arm: Arm, pattern: Pattern) {
+  require @names.has(arm)
+
   troupe = @troupe(arm)
   if pattern.arms() != troupe {
     rows = troupe.map(each => "{each}").join(" and ")
@@ -248,6 +257,7 @@ pub fn Show.agree(edit self, arm: Arm) {
 
 // Takes an arm into the host's pattern, along with its boats.
 pub fn Show.join(edit self, arm: Arm, host: Arm) {
+  require @names.has(arm)
   claim if succeeds {
     @acts.any(act => act.has(arm) and act.has(host)) and every other: Arm {
       other == arm or is_in(@acts, other) == is_in(old @acts, other)
@@ -302,8 +312,8 @@ spec fn is_begun(pattern: Pattern, before: [Act], after: [Act]) -> Bool {
 
 // The act takes the place of any that its arms were in.
 fn Show.begin(edit self, take act: Act) {
-  require every arm, _ in act.pattern.rows { @names.has(arm) }
-  proved require act.suits(@sky.places)
+  proved require act.suits(@sky.places), act.proposal is none
+  proved require every arm, _ in act.pattern.rows { @names.has(arm) }
   claim is_begun(old act.pattern, old @acts, @acts)
 
   @news.push("New pattern for {@names_in(act.pattern)}: {notation.text(act.pattern)}")
@@ -314,6 +324,7 @@ fn Show.begin(edit self, take act: Act) {
 
 // Begins a pattern of the server's own, altered to use the boats that its arms have now.
 fn Show.begin_fitted(edit self, pattern: Pattern) {
+  proved require every arm, _ in pattern.rows { @names.has(arm) }
   claim Act.new never failed
   claim is_begun(pattern, old @acts, @acts)
 
@@ -339,6 +350,7 @@ fn take_upset(edit acts: List<Act>, arms: [Arm]) -> List<Act> {
 }
 
 fn Show.recover(edit self, upset: [Act]) {
+  proved require every arm: Arm { @names.has(arm) or not is_in(upset, arm) }
   proved require are_apart(upset), every arm: Arm { not (is_in(upset, arm) and is_in(@acts, arm)) }
   claim every arm: Arm {
     is_in(@acts, arm) == (is_in(old @acts, arm) or is_in(upset, arm))
