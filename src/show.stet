@@ -44,6 +44,11 @@ pub type Show {
   // A pattern has exactly its boats for as long as it runs, and they're where its throws need them.
   claim every act in @acts { act.suits(@sky.places) }
 
+  // An arm goes on juggling until its own player stops or leaves.
+  claim every pub method except [stop, exit] {
+    every arm: Arm { is_in(@acts, arm) or not is_in(old @acts, arm) }
+  }
+
   // Only the beat moves a boat that's in the air.
   claim every method except [next_beat] {
     every boat, place in old @sky.places {
@@ -99,6 +104,10 @@ fn stock(edit sky: Sky, arm: Arm) {
 }
 
 pub fn Show.exit(edit self, arm: Arm) {
+  claim every other: Arm {
+    is_in(@acts, other) == (is_in(old @acts, other) and other != arm)
+  }
+
   @news.push("{@name(arm)} lets go of arm {arm}.")
   @withdraw(arm)
   @names.swap_remove(arm)
@@ -278,6 +287,10 @@ pub fn Show.join(edit self, arm: Arm, host: Arm) {
 }
 
 pub fn Show.stop(edit self, arm: Arm) {
+  claim every other: Arm {
+    is_in(@acts, other) == (is_in(old @acts, other) and other != arm)
+  }
+
   if @act_index(arm) is none { fail Refused { reason: "you aren't in a pattern" } }
   @news.push("{@name(arm)} stops juggling.")
   @withdraw(arm)
