@@ -15,9 +15,10 @@
    and a refused throw changes nothing.
 2. No boat is lost or doubled: each one is held, flying or afloat.
 3. A boat comes down to the arm that I chose, after just as many beats as I chose.
-4. A pattern is accepted only if it can repeat forever, with exactly the boats committed to it.
+4. A pattern is accepted only if it can repeat forever, with exactly the boats committed to it. It
+   has exactly those for as long as it runs, and no arm is in two patterns.
 5. When someone joins, leaves or wants a new pattern, connecting throws get us there without a
-   collision.
+   collision. The throws and the wait that are announced are what the chart then shows.
 6. The passengers cheer for a pattern that they haven't seen, and not for one that they have.
 
 ## Other rules
@@ -26,8 +27,8 @@
   its way, since a pattern's future throws are planned again around it.
 - When a pattern gains or loses a boat or an arm, the server alters it to fit, without a vote. The
   server's own throws may be higher than 99.
-- Every wait before the connecting throws, or before a pattern that needs none, is announced. The
-  current beat counts as the first of the wait.
+- A wait is announced even if no connecting throws follow it. The current beat counts as the first
+  of the wait.
 - A pattern may have no boats. It's then all rests, until someone scoops one up.
 - A proposal is replaced by the next one. It lapses when an arm joins or leaves, or one of the
   pattern's boats is moved by hand.

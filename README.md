@@ -27,7 +27,7 @@ Type `play ann`, and then `juggle 531`:
 The chart has a row for each beat and a column for each arm. `a 5` is a throw of boat a with a
 height of 5, and `a 5B` would be one to arm B. After the bar come the arm's catches on the next nine
 beats, so each boat drifts left until it's caught. A `*` marks a connecting throw, a `+` a boat
-that's above the chart, and `(2)` an arm that's just holding two boats.
+that's above the chart, and `(2)` an arm that's just holding two boats. A throw by hand has no mark.
 
 | Type | To |
 |-|-|
@@ -61,14 +61,40 @@ have. With three boats, try `3`, `423`, `51` and `55500`.
   however long it's repeated.
 - A pattern is accepted just when its heights add up to its period times the number of boats that
   its arms hold or are due to catch. That goes for the server's own patterns too.
+- That number is the one that the pattern really keeps in the air, at every point in its period.
+- For as long as a pattern runs, its arms hold or are due exactly that many boats, whatever anyone
+  does. No arm is in two patterns, and each arm that's in one has a player.
+- Wherever the boats are, the search for connecting throws ends. The wait and the throws together
+  take no more beats than the longest flight has left, plus one for each of the arms' boats, plus
+  one.
+- The sky never refuses a connecting throw or a pattern's throw, so none collides or lacks a boat.
+  Once the connecting throws are over, the boats are due just when the pattern wants them, and an
+  arm holds one boat on each beat that it throws and none on a rest.
+- When a pattern gains or loses a boat or an arm, the altered one can repeat, has the right arms,
+  and uses exactly their boats. An arm goes on juggling until its own player stops or leaves.
+- A throw by hand that's accepted sends one boat, to the chosen arm at the chosen height, and one
+  that's refused changes no boat and no pattern. Only the beat moves a flying boat. It lands in the
+  arm that it was thrown to, or on the water if that arm has no player.
+
+## Where the proofs stop
+
+- They cover the game (src/show.stet and what's under it), and not the text that goes in or out.
+- Making a beat's throws is proved never to panic. The other claims are about calls that return, so
+  their indexes, overflows and `panic` lines are checked at run time. A panic in a command drops
+  that command and closes its connection, and one in a departure would leave the arm taken. One in
+  the rest of a beat, such as the chart or the cheers, would stop the server.
+- A `surprise` isn't proved to repeat, or to have the right boats. Both are checked on every call.
 
 ## What's only tested
 
-- That this sum is the number of boats that a pattern really takes, by juggling every small pattern.
-- That connecting throws lead into the pattern, and that a pattern still has its boats after any
-  join, departure or throw by hand. Every throw goes through the proved check as it's made. If the
-  check ever refused one of the server's own, the server would stop with a panic.
-- Reading commands and patterns, proposals, the chart, the cheers and surprises.
+- That the chart shows what was announced: each wait, connecting throw, `*`, throw by hand, pattern
+  and cheer. A spectator who reads only that text (src/spectator.tests) follows drawn games of up
+  to 26 arms and 234 boats, with throws of 99 and rows of 32.
+- The cheers. They're compared with a brute-force definition of "the same pattern"
+  (src/plain_audience.tests), on every small pattern and on drawn ones up to full size.
+- That the connecting throws are the shortest, and that an altered pattern resembles the old one.
+  These have a few examples each.
+- Reading commands and patterns, voting on proposals, and that surprises are new.
 - Connections: races between players, a guest who stops reading, and shutting down. test/run.stet
   runs the built server with all 26 arms and 234 boats in one pattern, before 500 guests.
 
@@ -83,3 +109,4 @@ have. With three boats, try `3`, `423`, `51` and `55500`.
 | audience | which patterns count as new |
 | show, chart | the game, and its picture |
 | command, harbor, talk, main | the protocol, the shared state, a connection, and the beat |
+| proofs/ | the lemmas behind the claims, which are never built into the server |
