@@ -202,3 +202,20 @@ test "a last agreement that races with a scoop never starts a pattern that's a b
       .ends_with("juggling {pattern}\nBoats: 2 held, 5 flying, 227 afloat.\n")
   })
 }
+
+test "a full server turns a newcomer away, and keeps the guests who only watch" with scenarios {
+  set_time_limit(120s)
+  with_server(() => {
+    for i in 0..1000 {
+      expect receive("guest-{i}").starts_with("The Kraken Juggles!")
+    }
+
+    wait(10s)
+    expect write_bytes("late", "", 10s).bytes() == "The quay is full. Try again later.\n"
+
+    _ = send("guest-0", "play ann\n")
+    for i in 1..1000 {
+      expect receive("guest-{i}") == "* ann takes arm A, with 3 boats.\n"
+    }
+  })
+}
