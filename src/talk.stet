@@ -17,6 +17,7 @@ pub const options: listener.Options = listener.Options {
   files_per_connection: 0,
   memory_per_connection: 1 << 20,
   idle_timeout: forever,  // A guest may only watch. TCP keepalive drops a dead one.
+  evict_when_full: :never,
   shutdown_timeout: 4s,
 }
 
