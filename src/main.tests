@@ -219,3 +219,20 @@ test "a full server turns a newcomer away, and keeps the guests who only watch" 
     }
   })
 }
+
+test "a guest who pastes many lines is answered as they go" with scenarios {
+  with_server(() => {
+    _ = receive("ann")
+    expect send("ann", "look\n".repeat(300)).starts_with("Boats: 0 held")
+  })
+}
+
+test "the chart goes on while a line that's too long is still arriving" with scenarios {
+  with_server(() => {
+    _ = send("ann", "play ann\nthrow 5\n")
+    _ = send("ann", "x".repeat(9000))
+    wait(beat)
+    expect receive("ann") == "  A ann\n  a 5   |....a....\n"
+    expect send("ann", "quit\n") == "? that line is too long\n"
+  })
+}
