@@ -1,6 +1,6 @@
 // These tests run the real main on a simulated network and clock.
 import tasks
-import server/scenarios { checkpoint, close, send_sigterm, wait, write_bytes }
+import server/scenarios { checkpoint, close, send_sigterm, wait, write_bytes, write_bytes_until }
 
 // A beat is long enough that a test's commands fall on the same one until it waits.
 const beat = 10m
@@ -234,5 +234,26 @@ test "the chart goes on while a line that's too long is still arriving" with sce
     wait(beat)
     expect receive("ann") == "  A ann\n  a 5   |....a....\n"
     expect send("ann", "quit\n") == "? that line is too long\n"
+  })
+}
+
+type LineCount = Int where 1 <= it <= 200
+type Input = lines(LineCount) | mistakes(LineCount) | part_of_a_line | too_much_for_a_line
+
+test "whatever a guest has sent, they hear the news at once" (inputs: [Input; 3]) with scenarios {
+  with_server(() => {
+    _ = send("ann", "play ann\n")
+    for input in inputs {
+      _ = send("guest", match input {
+        :lines(count) => "look\n".repeat(count)
+        :mistakes(count) => "dance\n".repeat(count)
+        :part_of_a_line => "lo"
+        :too_much_for_a_line => "x".repeat(20_000)
+      })
+
+      _ = send("ann", "scoop\n")
+      heard = write_bytes_until("guest", "", 100ms, reply => reply.bytes().contains("ann scoops"))
+      expect heard.bytes().contains("* ann scoops up")
+    }
   })
 }
