@@ -31,9 +31,11 @@ fn depart(id: Int) {
 pub fn handle_connection(edit connection: listener.Connection) {
   visit = Visit { id: shared_state.change(Shared, (state, tx) => state.arrive(edit tx)) }
   id = visit.id
+  var is_too_long = false  // The start of the line that's arriving has been thrown away.
   loop {
     outbox = shared_state.change(Shared, (state, _) => state.take_outbox(id))
     connection.send(outbox.text)
+    connection.flush()
     if outbox.is_last { return }
 
     connection.mark_idle()
@@ -42,15 +44,19 @@ pub fn handle_connection(edit connection: listener.Connection) {
       harbor.output_added.derive(id),
       () => shared_state.read(Shared, state => state.has_output(id)),
     ) catch :too_long {
-      connection.skip_line()
-      tell(id, "? that line is too long")
+      connection.skip(max_line_size)
+      is_too_long = true
       none
     }) else continue
 
-    run_line(id, line.utf8_lossy()) catch e {
-      match e {
-        Mistake(mistake) => tell(id, "? {mistake.advice}")
-        Refused(refused) => tell(id, "Refused: {refused.reason}.")
+    if replace(edit is_too_long, false) {
+      tell(id, "? that line is too long")
+    } else {
+      run_line(id, line.utf8_lossy()) catch e {
+        match e {
+          Mistake(mistake) => tell(id, "? {mistake.advice}")
+          Refused(refused) => tell(id, "Refused: {refused.reason}.")
+        }
       }
     }
 
