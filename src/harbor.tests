@@ -1,3 +1,5 @@
+import ./work
+
 test "a guest who stops reading is dropped, and the others miss nothing" {
   var harbor = Harbor {}, tx = Tx.for_test()
   slow = harbor.arrive(edit tx)
@@ -13,4 +15,26 @@ test "a guest who stops reading is dropped, and the others miss nothing" {
 
   outbox = harbor.take_outbox(slow)
   expect outbox.is_last and outbox.text.ends_with("\nYou fell too far behind.\n")
+}
+
+fn arrive() -> Int {
+  shared_state.change(Shared, (harbor, tx) => harbor.arrive(edit tx))
+}
+
+fn run(id: Int, order: Command) {
+  shared_state.change(Shared, (harbor, tx) => harbor.run(edit tx, id, order)) catch _ {
+    panic("a command was refused")
+  }
+}
+
+test "guests who stop reading don't make a player's move slower" with Shared = new() {
+  ann = arrive()
+  run(ann, :play("ann"))
+  crowd = List.filled_by(20, _ => arrive())
+  at_first = work.steps_of(() => run(ann, :move(:scoop)))
+  for guest in crowd {
+    for _ in 0..200 { run(guest, :help) }
+  }
+
+  expect work.steps_of(() => run(ann, :move(:scoop))) < 2 * at_first
 }
