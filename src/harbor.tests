@@ -38,3 +38,34 @@ test "guests who stop reading don't make a player's move slower" with Shared = n
 
   expect work.steps_of(() => run(ann, :move(:scoop))) < 2 * at_first
 }
+
+fn end_beat() {
+  shared_state.change(Shared, (harbor, tx) => harbor.end_beat(edit tx))
+}
+
+type Event = beat | reply | move | visit
+
+fn Event.happen(self, player: Int) {
+  match self {
+    :beat => end_beat()
+    :reply => run(player, :look)
+    :move => run(player, :move(:juggle("3")))
+    :visit => {
+      bob = arrive()
+      run(bob, :play("bob"))
+      shared_state.change(Shared, (harbor, tx) => harbor.depart(edit tx, bob))
+    }
+  }
+}
+
+test "nothing gets slower as unread output of any kind piles up" with Shared = new() {
+  (event, unread) = (each(Event.all), each(Event.all))
+  ann = arrive()
+  for _ in 0..10 { _ = arrive() }
+  run(ann, :play("ann"))
+  run(ann, :move(:juggle("3")))
+
+  at_first = work.steps_of(() => event.happen(ann))
+  for _ in 0..1500 { unread.happen(ann) }
+  expect work.steps_of(() => event.happen(ann)) < 2 * at_first
+}
