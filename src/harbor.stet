@@ -6,47 +6,45 @@ import ./arm { Arm }
 import ./chart
 import ./command { Command, Move, Name }
 import ./notation
+import ./outbox { Line, Outbox, Output }
 import ./show { Refused, Show }
-
-const max_outbox_size = 256 << 10  // A guest who falls further behind than this is disconnected.
 
 pub const output_added = tasks.Notify.new()
 
 pub shared port Shared = SharedState<Harbor>
 
-// If `is_last` is set, the connection ends after this text.
-pub data Outbox { text: Text = "", is_last: Bool = false }
-
 // One connection. A guest who has no arm watches from the quay.
-type Guest { arm: Arm? = none, view: chart.View = chart.View(), outbox: Outbox = Outbox {} }
+type Guest { arm: Arm? = none, view: chart.View = chart.View(), outbox: Outbox = Outbox() }
+
+fn Guest.visit_tables(edit self, edit visitor: Visitor) { @outbox.visit_tables(edit visitor) }
 
 pub type Harbor { guests: Table<Int, Guest> = Table(), next_guest: Int = 0, show: Show = Show() }
 
 fn Harbor.visit_tables(edit self, edit visitor: Visitor) {
-  @guests.visit(edit visitor)
+  @guests.visit_with_rows(edit visitor, Guest.visit_tables)
   @show.visit_tables(edit visitor)
 }
 
 pub fn new() -> SharedState<Harbor> { shared_state.new(Harbor {}, Harbor.visit_tables) }
 
-pub fn Harbor.tell(edit self, edit tx: Tx, id: Int, line: Str) {
-  edit outbox = @guests.at_to_edit(id).outbox
-  if outbox.is_last { return }
-  outbox.is_last = outbox.text.size + line.size > max_outbox_size
-  outbox.text.add(if outbox.is_last { "You fell too far behind.\n" } else { "{line}\n" })
+pub fn Harbor.tell(edit self, edit tx: Tx, id: Int, text: Str) { @post(edit tx, id, Line(text)) }
+
+fn Harbor.post(edit self, edit tx: Tx, id: Int, line: Line) {
+  @guests.at_to_edit(id).outbox.add(line)
   tx.wake_all(output_added.derive(id))
 }
 
 fn Harbor.spread_news(edit self, edit tx: Tx) {
-  for line in @show.take_news() {
-    for id in @guests.keys() { @tell(edit tx, id, "* {line}") }
+  for news in @show.take_news() {
+    line = Line("* {news}")
+    for id in @guests.keys() { @post(edit tx, id, line) }
   }
 }
 
-pub fn Harbor.has_output(self, id: Int) -> Bool { @guests.at(id).outbox.text != "" }
+pub fn Harbor.has_output(self, id: Int) -> Bool { not @guests.at(id).outbox.is_empty() }
 
-pub fn Harbor.take_outbox(edit self, id: Int) -> Outbox {
-  replace(edit @guests.at_to_edit(id).outbox, Outbox {})
+pub fn Harbor.take_output(edit self, id: Int) -> Output {
+  @guests.at_to_edit(id).outbox.take_output()
 }
 
 // Returns the new guest's id.
@@ -86,10 +84,7 @@ pub fn Harbor.run(edit self, edit tx: Tx, id: Int, order: Command) {
     }
     :look => @tell(edit tx, id, @show.summary())
     :help => @tell(edit tx, id, command.help)
-    :quit => {
-      @tell(edit tx, id, "The kraken waves goodbye.")
-      @guests.at_to_edit(id).outbox.is_last = true
-    }
+    :quit => @guests.at_to_edit(id).outbox.close("The kraken waves goodbye.")
   }
 
   @spread_news(edit tx)

@@ -6,15 +6,15 @@ test "a guest who stops reading is dropped, and the others miss nothing" {
   ann = harbor.arrive(edit tx)
   harbor.run(edit tx, ann, :play("ann"))
   harbor.run(edit tx, ann, :move(:juggle("3")))
-  harbor.tell(edit tx, slow, "x".repeat(max_outbox_size - 1000))
+  harbor.tell(edit tx, slow, "x".repeat(outbox.max_size - 1000))
   for _ in 0..100 {
     harbor.end_beat(edit tx)
-    outbox = harbor.take_outbox(ann)
-    expect outbox.text.contains("|") and not outbox.is_last
+    output = harbor.take_output(ann)
+    expect output.text.contains("|") and not output.is_last
   }
 
-  outbox = harbor.take_outbox(slow)
-  expect outbox.is_last and outbox.text.ends_with("\nYou fell too far behind.\n")
+  output = harbor.take_output(slow)
+  expect output.is_last and output.text.ends_with("\nYou fell too far behind.\n")
 }
 
 fn arrive() -> Int {

@@ -33,10 +33,10 @@ pub fn handle_connection(edit connection: listener.Connection) {
   id = visit.id
   var is_too_long = false  // The start of the line that's arriving has been thrown away.
   loop {
-    outbox = shared_state.change(Shared, (state, _) => state.take_outbox(id))
-    connection.send(outbox.text)
+    output = shared_state.change(Shared, (state, _) => state.take_output(id))
+    connection.send(output.text)
     connection.flush()
-    if outbox.is_last { return }
+    if output.is_last { return }
 
     connection.mark_idle()
     line = (connection.read_line_or(

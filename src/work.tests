@@ -7,4 +7,6 @@ pub fn steps_of(work: fn()) -> Int {
   steps_so_far() - before
 }
 
-fn steps_so_far() -> Int { runtime.read(:test_steps) else panic("only a test counts its steps") }
+fn steps_so_far() -> Int {
+  runtime.read(:test_steps) else panic("only a test counts its steps")
+}
