@@ -69,3 +69,35 @@ test "nothing gets slower as unread output of any kind piles up" with Shared = n
   for _ in 0..1500 { unread.happen(ann) }
   expect work.steps_of(() => event.happen(ann)) < 2 * at_first
 }
+
+// Takes all of a guest's output, as their connection does.
+fn read(id: Int) -> Text {
+  var text = ""
+  while shared_state.read(Shared, harbor => harbor.has_output(id)) {
+    text.add(shared_state.change(Shared, (harbor, _) => harbor.take_output(id)).text)
+  }
+
+  text
+}
+
+test "a guest who keeps up isn't dropped when every player moves at once" with Shared = new() {
+  first = Arm { index: 0 }
+  players = List.filled_by(26, _ => arrive())
+  for id in players { run(id, :play(Name.of("p{id}") else panic("a bad name"))) }
+
+  // With most of the boats in one arm, there are many connecting throws to announce.
+  for _ in 0..150 {
+    run(players[1], :move(:throw(1, first)))
+    run(players[1], :move(:scoop))
+    end_beat()
+  }
+
+  run(players[1], :move(:juggle("(96){"0".repeat(31)}")))
+  for id in players.filter(id => id != players[1]) {
+    run(id, :move(:join(Arm { index: 1 })))
+    for reader in players { _ = read(reader) }
+  }
+
+  for id in players { run(id, :move(:float)) }
+  expect read(players[0]).count("afloat.\n") == 26
+}
