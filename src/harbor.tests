@@ -101,3 +101,21 @@ test "a guest who keeps up isn't dropped when every player moves at once" with S
   for id in players { run(id, :move(:float)) }
   expect read(players[0]).count("afloat.\n") == 26
 }
+
+type Burst { lines: u8, padding: u16 }
+
+test "a guest who keeps up gets every line in order, however much comes at once" (
+  bursts: [Burst; 3],
+) with Shared = new() {
+  guest = arrive()
+  _ = read(guest)
+  for burst in bursts {
+    lines = List.filled_by(burst.lines, index => "{index}".pad_end(burst.padding / 8))
+    for line in lines {
+      shared_state.change(Shared, (harbor, tx) => harbor.tell(edit tx, guest, line))
+    }
+
+    _ = tasks.sleep(1s)
+    expect read(guest) == lines.map(line => "{line}\n").join("")
+  }
+}
