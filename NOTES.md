@@ -43,5 +43,5 @@
 - The chart stands still while none of the arms that it shows has a boat in the air. Boats share
   letters once more than 26 are out.
 - The server takes 1,000 connections, lines of 8 KB, and up to 50 lines a second from each guest. A
-  silent guest stays connected, but one who falls 256 KB behind, or reads nothing for a minute once
-  their connection is full, is dropped.
+  silent guest stays connected, but one who falls both 256 KB and 5 seconds behind, or reads nothing
+  for a minute once their connection is full, is dropped.

@@ -8,6 +8,7 @@ test "a guest who stops reading is dropped, and the others miss nothing" {
   harbor.run(edit tx, ann, :move(:juggle("3")))
   harbor.tell(edit tx, slow, "x".repeat(outbox.max_size - 1000))
   for _ in 0..100 {
+    _ = tasks.sleep(1s)
     harbor.end_beat(edit tx)
     output = harbor.take_output(ann)
     expect output.text.contains("|") and not output.is_last
