@@ -1,4 +1,5 @@
 import ./arm { all_arms }
+import ./work
 
 test "each invention has the right arms and boats, and is new" (seed: u32) {
   (arm_count, boats) = each((1, 1), (1, 3), (3, 2), (2, 7), (5, 15))
@@ -17,4 +18,14 @@ test "three boats are good for hundreds of surprises, and no boats for none" {
   for _ in 0..300 {
     expect audience.watch(unseen(all_arms[..1], 3, audience, edit rng) else panic("no pattern"))
   }
+}
+
+fn steps_to_invent(arms: [Arm], boats: Size, audience: Audience, edit rng: Rng) -> Int {
+  work.steps_of(() => { _ = unseen(arms, boats, audience, edit rng) })
+}
+
+test "a surprise with no boats is no more work than one with all of them" {
+  var rng = random.new(1)
+  expect steps_to_invent(all_arms, 0, Audience(), edit rng)
+    <= steps_to_invent(all_arms, 234, Audience(), edit rng)
 }
