@@ -29,3 +29,14 @@ test "a surprise with no boats is no more work than one with all of them" {
   expect steps_to_invent(all_arms, 0, Audience(), edit rng)
     <= steps_to_invent(all_arms, 234, Audience(), edit rng)
 }
+
+test "no troupe's surprise is more work than making one large pattern" {
+  arms = all_arms[..each(1, 2, 5, 26)]
+  boats = each(0, 1, 2, 26, 234)
+  var audience = Audience(), rng = random.new(1)
+  one_pattern = work.steps_of(() => { _ = shuffled(all_arms, 234, 12, edit rng) })
+  for _ in 0..10 {
+    expect steps_to_invent(arms, boats, audience, edit rng) < one_pattern
+    if unseen(arms, boats, audience, edit rng) is some(pattern) { _ = audience.watch(pattern) }
+  }
+}
