@@ -12,6 +12,7 @@ const attempts_per_period = 20
 pub fn unseen(arms: [Arm], boats: Size, audience: Audience, edit rng: Rng) -> Pattern? {
   require not arms.is_empty()
 
+  if boats == 0 { return none }  // Rests are never new, so every attempt would be wasted.
   for attempt in 0..attempts {
     period = 2 + rng.below(2) + attempt / attempts_per_period
     pattern = shuffled(arms, boats, period, edit rng)
