@@ -12,16 +12,17 @@ part proofs/arrange, proofs/weave
 
 // Makes a pattern of rows that were only changed in those ways, shortening `4 4` to `4`.
 pub fn finish(take rows: Rows, period: Size) -> Pattern {
+  proved require can_repeat(rows, period)
   claim every arm: Arm { result.rows.has(arm) == (old rows).has(arm) }
   claim result.heights() * period == heights_in(old rows) * result.period
 
-  whole = sound(rows, period)
+  whole = Pattern.of_sound(rows, period)
   shortest = whole.shortest_period(whole.arms())
   if shortest == period { return whole }
 
   shorter = cut_short(whole.rows, shortest)
   proof can_be_shortened(whole, shorter, shortest)
-  sound(shorter, shortest)
+  Pattern.of_sound(shorter, shortest)
 }
 
 fn cut_short(rows: Rows, period: Size) -> Rows {
@@ -42,16 +43,11 @@ fn cut_short(rows: Rows, period: Size) -> Rows {
   shorter
 }
 
-fn sound(take rows: Rows, period: Size) -> Pattern {
-  Pattern(rows, period) catch fault { panic("arranged a pattern with the fault {fault}") }
-}
-
 // Raises the lowest throws, or lowers the highest, until the pattern uses this many boats. If its
 // throws are too low to spare a boat, it's replaced by a relay.
 pub fn with_boats(pattern: Pattern, boats: Size) -> Pattern {
   claim every arm: Arm { result.rows.has(arm) == pattern.rows.has(arm) }
   claim result.heights() == boats * result.period
-  claim before sound(rows, period) { can_repeat(rows, period) }
 
   if boats >= pattern.boats() { return raised(pattern, boats) }
   lowered(pattern, boats) else relay(pattern.arms(), boats)
@@ -135,6 +131,28 @@ fn relay(arms: [Arm], boats: Size) -> Pattern {
   raised(finish(rows, arms.size), boats)
 }
 
+// Has a slot's throw trade landings with the one that `other` makes `delay` beats later, unless
+// either would then be too low to make, or the first would be over the ceiling.
+pub fn trade(edit rows: Rows, period: Size, one: Slot, other: Arm, delay: Size, ceiling: Int) {
+  proved require can_repeat(rows, period), rows.has(one.arm), rows.has(other)
+  proved require 0 <= one.beat < period, delay < period
+  claim can_repeat(rows, period) and heights_in(rows) == heights_in(old rows)
+  claim every arm: Arm { rows.has(arm) == (old rows).has(arm) }
+
+  later = (one.beat + delay) % period
+  first = rows[one.arm][one.beat]
+  second = rows[other][later]
+  higher = second.height + delay
+  lower = first.height - delay
+  if Int(second.to != one.arm) <= higher <= ceiling and lower >= Int(first.to != other) {
+    rows[one.arm][one.beat] = Throw { height: higher, to: second.to }
+    rows[other][later] = Throw { height: lower, to: first.to }
+    proof mod_of_sum(one.beat + delay, second.height, period)
+    proof mod_of_sum(one.beat + delay, lower, period)
+    proof traded(old rows, rows, period, one, Slot { arm: other, beat: later })
+  }
+}
+
 // Weaves in a newcomer, who makes throws of one height. The host's highest throw goes to the
 // newcomer, who sends a boat on to where that one used to land.
 pub fn with_arm(pattern: Pattern, host: Arm, newcomer: Arm, height: Size) -> Pattern {
@@ -142,8 +160,6 @@ pub fn with_arm(pattern: Pattern, host: Arm, newcomer: Arm, height: Size) -> Pat
   claim every arm: Arm {
     result.rows.has(arm) == (pattern.rows.has(arm) or arm == newcomer)
   }
-
-  claim before sound(rows, period) { can_repeat(rows, period) }
 
   period = pattern.period
   var rows = copy pattern.rows
@@ -172,8 +188,6 @@ pub fn without_arm(pattern: Pattern, leaver: Arm) -> Pattern {
   claim every arm: Arm {
     result.rows.has(arm) == (pattern.rows.has(arm) and arm != leaver)
   }
-
-  claim before sound(rows, period) { can_repeat(rows, period) }
 
   arms = pattern.rows.keys()
   var rows = Rows()

@@ -30,13 +30,18 @@ test "a surprise with no boats is no more work than one with all of them" {
     <= steps_to_invent(all_arms, 234, Audience(), edit rng)
 }
 
-test "no troupe's surprise is more work than making one large pattern" {
+// With one boat, the kraken runs out of ideas, so this includes searches that use every attempt.
+test "no surprise is more work than checking five of the longest patterns that can be typed" {
+  set_time_limit(120s)
   arms = all_arms[..each(1, 2, 5, 26)]
   boats = each(0, 1, 2, 26, 234)
   var audience = Audience(), rng = random.new(1)
-  one_pattern = work.steps_of(() => { _ = shuffled(all_arms, 234, 12, edit rng) })
-  for _ in 0..10 {
-    expect steps_to_invent(arms, boats, audience, edit rng) < one_pattern
+  checking = work.steps_of(() => {
+    _ = Pattern(shared_out(all_arms, 234, 32), 32) catch _ {}
+  })
+
+  for _ in 0..150 {
+    expect steps_to_invent(arms, boats, audience, edit rng) < 5 * checking
     if unseen(arms, boats, audience, edit rng) is some(pattern) { _ = audience.watch(pattern) }
   }
 }

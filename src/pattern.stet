@@ -57,6 +57,13 @@ pub fn Pattern.new(take rows: Rows, period: Size) -> Pattern fails Fault {
   Pattern { rows, period }
 }
 
+// Checking compares every pair of throws, so the server proves that its own rows can repeat.
+pub fn Pattern.of_sound(take rows: Rows, period: Size) -> Pattern {
+  proved require can_repeat(rows, period)
+
+  Pattern { rows, period }
+}
+
 fn check_row(rows: Rows, period: Size, from: Arm, row: [Throw]) fails Fault {
   require period >= 1
   claim succeeds == every beat, throw in row { is_sound(rows, period, from, beat, throw) }

@@ -1,7 +1,7 @@
 // Why the rows can still repeat after an arm joins or leaves.
 part of arrange
 
-proof fn with_steady_row(before: Rows, after: Rows, period: Int, newcomer: Arm, height: Size) {
+pub proof fn with_steady_row(before: Rows, after: Rows, period: Int, newcomer: Arm, height: Size) {
   require can_repeat(before, period), not before.has(newcomer)
   require every arm: Arm { arm == newcomer or after.get(arm) == before.get(arm) }
   require after.get(newcomer) is some(row)
@@ -10,41 +10,37 @@ proof fn with_steady_row(before: Rows, after: Rows, period: Int, newcomer: Arm, 
   claim can_repeat(after, period)
 }
 
-// Two throws that land on the same beat can trade receivers.
+// The two throws come down in the same slot.
+spec fn land_alike(period: Int, beat: Int, throw: Throw, at: Int, other: Throw) -> Bool {
+  period >= 1
+    and throw.to == other.to
+    and (beat + throw.height) % period == (at + other.height) % period
+}
+
+spec fn swapped(slot: Slot, one: Slot, other: Slot) -> Slot {
+  if slot == one { other } else if slot == other { one } else { slot }
+}
+
+// Two throws can trade the places where they land.
 proof fn traded(before: Rows, after: Rows, period: Int, one: Slot, other: Slot) {
   require can_repeat(before, period), before.has(one.arm), before.has(other.arm)
   require 0 <= one.beat < period, 0 <= other.beat < period
-
-  spec a = before[one.arm][one.beat]
-  spec b = before[other.arm][other.beat]
-
-  require a.height > 0,
-    b.height > 0,
-    (one.beat + a.height) % period == (other.beat + b.height) % period
   require every arm: Arm { after.has(arm) == before.has(arm) }
   require every arm, row in after {
     row.size == period and every beat, throw in row {
-      was = before[arm][beat]
-      throw.height == was.height
-        and throw.to
-          == if arm == one.arm and beat == one.beat {
-            b.to
-          } else if arm == other.arm and beat == other.beat {
-            a.to
-          } else {
-            was.to
-          }
+      was = swapped(Slot { arm, beat }, one, other)
+      (throw.height > 0 or throw.to == arm)
+        and land_alike(period, beat, throw, was.beat, before[was.arm][was.beat])
     }
   }
 
   claim can_repeat(after, period)
 
-  prove is_sound(before, period, one.arm, one.beat, a)
-  prove is_sound(before, period, other.arm, other.beat, b)
   prove every arm, row in after {
     every beat, throw in row { is_sound(after, period, arm, beat, throw) }
   } by {
-    prove is_sound(before, period, arm, beat, before[arm][beat])
+    spec was = swapped(Slot { arm, beat }, one, other)
+    prove is_sound(before, period, was.arm, was.beat, before[was.arm][was.beat])
   }
 }
 
