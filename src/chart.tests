@@ -1,3 +1,4 @@
+import ./notation
 import ./show { Show }
 
 const a = Arm { index: 0 }
@@ -38,4 +39,20 @@ test "a guest picks the arms to see, and can pause the chart" {
 
   for _ in 1..rows_per_heading { expect view.draw_beat(edit show).size == 1 }
   expect view.draw_beat(edit show).size == 2
+}
+
+test "a connecting pass of over 99 stays in its column" {
+  var show = ann_and_bob(), view = View()
+  for _ in 0..96 {
+    show.throw(b, a, 1)
+    show.scoop(b)
+    _ = show.next_beat()
+  }
+
+  show.juggle(a, notation.parse("(99)", a))
+  show.throw(b, a, 1)
+  show.join(b, a)
+  for _ in 0..99 { _ = show.next_beat() }
+  expect view.draw_beat(edit show)
+    == ["  A ann             B bob", "  v100B*|ab.......  x 2*  |wxcdefghi+"]
 }
