@@ -369,3 +369,28 @@ test "so it is with up to 26 arms and all the boats" (seed: u32) {
   expect not show.acts.any(act => act.is_connecting())
   for _ in 0..2 * notation.max_period { show.play_checked_beat(edit spectator) }
 }
+
+type Hoard = Int where 100 <= it <= 225
+
+test "so it is when one arm has been thrown most of the boats" (hoard: Hoard, seed: u32) {
+  set_time_limit(120s)
+  var show = Show {}, spectator = Spectator(), rng = random.new(seed)
+  for name in ["ann", "bob", "cy"] { _ = show.enter(Name.of(name) else panic("a bad name")) }
+  for _ in 0..hoard {
+    show.throw(b, a, 1)
+    show.scoop(b)
+    show.play_checked_beat(edit spectator)
+  }
+
+  show.surprise(a, edit rng)
+  show.join(b, a)
+  for _ in 0..8 {
+    for _ in 0..rng.below(250) { show.play_checked_beat(edit spectator) }
+    show.make_any_move(edit rng) catch _ {}
+  }
+
+  for arm in show.arms() {
+    show.exit(arm)
+    show.play_checked_beat(edit spectator)
+  }
+}

@@ -100,6 +100,7 @@ pub fn Spectator.watch(edit self, row: [Cell]) {
 
   var seen = Map<Text, (Toss, Bool)>()
   for cell in row {
+    expect cell.text.find('|') == 6  // Otherwise its boats don't line up with the row above.
     letter = cell.title[..1]
     seen[letter] = @read_hand(letter, cell.text.cut('|').0)
   }
