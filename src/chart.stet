@@ -36,7 +36,9 @@ fn hand(sky: Sky, acts: [Act], arm: Arm) -> Text {
     if place is :flying(flight) and place.is_just_thrown_by(arm) {
       receiver = if flight.to == arm { "" } else { "{flight.to}" }
       mark = if acts.any(act => act.has_connecting_throw(arm)) { "*" } else { "" }
-      return "{fleet.letter(boat)} {flight.height}{receiver}{mark}"
+      throw = "{flight.height}{receiver}{mark}"
+      gap = if throw.size + 2 <= throw_width { " " } else { "" }
+      return "{fleet.letter(boat)}{gap}{throw}"
     }
   }
 

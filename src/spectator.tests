@@ -134,7 +134,8 @@ pub fn Spectator.watch(edit self, row: [Cell]) {
 
 // Returns the arm's throw, and whether it's marked as a connecting one.
 fn Spectator.read_hand(edit self, letter: Str, text: Str) -> (Toss, Bool) {
-  [boat, word] = text.words().list() else return (rest, false)
+  if not text[0].is_letter() { return (rest, false) }
+  (boat, word) = (text[..1], text[1..].trim())
   toss = read_toss(word.trim_suffix("*"))
   @note_landing(letter, toss, boat)
   (toss, word.ends_with("*"))
