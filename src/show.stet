@@ -1,7 +1,9 @@
 // The game: who has which arm, and what they may do with it.
 import random { Rng }
 import shared_state { Visitor }
-import ./act { Act, Proposal, advance_all, are_apart, are_undisturbed, is_in, perform_all }
+import ./act {
+  Act, Proposal, advance_all, are_apart, are_undisturbed, is_in, perform_all, uses_its_boats,
+}
 import ./arrange
 import ./arm { Arm, all_arms }
 import ./audience { Audience }
@@ -11,7 +13,7 @@ import ./fleet
 import ./invent
 import ./notation
 import ./pattern { Pattern }
-import ./sky { Flight, Sky, leaves_alone }
+import ./sky { Flight, Sky, just_threw, leaves_alone }
 
 const starting_boats = 3
 
@@ -105,6 +107,10 @@ fn stock(edit sky: Sky, arm: Arm) {
 
 pub fn Show.exit(edit self, arm: Arm) {
   claim every other: Arm {
+    @names.has(other) == ((old @names).has(other) and other != arm)
+  }
+
+  claim every other: Arm {
     is_in(@acts, other) == (is_in(old @acts, other) and other != arm)
   }
 
@@ -146,6 +152,14 @@ fn empty(edit sky: Sky, arm: Arm) {
 }
 
 pub fn Show.throw(edit self, from: Arm, to: Arm, height: Int) {
+  claim succeeds
+    == (@names.has(to)
+      and (old @sky.places).has(:held(from))
+      and not just_threw(old @sky.places, from)
+      and every place in old @sky.places {
+        not (place is :flying(f) and f.to == to and f.left == height)
+      })
+
   claim if fails { identical(@sky, old @sky) and identical(@acts, old @acts) }
   claim if succeeds {
     any boat, place in old @sky.places {
@@ -182,6 +196,14 @@ pub fn Show.throw(edit self, from: Arm, to: Arm, height: Int) {
 }
 
 pub fn Show.scoop(edit self, arm: Arm) {
+  claim if fails {
+    identical(@sky, old @sky)
+  } else {
+    any boat, place in old @sky.places {
+      place == :afloat and @sky.places == (old @sky.places).with_item_at(boat, :held(arm))
+    }
+  }
+
   claim every each: Arm { is_in(@acts, each) == is_in(old @acts, each) }
 
   if @sky.boats_of([arm]) >= scoop_quota {
@@ -197,6 +219,14 @@ pub fn Show.scoop(edit self, arm: Arm) {
 }
 
 pub fn Show.set_afloat(edit self, arm: Arm) {
+  claim if fails {
+    identical(@sky, old @sky)
+  } else {
+    any boat, place in old @sky.places {
+      place == :held(arm) and @sky.places == (old @sky.places).with_item_at(boat, :afloat)
+    }
+  }
+
   claim every each: Arm { is_in(@acts, each) == is_in(old @acts, each) }
 
   spec before = @sky.places
@@ -229,6 +259,14 @@ fn Show.accept(self, pattern: Pattern) -> Act {
 // Begins the pattern, or puts it to the others if the arm is in a troupe.
 pub fn Show.juggle(edit self, arm: Arm, pattern: Pattern) {
   require @names.has(arm)
+
+  // What's begun or proposed is the pattern that was asked for, and is never altered to fit.
+  claim if succeeds {
+    uses_its_boats(pattern, @sky.places) and any act in @acts {
+      identical(act.pattern, pattern)
+        or (act.proposal is some(proposal) and identical(proposal.pattern, pattern))
+    }
+  }
 
   troupe = @troupe(arm)
   if pattern.arms() != troupe {
@@ -327,7 +365,7 @@ spec fn is_begun(pattern: Pattern, before: [Act], after: [Act]) -> Bool {
 fn Show.begin(edit self, take act: Act) {
   proved require act.suits(@sky.places), act.proposal is none
   proved require every arm, _ in act.pattern.rows { @names.has(arm) }
-  claim is_begun(old act.pattern, old @acts, @acts)
+  claim is_begun(old act.pattern, old @acts, @acts) and identical(@acts[@acts.size - 1], old act)
 
   @news.push("New pattern for {@names_in(act.pattern)}: {notation.text(act.pattern)}")
   @news.push(act.describe_route())
