@@ -1,4 +1,5 @@
 import ./notation
+import ./samples
 
 const a = Arm { index: 0 }
 const b = Arm { index: 1 }
@@ -61,5 +62,52 @@ test "any scramble of four boats leads into a pattern" (tosses: List<Toss>, held
   for written in ["A: 3B 1 | B: 3A 1", "A: 71 | B: 00", "A: 3B | B: 1A", "A: 501 | B: 330"] {
     var tried = copy sky
     _ = go_to(edit tried, written)
+  }
+}
+
+// A juggler's state is the beats on which boats are due, in order. Returns the one after a throw.
+fn state_after(state: [Int], height: Int) -> List<Int>? {
+  if state.has(0) != (height > 0) or state.has(height) { return none }
+  (state + [height]).filter(beat => beat > 0).map(beat => beat - 1).sorted()
+}
+
+// Tries every throw on every beat.
+fn fewest_throws(from: [Int], goals: [List<Int>]) -> Int {
+  var states = Set<List<Int>>(), count = 0
+  states.add(copy from)
+  while not goals.any(goal => states.has(goal)) {
+    var next = Set<List<Int>>()
+    for state in states {
+      for height in 0..=9 {
+        if state_after(state, height) is some(after) { next.add(after) }
+      }
+    }
+
+    states = next
+    count += 1
+  }
+
+  count
+}
+
+// The state before each beat of a row whose throws are under 10.
+fn states_of(row: [Throw]) -> List<List<Int>> {
+  List.filled_by(row.size, now => {
+    due = List.filled_by(9, ago => row[(now - ago - 1).floor_mod(row.size)].height - ago - 1)
+    due.filter(beat => beat >= 0).sorted()
+  })
+}
+
+test "between any two small patterns for one arm, no route is shorter" {
+  patterns = samples.all_rows(1, each(3, 4), 8)
+    .filter_map(rows => some(Pattern(rows, rows[a].size)) catch _ { none })
+    .filter(pattern => pattern.boats() == 3)
+  for from in patterns {
+    var sky = sky_with([a, a, a])
+    _ = go_to(edit sky, notation.text(from))
+    state = coming_catches(sky, [a]).map(each => each.beat).sorted()
+    for to in patterns {
+      expect find(sky, to).length == fewest_throws(state, states_of(to.rows[a]))
+    }
   }
 }
