@@ -31,7 +31,7 @@ that's above the chart, and `(2)` an arm that's just holding two boats. A throw 
 
 | Type | To |
 |-|-|
-| `play ann` | take an arm, with three boats. Until then, you watch |
+| `play ann` | take an arm, with three boats if that many are afloat. Until then, you watch |
 | `throw 4 B`, `throw 4` | throw a boat to arm B or to yourself, to land in 4 beats |
 | `scoop`, `float` | lift a boat out of the water, or set down one that you're holding |
 | `juggle 441` | repeat a pattern |
@@ -60,7 +60,8 @@ have. With three boats, try `3`, `423`, `51` and `55500`.
   bring two boats down together or one on a rest. Then no two of the pattern's throws land together,
   however long it's repeated.
 - A pattern is accepted just when its heights add up to its period times the number of boats that
-  its arms hold or are due to catch. That goes for the server's own patterns too.
+  its arms hold or are due to catch. That goes for the server's own patterns too. A pattern
+  that a player asks for is begun or proposed as it is, or else refused.
 - That number is the one that the pattern really keeps in the air, at every point in its period.
 - For as long as a pattern runs, its arms hold or are due exactly that many boats, whatever anyone
   does. No arm is in two patterns, and each arm that's in one has a player.
@@ -72,6 +73,9 @@ have. With three boats, try `3`, `423`, `51` and `55500`.
   arm holds one boat on each beat that it throws and none on a rest.
 - When a pattern gains or loses a boat or an arm, the altered one can repeat, has the right arms,
   and uses exactly their boats. An arm goes on juggling until its own player stops or leaves.
+- A `surprise` can repeat, and has the arms and the number of boats that it was made for.
+- A throw by hand is refused only for the sky's three reasons, or if its receiver has no player.
+  A `scoop` or a `float` that's accepted moves one boat between the water and that arm.
 - A throw by hand that's accepted sends one boat, to the chosen arm at the chosen height, and one
   that's refused changes no boat and no pattern. Only the beat moves a flying boat. It lands in the
   arm that it was thrown to, or on the water if that arm has no player.
@@ -83,7 +87,8 @@ have. With three boats, try `3`, `423`, `51` and `55500`.
   their indexes, overflows and `panic` lines are checked at run time. A panic in a command drops
   that command and closes its connection, and one in a departure would leave the arm taken. One in
   the rest of a beat, such as the chart or the cheers, would stop the server.
-- A `surprise` isn't proved to repeat, or to have the right boats. Both are checked on every call.
+- Only for `throw` is it proved that a move which should be allowed is. For the other moves, and
+  for a newcomer's three boats, that's tested.
 
 ## What's only tested
 
@@ -92,11 +97,15 @@ have. With three boats, try `3`, `423`, `51` and `55500`.
   to 26 arms and 234 boats, with throws of 99 and rows of 32.
 - The cheers. They're compared with a brute-force definition of "the same pattern"
   (src/plain_audience.tests), on every small pattern and on drawn ones up to full size.
-- That the connecting throws are the shortest, and that an altered pattern resembles the old one.
-  These have a few examples each.
+- That the connecting throws from one running pattern to another are the fewest, by trying every
+  throw for small patterns of one arm. An arm that holds several boats throws them all, even where
+  keeping the last would save a beat.
+- That an altered pattern resembles the old one, which has a few examples.
 - Reading commands and patterns, voting on proposals, and that surprises are new.
-- Connections: races between players, a guest who stops reading, and shutting down. test/run.stet
-  runs the built server with all 26 arms and 234 boats in one pattern, before 500 guests.
+- Connections: races between players, pasted lines, bursts of news, a guest who stops reading, a
+  full server, and shutting down. test/run.stet runs the built server with all 26 arms and 234 boats
+  in one pattern, before 500 guests.
+- That unread output doesn't slow the game, and how much work a `surprise` can be.
 
 ## The code
 
@@ -108,5 +117,6 @@ have. With three boats, try `3`, `423`, `51` and `55500`.
 | arrange, invent | altering a pattern, and making one up |
 | audience | which patterns count as new |
 | show, chart | the game, and its picture |
-| command, harbor, talk, main | the protocol, the shared state, a connection, and the beat |
+| harbor, outbox | the shared state, and what each guest has yet to be sent |
+| command, talk, main | the protocol, a connection, and the beat |
 | proofs/ | the lemmas behind the claims, which are never built into the server |

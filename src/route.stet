@@ -62,7 +62,7 @@ spec fn Route.is_thrown_for(self, pattern: Pattern, age: Int, arm: Arm, beat: In
     and not any turn: Turn { turn.beat >= age and is_tossed_to(@throws, turn, arm, beat) }
 }
 
-// Returns a shortest route in which no boat is thrown twice.
+// Returns a shortest route in which each boat that's held or caught is thrown just once.
 //
 // A route has to leave the boats as the pattern would have them at some phase. Those that are still
 // up by then have to be heading for the right catches already, and the others can be thrown to the

@@ -17,7 +17,7 @@ import ./sky { Flight, Sky, just_threw, leaves_alone }
 
 const starting_boats = 3
 
-// With this quota, there are enough boats for every arm.
+// An even share of the boats. An arm can still be thrown more, so the water can run out.
 const scoop_quota = sky.fleet_size / arm.arm_count
 
 // A move that isn't allowed just now.

@@ -35,6 +35,18 @@ test "a newcomer's boats include those that are already due to the arm" {
   expect show.summary().starts_with("A bob: 2 held, 1 due\n")
 }
 
+test "a newcomer gets only the boats that the others have left afloat" {
+  var show = show_with(["ann", "bob"])
+  for _ in 0..227 {
+    show.throw(b, a, 1)
+    show.scoop(b)
+    show.play_beats(1)
+  }
+
+  for name in ["cy", "di"] { _ = show.enter(Name.of(name) else panic("a bad name")) }
+  expect show.summary().contains("C cy: 1 held, 0 due\nD di: 0 held, 0 due\n")
+}
+
 test "an arm scoops up to its quota, and sets down only what it holds" {
   var show = show_with(["ann"])
   for _ in 3..9 { show.scoop(a) }
@@ -78,6 +90,14 @@ test "an arm connects from one pattern to the next, and repeats it until it stop
   show.stop(a)
   expect show.watch(5) == "(1), (2), (2), (3), (3)"
   expect show.stop(a) fails Refused { .. }
+}
+
+test "a pattern may be entered partway through its row" {
+  var show = show_with(["ann"])
+  show.juggle_text(a, "3")
+  show.play_beats(6)
+  show.juggle_text(a, "15")
+  expect show.watch(3) == "a 4*, b 5, c 1"
 }
 
 test "a throw by hand isn't marked as a connecting throw" {
@@ -200,6 +220,16 @@ test "a new pattern gets one cheer, when it has been juggled right through" {
   show.juggle_text(a, "441")
   show.juggle_text(b, "441")
   expect show.count_cheers(20) == 1
+}
+
+test "a pattern that's announced again has to go round again for its cheer" {
+  var show = show_with(["ann"])
+  for _ in 0..9 {
+    show.juggle_text(a, "531")
+    expect show.count_cheers(2) == 0
+  }
+
+  expect show.count_cheers(1) == 1
 }
 
 type Who = Int where 0 <= it < 4
