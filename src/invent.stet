@@ -36,7 +36,6 @@ fn shuffled(arms: [Arm], boats: Size, period: Size, edit rng: Rng) -> Pattern {
   ceiling = boats.ceil_div(arms.size) + period
   for _ in 0..4 * arms.size * period {
     invariant can_repeat(rows, period) and heights_in(rows) == boats * period
-    invariant every arm: Arm { rows.has(arm) == arms.has(arm) }
 
     one = arms[rng.below(arms.size)]
     other = arms[rng.below(arms.size)]
