@@ -1,21 +1,10 @@
 # Notes
 
 ## Open questions
-- **Which boats are "committed" to a pattern?** The spec doesn't say. Here they are all the boats
-  that the pattern's arms hold or are due to catch.
-- **How many arms and boats are there, and how high is a throw?** The spec gives no numbers. The
-  server's sizes are 26 arms (A to Z), 234 boats, typed heights of up to 99 and rows of up to 32
-  throws.
-- **May one player disturb another's pattern?** Here anyone may join it or throw a boat into it
-  without asking, and it adapts. A very high throw can make its arms wait until that boat is nearly
-  down.
-- **May a few players keep everything?** Here two can gather all the boats by scooping and throwing,
-  so that newcomers get none. An idle player keeps their arm, and one person may take all 26. The
-  alternatives are to refuse a throw to an arm that has its share, and to free idle arms.
-- **Should a guest hear every troupe's news?** Here they do, even with the chart off. In the largest
-  troupe, one player who floods can cause 150 KB a second, and all of them over 1 MB, which would
-  get a guest on a slow link dropped. The alternatives are to slow such players further, or to spell
-  out a pattern only to its own arms.
+- **Should a newcomer inherit a high boat?** A player can `throw 99` to themselves and quit. Whoever
+  takes that arm next is still due the boat, so their first pattern waits for it, and they can't
+  `join` until it's 12 beats away. Rule 7 is read as being about who has the arm when the boat is
+  thrown. The alternatives are to hand out such arms last, or to let those boats land on the water.
 
 ## Rules that must always hold
 1. I am never due to catch two boats on the same beat. A throw that would cause that is refused,
@@ -27,8 +16,23 @@
 5. When someone joins, leaves or wants a new pattern, connecting throws get us there without a
    collision. The throws and the wait that are announced are what the chart then shows.
 6. The passengers cheer for a pattern that they haven't seen, and not for one that they have.
+7. Nobody outside my pattern can throw me a boat, or join me with one, that's more than 12 beats
+   from landing. Neither refusal changes a boat, a pattern or a proposal.
+8. A throw by hand is refused only for these reasons, and the first that applies is given: nobody
+   has the receiving arm, it's higher than 12 and to neither me nor a partner, I've already thrown
+   on this beat, I hold no boat, or it would collide.
+9. Whatever I do with my chart, I'm sent every line about my own arm, once and in order.
 
 ## Other rules
+- The boats "committed" to a pattern are all those that its arms hold or are due to catch.
+- There are 26 arms (A to Z) and 234 boats. Typed heights go up to 99, and rows up to 32 throws.
+- Anyone may join a pattern or throw a boat into it without asking, within rule 7, and it adapts.
+- A `join` is refused for a high boat only if there's no other reason. The refusal gives the
+  joiner's latest boat, whoever threw it. The host's boats don't count.
+- Players may gather any number of boats, even if newcomers then get none. An idle player keeps
+  their arm, and one person may take all 26.
+- A guest on a slow link hears less by following fewer arms, or by pausing. No player is slowed for
+  their sake.
 - An arm never drops a boat, and can hold any number. It throws at most one on a beat.
 - A throw by hand is made at once, on the current beat. Only boats that are already flying can be in
   its way, since a pattern's future throws are planned again around it.
