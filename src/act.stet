@@ -82,6 +82,10 @@ pub spec fn is_in(acts: [Act], arm: Arm) -> Bool {
   any act in acts { act.pattern.rows.has(arm) }
 }
 
+pub spec fn are_partners(acts: [Act], one: Arm, other: Arm) -> Bool {
+  any act in acts { act.pattern.rows.has(one) and act.pattern.rows.has(other) }
+}
+
 // No arm is in two of the acts.
 pub spec fn are_apart(acts: [Act]) -> Bool {
   every i, one in acts {

@@ -2,7 +2,8 @@
 import random { Rng }
 import shared_state { Visitor }
 import ./act {
-  Act, Proposal, advance_all, are_apart, are_undisturbed, is_in, perform_all, uses_its_boats,
+  Act, Proposal, advance_all, are_apart, are_partners, are_undisturbed, is_in, perform_all,
+  uses_its_boats,
 }
 import ./arrange
 import ./arm { Arm, all_arms }
@@ -19,6 +20,9 @@ const starting_boats = 3
 
 // An even share of the boats. An arm can still be thrown more, so the water can run out.
 const scoop_quota = sky.fleet_size / arm.arm_count
+
+// A pattern may have to wait for a high boat, so only a partner can bring one that's further off.
+const max_outside_height = 12
 
 // A move that isn't allowed just now.
 pub data Refused { reason: Text }
@@ -154,6 +158,7 @@ fn empty(edit sky: Sky, arm: Arm) {
 pub fn Show.throw(edit self, from: Arm, to: Arm, height: Int) {
   claim succeeds
     == (@names.has(to)
+      and (height <= 12 or to == from or are_partners(old @acts, from, to))
       and (old @sky.places).has(:held(from))
       and not just_threw(old @sky.places, from)
       and every place in old @sky.places {
@@ -176,6 +181,10 @@ pub fn Show.throw(edit self, from: Arm, to: Arm, height: Int) {
   claim every arm: Arm { is_in(@acts, arm) == is_in(old @acts, arm) }
 
   @check_played(to)
+  if height > max_outside_height and not @troupe(from).has(to) {
+    fail Refused { reason: "only a partner can be thrown higher than {max_outside_height}" }
+  }
+
   spec before = @sky.places
   boat = @sky.throw(from, to, height) catch e {
     fail Refused {

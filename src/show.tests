@@ -197,6 +197,52 @@ test "a proposal lapses when the troupe changes" {
   expect show.agree(c) fails Refused { .. }
 }
 
+const too_high = "only a partner can be thrown higher than 12"
+
+// Returns the reason for refusing the throw, or else "thrown".
+fn Show.try_throw(edit self, from: Arm, to: Arm, height: Int) -> Text {
+  @throw(from, to, height) catch e { return e.reason }
+  "thrown"
+}
+
+test "a throw higher than 12 can't go to an outsider, whether or not either is juggling" {
+  var show = show_with(["ann", "bob"])
+  if each(false, true) { show.juggle_text(a, "3") }
+  if each(false, true) { show.juggle_text(b, "3") }
+  expect show.try_throw(b, a, each(13, 99)) == too_high
+  show.throw(b, a, 12)
+  show.throw(a, a, 99)
+}
+
+test "a partner can be thrown any height, until either of the two stops" {
+  var show = troupe_of_three()
+  show.throw(a, c, 99)
+  show.stop(each(b, c))
+  expect show.try_throw(b, c, 13) == too_high
+}
+
+test "a throw's height is judged after its receiver, and before the sky's reasons" {
+  var show = show_with(["ann", "bob"])
+  expect show.try_throw(b, c, 13) == "nobody has arm C"
+
+  show.throw(a, a, 13)
+  expect show.try_throw(a, b, 13) == too_high  // She has already thrown.
+  expect show.try_throw(b, a, 13) == too_high  // It would collide.
+  for _ in 0..3 { show.set_afloat(b) }
+  expect show.try_throw(b, a, 14) == too_high  // He holds no boat.
+}
+
+test "a throw that's too high leaves the boats, the pattern and its proposal alone" {
+  var show = troupe_of_three()
+  di = show.enter("di")
+  show.juggle_text(a, "A: 1 | B: 4C | C: 4B")
+  _ = show.take_news()
+  before = show.summary()
+  (from, to) = each((di, a), (a, di))
+  expect show.try_throw(from, to, 13) == too_high
+  expect show.summary() == before and show.take_news().is_empty()
+}
+
 fn Show.count_cheers(edit self, beats: Int) -> Int {
   @play_beats(beats)
   @take_news().count(line => line.contains("The passengers cheer"))
