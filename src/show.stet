@@ -325,6 +325,12 @@ pub fn Show.join(edit self, arm: Arm, host: Arm) {
   index = @act_index(host) else fail Refused { reason: "{@name(host)} isn't in a pattern" }
   pattern = @acts[index].pattern
   if pattern.rows.has(arm) { fail Refused { reason: "you're in that pattern already" } }
+  if @sky.last_catch(arm) is some(beats) and beats > max_outside_height {
+    fail Refused {
+      reason: "a boat is due to you in {beats} beats, "
+        + "and the most for joining is {max_outside_height}",
+    }
+  }
 
   @news.push("{@name(arm)} joins {@name(host)}.")
   @withdraw(arm)

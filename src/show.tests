@@ -243,6 +243,72 @@ test "a throw that's too high leaves the boats, the pattern and its proposal alo
   expect show.summary() == before and show.take_news().is_empty()
 }
 
+// Returns the reason for refusing the join, or else "joined".
+fn Show.try_join(edit self, arm: Arm, host: Arm) -> Text {
+  @join(arm, host) catch e { return e.reason }
+  "joined"
+}
+
+fn too_far_off(beats: Int) -> Text {
+  "a boat is due to you in {beats} beats, and the most for joining is 12"
+}
+
+test "an arm can join once its latest boat is 12 beats away" {
+  var show = show_with(["ann", "bob"])
+  show.juggle_text(a, "3")
+  for height in [15, 22, 14] {
+    show.throw(b, b, height)
+    show.play_beats(1)
+  }
+
+  for beats in reverse 13..21 {
+    expect show.try_join(b, a) == too_far_off(beats)
+    show.play_beats(1)
+  }
+
+  show.join(b, a)
+}
+
+test "the host's boats don't stop a join, and nor do those that the joiner threw to others" {
+  var show = troupe_of_three()
+  show.throw(b, a, 99)
+  show.stop(b)
+  show.join(b, a)
+}
+
+test "a high boat is the last reason to refuse a join" {
+  var show = troupe_of_three()
+  di = show.enter("di")
+  show.throw(a, b, 99)
+  expect show.try_join(b, all_arms[25]) == "nobody has arm Z"
+  expect show.try_join(b, b) == "that's your own arm"
+  expect show.try_join(b, di) == "di isn't in a pattern"
+  expect show.try_join(b, a) == "you're in that pattern already"
+}
+
+test "a join that's refused leaves both patterns and their proposals alone" {
+  var show = troupe_of_three()
+  di = show.enter("di")
+  show.throw(a, b, 30)
+  show.throw(di, di, 30)
+  show.juggle_text(di, "3")
+  show.juggle_text(a, "A: 1 | B: 4C | C: 4B")
+  _ = show.take_news()
+  before = show.summary()
+  (arm, host) = each((b, di), (di, b))
+  expect show.try_join(arm, host) == too_far_off(30)
+  expect show.summary() == before and show.take_news().is_empty()
+}
+
+test "a pattern's own throws may be higher than 12, and count against a join" {
+  var show = show_with(["ann", "bob"])
+  show.juggle_text(a, "(15)0000")
+  show.juggle_text(b, "3")
+  while show.watch(1) != "a 15" {}
+  expect show.try_join(a, b) == too_far_off(14)
+  show.join(b, a)
+}
+
 fn Show.count_cheers(edit self, beats: Int) -> Int {
   @play_beats(beats)
   @take_news().count(line => line.contains("The passengers cheer"))

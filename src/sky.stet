@@ -111,6 +111,11 @@ pub fn Sky.due(self, arm: Arm, beats: Int) -> Boat? {
   try @places.find_where(place => place.is_due(arm, beats))
 }
 
+// The number of beats until the last of the boats that are due to the arm comes down.
+pub fn Sky.last_catch(self, arm: Arm) -> Int? {
+  @places.filter_map(place => if place is :flying(f) and f.to == arm { f.left } else { none }).max()
+}
+
 // Throws one of the boats that `from` holds, and returns it.
 pub fn Sky.throw(edit self, from: Arm, to: Arm, height: Int) -> Boat fails ThrowError {
   require height >= 1
