@@ -62,9 +62,15 @@ fn incoming(sky: Sky, arm: Arm) -> Text {
 // With no arms, `on` shows them all.
 pub type Setting = on(List<Arm>) | off | toggle
 
+table Mode | reply: Str {
+  on       | "The chart is on."
+  paused   | "The chart is paused. An empty line starts it again."
+  off      | "The chart is off. An empty line starts it again."
+}
+
 // One guest's chart.
 pub type View {
-  is_on: Bool = true,
+  mode: Mode = :on,
   arms: List<Arm> = [],
   heading: Text = "",
   rows_since_heading: Int = 0,
@@ -76,16 +82,16 @@ pub fn View.new() -> View { View {} }
 pub fn View.set(edit self, setting: Setting) -> Text {
   self = match setting {
     :on(arms) => View { arms }
-    :off => View { is_on: false, arms: @arms }
-    :toggle => View { is_on: not @is_on, arms: @arms }
+    :off => View { mode: :off, arms: @arms }
+    :toggle => View { mode: if @mode is :on { :paused } else { :on }, arms: @arms }
   }
 
-  if @is_on { "The chart is on." } else { "The chart is paused. An empty line starts it again." }
+  @mode.reply
 }
 
 // Returns the lines to send for a beat. The chart stands still while nothing on it is flying.
 pub fn View.draw(edit self, row: [Cell]) -> List<Text> {
-  if not @is_on { return [] }
+  if @mode is not :on { return [] }
   shown = row.filter(cell => @arms.is_empty() or @arms.has(cell.arm))
   if not shown.any(cell => cell.is_active) {
     @heading = ""

@@ -41,6 +41,20 @@ test "a guest picks the arms to see, and can pause the chart" {
   expect view.draw_beat(edit show).size == 2
 }
 
+test "a chart is turned off whether or not it's paused, and starts again with the same arms" {
+  var show = ann_and_bob(), view = View()
+  show.throw(b, b, 99)
+  _ = view.set(:on([b]))
+  if each(false, true) {
+    expect view.set(:toggle) == "The chart is paused. An empty line starts it again."
+  }
+
+  expect view.set(:off) == "The chart is off. An empty line starts it again."
+  expect view.draw_beat(edit show) == []
+  expect view.set(:toggle) == "The chart is on."
+  expect view.draw_beat(edit show) == ["  B bob", "  (2)   |.........+"]
+}
+
 test "a connecting pass of over 99 stays in its column" {
   var show = ann_and_bob(), view = View()
   for _ in 0..96 {

@@ -176,7 +176,7 @@ test "a player scoops, floats and stops, and turns the chart off and on" with sc
     expect send("ann", "float\n") == "* ann sets the Merry Anchovy afloat.\n"
     expect send("ann", "join bob\n") == "? give an arm's letter, as in `join B`\n"
     expect send("ann", "juggle 3\nlook\n").contains("ann, connecting to 3\n")
-    expect send("ann", "chart off\n").starts_with("The chart is paused.")
+    expect send("ann", "chart off\n") == "The chart is off. An empty line starts it again.\n"
     wait(beat)
     expect send("ann", "stop\nchart on\n") == "* ann stops juggling.\nThe chart is on.\n"
     wait(beat)
