@@ -36,7 +36,7 @@ fn Harbor.post(edit self, edit tx: Tx, id: Int, line: Line) {
 
 fn Harbor.spread_news(edit self, edit tx: Tx) {
   for news in @show.take_news() {
-    line = Line("* {news}")
+    line = Line("* {news.text}")
     for id in @guests.keys() { @post(edit tx, id, line) }
   }
 }

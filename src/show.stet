@@ -27,12 +27,15 @@ const max_outside_height = 12
 // A move that isn't allowed just now.
 pub data Refused { reason: Text }
 
+// One line of news, and the arms that it's about. An arm may be listed twice.
+pub data News { about: List<Arm>, text: Text }
+
 pub type Show {
   pub readonly sky: Sky = Sky(),
   pub readonly names: Map<Arm, Name> = Map(),
   acts: List<Act> = [],
   audience: Audience = Audience(),
-  news: List<Text> = [],
+  news: List<News> = [],
 }
   // No arm is in two patterns, and each arm that's in one has a player.
   claim are_apart(@acts)
@@ -67,7 +70,9 @@ pub fn Show.new() -> Show { Show {} }
 pub fn Show.visit_tables(edit self, edit visitor: Visitor) { @audience.visit_tables(edit visitor) }
 
 // Returns the announcements that were made since the last call.
-pub fn Show.take_news(edit self) -> List<Text> { replace(edit @news, []) }
+pub fn Show.take_news(edit self) -> List<News> { replace(edit @news, []) }
+
+fn Show.announce(edit self, about: [Arm], take text: Text) { @news.push(News { about, text }) }
 
 // The arms that have a player, in alphabetical order.
 pub fn Show.arms(self) -> List<Arm> { @names.keys().sorted() }
@@ -91,7 +96,7 @@ pub fn Show.enter(edit self, name: Name) -> Arm {
   spec before = @sky.places
   stock(edit @sky, arm)
   proof are_undisturbed(@acts, before, @sky.places)
-  @news.push("{name} takes arm {arm}, with {boats(@sky.boats_of([arm]))}.")
+  @announce([arm], "{name} takes arm {arm}, with {boats(@sky.boats_of([arm]))}.")
   arm
 }
 
@@ -118,7 +123,7 @@ pub fn Show.exit(edit self, arm: Arm) {
     is_in(@acts, other) == (is_in(old @acts, other) and other != arm)
   }
 
-  @news.push("{@name(arm)} lets go of arm {arm}.")
+  @announce(@troupe(arm), "{@name(arm)} lets go of arm {arm}.")
   @withdraw(arm)
   @names.swap_remove(arm)
   @empty_idle_arms()
@@ -185,6 +190,7 @@ pub fn Show.throw(edit self, from: Arm, to: Arm, height: Int) {
     fail Refused { reason: "only a partner can be thrown higher than {max_outside_height}" }
   }
 
+  about = @troupe(from) + @troupe(to)
   spec before = @sky.places
   boat = @sky.throw(from, to, height) catch e {
     fail Refused {
@@ -200,7 +206,7 @@ pub fn Show.throw(edit self, from: Arm, to: Arm, height: Int) {
   proof are_undisturbed(@acts, before, @sky.places)
   way = if to == from { "straight up" } else { "to {@name(to)}" }
   due = height.with_noun("beat", "beats")
-  @news.push("{@name(from)} throws {fleet.name(boat)} {way}, to land in {due}.")
+  @announce(about, "{@name(from)} throws {fleet.name(boat)} {way}, to land in {due}.")
   @recover(upset)
 }
 
@@ -219,11 +225,12 @@ pub fn Show.scoop(edit self, arm: Arm) {
     fail Refused { reason: "an arm with {scoop_quota} boats leaves the rest for the others" }
   }
 
+  about = @troupe(arm)
   spec before = @sky.places
   boat = @sky.scoop(arm) else fail Refused { reason: "no boat is afloat" }
   upset = take_upset(edit @acts, [arm])
   proof are_undisturbed(@acts, before, @sky.places)
-  @news.push("{@name(arm)} scoops up {fleet.name(boat)}.")
+  @announce(about, "{@name(arm)} scoops up {fleet.name(boat)}.")
   @recover(upset)
 }
 
@@ -238,11 +245,12 @@ pub fn Show.set_afloat(edit self, arm: Arm) {
 
   claim every each: Arm { is_in(@acts, each) == is_in(old @acts, each) }
 
+  about = @troupe(arm)
   spec before = @sky.places
   boat = @sky.set_afloat(arm) else fail Refused { reason: "you aren't holding a boat" }
   upset = take_upset(edit @acts, [arm])
   proof are_undisturbed(@acts, before, @sky.places)
-  @news.push("{@name(arm)} sets {fleet.name(boat)} afloat.")
+  @announce(about, "{@name(arm)} sets {fleet.name(boat)} afloat.")
   @recover(upset)
 }
 
@@ -288,7 +296,7 @@ pub fn Show.juggle(edit self, arm: Arm, pattern: Pattern) {
 
   index = @act_index(arm) else panic("a troupe has an act")
   @acts[index].proposal = Proposal { pattern, waiting_for: troupe.filter(each => each != arm) }
-  @news.push("{@name(arm)} proposes {notation.text(pattern)} - partners, type `agree`.")
+  @announce(troupe, "{@name(arm)} proposes {notation.text(pattern)} - partners, type `agree`.")
 }
 
 pub fn Show.surprise(edit self, arm: Arm, edit rng: Rng) {
@@ -307,7 +315,7 @@ pub fn Show.agree(edit self, arm: Arm) {
 
   proposal.waiting_for.retain(each => each != arm)
   Proposal { pattern, waiting_for } = copy proposal
-  @news.push("{@name(arm)} agrees.")
+  @announce(@troupe(arm), "{@name(arm)} agrees.")
   if waiting_for.is_empty() { @begin(@accept(pattern)) }
 }
 
@@ -332,7 +340,7 @@ pub fn Show.join(edit self, arm: Arm, host: Arm) {
     }
   }
 
-  @news.push("{@name(arm)} joins {@name(host)}.")
+  @announce(@troupe(arm) + @troupe(host), "{@name(arm)} joins {@name(host)}.")
   @withdraw(arm)
 
   // An arm that brings no boats is woven in all the same, and shares the others'.
@@ -345,7 +353,7 @@ pub fn Show.stop(edit self, arm: Arm) {
   }
 
   if @act_index(arm) is none { fail Refused { reason: "you aren't in a pattern" } }
-  @news.push("{@name(arm)} stops juggling.")
+  @announce(@troupe(arm), "{@name(arm)} stops juggling.")
   @withdraw(arm)
 }
 
@@ -382,8 +390,9 @@ fn Show.begin(edit self, take act: Act) {
   proved require every arm, _ in act.pattern.rows { @names.has(arm) }
   claim is_begun(old act.pattern, old @acts, @acts) and identical(@acts[@acts.size - 1], old act)
 
-  @news.push("New pattern for {@names_in(act.pattern)}: {notation.text(act.pattern)}")
-  @news.push(act.describe_route())
+  arms = act.pattern.arms()
+  @announce(arms, "New pattern for {@names_in(act.pattern)}: {notation.text(act.pattern)}")
+  @announce(arms, act.describe_route())
   @acts.retain(other => not other.pattern.rows.any((arm, _) => act.has(arm)))
   @acts.push(act)
 }
@@ -465,12 +474,14 @@ fn Show.seek_applause(edit self, pattern: Pattern) {
   boat = @sky.places.find_where(place => place.keeper() is some(arm) and pattern.rows.has(arm))
     else panic("a pattern that's worth watching has a boat")
   count = @audience.seen_count()
-  @news.push(
+  @announce(
+    pattern.arms(),
     `\o/ \o/ \o/  `
-      + "The passengers cheer for {@names_in(pattern)}: they've never seen {notation.text(pattern)}!"
+      + "The passengers cheer for {@names_in(pattern)}: they've never seen {notation.text(pattern)}!",
   )
-  @news.push(
-    "\"{cheers[count % cheers.size]}\" shouts someone aboard {fleet.name(boat)}. Patterns seen: {count}."
+  @announce(
+    pattern.arms(),
+    "\"{cheers[count % cheers.size]}\" shouts someone aboard {fleet.name(boat)}. Patterns seen: {count}.",
   )
 }
 

@@ -16,6 +16,8 @@ fn Show.play_beats(edit self, count: Int) {
   for _ in 0..count { _ = @next_beat() }
 }
 
+fn Show.take_lines(edit self) -> List<Text> { @take_news().map(news => news.text) }
+
 test "a player who goes leaves their boats afloat, even those that are still to come down" {
   var show = show_with(["ann", "bob"])
   show.throw(a, b, 2)
@@ -85,7 +87,7 @@ test "an arm connects from one pattern to the next, and repeats it until it stop
   expect show.watch(5) == "a 3*, b 3*, c 3*, a 3, b 3"
   _ = show.take_news()
   show.juggle_text(a, "51")
-  expect show.take_news() == ["New pattern for ann: 5 1", "Connecting throws: 4"]
+  expect show.take_lines() == ["New pattern for ann: 5 1", "Connecting throws: 4"]
   expect show.watch(5) == "c 4*, a 5, b 1, b 5, c 1"
   show.stop(a)
   expect show.watch(5) == "(1), (2), (2), (3), (3)"
@@ -106,7 +108,7 @@ test "a throw by hand isn't marked as a connecting throw" {
   show.play_beats(6)
   _ = show.take_news()
   show.throw(a, a, 7)
-  expect show.take_news().last() == "Connecting throws, after 3 beats: 2 2"
+  expect show.take_lines().last() == "Connecting throws, after 3 beats: 2 2"
   expect show.watch(6) == "a 7, (1), (2), b 2*, c 2*, b 3"
 }
 
@@ -115,7 +117,7 @@ test "a pattern that the boats already suit begins at once" {
   show.juggle_text(a, "3")
   show.play_beats(6)
   show.juggle_text(a, "441")
-  expect show.take_news().last() == "No connecting throws are needed."
+  expect show.take_lines().last() == "No connecting throws are needed."
   expect show.watch(3) == "a 4, b 4, c 1"
 }
 
@@ -124,7 +126,7 @@ test "a wait is announced even if no connecting throws follow it" {
   for _ in 0..2 { show.set_afloat(a) }
   show.throw(a, a, 99)
   show.juggle_text(a, "1")
-  expect show.take_news().last()
+  expect show.take_lines().last()
     == "No connecting throws are needed. The pattern begins after 99 beats."
   expect show.watch(101) == "c 99{", ".repeat(99)}c 1, c 1"
 }
@@ -311,7 +313,7 @@ test "a pattern's own throws may be higher than 12, and count against a join" {
 
 fn Show.count_cheers(edit self, beats: Int) -> Int {
   @play_beats(beats)
-  @take_news().count(line => line.contains("The passengers cheer"))
+  @take_lines().count(line => line.contains("The passengers cheer"))
 }
 
 test "a new pattern gets one cheer, when it has been juggled right through" {
@@ -342,6 +344,42 @@ test "a pattern that's announced again has to go round again for its cheer" {
   }
 
   expect show.count_cheers(1) == 1
+}
+
+// The letters of the arms that each line of news is about.
+fn Show.take_subjects(edit self) -> List<Text> {
+  @take_news().map(news => all_arms.filter(arm => news.about.has(arm)).map(arm => "{arm}").join(""))
+}
+
+test "a move is about the partners from just before it, and a pattern is about its own arms" {
+  var show = troupe_of_three()
+  _ = show.take_news()
+  (d, e) = (show.enter("di"), show.enter("ed"))
+  expect show.take_subjects() == ["D", "E"]
+  show.juggle_text(d, "3")
+  expect show.take_subjects() == ["D", "D"]
+  show.join(c, d)
+  expect show.take_subjects() == ["ABCD", "AB", "AB", "CD", "CD"]
+  show.scoop(a)
+  show.set_afloat(d)
+  expect show.take_subjects() == ["AB", "AB", "AB", "CD", "CD", "CD"]
+  show.throw(a, d, 12)
+  expect show.take_subjects() == ["ABCD", "AB", "AB", "CD", "CD"]
+  show.throw(e, e, 1)
+  expect show.take_subjects() == ["E"]
+  show.stop(c)
+  expect show.take_subjects() == ["CD", "D", "D"]
+  show.stop(d)
+  expect show.take_subjects() == ["D"]
+
+  show.juggle_text(a, "A: 5 | B: 1")
+  expect show.take_subjects() == ["AB"]
+  show.agree(b)
+  expect show.take_subjects() == ["AB", "AB", "AB"]
+  show.play_beats(20)
+  expect show.take_subjects() == ["AB", "AB"]  // the cheer
+  show.exit(a)
+  expect show.take_subjects() == ["AB", "B", "B"]
 }
 
 type Who = Int where 0 <= it < 4
@@ -394,7 +432,7 @@ fn Show.play_checked_beat(edit self, edit spectator: Spectator) {
     for arm in act.pattern.arms() { expect @sky.held_count(arm) <= 1 }
   }
 
-  for line in @take_news() { spectator.hear(line) }
+  for line in @take_lines() { spectator.hear(line) }
   spectator.watch(@next_beat())
   @check_acts()
 }
