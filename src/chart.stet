@@ -62,16 +62,17 @@ fn incoming(sky: Sky, arm: Arm) -> Text {
 // With no arms, `on` shows them all.
 pub type Setting = on(List<Arm>) | off | toggle
 
+// A pause stops the news as well as the chart.
 table Mode | reply: Str {
   on       | "The chart is on."
   paused   | "The chart is paused. An empty line starts it again."
   off      | "The chart is off. An empty line starts it again."
 }
 
-// One guest's chart.
+// One guest's chart, and the news that they've asked for.
 pub type View {
   mode: Mode = :on,
-  arms: List<Arm> = [],
+  arms: List<Arm> = [],  // The arms that they follow, or none if they follow them all.
   heading: Text = "",
   rows_since_heading: Int = 0,
 }
@@ -89,10 +90,16 @@ pub fn View.set(edit self, setting: Setting) -> Text {
   @mode.reply
 }
 
+fn View.follows(self, arm: Arm) -> Bool { @arms.is_empty() or @arms.has(arm) }
+
+pub fn View.wants_news(self, about: [Arm]) -> Bool {
+  @mode is not :paused and about.any(arm => @follows(arm))
+}
+
 // Returns the lines to send for a beat. The chart stands still while nothing on it is flying.
 pub fn View.draw(edit self, row: [Cell]) -> List<Text> {
   if @mode is not :on { return [] }
-  shown = row.filter(cell => @arms.is_empty() or @arms.has(cell.arm))
+  shown = row.filter(cell => @follows(cell.arm))
   if not shown.any(cell => cell.is_active) {
     @heading = ""
     return []

@@ -7,7 +7,7 @@ import ./chart
 import ./command { Command, Move, Name }
 import ./notation
 import ./outbox { Line, Outbox, Output }
-import ./show { Refused, Show }
+import ./show { News, Refused, Show }
 
 pub const output_added = tasks.Notify.new()
 
@@ -17,6 +17,10 @@ pub shared port Shared = SharedState<Harbor>
 type Guest { arm: Arm? = none, view: chart.View = chart.View(), outbox: Outbox = Outbox() }
 
 fn Guest.visit_tables(edit self, edit visitor: Visitor) { @outbox.visit_tables(edit visitor) }
+
+fn Guest.hears(self, news: News) -> Bool {
+  (@arm is some(own) and news.about.has(own)) or @view.wants_news(news.about)
+}
 
 pub type Harbor { guests: Table<Int, Guest> = Table(), next_guest: Int = 0, show: Show = Show() }
 
@@ -37,7 +41,7 @@ fn Harbor.post(edit self, edit tx: Tx, id: Int, line: Line) {
 fn Harbor.spread_news(edit self, edit tx: Tx) {
   for news in @show.take_news() {
     line = Line("* {news.text}")
-    for id in @guests.keys() { @post(edit tx, id, line) }
+    for id in @guests.keys_where((_, guest) => guest.hears(news)) { @post(edit tx, id, line) }
   }
 }
 

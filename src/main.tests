@@ -257,3 +257,113 @@ test "whatever a guest has sent, they hear the news at once" (inputs: [Input; 3]
     }
   })
 }
+
+fn news_in(text: Str) -> List<Text> {
+  text.lines().filter_map(line => copy try line.strip_prefix("* "))
+}
+
+fn news_for(connection: Str) -> List<Text> { news_in(receive(connection)) }
+
+fn wait_until_bob_holds_a_boat() {
+  while send("bob", "look\n").contains("B bob: 0 held") { wait(beat) }
+}
+
+test "players keep out of each other's way" with scenarios {
+  with_server(() => {
+    bob_is_kept_to_12_until_he_joins_ann()
+    a_pause_or_a_choice_of_arms_narrows_the_news()
+    missed_news_is_never_sent()
+  })
+}
+
+fn bob_is_kept_to_12_until_he_joins_ann() {
+  _ = send("ann", "play ann\njuggle 3\n")
+  _ = send("bob", "play bob\n")
+  _ = receive("ann")
+  expect send("bob", "throw 13 A\n") == "Refused: only a partner can be thrown higher than 12.\n"
+  expect send("bob", "throw 13 Z\n") == "Refused: nobody has arm Z.\n"
+  expect receive("ann") == ""
+  expect send("bob", "look\n").contains("B bob: 3 held, 0 due\n")
+
+  while not receive("bob").contains("The passengers cheer for ann") { wait(beat) }
+  expect news_in(send("bob", "throw 12 A\n")) == [
+    "bob throws the Dizzy Dab to ann, to land in 12 beats.",
+    "New pattern for ann: 4",
+    "Connecting throws, after 6 beats: 3 3 3",
+  ]
+
+  wait(beat)
+  expect send("bob", "throw 20\n").ends_with("straight up, to land in 20 beats.\n")
+  expect send("bob", "join A\n")
+    == "Refused: a boat is due to you in 20 beats, and the most for joining is 12.\n"
+  wait(beat * 7)
+  expect send("bob", "join A\n")
+    .ends_with("\nRefused: a boat is due to you in 13 beats, and the most for joining is 12.\n")
+  wait(beat)
+  expect news_in(send("bob", "join A\n")).first() == "bob joins ann."
+
+  wait_until_bob_holds_a_boat()
+  expect send("bob", "throw 30 A\n").contains("to ann, to land in 30 beats.\n")
+}
+
+fn a_pause_or_a_choice_of_arms_narrows_the_news() {
+  expect send("cat", "play cat\n\n")
+    .ends_with("\nThe chart is paused. An empty line starts it again.\n")
+  expect send("first", "chart B\n").ends_with("\nThe chart is on.\n")
+  expect send("second", "chart off\n")
+    .ends_with("\nThe chart is off. An empty line starts it again.\n")
+  for player in ["ann", "bob"] { _ = receive(player) }
+
+  scoop = news_in(send("ann", "scoop\n"))
+  expect scoop.size == 3 and scoop[0].starts_with("ann scoops up")
+  expect scoop[1].starts_with("New pattern for ann & bob") and scoop[2].starts_with("Connecting")
+  for guest in ["bob", "first", "second"] { expect news_for(guest) == scoop }
+  expect receive("cat") == ""
+
+  pattern = news_in(send("cat", "juggle 531\n"))
+  expect pattern == ["New pattern for cat: 5 3 1", "Connecting throws: 3 3 3"]
+  wait(beat * 6)
+  cheer = news_for("cat")
+  expect cheer.size == 2 and cheer[0].contains("cheer for cat") and cheer[1].contains("shouts")
+  for guest in ["ann", "bob", "second"] { expect news_for(guest) == pattern + cheer }
+  expect news_for("first") == []
+}
+
+fn missed_news_is_never_sent() {
+  // Though she's paused, cat's `look` shows everything.
+  while send("cat", "look\n").contains("ann & bob, connecting") { wait(beat) }
+  for guest in ["bob", "first"] { _ = receive(guest) }
+  stop = news_in(send("bob", "stop\n"))
+  expect stop[0] == "bob stops juggling." and stop[1].starts_with("New pattern for ann: ")
+  expect receive("cat") == "" and news_for("first") == stop[..1]
+
+  wait_until_bob_holds_a_boat()
+  throw = news_in(send("bob", "throw 9 C\n"))
+  expect throw.size == 3 and throw[0].ends_with("to cat, to land in 9 beats.")
+  expect throw[1].starts_with("New pattern for cat: ") and throw[2].starts_with("Connecting")
+  expect news_for("cat") == throw and news_for("first") == throw[..1]
+
+  expect send("cat", "\n") == "The chart is on.\n"
+  for guest in ["ann", "second"] { _ = receive(guest) }
+  _ = send("bob", "quit\n")
+  for guest in ["ann", "cat", "first", "second"] {
+    expect receive(guest) == "* bob lets go of arm B.\n"
+  }
+}
+
+test "a player who changes their chart while others move hears each throw to them once"
+    with scenarios {
+  with_server(() => {
+    for name in ["ann", "bob", "cat"] { _ = send(name, "play {name}\n") }
+    for guest in ["ann", "watcher"] { _ = receive(guest) }
+    lines = [
+      ("ann", "\nchart Z\nchart off\n\n\n"),
+      ("bob", "scoop\nthrow 4 A\n"),
+      ("cat", "throw 5 A\nscoop\n"),
+    ]
+    replies = simulate(only: [], () => tasks.map(lines, ((who, line)) => send(who, line)))
+    throws = news_for("watcher").filter(line => line.contains("to ann"))
+    expect throws.size == 2
+    expect news_in(replies[0] + receive("ann")).filter(line => line.contains("to ann")) == throws
+  })
+}
