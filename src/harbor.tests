@@ -1,3 +1,4 @@
+import ./plain_news { PlainGuest, Reader }
 import ./work
 
 test "a guest who stops reading is dropped, and the others miss nothing" {
@@ -118,5 +119,67 @@ test "a guest who keeps up gets every line in order, however much comes at once"
 
     _ = tasks.sleep(1s)
     expect read(guest) == lines.map(line => "{line}\n").join("")
+  }
+}
+
+// Anything that a guest might type, which names only the first few arms.
+fn any_line(name: Str, arms: Int, edit rng: random.Rng) -> Text {
+  (arm, other) = (Arm { index: rng.below(arms) }, Arm { index: rng.below(arms) })
+  match rng.below(30) {
+    0 => "quit"
+    1..=4 => "play {name}"
+    5..=7 => "throw {1 + rng.below(15)} {arm}"
+    8 => "scoop"
+    9 => "float"
+    10 | 11 => "juggle 3"
+    12 | 13 => "surprise"
+    14..=17 => "agree"
+    18..=20 => "join {arm}"
+    21 => "stop"
+    22 => "chart on"
+    23 => "chart off"
+    24 => "chart {arm}"
+    25 => "chart {arm} {other}"
+    else => ""
+  }
+}
+
+fn read_news(id: Int) -> List<Text> {
+  read(id).lines().filter(line => line.starts_with("* ")).map(line => copy line)
+}
+
+test "whatever anyone types, each guest is sent just the news that's for them, once and in order" (
+  seed: u32,
+) with Shared = new() {
+  set_time_limit(120s)
+  var rng = random.new(seed), reader = Reader(), guests = Map<Int, PlainGuest>()
+  (crowd, arms) = [(2, 2), (4, 3), (7, 5), (30, 26)][rng.below(4)]
+  hears_all = arrive()
+  for _ in 0..300 {
+    while guests.size < crowd {
+      newcomer = arrive()
+      guests[newcomer] = PlainGuest("p{newcomer}")
+    }
+
+    typist = guests.keys()[rng.below(crowd)]
+    typed = any_line(guests[typist].name, arms, edit rng)
+    order = command.parse(typed)
+    guests[typist].types(typed)
+    shared_state.change(
+      Shared,
+      (harbor, tx) => harbor.run(edit tx, typist, order),
+    ) catch Refused(_) {}
+    if order is :quit {
+      guests.swap_remove(typist)
+      shared_state.change(Shared, (harbor, tx) => harbor.depart(edit tx, typist))
+    }
+
+    if rng.below(2) == 0 { end_beat() }
+
+    news = read_news(hears_all).map(line => (copy line, reader.about(line)))
+    for id, edit guest in guests {
+      sent = news.filter(((line, about)) => guest.is_sent(line, about))
+      expect read_news(id) == sent.map(((line, _)) => copy line)
+    }
   }
 }
