@@ -40,14 +40,37 @@ that's above the chart, and `(2)` an arm that's just holding two boats. A throw 
 | `juggle A: 3B 3 \| B: 3A 3` | propose a pattern to your partners, with a row for each arm |
 | `agree` | accept a partner's proposal, which begins once you all have |
 | `stop` | drop out of your pattern, and leave the others to carry on |
-| an empty line | pause the chart while you type, or start it again |
-| `chart A C`, `chart on`, `chart off` | chart some arms, all of them or none. Four fit in 80 columns |
+| an empty line | pause the chart and the news while you type, or start them again |
+| `chart A C`, `chart on` | follow some arms or all, on the chart and in the news. Four fit in 80 columns |
+| `chart off` | hide the chart and end any pause, to get only the news of the arms that you follow |
 | `look`, `help`, `quit` | see who has what, list the commands, or go home |
 
 Patterns are written in siteswap, as jugglers write them. Each digit is one beat's height, a letter
 after it is the receiver, `0` is a rest, and a height over 9 goes in parentheses, as in `(12)`. Each
 row's heights are averaged, and the averages have to add up to the number of boats that the arms
 have. With three boats, try `3`, `423`, `51` and `55500`.
+
+### High boats
+
+Anyone may join your pattern or throw into it, unasked, and it may have to wait for the new boat. So
+a throw by hand higher than 12 can go only to the thrower or a partner, which is an arm in the same
+pattern. Nor can you `join` while a boat is due to you in more than 12 beats. A pattern's own throws
+can be higher. Partners can still keep each other waiting, even by a `throw 99` just after joining
+or just before stopping.
+
+### News
+
+Each line of news begins with `*`, and is about some arms:
+
+- Taking an arm, letting go, a throw, `scoop`, `float`, `join`, `agree` and `stop` are about the arm
+  that did it, any receiver or host, and all of their partners just before the move.
+- A proposal, a new pattern, its connecting throws and a cheer are about that pattern's arms.
+
+You're sent a line if it's about your own arm, or if you aren't paused and it's about an arm that
+you follow. You follow them all at first, and after `chart A C` just those letters, whoever has
+them. An empty line pauses you if your chart is on, and otherwise starts the chart and the news
+again, for the same arms. Lines that you miss are never sent later. Replies to your own commands
+always come, and `look` shows everything.
 
 ## What's proved
 

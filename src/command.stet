@@ -38,11 +38,18 @@ pub const help = """
                  propose a pattern to your partners, with a row for each arm
   agree          accept a partner's proposal
   stop           drop out of your pattern
-  chart A C      chart just these arms (or `chart on`, `chart off`)
-  (empty line)   pause the chart while you type, or start it again
+  chart A C      follow just these arms, on the chart and in the news (or `chart on`, for all)
+  chart off      hide the chart and end any pause, to get only the news of the arms you follow
+  (empty line)   pause the chart and the news while you type, or start them again
   look           who has what
   help           this list
   quit           go home
+
+  You can throw higher than 12 only to yourself or a partner (an arm in your pattern), and you can't
+  join while a boat is due to you in more than 12 beats.
+
+  You always get your replies, and the news about your own arm. News that you miss isn't sent later,
+  but `look` shows every arm.
 
   The chart has a row for each beat. `a 3B  |bc.d.....` is an arm throwing boat a to arm B with a
   height of 3, while it's due to catch b, c and d in 1, 2 and 4 beats. A * marks a connecting

@@ -43,6 +43,15 @@ test "a mistake gets advice, and only quit ends the connection" with scenarios {
   })
 }
 
+test "help explains high boats and the news, even to a guest who is paused" with scenarios {
+  with_server(() => {
+    help = send("guest", "\nhelp\n")
+    for topic in ["higher than 12", "follow just these arms", "the news about your own arm"] {
+      expect help.contains(topic)
+    }
+  })
+}
+
 test "of guests who ask for one name at once, just one gets it" with scenarios {
   with_server(() => {
     replies = simulate(only: [], () => tasks.map_index(3, i => send("guest-{i}", "play ann\n")))
