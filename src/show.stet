@@ -170,7 +170,7 @@ pub fn Show.throw(edit self, from: Arm, to: Arm, height: Int) {
         not (place is :flying(f) and f.to == to and f.left == height)
       })
 
-  claim if fails { identical(@sky, old @sky) and identical(@acts, old @acts) }
+  claim if fails { identical(self, old self) }
   claim if succeeds {
     any boat, place in old @sky.places {
       place == :held(from)
@@ -322,6 +322,14 @@ pub fn Show.agree(edit self, arm: Arm) {
 // Takes an arm into the host's pattern, along with its boats.
 pub fn Show.join(edit self, arm: Arm, host: Arm) {
   require @names.has(arm)
+  claim succeeds
+    == (is_in(old @acts, host)
+      and not are_partners(old @acts, arm, host)
+      and every place in old @sky.places {
+        if place is :flying(f) and f.to == arm { f.left <= 12 }
+      })
+
+  claim if fails { identical(self, old self) }
   claim if succeeds {
     @acts.any(act => act.has(arm) and act.has(host)) and every other: Arm {
       other == arm or is_in(@acts, other) == is_in(old @acts, other)
