@@ -118,6 +118,12 @@ pub fn perform_all(acts: [Act], edit sky: Sky) {
     if place is :flying(_) { sky.places[boat] == place }
   }
 
+  // A pattern's throws stay among its arms.
+  claim every boat, place in old sky.places {
+    sky.places[boat] == place
+      or (sky.places[boat] is :flying(f) and are_partners(acts, f.from, f.to))
+  }
+
   for index, act in acts {
     invariant every at, each in acts {
       if at < index { each.is_done(sky.places) } else { each.suits(sky.places) }
@@ -139,6 +145,10 @@ fn Act.perform(self, edit sky: Sky) {
 
   claim every arm: Arm {
     @pattern.rows.has(arm) or leaves_alone(old sky.places, sky.places, arm)
+  }
+
+  claim every boat, place in old sky.places {
+    sky.places[boat] == place or (sky.places[boat] is :flying(f) and @has(f.from) and @has(f.to))
   }
 
   arms = @pattern.arms()

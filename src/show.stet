@@ -65,6 +65,26 @@ pub type Show {
     }
   }
 
+  // Whatever anyone does, no outsider sends an arm a boat that's more than 12 beats from landing.
+  claim every pub method {
+    every boat, place in old @sky.places {
+      if place is not :flying(_) and @sky.places[boat] is :flying(f) and f.left > 12 {
+        f.from == f.to or are_partners(old @acts, f.from, f.to)
+      }
+    }
+  }
+
+  // Nobody becomes a partner except by `join`, which turns away an arm that's due such a boat.
+  claim every pub method except [join] { has_no_new_partners(old @acts, @acts) }
+
+spec fn has_no_new_partners(before: [Act], after: [Act]) -> Bool {
+  every one: Arm {
+    every other: Arm {
+      one == other or are_partners(before, one, other) or not are_partners(after, one, other)
+    }
+  }
+}
+
 pub fn Show.new() -> Show { Show {} }
 
 pub fn Show.visit_tables(edit self, edit visitor: Visitor) { @audience.visit_tables(edit visitor) }
@@ -336,6 +356,15 @@ pub fn Show.join(edit self, arm: Arm, host: Arm) {
     }
   }
 
+  // The joiner comes alone, so their old partners' boats stay behind.
+  claim every one: Arm {
+    every other: Arm {
+      if one != arm and other != arm and are_partners(@acts, one, other) {
+        are_partners(old @acts, one, other)
+      }
+    }
+  }
+
   @check_played(host)
   if host == arm { fail Refused { reason: "that's your own arm" } }
   index = @act_index(host) else fail Refused { reason: "{@name(host)} isn't in a pattern" }
@@ -418,7 +447,7 @@ fn Show.begin_fitted(edit self, pattern: Pattern) {
 // Takes out the acts of arms whose boats were moved by hand, since their plans no longer hold.
 fn take_upset(edit acts: List<Act>, arms: [Arm]) -> List<Act> {
   proved require are_apart(acts)
-  claim are_apart(acts) and are_apart(result)
+  claim are_apart(acts) and are_apart(result) and has_no_new_partners(old acts, result)
   claim every arm: Arm {
     Int(is_in(old acts, arm)) == Int(is_in(acts, arm)) + Int(is_in(result, arm))
   }
@@ -437,6 +466,14 @@ fn Show.recover(edit self, upset: [Act]) {
   proved require are_apart(upset), every arm: Arm { not (is_in(upset, arm) and is_in(@acts, arm)) }
   claim every arm: Arm {
     is_in(@acts, arm) == (is_in(old @acts, arm) or is_in(upset, arm))
+  }
+
+  claim every one: Arm {
+    every other: Arm {
+      if are_partners(@acts, one, other) {
+        are_partners(old @acts, one, other) or are_partners(upset, one, other)
+      }
+    }
   }
 
   for done, act in upset {
