@@ -97,21 +97,31 @@ always come, and `look` shows everything.
 - When a pattern gains or loses a boat or an arm, the altered one can repeat, has the right arms,
   and uses exactly their boats. An arm goes on juggling until its own player stops or leaves.
 - A `surprise` can repeat, and has the arms and the number of boats that it was made for.
-- A throw by hand is refused only for the sky's three reasons, or if its receiver has no player.
-  A `scoop` or a `float` that's accepted moves one boat between the water and that arm.
-- A throw by hand that's accepted sends one boat, to the chosen arm at the chosen height, and one
-  that's refused changes no boat and no pattern. Only the beat moves a flying boat. It lands in the
-  arm that it was thrown to, or on the water if that arm has no player.
+- A throw by hand is refused just for the sky's three reasons, or if its receiver has no player, or
+  if it's higher than 12 and to neither the thrower nor a partner.
+- A `join` is refused just when the host isn't in a pattern, or the joiner is in that one already,
+  or is due a boat in more than 12 beats. A refused throw or `join` changes nothing in the game.
+- A boat that's thrown higher than 12, by hand or by a pattern, goes to the thrower or to an arm
+  that's their partner at the time. Arms become partners only by `join`, which brings just the one
+  arm.
+- A `scoop` or a `float` that's accepted moves one boat between the water and that arm.
+- A throw by hand that's accepted sends one boat, to the chosen arm at the chosen height. Only the
+  beat moves a flying boat. It lands in the arm that it was thrown to, or on the water if that arm
+  has no player.
+- No setting of a player's chart filters out a line that's marked as about their arm. Marking the
+  lines and delivering them are only tested.
 
 ## Where the proofs stop
 
-- They cover the game (src/show.stet and what's under it), and not the text that goes in or out.
+- Apart from the last, they cover the game (src/show.stet and what's under it), and not the text
+  that goes in or out.
+- They're about arms, and not players. A newcomer can take an arm that's still due a high boat.
 - Making a beat's throws is proved never to panic. The other claims are about calls that return, so
   their indexes, overflows and `panic` lines are checked at run time. A panic in a command drops
   that command and closes its connection, and one in a departure would leave the arm taken. One in
   the rest of a beat, such as the chart or the cheers, would stop the server.
-- Only for `throw` is it proved that a move which should be allowed is. For the other moves, and
-  for a newcomer's three boats, that's tested.
+- Only for `throw` and `join` is it proved that a move which should be allowed is. For the other
+  moves, and for a newcomer's three boats, that's tested.
 
 ## What's only tested
 
@@ -123,6 +133,9 @@ always come, and `look` shows everything.
 - That the connecting throws from one running pattern to another are the fewest, by trying every
   throw for small patterns of one arm. An arm that holds several boats throws them all, even where
   keeping the last would save a beat.
+- That each guest is sent just the news that's for them, once and in order. A plain reading of the
+  rules (src/plain_news.tests) follows drawn games of up to 30 guests.
+- Which reason a refusal gives, and the number of beats in a refused `join`.
 - That an altered pattern resembles the old one, which has a few examples.
 - Reading commands and patterns, voting on proposals, and that surprises are new.
 - Connections: races between players, pasted lines, bursts of news, a guest who stops reading, a
@@ -139,7 +152,7 @@ always come, and `look` shows everything.
 | route, act | connecting throws, and a pattern in progress |
 | arrange, invent | altering a pattern, and making one up |
 | audience | which patterns count as new |
-| show, chart | the game, and its picture |
+| show, chart | the game and its news, its picture, and which arms a guest follows |
 | harbor, outbox | the shared state, and what each guest has yet to be sent |
 | command, talk, main | the protocol, a connection, and the beat |
 | proofs/ | the lemmas behind the claims, which are never built into the server |

@@ -19,6 +19,11 @@ type Guest { arm: Arm? = none, view: chart.View = chart.View(), outbox: Outbox =
 fn Guest.visit_tables(edit self, edit visitor: Visitor) { @outbox.visit_tables(edit visitor) }
 
 fn Guest.hears(self, news: News) -> Bool {
+  // No setting of the chart hides a line about the guest's own arm.
+  claim every arm in news.about {
+    if @arm == arm { result }
+  }
+
   (@arm is some(own) and news.about.has(own)) or @view.wants_news(news.about)
 }
 
