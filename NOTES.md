@@ -1,10 +1,9 @@
 # Notes
 
 ## Open questions
-- **Should a newcomer inherit a high boat?** A player can `throw 99` to themselves and quit. Whoever
-  takes that arm next is still due the boat, so their first pattern waits for it, and they can't
-  `join` until it's 12 beats away. Rule 7 is read as being about who has the arm when the boat is
-  thrown. The alternatives are to hand out such arms last, or to let those boats land on the water.
+- **What is a watcher told for `keep`, `erase` and `perform`?** They get `take an arm first`, as for
+  every other move, and before any of the book's refusals. For `erase`, the ticket's "others" could
+  also be read as giving them `only bob can erase Ferry`.
 
 ## Rules that must always hold
 1. I am never due to catch two boats on the same beat. A throw that would cause that is refused,
@@ -22,6 +21,13 @@
    has the receiving arm, it's higher than 12 and to neither me nor a partner, I've already thrown
    on this beat, I hold no boat, or it would collide.
 9. Whatever I do with my chart, I'm sent every line about my own arm, once and in order.
+10. Until I erase it, what I kept comes back throw for throw, whichever arms perform it, and after
+    any restart with the same data.
+11. The book never holds a title or a pattern twice, even when players race.
+12. `keep`, `erase`, `book` and a refused `perform` change no boat, pattern or proposal.
+13. With `--data`, a `keep` or `erase` is saved before it's announced, and survives a crash. A crash
+    forgets at most the last five seconds of cheers, and an orderly stop forgets none.
+14. Data that the server can't read is never overwritten. It says so, and exits with 1.
 
 ## Other rules
 - The boats "committed" to a pattern are all those that its arms hold or are due to catch.
@@ -48,10 +54,24 @@
 - An arm can't scoop once it has nine boats, though it can be thrown more.
 - When a player goes, their boats are set afloat, and those still due to the arm are as they land.
   Whoever takes the arm before then gets those, which count toward their three.
+- `play` gives the first free arm that isn't due a boat in more than 12 beats, or else the free arm
+  whose last boat lands soonest, the first on a tie. Rule 7 is about who had the arm at the throw.
 - A pattern is seen once it has been juggled for a whole period since it was last announced. It
   isn't new for having other arms, another starting beat or more repeats, or for being old patterns
   side by side. The passengers remember the latest 100,000.
-- Names are 1 to 12 letters or digits, and can't differ only in case.
+- Names are 1 to 12 letters or digits, and can't differ only in case. The same goes for titles. A
+  title or an arm's letter that's malformed gets advice, and not one of the book's refusals.
+- `keep` is refused for the first of these: I'm in no pattern, it hasn't gone round since it was last
+  announced, the title is taken, the pattern is in the book, or the book has its 500 entries.
+- The book counts every arm of a pattern, even one that only rests. So `3`, `A: 3 | B: 3` and
+  `A: 3 | B: 0` can all be kept, though the passengers cheer only once. So can a pattern of no boats.
+- The news of a `keep` has the arms' own letters. The entry has the starting beat and the repeats
+  that were announced.
+- A `keep` or `erase` that can't be saved is refused, and leaves the book as it was. Only after a
+  crash, while the disk is still failing, might it turn out to have been made.
+- Cheers that can't be saved are tried again each second. If something still can't be saved at an
+  orderly stop, the server says so and exits with 1.
+- One server at a time may use a data folder. A second waits five seconds, and then exits with 1.
 - The chart stands still while none of the arms that it shows has a boat in the air. Boats share
   letters once more than 26 are out. A throw that wouldn't fit loses its space, as in `a100B*`.
 - The server takes 1,000 connections, lines of 8 KB, and up to 50 lines a second from each guest. A
