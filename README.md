@@ -58,6 +58,9 @@ pattern. Nor can you `join` while a boat is due to you in more than 12 beats. A 
 can be higher. Partners can still keep each other waiting, even by a `throw 99` just after joining
 or just before stopping.
 
+A boat still lands as thrown after its arm's player has gone. So `play` gives you the first free arm
+that isn't due a boat in more than 12 beats, or failing that, the one whose last boat lands soonest.
+
 ### News
 
 Each line of news begins with `*`, and is about some arms:
@@ -115,7 +118,8 @@ always come, and `look` shows everything.
 
 - Apart from the last, they cover the game (src/show.stet and what's under it), and not the text
   that goes in or out.
-- They're about arms, and not players. A newcomer can take an arm that's still due a high boat.
+- They're about arms, and not players. A newcomer gets an arm that's still due a high boat if every
+  free arm is.
 - Making a beat's throws is proved never to panic. The other claims are about calls that return, so
   their indexes, overflows and `panic` lines are checked at run time. A panic in a command drops
   that command and closes its connection, and one in a departure would leave the arm taken. One in

@@ -46,7 +46,8 @@ pub const help = """
   quit           go home
 
   You can throw higher than 12 only to yourself or a partner (an arm in your pattern), and you can't
-  join while a boat is due to you in more than 12 beats.
+  join while a boat is due to you in more than 12 beats. `play` gives you the first free arm that
+  isn't due such a boat, or else the one whose last boat lands soonest.
 
   You always get your replies, and the news about your own arm. News that you miss isn't sent later,
   but `look` shows every arm.

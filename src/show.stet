@@ -110,14 +110,21 @@ pub fn Show.enter(edit self, name: Name) -> Arm {
     fail Refused { reason: "that name is taken" }
   }
 
-  arm = all_arms.first_where(each => not @names.has(each))
-    else fail Refused { reason: "every arm is taken, but you can watch" }
+  arm = @arm_for_newcomer() else fail Refused { reason: "every arm is taken, but you can watch" }
   @names[arm] = name
   spec before = @sky.places
   stock(edit @sky, arm)
   proof are_undisturbed(@acts, before, @sky.places)
   @announce([arm], "{name} takes arm {arm}, with {boats(@sky.boats_of([arm]))}.")
   arm
+}
+
+// A free arm may still be due a high boat, which the newcomer's first pattern would have to wait
+// for.
+fn Show.arm_for_newcomer(self) -> Arm? {
+  free = all_arms.filter(arm => not @names.has(arm))
+  free.first_where(arm => (@sky.last_catch(arm) else 0) <= max_outside_height)
+    else free.min_by(arm => @sky.last_catch(arm) else 0)
 }
 
 fn stock(edit sky: Sky, arm: Arm) {

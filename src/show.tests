@@ -37,6 +37,31 @@ test "a newcomer's boats include those that are already due to the arm" {
   expect show.summary().starts_with("A bob: 2 held, 1 due\n")
 }
 
+test "a newcomer passes over an arm until its last boat is 12 beats away" {
+  var show = show_with(["ann"])
+  for height in [99, 2] {
+    show.throw(a, a, height)
+    show.play_beats(1)
+  }
+
+  show.exit(a)
+  (beats, arm) = each((0, b), (84, b), (85, a), (97, a))
+  show.play_beats(beats)
+  expect show.enter("bob") == arm
+}
+
+test "if every free arm is due a high boat, a newcomer gets the one that's clear soonest" {
+  var show = Show {}
+  for arm in all_arms { _ = show.enter(Name.of("p{arm}") else panic("a bad name")) }
+  for index, height in [50, 20, 99, 20, 13, 12, 1] {
+    show.throw(all_arms[index], all_arms[index], height)
+    show.exit(all_arms[index])
+  }
+
+  given = List.filled_by(7, index => "{show.enter(Name.of("q{index}") else panic("a bad name"))}")
+  expect given.join("") == "FGEBDAC"
+}
+
 test "a newcomer gets only the boats that the others have left afloat" {
   var show = show_with(["ann", "bob"])
   for _ in 0..227 {
