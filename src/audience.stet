@@ -43,7 +43,7 @@ pub fn Audience.watch(edit self, pattern: Pattern) -> Bool {
 // A shape is what a pattern looks like, whichever arms juggle it, whichever beat it starts on and
 // however often it's written out. Arms that never pass to each other make separate shapes, so two
 // old patterns side by side aren't a new one. An arm that only rests has no shape.
-fn shapes(pattern: Pattern) -> List<Text> {
+pub fn shapes(pattern: Pattern) -> List<Text> {
   var found = List<Text>(), done = Set<Arm>()
   for arm in pattern.arms() {
     if done.has(arm) or pattern.rows[arm].all(throw => throw.height == 0) { continue }

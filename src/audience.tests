@@ -1,9 +1,7 @@
-import random { Rng }
-import ./arm { all_arms }
+import random
 import ./notation
-import ./pattern { Rows, Throw }
 import ./plain_audience { PlainAudience }
-import ./samples
+import ./samples { crossed, disguised, some_arms }
 
 fn Audience.cheers(edit self, written: Str) -> Bool {
   @watch(notation.parse(written, Arm { index: 0 }))
@@ -71,13 +69,6 @@ test "every small pattern is cheered just when a plain comparison finds it new" 
   }
 }
 
-fn some_arms(count: Int, edit rng: Rng) -> List<Arm> {
-  var arms = copy all_arms
-  rng.shuffle(edit arms)
-  arms.truncate(count)
-  arms
-}
-
 test "so are drawn ones, with a short memory or a long one" (seed: u32) {
   var rng = random.new(seed)
   memory = [1, 5, 1000][rng.below(3)]
@@ -87,41 +78,6 @@ test "so are drawn ones, with a short memory or a long one" (seed: u32) {
     pattern = samples.draw(arms, rng.below(5), 1 + rng.below(4), edit rng)
     expect_same_verdict(edit audience, edit plain, pattern)
   }
-}
-
-// The same throws, by other arms, from another beat, and perhaps written out twice.
-fn disguised(pattern: Pattern, edit rng: Rng) -> Pattern {
-  names = some_arms(arm_count, edit rng)
-  (start, period) = (rng.below(pattern.period), pattern.period * (1 + rng.below(2)))
-  var rows = Rows()
-  for arm, row in pattern.rows {
-    rows[names[arm.index]] = List.filled_by(period, beat => {
-      throw = row[(start + beat) % row.size]
-      Throw { ..throw, to: names[throw.to.index] }
-    })
-  }
-
-  Pattern(rows, period) catch fault { panic("a disguise has the fault {fault}") }
-}
-
-// The same heights, but two throws that land on one beat of the period trade receivers.
-fn crossed(pattern: Pattern, edit rng: Rng) -> Pattern {
-  var rows = copy pattern.rows
-  arms = pattern.arms()
-  (one, beat) = (arms[rng.below(arms.size)], rng.below(pattern.period))
-  first = rows[one][beat]
-  for other, row in pattern.rows {
-    for at, second in row {
-      lands_alike = (at + second.height - beat - first.height) % pattern.period == 0
-      if lands_alike and first.to != second.to and first.height > 0 and second.height > 0 {
-        rows[one][beat].to = second.to
-        rows[other][at].to = first.to
-        return Pattern(rows, pattern.period) catch fault { panic("a trade has the fault {fault}") }
-      }
-    }
-  }
-
-  pattern
 }
 
 test "a large pattern is known in any disguise, and told from one with other passes" (seed: u32) {

@@ -96,6 +96,22 @@ pub fn Pattern.arms(self) -> List<Arm> {
   @rows.keys().sorted()
 }
 
+// The same throws by other arms. The rows are dealt to them in the order of `@arms()`.
+pub fn Pattern.dealt_to(self, arms: [Arm]) -> Pattern {
+  proved require arms.size == @rows.size, arms.all_distinct(arm => arm)
+
+  own = @arms()
+  var rows = Rows()
+  for index, arm in own {
+    rows[arms[index]] = @rows[arm].map(throw => Throw {
+      ..throw,
+      to: arms[own.find(throw.to) else panic("a pattern passes only among its arms")],
+    })
+  }
+
+  Pattern(rows, @period) catch fault { panic("new letters can't cause the fault {fault}") }
+}
+
 // Row by row, in alphabetical order.
 pub fn Pattern.slots(self) -> List<Slot> {
   claim @is_each_slot(result)

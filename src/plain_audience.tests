@@ -1,4 +1,4 @@
-// Rule 6 as NOTES.md words it, by brute force. It shares no code with the real audience.
+// Rules 6 and 11 of NOTES.md, by brute force. This shares no code with the real audience or book.
 import ./arm { Arm }
 import ./pattern { Rows, Throw }
 
@@ -20,6 +20,17 @@ pub fn PlainAudience.watch(edit self, rows: Rows) -> Bool {
 }
 
 pub fn PlainAudience.seen_count(self) -> Int { @seen.size }
+
+// Whether the book should take these for one pattern. They have as many arms, and each group of one
+// is matched by a group of the other.
+pub fn is_same_entry(one: Rows, other: Rows) -> Bool {
+  var unmatched = groups(other)
+  for group in groups(one) {
+    unmatched.remove(unmatched.find_where(each => is_same(group, each)) else return false)
+  }
+
+  unmatched.is_empty() and one.size == other.size
+}
 
 // Splits the rows into patterns that stand side by side, leaving out arms that never throw.
 fn groups(rows: Rows) -> List<Rows> {

@@ -1,6 +1,6 @@
 // Makes patterns for other modules' tests.
 import random { Rng }
-import ./arm { Arm }
+import ./arm { Arm, all_arms, arm_count }
 import ./command { max_height }
 import ./pattern { Pattern, Rows, Throw }
 
@@ -43,4 +43,46 @@ pub fn all_rows(arms: Int, period: Int, heights: Int) -> List<Rows> {
 
     rows
   })
+}
+
+pub fn some_arms(count: Int, edit rng: Rng) -> List<Arm> {
+  var arms = copy all_arms
+  rng.shuffle(edit arms)
+  arms.truncate(count)
+  arms
+}
+
+// The same throws, by other arms, from another beat, and perhaps written out twice.
+pub fn disguised(pattern: Pattern, edit rng: Rng) -> Pattern {
+  names = some_arms(arm_count, edit rng)
+  (start, period) = (rng.below(pattern.period), pattern.period * (1 + rng.below(2)))
+  var rows = Rows()
+  for arm, row in pattern.rows {
+    rows[names[arm.index]] = List.filled_by(period, beat => {
+      throw = row[(start + beat) % row.size]
+      Throw { ..throw, to: names[throw.to.index] }
+    })
+  }
+
+  Pattern(rows, period) catch fault { panic("a disguise has the fault {fault}") }
+}
+
+// The same heights, but two throws that land on one beat of the period trade receivers.
+pub fn crossed(pattern: Pattern, edit rng: Rng) -> Pattern {
+  var rows = copy pattern.rows
+  arms = pattern.arms()
+  (one, beat) = (arms[rng.below(arms.size)], rng.below(pattern.period))
+  first = rows[one][beat]
+  for other, row in pattern.rows {
+    for at, second in row {
+      lands_alike = (at + second.height - beat - first.height) % pattern.period == 0
+      if lands_alike and first.to != second.to and first.height > 0 and second.height > 0 {
+        rows[one][beat].to = second.to
+        rows[other][at].to = first.to
+        return Pattern(rows, pattern.period) catch fault { panic("a trade has the fault {fault}") }
+      }
+    }
+  }
+
+  pattern
 }
