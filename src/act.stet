@@ -107,6 +107,9 @@ pub fn Act.has_connecting_throw(self, arm: Arm) -> Bool {
 // Whether the last beat completed the pattern's first full period.
 pub fn Act.has_just_gone_round(self) -> Bool { @age == @route.length + @pattern.period }
 
+// Whether that beat or an earlier one did.
+pub fn Act.has_gone_round(self) -> Bool { @age >= @route.length + @pattern.period }
+
 // Makes this beat's throws.
 pub fn perform_all(acts: [Act], edit sky: Sky) {
   proved require are_apart(acts), every act in acts { act.suits(sky.places) }

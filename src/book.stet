@@ -2,6 +2,7 @@
 import ./arm { all_arms }
 import ./audience
 import ./command { Name }
+import ./notation
 import ./pattern { Pattern }
 import ./show { Refused }
 
@@ -11,22 +12,35 @@ pub type Entry {
   pub readonly title: Name,
   pub readonly keeper: Name,
   pub readonly pattern: Pattern,  // Its arms are lettered from A.
+  cast: Cast,
   shapes: List<Text>,
 }
+
+// What a pattern takes, or what a troupe has.
+pub data Cast { arms: Int, boats: Int }
 
 fn Entry.new(title: Name, keeper: Name, pattern: Pattern) -> Entry {
   Entry {
     title,
     keeper,
     pattern: pattern.dealt_to(all_arms[..pattern.rows.size]),
+    cast: Cast { arms: pattern.rows.size, boats: pattern.boats() },
     shapes: audience.shapes(pattern).sorted(),
   }
 }
 
 // Unlike the passengers, the book counts a shape that comes twice, and an arm that only rests.
 fn Entry.has_same_pattern(self, other: Entry) -> Bool {
-  @pattern.rows.size == other.pattern.rows.size and @shapes == other.shapes
+  @cast.arms == other.cast.arms and @shapes == other.shapes
 }
+
+// `reader` is none for a guest who has no arm.
+fn Entry.heading(self, reader: Cast?) -> Text {
+  cast = "{@cast.arms.with_noun("arm", "arms")}, {@cast.boats.with_noun("boat", "boats")}"
+  "{@title}: {cast}, kept by {@keeper}{if reader == @cast { " (fits)" } else { "" }}"
+}
+
+pub fn Entry.page(self, reader: Cast?) -> Text { "{@heading(reader)}\n{notation.text(@pattern)}" }
 
 // The entries are found by their titles in lower case. Copies of a book share them.
 pub type Book { entries: Map<Text, Frozen<Entry>> = Map() }
@@ -35,6 +49,11 @@ pub fn Book.new() -> Book { Book {} }
 
 pub fn Book.find(self, title: Str) -> Frozen<Entry> {
   @entries.get(title.lower_ascii()) else fail Refused { reason: "the book has no {title}" }
+}
+
+pub fn Book.contents(self, reader: Cast?) -> Text {
+  if @entries.is_empty() { return "The book is empty." }
+  @entries.keys().sorted().map(key => @entries[key].heading(reader)).join("\n")
 }
 
 pub fn Book.keep(edit self, title: Name, keeper: Name, pattern: Pattern) {

@@ -1,6 +1,5 @@
 import random
 import ./arm { Arm, arm_count }
-import ./notation
 import ./pattern { Rows }
 import ./plain_audience
 import ./samples { crossed, disguised, some_arms }
@@ -107,4 +106,20 @@ test "a large pattern is known in any disguise, and told from one with other pas
   expect_same_verdict(edit book, edit plain, pattern)
   expect book.try_keep("again", disguised(pattern, edit rng)) == "that pattern is in the book as 0"
   expect_same_verdict(edit book, edit plain, disguised(crossed(pattern, edit rng), edit rng))
+}
+
+test "the contents are in order whatever the case, and mark what has just the reader's arms and boats" {
+  var book = Book()
+  expect book.contents(none) == "The book is empty."
+  for (title, written) in [("b", "1"), ("Cc", "A: 1 | B: 0"), ("c", "2"), ("A", "0"), ("9", "20")] {
+    expect book.try_keep(title, pattern_of(written)) == "kept"
+  }
+
+  expect book.contents(Cast { arms: 1, boats: 1 }).lines() == [
+    "9: 1 arm, 1 boat, kept by ann (fits)",
+    "A: 1 arm, 0 boats, kept by ann",
+    "b: 1 arm, 1 boat, kept by ann (fits)",
+    "c: 1 arm, 2 boats, kept by ann",
+    "Cc: 2 arms, 1 boat, kept by ann",
+  ]
 }

@@ -11,9 +11,17 @@ pub type Name = Text
 
 pub type Height = Int where 1 <= it <= max_height
 
-pub type Command = play(Name) | move(Move) | chart(chart.Setting) | look | help | quit
+pub type Command =
+  | play(Name)
+  | move(Move)
+  | keep(title: Name)
+  | book(title: Name?)
+  | chart(chart.Setting)
+  | look
+  | help
+  | quit
 
-// The commands that need an arm. A throw with no receiver goes to the thrower.
+// What an arm can do with its boats. A throw with no receiver goes to the thrower.
 pub type Move =
   | throw(height: Height, to: Arm?)
   | scoop
@@ -38,6 +46,8 @@ pub const help = """
                  propose a pattern to your partners, with a row for each arm
   agree          accept a partner's proposal
   stop           drop out of your pattern
+  keep Ferry     write your pattern in the harbor's book, once it has gone round for a whole period
+  book           list the book's patterns (or `book Ferry`, to read one)
   chart A C      follow just these arms, on the chart and in the news (or `chart on`, for all)
   chart off      hide the chart and end any pause, to get only the news of the arms you follow
   (empty line)   pause the chart and the news while you type, or start them again
@@ -75,6 +85,8 @@ pub fn parse(line: Str) -> Command {
     "surprise" if rest.is_empty() => :move(:surprise)
     "agree" if rest.is_empty() => :move(:agree)
     "stop" if rest.is_empty() => :move(:stop)
+    "keep" => :keep(parse_title(rest))
+    "book" => :book(if rest.is_empty() { none } else { parse_title(rest) })
     "chart" => :chart(parse_chart(rest)
       else fail Mistake { advice: "try `chart on`, `chart off` or some arms, as in `chart A C`" })
     "" => :chart(:toggle)
@@ -87,6 +99,12 @@ pub fn parse(line: Str) -> Command {
 
 pub fn parse_arm(word: Str) -> Arm? {
   if word.size == 1 { arm.from_letter(word[0]) } else { none }
+}
+
+fn parse_title(word: Str) -> Name {
+  Name.of(word) else fail Mistake {
+    advice: "a title is 1 to {max_name_size} letters or digits, such as `Ferry`",
+  }
 }
 
 fn parse_throw(text: Str) -> Move? {
@@ -120,4 +138,6 @@ expect parse(
 expect parse("  PLAY  Ann ") == :play("Ann")
 expect parse("play") fails Mistake { .. }
 expect parse("play ann: hi") fails Mistake { .. }
+expect parse("KEEP  Ferry") == :keep("Ferry") and parse("book") == :book(none)
+expect parse(each("keep", "keep a b", "keep ThirteenBytes", "book é")) fails Mistake { .. }
 expect parse("quit now") fails Mistake { .. }

@@ -3,6 +3,7 @@ import random
 import shared_state { SharedState, Table, Tx, Visitor }
 import tasks
 import ./arm { Arm }
+import ./book { Book, Cast }
 import ./chart
 import ./command { Command, Move, Name }
 import ./notation
@@ -27,7 +28,12 @@ fn Guest.hears(self, news: News) -> Bool {
   (@arm is some(own) and news.about.has(own)) or @view.wants_news(news.about)
 }
 
-pub type Harbor { guests: Table<Int, Guest> = Table(), next_guest: Int = 0, show: Show = Show() }
+pub type Harbor {
+  guests: Table<Int, Guest> = Table(),
+  next_guest: Int = 0,
+  show: Show = Show(),
+  book: Frozen<Book> = Frozen.of(Book()),  // Frozen, or every change would copy it.
+}
 
 fn Harbor.visit_tables(edit self, edit visitor: Visitor) {
   @guests.visit_with_rows(edit visitor, Guest.visit_tables)
@@ -44,10 +50,12 @@ fn Harbor.post(edit self, edit tx: Tx, id: Int, line: Line) {
 }
 
 fn Harbor.spread_news(edit self, edit tx: Tx) {
-  for news in @show.take_news() {
-    line = Line("* {news.text}")
-    for id in @guests.keys_where((_, guest) => guest.hears(news)) { @post(edit tx, id, line) }
-  }
+  for news in @show.take_news() { @spread(edit tx, news) }
+}
+
+fn Harbor.spread(edit self, edit tx: Tx, news: News) {
+  line = Line("* {news.text}")
+  for id in @guests.keys_where((_, guest) => guest.hears(news)) { @post(edit tx, id, line) }
 }
 
 pub fn Harbor.has_output(self, id: Int) -> Bool { not @guests.at(id).outbox.is_empty() }
@@ -87,6 +95,8 @@ pub fn Harbor.run(edit self, edit tx: Tx, id: Int, order: Command) {
   match order {
     :play(name) => @play(edit tx, id, name)
     :move(move) => @make_move(id, move)
+    :keep(title) => @keep(edit tx, id, title)
+    :book(title) => @tell(edit tx, id, @read_book(id, title))
     :chart(setting) => {
       message = @guests.at_to_edit(id).view.set(setting)
       @tell(edit tx, id, message)
@@ -107,8 +117,12 @@ fn Harbor.play(edit self, edit tx: Tx, id: Int, name: Name) {
   @tell(edit tx, id, "Try `juggle 3`, `juggle 531` or `surprise`. An empty line pauses the chart.")
 }
 
+fn Harbor.arm_of(self, id: Int) -> Arm {
+  @guests.at(id).arm else fail Refused { reason: "take an arm first, with `play NAME`" }
+}
+
 fn Harbor.make_move(edit self, id: Int, move: Move) {
-  arm = @guests.at(id).arm else fail Refused { reason: "take an arm first, with `play NAME`" }
+  arm = @arm_of(id)
   match move {
     :throw(height, to) => @show.throw(arm, to else arm, height)
     :scoop => @show.scoop(arm)
@@ -122,4 +136,21 @@ fn Harbor.make_move(edit self, id: Int, move: Move) {
     :agree => @show.agree(arm)
     :stop => @show.stop(arm)
   }
+}
+
+fn Harbor.read_book(self, id: Int, title: Name?) -> Text {
+  reader = @guests.at(id).arm.map(arm => {
+    troupe = @show.troupe(arm)
+    Cast { arms: troupe.size, boats: @show.sky.boats_of(troupe) }
+  })
+
+  if title is some(wanted) { @book.find(wanted).page(reader) } else { @book.contents(reader) }
+}
+
+fn Harbor.keep(edit self, edit tx: Tx, id: Int, title: Name) {
+  arm = @arm_of(id)
+  (name, pattern) = (@show.name(arm), @show.pattern_to_keep(arm))
+  @book.edit_value(book => book.keep(title, name, pattern))
+  text = "{name} keeps {title}: {notation.text(pattern)}"
+  @spread(edit tx, News { about: pattern.arms(), text })
 }

@@ -376,3 +376,22 @@ test "a player who changes their chart while others move hears each throw to the
     expect news_in(replies[0] + receive("ann")).filter(line => line.contains("to ann")) == throws
   })
 }
+
+test "a kept pattern is news of its arms, and anyone can read it" with scenarios {
+  with_server(() => {
+    expect send("ann", "keep Wave\n").ends_with("Refused: take an arm first, with `play NAME`.\n")
+    _ = send("ann", "play ann\n")
+    _ = send("bob", "play bob\njuggle 3\n\n")
+    _ = send("cat", "play cat\njoin B\n\n")
+    _ = send("guest", "chart A\n")
+    wait(beat * 8)
+    for name in ["ann", "bob", "cat"] { _ = receive(name) }
+
+    news = "* cat keeps Swap: B: 3C | C: 3B\n"
+    expect send("cat", "keep Swap\n") == news and receive("bob") == news
+    expect news_for("guest") == []
+    expect send("guest", "book swap\n") == "Swap: 2 arms, 6 boats, kept by cat\nA: 3B | B: 3A\n"
+    expect send("bob", "book SWAP\n").starts_with("Swap: 2 arms, 6 boats, kept by cat (fits)\n")
+    expect send("bob", "scoop\nbook\n").ends_with("\nSwap: 2 arms, 6 boats, kept by cat\n")
+  })
+}

@@ -97,7 +97,7 @@ fn Show.announce(edit self, about: [Arm], take text: Text) { @news.push(News { a
 // The arms that have a player, in alphabetical order.
 pub fn Show.arms(self) -> List<Arm> { @names.keys().sorted() }
 
-pub fn Show.name(self, arm: Arm) -> Text { @names.get(arm) else panic("arm {arm} has no player") }
+pub fn Show.name(self, arm: Arm) -> Name { @names.get(arm) else panic("arm {arm} has no player") }
 
 fn Show.check_played(self, arm: Arm) {
   if not @names.has(arm) { fail Refused { reason: "nobody has arm {arm}" } }
@@ -288,8 +288,18 @@ fn Show.names_in(self, pattern: Pattern) -> Text {
 }
 
 // The arms that share a pattern with this one, or else just this one.
-fn Show.troupe(self, arm: Arm) -> List<Arm> {
+pub fn Show.troupe(self, arm: Arm) -> List<Arm> {
   if @act_index(arm) is some(index) { @acts[index].pattern.arms() } else { [arm] }
+}
+
+// The pattern that the arm is in, once it has been juggled for a whole period.
+pub fn Show.pattern_to_keep(self, arm: Arm) -> Pattern {
+  act = @acts[@act_index(arm) else fail Refused { reason: "you aren't in a pattern" }]
+  if not act.has_gone_round() {
+    fail Refused { reason: "juggle it for a whole period first" }
+  }
+
+  act.pattern
 }
 
 fn Show.accept(self, pattern: Pattern) -> Act {

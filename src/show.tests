@@ -371,6 +371,33 @@ test "a pattern that's announced again has to go round again for its cheer" {
   expect show.count_cheers(1) == 1
 }
 
+// Returns the pattern that the arm would keep, or else the reason for refusing.
+fn Show.try_keep(self, arm: Arm) -> Text {
+  notation.text(@pattern_to_keep(arm) catch e { return e.reason })
+}
+
+const too_soon = "juggle it for a whole period first"
+
+test "a pattern can be kept from the beat of its cheer, until it's announced again" {
+  var show = show_with(["ann"])
+  expect show.try_keep(a) == "you aren't in a pattern"
+  show.juggle_text(a, "531")
+  while show.count_cheers(1) == 0 { expect show.try_keep(a) == too_soon }
+  for _ in 0..5 {
+    expect show.try_keep(a) == "5 3 1"
+    show.play_beats(1)
+  }
+
+  show.juggle_text(a, "531")
+  expect show.try_keep(a) == too_soon
+}
+
+test "what's kept is the running pattern, and not a proposal" {
+  var show = troupe_of_three()
+  show.juggle_text(a, "A: 1 | B: 4C | C: 4B")
+  expect show.try_keep(each(a, c)) == "A: 3B | B: 3C | C: 3A"
+}
+
 // The letters of the arms that each line of news is about.
 fn Show.take_subjects(edit self) -> List<Text> {
   @take_news().map(news => all_arms.filter(arm => news.about.has(arm)).map(arm => "{arm}").join(""))
