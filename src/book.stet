@@ -68,3 +68,14 @@ pub fn Book.keep(edit self, title: Name, keeper: Name, pattern: Pattern) {
   if @entries.size >= max_entries { fail Refused { reason: "the book is full" } }
   @entries[title.lower_ascii()] = Frozen.of(entry)
 }
+
+// Returns the title as it was kept.
+pub fn Book.erase(edit self, title: Str, player: Name) -> Name {
+  entry = @find(title)
+  if not entry.keeper.equals_no_case_ascii(player) {
+    fail Refused { reason: "only {entry.keeper} can erase {entry.title}" }
+  }
+
+  @entries.swap_remove(title.lower_ascii())
+  entry.title
+}

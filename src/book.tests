@@ -61,6 +61,17 @@ test "the book holds 500, and being full is its last reason to refuse" {
   expect book.try_keep("T7", pattern_of("A: 0 | B: (53)")) == "that title is taken"
   expect book.try_keep("new", pattern_of("A: 0 | B: (53)")) == "that pattern is in the book as t3"
   expect book.try_keep("new", pattern_of("3")) == "the book is full"
+  _ = book.erase("t7", "ann")
+  expect book.try_keep("new", pattern_of("3")) == "kept"
+}
+
+test "only the keeper's name erases an entry, which frees its title and its pattern" {
+  var book = Book()
+  book.keep("Wave", "Bob", pattern_of("531"))
+  expect book.erase("wave", each("ann", "bobo")) fails Refused { reason: "only Bob can erase Wave" }
+  expect book.erase("wave", "bOB") == "Wave"
+  expect book.erase("wave", "bob") fails Refused { reason: "the book has no wave" }
+  expect book.try_keep("Wave", pattern_of("531")) == "kept"
 }
 
 // `plain` has the rows of each entry, whose title is its position.

@@ -15,6 +15,7 @@ pub type Command =
   | play(Name)
   | move(Move)
   | keep(title: Name)
+  | erase(title: Name)
   | book(title: Name?)
   | chart(chart.Setting)
   | look
@@ -47,6 +48,7 @@ pub const help = """
   agree          accept a partner's proposal
   stop           drop out of your pattern
   keep Ferry     write your pattern in the harbor's book, once it has gone round for a whole period
+  erase Ferry    take out a pattern that was kept under your name
   book           list the book's patterns (or `book Ferry`, to read one)
   chart A C      follow just these arms, on the chart and in the news (or `chart on`, for all)
   chart off      hide the chart and end any pause, to get only the news of the arms you follow
@@ -86,6 +88,7 @@ pub fn parse(line: Str) -> Command {
     "agree" if rest.is_empty() => :move(:agree)
     "stop" if rest.is_empty() => :move(:stop)
     "keep" => :keep(parse_title(rest))
+    "erase" => :erase(parse_title(rest))
     "book" => :book(if rest.is_empty() { none } else { parse_title(rest) })
     "chart" => :chart(parse_chart(rest)
       else fail Mistake { advice: "try `chart on`, `chart off` or some arms, as in `chart A C`" })
@@ -139,5 +142,5 @@ expect parse("  PLAY  Ann ") == :play("Ann")
 expect parse("play") fails Mistake { .. }
 expect parse("play ann: hi") fails Mistake { .. }
 expect parse("KEEP  Ferry") == :keep("Ferry") and parse("book") == :book(none)
-expect parse(each("keep", "keep a b", "keep ThirteenBytes", "book é")) fails Mistake { .. }
+expect parse(each("keep", "erase", "keep a b", "keep ThirteenBytes", "book é")) fails Mistake { .. }
 expect parse("quit now") fails Mistake { .. }

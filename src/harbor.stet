@@ -96,6 +96,7 @@ pub fn Harbor.run(edit self, edit tx: Tx, id: Int, order: Command) {
     :play(name) => @play(edit tx, id, name)
     :move(move) => @make_move(id, move)
     :keep(title) => @keep(edit tx, id, title)
+    :erase(title) => @erase(edit tx, id, title)
     :book(title) => @tell(edit tx, id, @read_book(id, title))
     :chart(setting) => {
       message = @guests.at_to_edit(id).view.set(setting)
@@ -153,4 +154,11 @@ fn Harbor.keep(edit self, edit tx: Tx, id: Int, title: Name) {
   @book.edit_value(book => book.keep(title, name, pattern))
   text = "{name} keeps {title}: {notation.text(pattern)}"
   @spread(edit tx, News { about: pattern.arms(), text })
+}
+
+fn Harbor.erase(edit self, edit tx: Tx, id: Int, title: Name) {
+  arm = @arm_of(id)
+  name = @show.name(arm)
+  erased = @book.edit_value(book => book.erase(title, name))
+  @spread(edit tx, News { about: [arm], text: "{name} erases {erased}." })
 }

@@ -125,7 +125,7 @@ test "a guest who keeps up gets every line in order, however much comes at once"
 // Anything that a guest might type, which names only the first few arms.
 fn any_line(name: Str, arms: Int, edit rng: random.Rng) -> Text {
   (arm, other) = (Arm { index: rng.below(arms) }, Arm { index: rng.below(arms) })
-  match rng.below(30) {
+  match rng.below(35) {
     0 => "quit"
     1..=4 => "play {name}"
     5..=7 => "throw {1 + rng.below(15)} {arm}"
@@ -140,6 +140,8 @@ fn any_line(name: Str, arms: Int, edit rng: random.Rng) -> Text {
     23 => "chart off"
     24 => "chart {arm}"
     25 => "chart {arm} {other}"
+    26..=28 => "keep {arm}"
+    29 | 30 => "erase {arm}"
     else => ""
   }
 }

@@ -395,3 +395,26 @@ test "a kept pattern is news of its arms, and anyone can read it" with scenarios
     expect send("bob", "scoop\nbook\n").ends_with("\nSwap: 2 arms, 6 boats, kept by cat\n")
   })
 }
+
+test "an erasure is news of just that arm, and leaves the game and the cheers alone"
+    with scenarios {
+  with_server(() => {
+    _ = send("ann", "play ann\njuggle 3\n\n")
+    _ = send("bob", "play bob\njoin A\n\n")
+    wait(beat * 8)
+    _ = send("ann", "keep Swap\njuggle A: 5 | B: 1\n")
+    expect send("guest", "erase Swap\n")
+      .ends_with("Refused: take an arm first, with `play NAME`.\n")
+    _ = receive("bob")
+
+    before = send("bob", "look\n")
+    expect send("ann", "erase swap\n") == "* ann erases Swap.\n"
+    expect send("bob", "look\n") == before
+    expect send("guest", "book\n") == "* ann erases Swap.\nThe book is empty.\n"
+
+    _ = send("ann", "juggle A: 3B | B: 3A\n")
+    expect send("bob", "agree\n").contains("New pattern")
+    wait(beat * 8)
+    expect news_for("bob") == []
+  })
+}

@@ -22,6 +22,8 @@ pub fn Reader.about(edit self, line: Str) -> List<Text> {
     @letters[name] = words[3][..1]
     @troupes[name] = [@letters[name]]
     @previous = @troupes[name]
+  } else if verb == "erases" {
+    @previous = [@letters[name]]
   } else if not (line.contains("onnecting throws") or line.contains("shouts someone")) {
     @previous = @troupes[name]
     if verb == "joins" { @previous += @troupes[words[2].trim_suffix(".")] }
