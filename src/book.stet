@@ -1,5 +1,5 @@
 // The harbor's book of patterns.
-import ./arm { all_arms }
+import ./arm { Arm, all_arms }
 import ./audience
 import ./command { Name }
 import ./notation
@@ -41,6 +41,24 @@ fn Entry.heading(self, reader: Cast?) -> Text {
 }
 
 pub fn Entry.page(self, reader: Cast?) -> Text { "{@heading(reader)}\n{notation.text(@pattern)}" }
+
+// Deals the rows to the troupe's arms, in the order that they're named, or as they come if none is.
+pub fn Entry.deal(self, troupe: [Arm], named: [Arm]) -> Pattern {
+  proved require troupe.all_distinct(arm => arm)
+
+  if troupe.size != @cast.arms {
+    fail Refused {
+      reason: "{@title} is for {@cast.arms.with_noun("arm", "arms")}, not {troupe.size}",
+    }
+  }
+
+  if named.is_empty() { return @pattern.dealt_to(troupe) }
+  if named.sorted() != troupe {
+    fail Refused { reason: "name each arm of your pattern once" }
+  }
+
+  @pattern.dealt_to(named)
+}
 
 // The entries are found by their titles in lower case. Copies of a book share them.
 pub type Book { entries: Map<Text, Frozen<Entry>> = Map() }

@@ -1,5 +1,5 @@
 import random
-import ./arm { Arm, arm_count }
+import ./arm { arm_count }
 import ./pattern { Rows }
 import ./plain_audience
 import ./samples { crossed, disguised, some_arms }
@@ -72,6 +72,41 @@ test "only the keeper's name erases an entry, which frees its title and its patt
   expect book.erase("wave", "bOB") == "Wave"
   expect book.erase("wave", "bob") fails Refused { reason: "the book has no wave" }
   expect book.try_keep("Wave", pattern_of("531")) == "kept"
+}
+
+// Returns the pattern that the troupe would be dealt, or else the reason for refusing.
+fn Book.try_deal(self, title: Str, troupe: Str, named: Str) -> Text {
+  (arms, order) = (arms_in(troupe), arms_in(named))
+  notation.text(@find(title).deal(arms, order) catch e { return e.reason })
+}
+
+fn arms_in(letters: Str) -> List<Arm> { letters.bytes.map(letter => all_arms[letter - 'A']) }
+
+test "rows are dealt in alphabetical order, or to each arm as it's named" {
+  var book = Book()
+  book.keep("Ring", "ann", pattern_of("A: 1B | B: 2C | C: 3A"))
+  expect book.try_deal("ring", "DKZ", "") == "D: 1K | K: 2Z | Z: 3D"
+  expect book.try_deal("ring", "DKZ", "KZD") == "D: 3K | K: 1Z | Z: 2D"
+  expect book.try_deal("ring", "DK", each("", "DK", "DKZ", "DD")) == "Ring is for 3 arms, not 2"
+  expect book.try_deal("ring", "DKZ", each("D", "DK", "DKK", "DKA", "DKZD", "DKZA"))
+    == "name each arm of your pattern once"
+}
+
+test "what's kept comes back throw for throw, whichever arms perform it" (seed: u32) {
+  var rng = random.new(seed), book = Book()
+  keepers = some_arms(1 + rng.below(arm_count), edit rng).sorted()
+  kept = samples.draw(keepers, rng.below(235), 1 + rng.below(notation.max_period), edit rng)
+  book.keep("Ferry", "ann", kept)
+
+  named = some_arms(keepers.size, edit rng)
+  dealt = book.find("Ferry").deal(named.sorted(), named)
+  expect dealt.arms() == named.sorted() and dealt.period == kept.period
+  for index, arm in named {
+    for beat, throw in dealt.rows[arm] {
+      was = kept.rows[keepers[index]][beat]
+      expect throw.height == was.height and named.find(throw.to) == keepers.find(was.to)
+    }
+  }
 }
 
 // `plain` has the rows of each entry, whose title is its position.

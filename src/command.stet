@@ -28,6 +28,7 @@ pub type Move =
   | scoop
   | float
   | juggle(Text)
+  | perform(title: Name, arms: List<Arm>)
   | surprise
   | join(Arm)
   | agree
@@ -50,6 +51,8 @@ pub const help = """
   keep Ferry     write your pattern in the harbor's book, once it has gone round for a whole period
   erase Ferry    take out a pattern that was kept under your name
   book           list the book's patterns (or `book Ferry`, to read one)
+  perform Ferry  juggle or propose a pattern from the book, with its rows dealt to your pattern's
+                 arms in alphabetical order (or `perform Ferry C A`, to give C the first row)
   chart A C      follow just these arms, on the chart and in the news (or `chart on`, for all)
   chart off      hide the chart and end any pause, to get only the news of the arms you follow
   (empty line)   pause the chart and the news while you type, or start them again
@@ -87,6 +90,7 @@ pub fn parse(line: Str) -> Command {
     "surprise" if rest.is_empty() => :move(:surprise)
     "agree" if rest.is_empty() => :move(:agree)
     "stop" if rest.is_empty() => :move(:stop)
+    "perform" => :move(parse_perform(rest))
     "keep" => :keep(parse_title(rest))
     "erase" => :erase(parse_title(rest))
     "book" => :book(if rest.is_empty() { none } else { parse_title(rest) })
@@ -108,6 +112,15 @@ fn parse_title(word: Str) -> Name {
   Name.of(word) else fail Mistake {
     advice: "a title is 1 to {max_name_size} letters or digits, such as `Ferry`",
   }
+}
+
+fn parse_perform(text: Str) -> Move {
+  (title, letters) = text.cut(' ')
+  :perform(
+    parse_title(title),
+    (letters else "").words().map(word => parse_arm(word)
+      else fail Mistake { advice: "give each arm's letter, as in `perform Ferry C A`" }),
+  )
 }
 
 fn parse_throw(text: Str) -> Move? {
@@ -141,6 +154,11 @@ expect parse(
 expect parse("  PLAY  Ann ") == :play("Ann")
 expect parse("play") fails Mistake { .. }
 expect parse("play ann: hi") fails Mistake { .. }
+expect parse("perform Ferry  b B") == :move(:perform("Ferry", List.filled(2, Arm { index: 1 })))
 expect parse("KEEP  Ferry") == :keep("Ferry") and parse("book") == :book(none)
-expect parse(each("keep", "erase", "keep a b", "keep ThirteenBytes", "book é")) fails Mistake { .. }
+
+expect parse(
+  each("perform", "perform Ferry bob", "keep", "erase", "keep a b", "keep ThirteenBytes", "book é")
+) fails Mistake { .. }
+
 expect parse("quit now") fails Mistake { .. }

@@ -1,3 +1,5 @@
+import ./arrange
+import ./pattern { Pattern, Throw }
 import ./plain_news { PlainGuest, Reader }
 import ./work
 
@@ -125,7 +127,7 @@ test "a guest who keeps up gets every line in order, however much comes at once"
 // Anything that a guest might type, which names only the first few arms.
 fn any_line(name: Str, arms: Int, edit rng: random.Rng) -> Text {
   (arm, other) = (Arm { index: rng.below(arms) }, Arm { index: rng.below(arms) })
-  match rng.below(35) {
+  match rng.below(37) {
     0 => "quit"
     1..=4 => "play {name}"
     5..=7 => "throw {1 + rng.below(15)} {arm}"
@@ -142,6 +144,7 @@ fn any_line(name: Str, arms: Int, edit rng: random.Rng) -> Text {
     25 => "chart {arm} {other}"
     26..=28 => "keep {arm}"
     29 | 30 => "erase {arm}"
+    31 | 32 => "perform {arm}"
     else => ""
   }
 }
@@ -183,5 +186,49 @@ test "whatever anyone types, each guest is sent just the news that's for them, o
       sent = news.filter(((line, about)) => guest.is_sent(line, about))
       expect read_news(id) == sent.map(((line, _)) => copy line)
     }
+  }
+}
+
+// Returns what the guest is sent for typing a line.
+fn Harbor.reply(edit self, id: Int, line: Str) -> Text {
+  var tx = Tx.for_test()
+  while @has_output(id) { _ = @take_output(id) }
+  @run(edit tx, id, command.parse(line))
+  @take_output(id).text
+}
+
+test "a pattern that's too high and long to type is performed, and cheered if it's new" {
+  var harbor = Harbor {}, tx = Tx.for_test()
+  arm = Arm { index: 7 }
+  row = List.filled_by(40, beat => Throw { height: if beat == 0 { 120 } else { 0 }, to: arm })
+  high = Pattern(Map.of_pairs([(arm, row)]), 40)
+  harbor.book.edit_value(book => book.keep("High", "bob", high))
+
+  ann = harbor.arrive(edit tx)
+  _ = harbor.reply(ann, "play ann")
+  expect harbor.reply(ann, "perform high")
+    .starts_with("* New pattern for ann: (120){" 0".repeat(39)}\n")
+  for _ in 0..200 { harbor.end_beat(edit tx) }
+  expect harbor.take_output(ann).text.count("The passengers cheer for ann") == 1
+}
+
+test "performing is juggling the same rows, and a refusal leaves a proposal standing" {
+  var harbor = Harbor {}, tx = Tx.for_test()
+  ferry = notation.parse("A: 5B 3 | B: 2 2A", Arm { index: 0 })
+  harbor.book.edit_value(book => book.keep("Ferry", "bob", ferry))
+  harbor.book.edit_value(book => book.keep("Five", "bob", arrange.with_boats(ferry, 5)))
+  (ann, bob) = (harbor.arrive(edit tx), harbor.arrive(edit tx))
+  for (id, line) in [(ann, "play ann"), (ann, "juggle 3"), (bob, "play bob"), (bob, "join A")] {
+    _ = harbor.reply(id, line)
+  }
+
+  var typed = copy harbor
+  expect harbor.reply(ann, "perform Ferry B A") == typed.reply(ann, "juggle A: 2 2B | B: 5A 3")
+  expect harbor.reply(bob, "perform {each("Wave", "Ferry A", "Five")}") fails Refused { .. }
+  expect harbor.reply(bob, "agree") == typed.reply(bob, "agree")
+  for _ in 0..20 {
+    harbor.end_beat(edit tx)
+    typed.end_beat(edit tx)
+    expect harbor.take_output(bob) == typed.take_output(bob)
   }
 }
