@@ -1,10 +1,13 @@
 // The kraken's arms, which are known by the letters A to Z.
+import bytes { Bytes }
 
 pub const arm_count = 26
 
 pub data Arm { index: Int } where 0 <= index < arm_count
 
 pub Arm is Ordered
+
+pub Arm is Bytes
 
 pub Arm is Shown {
   fn text(self) -> Text { "{Char(u8(65 + @index))}" }

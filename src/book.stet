@@ -4,7 +4,7 @@ import ./audience
 import ./command { Name }
 import ./notation
 import ./pattern { Pattern }
-import ./show { Refused }
+import ./show { News, Refused }
 
 pub const max_entries = 500
 
@@ -61,7 +61,7 @@ pub fn Entry.deal(self, troupe: [Arm], named: [Arm]) -> Pattern {
 }
 
 // The entries are found by their titles in lower case. Copies of a book share them.
-pub type Book { entries: Map<Text, Frozen<Entry>> = Map() }
+pub type Book { pub readonly entries: Map<Text, Frozen<Entry>> = Map() }
 
 pub fn Book.new() -> Book { Book {} }
 
@@ -96,4 +96,21 @@ pub fn Book.erase(edit self, title: Str, player: Name) -> Name {
 
   @entries.swap_remove(title.lower_ascii())
   entry.title
+}
+
+// A change that a player has asked for, and the arms that its news will be about.
+pub data Revision { player: Name, about: List<Arm>, change: Change }
+pub type Change = keep(title: Name, pattern: Pattern) | erase(title: Name)
+
+pub fn Book.revise(edit self, revision: Revision) -> News {
+  Revision { player, about, change } = revision
+  text = match change {
+    :keep(title, pattern) => {
+      @keep(title, player, pattern)
+      "{player} keeps {title}: {notation.text(pattern)}"
+    }
+    :erase(title) => "{player} erases {@erase(title, player)}."
+  }
+
+  News { about, text }
 }

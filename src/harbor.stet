@@ -3,7 +3,7 @@ import random
 import shared_state { SharedState, Table, Tx, Visitor }
 import tasks
 import ./arm { Arm }
-import ./book { Book, Cast }
+import ./book { Book, Cast, Revision }
 import ./chart
 import ./command { Command, Move, Name }
 import ./notation
@@ -32,7 +32,7 @@ pub type Harbor {
   guests: Table<Int, Guest> = Table(),
   next_guest: Int = 0,
   show: Show = Show(),
-  book: Frozen<Book> = Frozen.of(Book()),  // Frozen, or every change would copy it.
+  pub readonly book: Frozen<Book> = Frozen.of(Book()),  // Frozen, or every change would copy it.
 }
 
 fn Harbor.visit_tables(edit self, edit visitor: Visitor) {
@@ -90,13 +90,14 @@ pub fn Harbor.end_beat(edit self, edit tx: Tx) {
   @spread_news(edit tx)
 }
 
-// A command that's refused has no effect, since a change that fails is dropped.
-pub fn Harbor.run(edit self, edit tx: Tx, id: Int, order: Command) {
+// A command that's refused has no effect, since a change that fails is dropped. A revision of the
+// book has to be saved first, so it's only returned, for the scribe to make.
+pub fn Harbor.run(edit self, edit tx: Tx, id: Int, order: Command) -> Revision? {
   match order {
     :play(name) => @play(edit tx, id, name)
     :move(move) => @make_move(id, move)
-    :keep(title) => @keep(edit tx, id, title)
-    :erase(title) => @erase(edit tx, id, title)
+    :keep(title) => return @ask_to_keep(@arm_of(id), title)
+    :erase(title) => return @ask_to_erase(@arm_of(id), title)
     :book(title) => @tell(edit tx, id, @read_book(id, title))
     :chart(setting) => {
       message = @guests.at_to_edit(id).view.set(setting)
@@ -108,6 +109,7 @@ pub fn Harbor.run(edit self, edit tx: Tx, id: Int, order: Command) {
   }
 
   @spread_news(edit tx)
+  none
 }
 
 fn Harbor.play(edit self, edit tx: Tx, id: Int, name: Name) {
@@ -149,17 +151,20 @@ fn Harbor.read_book(self, id: Int, title: Name?) -> Text {
   if title is some(wanted) { @book.find(wanted).page(reader) } else { @book.contents(reader) }
 }
 
-fn Harbor.keep(edit self, edit tx: Tx, id: Int, title: Name) {
-  arm = @arm_of(id)
-  (name, pattern) = (@show.name(arm), @show.pattern_to_keep(arm))
-  @book.edit_value(book => book.keep(title, name, pattern))
-  text = "{name} keeps {title}: {notation.text(pattern)}"
-  @spread(edit tx, News { about: pattern.arms(), text })
+fn Harbor.ask_to_keep(self, arm: Arm, title: Name) -> Revision {
+  pattern = @show.pattern_to_keep(arm)
+  Revision { player: @show.name(arm), about: pattern.arms(), change: :keep(title, pattern) }
 }
 
-fn Harbor.erase(edit self, edit tx: Tx, id: Int, title: Name) {
-  arm = @arm_of(id)
-  name = @show.name(arm)
-  erased = @book.edit_value(book => book.erase(title, name))
-  @spread(edit tx, News { about: [arm], text: "{name} erases {erased}." })
+fn Harbor.ask_to_erase(self, arm: Arm, title: Name) -> Revision {
+  Revision { player: @show.name(arm), about: [arm], change: :erase(title) }
 }
+
+// Puts a revised book in the old one's place.
+pub fn Harbor.publish(edit self, edit tx: Tx, book: Frozen<Book>, news: News) {
+  @book = book
+  @spread(edit tx, news)
+}
+
+// Call this before any guest arrives.
+pub fn Harbor.restore(edit self, book: Frozen<Book>) { @book = book }

@@ -1,14 +1,15 @@
 import ./arrange
 import ./pattern { Pattern, Throw }
 import ./plain_news { PlainGuest, Reader }
+import ./scribe { Pen }
 import ./work
 
 test "a guest who stops reading is dropped, and the others miss nothing" {
   var harbor = Harbor {}, tx = Tx.for_test()
   slow = harbor.arrive(edit tx)
   ann = harbor.arrive(edit tx)
-  harbor.run(edit tx, ann, :play("ann"))
-  harbor.run(edit tx, ann, :move(:juggle("3")))
+  _ = harbor.run(edit tx, ann, :play("ann"))
+  _ = harbor.run(edit tx, ann, :move(:juggle("3")))
   harbor.tell(edit tx, slow, "x".repeat(outbox.max_size - 1000))
   for _ in 0..100 {
     _ = tasks.sleep(1s)
@@ -26,7 +27,7 @@ fn arrive() -> Int {
 }
 
 fn run(id: Int, order: Command) {
-  shared_state.change(Shared, (harbor, tx) => harbor.run(edit tx, id, order)) catch _ {
+  _ = shared_state.change(Shared, (harbor, tx) => harbor.run(edit tx, id, order)) catch _ {
     panic("a command was refused")
   }
 }
@@ -155,7 +156,7 @@ fn read_news(id: Int) -> List<Text> {
 
 test "whatever anyone types, each guest is sent just the news that's for them, once and in order" (
   seed: u32,
-) with Shared = new() {
+) with Shared = new(), Pen = scribe.new_pen() {
   set_time_limit(120s)
   var rng = random.new(seed), reader = Reader(), guests = Map<Int, PlainGuest>()
   (crowd, arms) = [(2, 2), (4, 3), (7, 5), (30, 26)][rng.below(4)]
@@ -170,10 +171,11 @@ test "whatever anyone types, each guest is sent just the news that's for them, o
     typed = any_line(guests[typist].name, arms, edit rng)
     order = command.parse(typed)
     guests[typist].types(typed)
-    shared_state.change(
-      Shared,
-      (harbor, tx) => harbor.run(edit tx, typist, order),
-    ) catch Refused(_) {}
+    {
+      asked = shared_state.change(Shared, (harbor, tx) => harbor.run(edit tx, typist, order))
+      if asked is some(revision) { scribe.revise(none, revision) }
+    } catch Refused(_) {}
+
     if order is :quit {
       guests.swap_remove(typist)
       shared_state.change(Shared, (harbor, tx) => harbor.depart(edit tx, typist))
@@ -193,7 +195,7 @@ test "whatever anyone types, each guest is sent just the news that's for them, o
 fn Harbor.reply(edit self, id: Int, line: Str) -> Text {
   var tx = Tx.for_test()
   while @has_output(id) { _ = @take_output(id) }
-  @run(edit tx, id, command.parse(line))
+  _ = @run(edit tx, id, command.parse(line))
   @take_output(id).text
 }
 

@@ -6,6 +6,7 @@ import shared_state
 import tasks
 import server/listener
 import ./harbor { Shared }
+import ./scribe { Pen }
 import ./talk
 
 type BeatLength = Duration where it >= 10ms, "must be at least 10ms"
@@ -13,18 +14,22 @@ type BeatLength = Duration where it >= 10ms, "must be at least 10ms"
 data Options is cli.Cli {
   listen: net.Address,    // where players connect
   beat: BeatLength = 1s,  // how long a beat lasts
+  data: cli.File?,        // the folder that keeps the book and the passengers' memory
 }
 
 // The exit code is 2 for a bad option, and 1 for any other failure.
 fn main() {
-  Options { listen: address, beat } = cli.read<Options>("kraken")
-  with Shared = harbor.new() {
+  Options { listen: address, beat, data } = cli.read<Options>("kraken")
+  folder = data?.path()
+  _lock = folder.map(path => scribe.lock(path))
+  with Shared = harbor.new(), Pen = scribe.new_pen() {
+    if folder is some(path) { scribe.restore(path) }
     has_listened = listener.serve(
       address.host,
       address.port,
       talk.options,
       port => Console.line("listening on {address.line_with_port(port)}"),
-      talk.handle_connection,
+      connection => talk.handle_connection(edit connection, folder),
       talk.send_goodbye,
       background: () => keep_time(beat),
     )

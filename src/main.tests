@@ -1,6 +1,9 @@
 // These tests run the real main on a simulated network and clock.
 import tasks
-import server/scenarios { checkpoint, close, send_sigterm, wait, write_bytes, write_bytes_until }
+import server/scenarios {
+  checkpoint, close, count_files_containing, kill, power_loss, read_file_bytes, send_sigterm,
+  set_disk_fault, start, wait, write_bytes, write_bytes_until, write_file,
+}
 
 // A beat is long enough that a test's commands fall on the same one until it waits.
 const beat = 10m
@@ -416,5 +419,125 @@ test "an erasure is news of just that arm, and leaves the game and the cheers al
     expect send("bob", "agree\n").contains("New pattern")
     wait(beat * 8)
     expect news_for("bob") == []
+  })
+}
+
+// The server checks each second for something to save, so these tests have shorter beats.
+const quick_beat = 10s
+
+fn with_saving_server(scenario: fn()) {
+  settings = ["--listen", "127.0.0.1:8090", "--beat", "10s", "--data", "harbor/data"]
+  scenarios.run(main, settings: settings, scenario)
+}
+
+// Each player takes an arm, and juggles their pattern until it can be kept.
+fn warm_up(players: [(Str, Str)]) {
+  for (name, pattern) in players { _ = send(name, "play {name}\nchart Z\njuggle {pattern}\n") }
+  wait(quick_beat * 8)
+  for (name, _) in players { _ = receive(name) }
+}
+
+// Asks on a new connection.
+fn ask(line: Str) -> Text {
+  _ = send("asker", "\n")
+  reply = send("asker", "{line}\n")
+  close("asker")
+  reply
+}
+
+type Ending = kill | power_loss | sigterm
+
+fn restart_after(ending: Ending) {
+  match ending {
+    :kill => kill()
+    :power_loss => power_loss()
+    :sigterm => send_sigterm()
+  }
+
+  start([])
+}
+
+test "a keep or an erasure that was announced outlasts any restart" with scenarios {
+  ending = each(Ending.all)
+  with_saving_server(() => {
+    warm_up([("ann", "531")])
+    expect send("ann", "keep Wave\n") == "* ann keeps Wave: 5 3 1\n"
+    restart_after(ending)
+    expect ask("book wave") == "Wave: 1 arm, 3 boats, kept by ann\n5 3 1\n"
+
+    warm_up([("ANN", "315")])
+    expect send("ANN", "keep Ripple\n") == "Refused: that pattern is in the book as Wave.\n"
+    expect send("ANN", "erase wave\n") == "* ANN erases Wave.\n"
+    restart_after(ending)
+    expect ask("book") == "The book is empty.\n"
+  })
+}
+
+test "without a data folder, nothing is saved" with scenarios {
+  with_server(() => {
+    _ = send("ann", "play ann\njuggle 3\n")
+    wait(beat * 5)
+    expect send("ann", "keep Wave\n").ends_with("* ann keeps Wave: 3\n")
+    restart_after(:sigterm)
+    expect ask("book") == "The book is empty.\n" and count_files_containing("Wave") == 0
+  })
+}
+
+const unsaved = "Refused: the book couldn't be saved, so it stays as it was.\n"
+
+test "if the book can't be saved, the player is told in place of the news" with scenarios {
+  with_saving_server(() => {
+    warm_up([("ann", "531"), ("bob", "441")])
+    _ = send("ann", "keep Wave\n")
+    _ = receive("guest")
+    set_disk_fault(each(scenarios.DiskFault.full, :error))
+    expect send("bob", "keep Box\n") == unsaved and send("ann", "erase Wave\n") == unsaved
+    expect send("guest", "book\n") == "Wave: 1 arm, 3 boats, kept by ann\n"
+    wait(quick_beat)
+    expect receive("guest").contains("|")
+
+    set_disk_fault(:ok)
+    expect send("bob", "keep Box\n") == "* bob keeps Box: 4 4 1\n"
+    restart_after(:power_loss)
+    expect ask("book") == "Box: 1 arm, 3 boats, kept by bob\nWave: 1 arm, 3 boats, kept by ann\n"
+  })
+}
+
+test "of players who race to keep one title or one pattern, just one does" with scenarios {
+  with_saving_server(() => {
+    warm_up([("ann", "531"), ("bob", "315"), ("cat", "441"), ("dan", "423"), ("eve", "3")])
+    lines = [("ann", "Wave"), ("bob", "Ripple"), ("cat", "Box"), ("dan", "BOX"), ("eve", "Plain")]
+    replies =
+      simulate(only: [], () => tasks.map(lines, ((who, title)) => send(who, "keep {title}\n")))
+
+    kept = replies.map(reply => reply.contains(" keeps "))
+    expect kept[0] != kept[1] and kept[2] != kept[3] and kept[4]
+    contents = ask("book")
+    expect contents.lines().size == 3
+    restart_after(:kill)
+    expect ask("book") == contents
+  })
+}
+
+test "the server won't start on a damaged book, and leaves it as it is" with scenarios {
+  with_saving_server(() => {
+    warm_up([("ann", "531")])
+    _ = send("ann", "keep Wave\n")
+    send_sigterm()
+    whole = read_file_bytes("harbor/data/book") else panic("the book wasn't saved")
+    damaged = each(whole[..0], whole[..whole.size - 1], "my own book\n".bytes)
+    write_file("harbor/data/book", damaged)
+
+    since = checkpoint()
+    start([])
+    expect since.exit_codes() == [1] and since.was_logged("it's damaged")
+    expect read_file_bytes("harbor/data/book") == damaged
+  })
+}
+
+test "a second server can't use the same data folder" with scenarios {
+  with_saving_server(() => {
+    second = scenarios.run_command("--listen 127.0.0.1:8091 --data harbor/data")
+    expect second.exit_code == 1 and second.stderr.contains("harbor/data")
   })
 }

@@ -5,6 +5,7 @@ import tasks
 import server/listener
 import ./command { Mistake }
 import ./harbor { Shared }
+import ./scribe
 import ./show { Refused }
 
 const max_line_size = 8 << 10
@@ -28,7 +29,7 @@ fn depart(id: Int) {
   shared_state.change(Shared, (state, tx) => state.depart(edit tx, id))
 }
 
-pub fn handle_connection(edit connection: listener.Connection) {
+pub fn handle_connection(edit connection: listener.Connection, folder: Path?) {
   visit = Visit { id: shared_state.change(Shared, (state, tx) => state.arrive(edit tx)) }
   id = visit.id
   var is_too_long = false  // The start of the line that's arriving has been thrown away.
@@ -52,7 +53,7 @@ pub fn handle_connection(edit connection: listener.Connection) {
     if replace(edit is_too_long, false) {
       tell(id, "? that line is too long")
     } else {
-      run_line(id, line.utf8_lossy()) catch e {
+      run_line(id, line.utf8_lossy(), folder) catch e {
         match e {
           Mistake(mistake) => tell(id, "? {mistake.advice}")
           Refused(refused) => tell(id, "Refused: {refused.reason}.")
@@ -68,9 +69,10 @@ fn tell(id: Int, line: Str) {
   shared_state.change(Shared, (state, tx) => state.tell(edit tx, id, line))
 }
 
-fn run_line(id: Int, line: Str) {
+fn run_line(id: Int, line: Str, folder: Path?) {
   parsed = command.parse(line)
-  shared_state.change(Shared, (state, tx) => state.run(edit tx, id, parsed))
+  asked = shared_state.change(Shared, (state, tx) => state.run(edit tx, id, parsed))
+  if asked is some(revision) { scribe.revise(folder, revision) }
 }
 
 pub fn send_goodbye(socket: net.Conn, reason: listener.EndReason) {
