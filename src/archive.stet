@@ -3,6 +3,7 @@
 import bytes { Bytes }
 import crc
 import io
+import ./audience { Audience, Memories }
 import ./book { Book }
 import ./command { Name }
 import ./pattern { Pattern, Rows }
@@ -10,6 +11,15 @@ import ./pattern { Pattern, Rows }
 data SavedBook { entries: List<SavedEntry> }
 data SavedEntry { title: Name, keeper: Name, rows: Rows, period: Size }
 SavedBook is Bytes { is_saved = true }
+
+// The passengers' memory is saved in pages, so that a cheer rewrites only the last. There are
+// enough files for all that they remember, and then each new page takes the place of the oldest.
+const page_size = 1000
+const page_files = audience.usual_memory / page_size + 1
+
+// `end` is the number of shapes that they had learned after this page's last.
+pub data Page { shapes: List<Text>, end: Size } where end >= 1
+Page is Bytes { is_saved = true }
 
 pub data Damaged { file: Text }
 
@@ -58,4 +68,33 @@ pub fn load_book(folder: Path) -> Book {
   path: Path = "{folder}/book"
   file = read_if_there(path) else return Book()
   decode_book(file) else fail Damaged { file: path.display() }
+}
+
+// The page that has the first shape after the `saved` ones, or none if there's no such shape.
+pub fn next_page(passengers: Audience, saved: Size) -> Page? {
+  if saved >= passengers.learned { return none }
+  start = saved / page_size * page_size
+  end = min(start + page_size, passengers.learned)
+  Page { shapes: passengers.recall(start, end), end }
+}
+
+pub fn save_page(folder: Path, page: Page) {
+  slot = (page.end - 1) / page_size % page_files
+  io.save("{folder}/seen-{slot}", with_checksum(bytes.encode(page)))
+}
+
+fn decode_page(file: [u8]) -> Page? { bytes.try_decode<Page>(try without_checksum(file)) }
+
+pub fn load_memories(folder: Path) -> Memories {
+  var pages = List<Page>()
+  for slot in 0..page_files {
+    path: Path = "{folder}/seen-{slot}"
+    file = read_if_there(path) else continue
+    pages.push(decode_page(file) else fail Damaged { file: path.display() })
+  }
+
+  pages.sort_by(page => page.end)
+  var memories = Memories { shapes: [], learned: pages.last()?.end else 0 }
+  for page in take pages { memories.shapes.append(page.shapes) }
+  memories
 }

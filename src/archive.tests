@@ -1,6 +1,8 @@
 import random
+import system { FakeDisk }
 import ./arm { all_arms }
 import ./notation
+import ./pattern { Throw }
 import ./samples
 
 test "a book reads back throw for throw" (seed: u32) {
@@ -41,4 +43,35 @@ test "so is one that breaks the book's rules" {
     SavedEntry { title: Name.of(title) else panic("a bad title"), keeper: "bob", rows, period },
   ]
   expect decode_book(with_checksum(bytes.encode(SavedBook { entries }))) is none
+}
+
+// An arm that throws only this height, which is a shape of its own.
+fn steady(height: Size) -> Pattern {
+  Pattern(Map.of_pairs([(all_arms[0], [Throw { height, to: all_arms[0] }])]), 1) catch fault {
+    panic("a steady row has the fault {fault}")
+  }
+}
+
+test "a full memory outlasts restarts in order, and its files don't pile up"
+    with Fs, Disk, FileInfo, FileControl = FakeDisk.new() {
+  set_time_limit(120s)
+  io.make_folders("data")
+  var passengers = Audience(), total = 0
+  for more in [1, 999, 1, 98_999, 1, 1500, 102_000] {
+    var saved = passengers.learned
+    for height in total + 1..=total + more { expect passengers.watch(steady(height)) }
+    total += more
+    while next_page(passengers, saved) is some(page) {
+      save_page("data", page)
+      saved = page.end
+    }
+
+    before = passengers.recall(0, total)
+    passengers = Audience.remembering(load_memories("data"))
+    expect passengers.recall(0, total) == before and passengers.seen_count() == min(total, 100_000)
+  }
+
+  expect passengers.is_new(steady(total - 100_000))
+    and not passengers.is_new(steady(total - 99_999))
+  expect io.list_names("data").size == 101
 }

@@ -3,15 +3,38 @@ import shared_state { Queue, Table, Visitor }
 import ./arm { Arm, arm_count }
 import ./pattern { Pattern }
 
-const usual_memory = 100_000
+pub const usual_memory = 100_000
 
 pub type Audience {
   seen: Table<Text, Bool> = Table(),
   oldest_first: Queue<Text> = Queue(),
   memory: Size,  // With more shapes than this, they forget the oldest.
+  // How many shapes they've learned, counting those since forgotten.
+  pub readonly learned: Size = 0,
 }
 
+// The last shapes that an audience learned, oldest first, and how many it had learned by then.
+pub data Memories { shapes: List<Text>, learned: Size }
+
 pub fn Audience.new(memory: Size = usual_memory) -> Audience { Audience { memory } }
+
+pub fn Audience.remembering(take memories: Memories, memory: Size = usual_memory) -> Audience {
+  var audience = Audience(memory)
+  for shape in memories.shapes.last_items(memory) { _ = audience.learn(shape) }
+  audience.learned = memories.learned
+  audience
+}
+
+// What they still remember of the shapes that they learned from one count up to another.
+pub fn Audience.recall(self, from: Int, to: Int) -> List<Text> {
+  forgotten = @learned - @oldest_first.size()
+  var found = List<Text>()
+  for count in max(from, forgotten)..min(to, @learned) {
+    found.push(@oldest_first.get(count - forgotten) else panic("it isn't forgotten"))
+  }
+
+  found
+}
 
 pub fn Audience.visit_tables(edit self, edit visitor: Visitor) {
   @seen.visit(edit visitor)
@@ -28,21 +51,29 @@ pub fn Audience.is_new(self, pattern: Pattern) -> Bool {
 pub fn Audience.watch(edit self, pattern: Pattern) -> Bool {
   var is_new = false
   for shape in shapes(pattern) {
-    if @seen.has(shape) { continue }
-    is_new = true
-    @seen.put(shape, true)
-    @oldest_first.push_back(shape)
-    if @seen.size() > @memory {
-      @seen.remove(@oldest_first.pop_front() else panic("each shape is in the queue"))
-    }
+    if @learn(shape) { is_new = true }
   }
 
   is_new
 }
 
+// Returns false if they knew it already.
+fn Audience.learn(edit self, shape: Str) -> Bool {
+  if @seen.has(shape) { return false }
+  @seen.put(shape, true)
+  @oldest_first.push_back(shape)
+  @learned += 1
+  if @seen.size() > @memory {
+    @seen.remove(@oldest_first.pop_front() else panic("each shape is in the queue"))
+  }
+
+  true
+}
+
 // A shape is what a pattern looks like, whichever arms juggle it, whichever beat it starts on and
 // however often it's written out. Arms that never pass to each other make separate shapes, so two
 // old patterns side by side aren't a new one. An arm that only rests has no shape.
+// Shapes are saved, so a change to how they're written would make every old pattern new.
 pub fn shapes(pattern: Pattern) -> List<Text> {
   var found = List<Text>(), done = Set<Arm>()
   for arm in pattern.arms() {

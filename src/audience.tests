@@ -51,6 +51,24 @@ test "when their memory is full, they forget the oldest pattern" {
   expect audience.cheers("1")
 }
 
+test "shapes are written as they were when they were saved" {
+  pattern = notation.parse("A: 5B 3 | B: 2 2A | C: 51 | D: 00", Arm { index: 0 })
+  expect shapes(pattern) == ["2 2>0 2>1 5>0 3>1", "2 1>0 5>0"]
+}
+
+test "they recall what they haven't forgotten, and an audience that remembers it goes on alike" {
+  var audience = Audience(3)
+  for written in ["1", "2", "3", "4", "1"] { expect audience.cheers(written) }
+  expect audience.recall(0, 4) == ["1 3>0", "1 4>0"] and audience.recall(4, 9) == ["1 1>0"]
+
+  memories = Memories { shapes: ["1 1>0", "1 2>0"] + audience.recall(0, 5), learned: 5 }
+  var restored = Audience.remembering(memories, 3)
+  for written in ["1", "3", "2", "4", "3", "1", "4"] {
+    expect restored.cheers(written) == audience.cheers(written)
+    expect restored.learned == audience.learned
+  }
+}
+
 fn expect_same_verdict(edit audience: Audience, edit plain: PlainAudience, pattern: Pattern) {
   cheers = plain.watch(pattern.rows)
   expect audience.is_new(pattern) == cheers

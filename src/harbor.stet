@@ -3,6 +3,7 @@ import random
 import shared_state { SharedState, Table, Tx, Visitor }
 import tasks
 import ./arm { Arm }
+import ./audience { Audience }
 import ./book { Book, Cast, Revision }
 import ./chart
 import ./command { Command, Move, Name }
@@ -31,7 +32,7 @@ fn Guest.hears(self, news: News) -> Bool {
 pub type Harbor {
   guests: Table<Int, Guest> = Table(),
   next_guest: Int = 0,
-  show: Show = Show(),
+  pub readonly show: Show = Show(),
   pub readonly book: Frozen<Book> = Frozen.of(Book()),  // Frozen, or every change would copy it.
 }
 
@@ -40,7 +41,9 @@ fn Harbor.visit_tables(edit self, edit visitor: Visitor) {
   @show.visit_tables(edit visitor)
 }
 
-pub fn new() -> SharedState<Harbor> { shared_state.new(Harbor {}, Harbor.visit_tables) }
+pub fn new(take book: Book = Book(), take audience: Audience = Audience()) -> SharedState<Harbor> {
+  shared_state.new(Harbor { show: Show(audience), book: Frozen.of(book) }, Harbor.visit_tables)
+}
 
 pub fn Harbor.tell(edit self, edit tx: Tx, id: Int, text: Str) { @post(edit tx, id, Line(text)) }
 
@@ -165,6 +168,3 @@ pub fn Harbor.publish(edit self, edit tx: Tx, book: Frozen<Book>, news: News) {
   @book = book
   @spread(edit tx, news)
 }
-
-// Call this before any guest arrives.
-pub fn Harbor.restore(edit self, book: Frozen<Book>) { @book = book }

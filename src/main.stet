@@ -22,18 +22,19 @@ fn main() {
   Options { listen: address, beat, data } = cli.read<Options>("kraken")
   folder = data?.path()
   _lock = folder.map(path => scribe.lock(path))
-  with Shared = harbor.new(), Pen = scribe.new_pen() {
-    if folder is some(path) { scribe.restore(path) }
-    has_listened = listener.serve(
-      address.host,
-      address.port,
-      talk.options,
-      port => Console.line("listening on {address.line_with_port(port)}"),
-      connection => talk.handle_connection(edit connection, folder),
-      talk.send_goodbye,
-      background: () => keep_time(beat),
-    )
-    if not has_listened { tasks.quit(1) }
+  with Shared = scribe.restore(folder), Pen = scribe.new_pen() {
+    scribe.save_during(folder, () => {
+      has_listened = listener.serve(
+        address.host,
+        address.port,
+        talk.options,
+        port => Console.line("listening on {address.line_with_port(port)}"),
+        connection => talk.handle_connection(edit connection, folder),
+        talk.send_goodbye,
+        background: () => keep_time(beat),
+      )
+      if not has_listened { tasks.quit(1) }
+    })
   }
 }
 

@@ -480,6 +480,9 @@ test "without a data folder, nothing is saved" with scenarios {
     expect send("ann", "keep Wave\n").ends_with("* ann keeps Wave: 3\n")
     restart_after(:sigterm)
     expect ask("book") == "The book is empty.\n" and count_files_containing("Wave") == 0
+    _ = send("bob", "play bob\njuggle 3\n")
+    wait(beat * 5)
+    expect receive("bob").contains("The passengers cheer")
   })
 }
 
@@ -519,19 +522,20 @@ test "of players who race to keep one title or one pattern, just one does" with 
   })
 }
 
-test "the server won't start on a damaged book, and leaves it as it is" with scenarios {
+test "the server won't start on a damaged file, and leaves it as it is" with scenarios {
+  path = each("harbor/data/book", "harbor/data/seen-0")
   with_saving_server(() => {
     warm_up([("ann", "531")])
     _ = send("ann", "keep Wave\n")
     send_sigterm()
-    whole = read_file_bytes("harbor/data/book") else panic("the book wasn't saved")
+    whole = read_file_bytes(path) else panic("{path} wasn't saved")
     damaged = each(whole[..0], whole[..whole.size - 1], "my own book\n".bytes)
-    write_file("harbor/data/book", damaged)
+    write_file(path, damaged)
 
     since = checkpoint()
     start([])
     expect since.exit_codes() == [1] and since.was_logged("it's damaged")
-    expect read_file_bytes("harbor/data/book") == damaged
+    expect read_file_bytes(path) == damaged
   })
 }
 
@@ -539,5 +543,57 @@ test "a second server can't use the same data folder" with scenarios {
   with_saving_server(() => {
     second = scenarios.run_command("--listen 127.0.0.1:8091 --data harbor/data")
     expect second.exit_code == 1 and second.stderr.contains("harbor/data")
+  })
+}
+
+// Returns just after the cheer.
+fn earn_a_cheer(name: Str, pattern: Str) {
+  _ = send(name, "play {name}\nchart Z\njuggle {pattern}\n")
+  heard = write_bytes_until(name, "", quick_beat * 9, reply => reply.bytes().contains("shouts"))
+  expect heard.bytes().contains("The passengers cheer for {name}")
+}
+
+fn is_cheered(name: Str, pattern: Str) -> Bool {
+  _ = send(name, "play {name}\nchart Z\njuggle {pattern}\n")
+  wait(quick_beat * 9)
+  receive(name).contains("The passengers cheer for {name}")
+}
+
+test "a cheer outlasts an orderly stop at once, and a crash five seconds later" with scenarios {
+  ending = each(Ending.all)
+  with_saving_server(() => {
+    for name in ["531", "441"] {
+      earn_a_cheer(name, name)
+      if ending is not :sigterm { wait(4800ms) }
+      restart_after(ending)
+    }
+
+    expect not is_cheered("ann", "315") and not is_cheered("bob", "441")
+    expect is_cheered("cat", "423")
+  })
+}
+
+test "the game goes on while cheers can't be saved, and they are once they can be" with scenarios {
+  with_saving_server(() => {
+    since = checkpoint()
+    set_disk_fault(each(scenarios.DiskFault.full, :error))
+    earn_a_cheer("ann", "531")
+    earn_a_cheer("bob", "441")
+    expect since.log_lines().count(line => line.contains("couldn't save")) == 1
+
+    set_disk_fault(:ok)
+    wait(2s)
+    restart_after(:power_loss)
+    expect not is_cheered("cat", "531") and not is_cheered("dan", "441")
+  })
+}
+
+test "a stop that can't save the cheers says so" with scenarios {
+  with_saving_server(() => {
+    set_disk_fault(:full)
+    earn_a_cheer("ann", "531")
+    since = checkpoint()
+    send_sigterm()
+    expect since.exit_codes() == [1] and since.was_logged("seen-0")
   })
 }

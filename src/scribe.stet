@@ -1,11 +1,13 @@
-// Saves each change to the book before it's made. The game goes on while the disk is busy.
+// Saves each change to the book before it's made, and the passengers' memory soon after each cheer.
+// The game goes on while the disk is busy.
 import io
 import semaphore { Semaphore }
-import shared_state
+import shared_state { SharedState }
 import tasks
 import ./archive
+import ./audience { Audience }
 import ./book { Revision }
-import ./harbor { Shared }
+import ./harbor { Harbor, Shared }
 import ./show { Refused }
 
 // Only its holder may change or save the book, so each revision is judged against the one before.
@@ -19,9 +21,9 @@ pub fn lock(folder: Path) -> io.Lock {
   io.lock("{folder}/", 5s)
 }
 
-pub fn restore(folder: Path) {
-  book = Frozen.of(archive.load_book(folder))
-  shared_state.change(Shared, (state, _) => state.restore(book))
+pub fn restore(folder: Path?) -> SharedState<Harbor> {
+  path = folder else return harbor.new()
+  harbor.new(archive.load_book(path), Audience.remembering(archive.load_memories(path)))
 }
 
 const unsaved = "the book couldn't be saved, so it stays as it was"
@@ -41,5 +43,37 @@ pub fn revise(folder: Path?, revision: Revision) fails Refused {
     shared_state.change(Shared, (state, tx) => state.publish(edit tx, book, news))
   }) catch tasks.CancelReason(_) {
     fail Refused { reason: unsaved }
+  }
+}
+
+// A crash may forget five seconds of cheers, which leaves four for the disk.
+const save_interval = 1s
+
+// Saves the cheers while `serve` runs, and once more after it. Only that last save can fail this.
+pub fn save_during(folder: Path?, serve: fn()) {
+  path = folder else return serve()
+  var saved = shared_state.read(Shared, state => state.show.audience.learned)
+  tasks.cancel_when_with(edit saved, serve, progress => {
+    var was_failing = false
+    while tasks.sleep(save_interval) is :woke {
+      save_cheers(path, edit progress) catch e {
+        if tasks.is_canceled() { return }
+        if not replace(edit was_failing, true) { Log.line("couldn't save the cheers: {e}") }
+        continue
+      }
+
+      was_failing = false
+    }
+  })
+
+  save_cheers(path, edit saved)
+}
+
+// `saved` is how many of the shapes that the passengers have learned are on the disk.
+fn save_cheers(folder: Path, edit saved: Size) {
+  while shared_state.read(Shared, state => archive.next_page(state.show.audience, saved))
+      is some(page) {
+    archive.save_page(folder, page)
+    saved = page.end
   }
 }

@@ -34,7 +34,7 @@ pub type Show {
   pub readonly sky: Sky = Sky(),
   pub readonly names: Map<Arm, Name> = Map(),
   acts: List<Act> = [],
-  audience: Audience = Audience(),
+  pub readonly audience: Audience = Audience(),
   news: List<News> = [],
 }
   // No arm is in two patterns, and each arm that's in one has a player.
@@ -85,7 +85,7 @@ spec fn has_no_new_partners(before: [Act], after: [Act]) -> Bool {
   }
 }
 
-pub fn Show.new() -> Show { Show {} }
+pub fn Show.new(take audience: Audience = Audience()) -> Show { Show { audience } }
 
 pub fn Show.visit_tables(edit self, edit visitor: Visitor) { @audience.visit_tables(edit visitor) }
 
