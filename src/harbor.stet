@@ -34,6 +34,7 @@ pub type Harbor {
   next_guest: Int = 0,
   pub readonly show: Show = Show(),
   pub readonly book: Frozen<Book> = Frozen.of(Book()),  // Frozen, or every change would copy it.
+  pub is_book_in_doubt: Bool = false,  // The book on the disk may have a change that was refused.
 }
 
 fn Harbor.visit_tables(edit self, edit visitor: Visitor) {
@@ -166,5 +167,6 @@ fn Harbor.ask_to_erase(self, arm: Arm, title: Name) -> Revision {
 // Puts a revised book in the old one's place.
 pub fn Harbor.publish(edit self, edit tx: Tx, book: Frozen<Book>, news: News) {
   @book = book
+  @is_book_in_doubt = false
   @spread(edit tx, news)
 }

@@ -597,3 +597,52 @@ test "a stop that can't save the cheers says so" with scenarios {
     expect since.exit_codes() == [1] and since.was_logged("seen-0")
   })
 }
+
+test "a change that was refused when its save failed partway isn't there after a restart"
+    with scenarios {
+  (line, ending) = (each("erase Wave\n", "keep Box\n"), each(Ending.all))
+  with_saving_server(() => {
+    warm_up([("ann", "531")])
+    _ = send("ann", "keep Wave\njuggle 441\n")
+    wait(quick_beat * 9)
+    _ = receive("ann")
+
+    set_disk_fault(:error_after(1))  // The file is replaced, but the folder can't be synced.
+    expect send("ann", line) == unsaved
+    set_disk_fault(:ok)
+    if ending is not :sigterm { wait(2s) }
+    restart_after(ending)
+    expect ask("book") == "Wave: 1 arm, 3 boats, kept by ann\n"
+  })
+}
+
+test "whatever fails, the book has what was announced, and the server starts again" with scenarios {
+  set_time_limit(120s)
+  with_saving_server(() => {
+    warm_up([("ann", "531"), ("bob", "441"), ("cat", "414"), ("dan", "3")])
+    _ = send("ann", "keep Wave\n")
+    _ = send("dan", "keep Plain\n")
+    lines = [("ann", "erase Wave\n"), ("bob", "keep Box\n"), ("cat", "keep Crate\n")]
+    replies = simulate(() => tasks.map(lines, ((who, line)) => send(who, line)))
+
+    restart_after(:power_loss)
+    contents = ask("book")
+    expect ask("book Plain") == "Plain: 1 arm, 3 boats, kept by dan\n3\n"
+    expect not (contents.contains("Box") and contents.contains("Crate"))
+    if replies[0].contains("erases") { expect not contents.contains("Wave") }
+    if replies[1].contains("keeps") { expect ask("book Box").ends_with("\n4 4 1\n") }
+    if replies[2].contains("keeps") { expect ask("book Crate").ends_with("\n4 1 4\n") }
+    expect not is_cheered("eve", "531")
+  })
+}
+
+test "whatever fails as a cheer is saved, the earlier ones are remembered" with scenarios {
+  set_time_limit(120s)
+  with_saving_server(() => {
+    earn_a_cheer("ann", "531")
+    earn_a_cheer("bob", "441")
+    simulate(() => wait(2s))
+    restart_after(:power_loss)
+    expect not is_cheered("cat", "531")
+  })
+}

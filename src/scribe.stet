@@ -36,6 +36,7 @@ pub fn revise(folder: Path?, revision: Revision) fails Refused {
     if folder is some(path) {
       archive.save_book(path, book) catch e {
         Log.line("couldn't save the book: {e}")
+        shared_state.change(Shared, (state, _) => state.is_book_in_doubt = true)
         fail Refused { reason: unsaved }
       }
     }
@@ -49,16 +50,20 @@ pub fn revise(folder: Path?, revision: Revision) fails Refused {
 // A crash may forget five seconds of cheers, which leaves four for the disk.
 const save_interval = 1s
 
-// Saves the cheers while `serve` runs, and once more after it. Only that last save can fail this.
+// Keeps the folder up to date while `serve` runs, and once more after it. Only that last try can
+// fail this.
 pub fn save_during(folder: Path?, serve: fn()) {
   path = folder else return serve()
   var saved = shared_state.read(Shared, state => state.show.audience.learned)
   tasks.cancel_when_with(edit saved, serve, progress => {
     var was_failing = false
     while tasks.sleep(save_interval) is :woke {
-      save_cheers(path, edit progress) catch e {
+      catch_up(path, edit progress) catch e {
         if tasks.is_canceled() { return }
-        if not replace(edit was_failing, true) { Log.line("couldn't save the cheers: {e}") }
+        if not replace(edit was_failing, true) {
+          Log.line("couldn't save, and will keep trying: {e}")
+        }
+
         continue
       }
 
@@ -66,14 +71,22 @@ pub fn save_during(folder: Path?, serve: fn()) {
     }
   })
 
-  save_cheers(path, edit saved)
+  catch_up(path, edit saved)
 }
 
 // `saved` is how many of the shapes that the passengers have learned are on the disk.
-fn save_cheers(folder: Path, edit saved: Size) {
+fn catch_up(folder: Path, edit saved: Size) {
   while shared_state.read(Shared, state => archive.next_page(state.show.audience, saved))
       is some(page) {
     archive.save_page(folder, page)
     saved = page.end
+  }
+
+  // A save that fails may have replaced the file all the same.
+  if shared_state.read(Shared, state => state.is_book_in_doubt) {
+    semaphore.with_permit(Pen, () => {
+      archive.save_book(folder, shared_state.read(Shared, state => state.book))
+      shared_state.change(Shared, (state, _) => state.is_book_in_doubt = false)
+    })
   }
 }
