@@ -5,9 +5,9 @@ rowboats to land on future beats. It's a TCP server, and any line-by-line client
 `nc 127.0.0.1 7000` or telnet.
 
     stet build
-    tmp/main --listen 127.0.0.1:7000 --beat 1s
+    tmp/main --listen 127.0.0.1:7000 --beat 1s --data data
 
-There are no passwords, and nothing is saved.
+There are no passwords. Without `--data`, nothing is saved.
 
 ## Playing
 
@@ -40,6 +40,9 @@ that's above the chart, and `(2)` an arm that's just holding two boats. A throw 
 | `juggle A: 3B 3 \| B: 3A 3` | propose a pattern to your partners, with a row for each arm |
 | `agree` | accept a partner's proposal, which begins once you all have |
 | `stop` | drop out of your pattern, and leave the others to carry on |
+| `keep Ferry`, `erase Ferry` | write your pattern in the harbor's book, or take out one that you kept |
+| `book`, `book Ferry` | list the book's patterns, or read one. A watcher can too |
+| `perform Ferry`, `perform Ferry C A` | juggle or propose a pattern from the book |
 | an empty line | pause the chart and the news while you type, or start them again |
 | `chart A C`, `chart on` | follow some arms or all, on the chart and in the news. Four fit in 80 columns |
 | `chart off` | hide the chart and end any pause, to get only the news of the arms that you follow |
@@ -67,13 +70,47 @@ Each line of news begins with `*`, and is about some arms:
 
 - Taking an arm, letting go, a throw, `scoop`, `float`, `join`, `agree` and `stop` are about the arm
   that did it, any receiver or host, and all of their partners just before the move.
-- A proposal, a new pattern, its connecting throws and a cheer are about that pattern's arms.
+- A proposal, a new pattern, its connecting throws, a cheer and a `keep` are about that pattern's
+  arms.
+- An `erase` is about just the arm that did it.
 
 You're sent a line if it's about your own arm, or if you aren't paused and it's about an arm that
 you follow. You follow them all at first, and after `chart A C` just those letters, whoever has
 them. An empty line pauses you if your chart is on, and otherwise starts the chart and the news
 again, for the same arms. Lines that you miss are never sent later. Replies to your own commands
 always come, and `look` shows everything.
+
+### The book
+
+The harbor has one book, of up to 500 patterns. `keep Ferry` writes down the pattern that you're in,
+never a proposal, once it has been juggled for a whole period since it was last announced. A title
+is 1 to 12 letters or digits, and matches in any case. The book holds no title or pattern twice.
+Patterns are the same if they differ only in which arm has which row, the starting beat, or repeats,
+and groups of arms that never pass to each other may each start on any beat. Only a player with the
+keeper's name can `erase` an entry, which is anyone who takes that name.
+
+    book ferry
+    Ferry: 2 arms, 6 boats, kept by bob (fits)
+    A: 5B 3 | B: 2 2A
+
+`(fits)` means that your troupe, or your arm when you're alone, has just that many arms and boats.
+An entry's arms are relettered from A. `perform Ferry` deals its rows to your troupe's arms in
+alphabetical order, and `perform Ferry C A` gives the first row to C and the second to A. From there
+it's just `juggle` with those rows, even if they're too high or long to type.
+
+## Saving
+
+With `--data DIR`, which is created if it's missing, the book and the passengers' memory outlast a
+restart. Arms, boats and running patterns start afresh.
+
+- A `keep` or `erase` is saved before it's announced, and survives a crash. If it can't be saved,
+  the player is told so, the book stays as it was, and the game goes on.
+- Cheers are saved each second. A crash may forget the last five seconds of them, and SIGTERM or
+  Ctrl-C forgets none, or else says so and exits with 1.
+- The book is the file `book`, and the memory is `seen-0` to `seen-100`. If one can't be read, the
+  server names it and exits with 1, without changing anything. Restore that file, or move it away to
+  start without what it held.
+- Only one server at a time can use a folder.
 
 ## What's proved
 
@@ -157,6 +194,8 @@ always come, and `look` shows everything.
 | arrange, invent | altering a pattern, and making one up |
 | audience | which patterns count as new |
 | show, chart | the game and its news, its picture, and which arms a guest follows |
+| book | the book's entries, and the rules for changing and performing them |
+| archive, scribe | the data folder's files, and when they're saved |
 | harbor, outbox | the shared state, and what each guest has yet to be sent |
 | command, talk, main | the protocol, a connection, and the beat |
 | proofs/ | the lemmas behind the claims, which are never built into the server |

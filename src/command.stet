@@ -64,6 +64,11 @@ pub const help = """
   join while a boat is due to you in more than 12 beats. `play` gives you the first free arm that
   isn't due such a boat, or else the one whose last boat lands soonest.
 
+  Everyone shares the book, and a watcher can read it too. It holds 500 patterns, and no title or
+  pattern twice: other arms, another starting beat or more repeats don't make a new one. `(fits)`
+  marks those for just as many arms and boats as you and your partners have. If the server was
+  started with --data, the book and the passengers' memory outlast a restart.
+
   You always get your replies, and the news about your own arm. News that you miss isn't sent later,
   but `look` shows every arm.
 

@@ -46,10 +46,21 @@ test "a mistake gets advice, and only quit ends the connection" with scenarios {
   })
 }
 
-test "help explains high boats and the news, even to a guest who is paused" with scenarios {
+test "help explains high boats, the news and the book, even to a guest who is paused"
+    with scenarios {
   with_server(() => {
     help = send("guest", "\nhelp\n")
-    for topic in ["higher than 12", "follow just these arms", "the news about your own arm"] {
+    for topic in [
+      "higher than 12",
+      "follow just these arms",
+      "the news about your own arm",
+      "the first free arm",
+      "keep Ferry",
+      "erase Ferry",
+      "book Ferry",
+      "perform Ferry C A",
+      "--data",
+    ] {
       expect help.contains(topic)
     }
   })
@@ -645,4 +656,86 @@ test "whatever fails as a cheer is saved, the earlier ones are remembered" with 
     restart_after(:power_loss)
     expect not is_cheered("cat", "531")
   })
+}
+
+test "the harbor keeps a book of patterns" with scenarios {
+  set_time_limit(120s)
+  settings = ["--listen", "127.0.0.1:8090", "--beat", "10m", "--data", "harbor"]
+  scenarios.run(main, settings: settings, () => {
+    ann_and_bob_keep_a_pattern_each()
+    they_perform_and_erase()
+    the_book_and_the_cheers_outlast_a_crash()
+    a_newcomer_passes_over_a_high_boat()
+  })
+}
+
+fn wait_for_a_cheer(name: Str) {
+  while not receive(name).contains("The passengers cheer") { wait(beat) }
+}
+
+// The last line that the guest is sent, after typing one.
+fn answer(name: Str, line: Str) -> Text {
+  send(name, "{line}\n").lines().last() else panic("{line} got no answer")
+}
+
+fn ann_and_bob_keep_a_pattern_each() {
+  expect answer("watcher", "book") == "The book is empty."
+  _ = send("ann", "play ann\n")
+  expect answer("ann", "keep Wave") == "Refused: you aren't in a pattern."
+  expect answer("ann", "juggle 531\nkeep Wave") == "Refused: juggle it for a whole period first."
+  wait_for_a_cheer("ann")
+  expect answer("ann", "keep Wave") == "* ann keeps Wave: 5 3 1"
+
+  _ = send("bob", "play bob\njuggle 315315\n")
+  wait(beat * 9)
+  expect answer("bob", "keep WAVE") == "Refused: that title is taken."
+  expect answer("bob", "keep Ripple") == "Refused: that pattern is in the book as Wave."
+
+  _ = send("bob", "join A\njuggle A: 5B 3 | B: 2 2A\n")
+  _ = send("ann", "agree\n")
+  wait_for_a_cheer("bob")
+  expect answer("bob", "keep Ferry") == "* bob keeps Ferry: A: 5B 3 | B: 2 2A"
+  for guest in ["ann", "watcher"] { _ = receive(guest) }
+  (ferry, wave) = ("Ferry: 2 arms, 6 boats, kept by bob", "Wave: 1 arm, 3 boats, kept by ann")
+  expect send("ann", "book\n") == "{ferry} (fits)\n{wave}\n"
+  expect send("watcher", "book\n") == "{ferry}\n{wave}\n"
+}
+
+fn they_perform_and_erase() {
+  expect answer("ann", "perform wave") == "Refused: Wave is for 1 arm, not 2."
+  expect answer("ann", "perform Ferry A A") == "Refused: name each arm of your pattern once."
+  expect answer("ann", "perform ferry B A")
+    == "* ann proposes A: 2 2B | B: 5A 3 - partners, type `agree`."
+  expect send("bob", "agree\n").contains("* New pattern for ann & bob: A: 2 2B | B: 5A 3\n")
+  wait(beat * 12)
+  expect news_for("bob") == []
+
+  _ = send("ann", "scoop\n")
+  expect answer("ann", "perform Ferry")
+    == "Refused: that pattern uses 6 boats, not the 7 committed to it."
+  expect answer("ann", "erase ferry") == "Refused: only bob can erase Ferry."
+  expect answer("ann", "erase wave") == "* ann erases Wave."
+}
+
+fn the_book_and_the_cheers_outlast_a_crash() {
+  restart_after(:kill)
+  expect answer("visitor", "look") == "Boats: 0 held, 0 flying, 234 afloat."
+  expect answer("visitor", "book Wave") == "Refused: the book has no Wave."
+  expect send("visitor", "book ferry\n")
+    == "Ferry: 2 arms, 6 boats, kept by bob\nA: 5B 3 | B: 2 2A\n"
+
+  _ = send("cat", "play cat\njuggle 531\n")
+  wait(beat * 9)
+  expect news_for("cat") == []
+  _ = send("dan", "play dan\njuggle 3\n")
+  expect answer("eve", "play eve\njoin B\nperform Ferry")
+    == "* eve proposes B: 5C 3 | C: 2 2B - partners, type `agree`."
+}
+
+fn a_newcomer_passes_over_a_high_boat() {
+  expect send("fay", "play fay\nthrow 99\nquit\n").contains("* fay takes arm D")
+  for _ in 0..86 { wait(beat) }
+  expect send("gus", "play gus\n").contains("* gus takes arm E, with 3 boats.\n")
+  wait(beat)
+  expect send("hal", "play hal\n").contains("* hal takes arm D, with 3 boats.\n")
 }
