@@ -62,7 +62,11 @@ fn decode_book(file: [u8]) -> Book? {
   book
 }
 
-pub fn save_book(folder: Path, book: Book) { io.save("{folder}/book", encode_book(book)) }
+pub fn save_book(folder: Path, book: Book) {
+  claim if succeeds { io.save(_, _, true) returned _ }
+
+  io.save("{folder}/book", encode_book(book))
+}
 
 pub fn load_book(folder: Path) -> Book {
   path: Path = "{folder}/book"

@@ -3,7 +3,7 @@ import ./arm { Arm, all_arms }
 import ./audience
 import ./command { Name }
 import ./notation
-import ./pattern { Pattern }
+import ./pattern { Pattern, is_dealt }
 import ./show { News, Refused }
 
 pub const max_entries = 500
@@ -15,11 +15,14 @@ pub type Entry {
   cast: Cast,
   shapes: List<Text>,
 }
+  claim @cast.arms == @pattern.rows.size
 
 // What a pattern takes, or what a troupe has.
 pub data Cast { arms: Int, boats: Int }
 
 fn Entry.new(title: Name, keeper: Name, pattern: Pattern) -> Entry {
+  claim result.is_of(title, keeper, pattern, pattern.arms())
+
   Entry {
     title,
     keeper,
@@ -27,6 +30,13 @@ fn Entry.new(title: Name, keeper: Name, pattern: Pattern) -> Entry {
     cast: Cast { arms: pattern.rows.size, boats: pattern.boats() },
     shapes: audience.shapes(pattern).sorted(),
   }
+}
+
+spec fn Entry.is_of(self, title: Name, keeper: Name, pattern: Pattern, arms: [Arm]) -> Bool {
+  @title == title
+    and @keeper == keeper
+    and arms.size <= all_arms.size
+    and is_dealt(pattern, arms, @pattern, all_arms[..arms.size])
 }
 
 // Unlike the passengers, the book counts a shape that comes twice, and an arm that only rests.
@@ -45,6 +55,9 @@ pub fn Entry.page(self, reader: Cast?) -> Text { "{@heading(reader)}\n{notation.
 // Deals the rows to the troupe's arms, in the order that they're named, or as they come if none is.
 pub fn Entry.deal(self, troupe: [Arm], named: [Arm]) -> Pattern {
   proved require troupe.all_distinct(arm => arm)
+  claim if succeeds {
+    is_dealt(@pattern, @pattern.arms(), result, if named.is_empty() { troupe } else { named })
+  }
 
   if troupe.size != @cast.arms {
     fail Refused {
@@ -62,6 +75,22 @@ pub fn Entry.deal(self, troupe: [Arm], named: [Arm]) -> Pattern {
 
 // The entries are found by their titles in lower case. Copies of a book share them.
 pub type Book { pub readonly entries: Map<Text, Frozen<Entry>> = Map() }
+  claim @entries.size <= 500
+  claim every key, entry in @entries { key == entry.title.lower_ascii() }
+
+  // No title or pattern is there twice.
+  claim every key, one in @entries {
+    every other_key, other in @entries {
+      key == other_key
+        or (one.title.lower_ascii() != other.title.lower_ascii()
+          and not one.has_same_pattern(other))
+    }
+  }
+
+  // An entry stays just as it is until it's erased.
+  claim every method except [erase, revise] {
+    every key, entry in old @entries { @entries.has(key) and identical(@entries[key], entry) }
+  }
 
 pub fn Book.new() -> Book { Book {} }
 
@@ -75,6 +104,13 @@ pub fn Book.contents(self, reader: Cast?) -> Text {
 }
 
 pub fn Book.keep(edit self, title: Name, keeper: Name, pattern: Pattern) {
+  claim if fails { identical(self, old self) }
+  claim if succeeds {
+    @entries.size == old @entries.size + 1
+      and @entries.get(title.lower_ascii()) is some(entry)
+      and entry.is_of(title, keeper, pattern, pattern.arms())
+  }
+
   if @entries.has(title.lower_ascii()) { fail Refused { reason: "that title is taken" } }
   entry = Entry(title, keeper, pattern)
   for _, other in @entries {
@@ -89,6 +125,15 @@ pub fn Book.keep(edit self, title: Name, keeper: Name, pattern: Pattern) {
 
 // Returns the title as it was kept.
 pub fn Book.erase(edit self, title: Str, player: Name) -> Name {
+  claim succeeds
+    == ((old @entries).get(title.lower_ascii()) is some(entry)
+      and entry.keeper.equals_no_case_ascii(player))
+  claim if succeeds { not @entries.has(title.lower_ascii()) }
+  claim every key, entry in old @entries {
+    (succeeds and key == title.lower_ascii())
+      or (@entries.has(key) and identical(@entries[key], entry))
+  }
+
   entry = @find(title)
   if not entry.keeper.equals_no_case_ascii(player) {
     fail Refused { reason: "only {entry.keeper} can erase {entry.title}" }
@@ -103,6 +148,14 @@ pub data Revision { player: Name, about: List<Arm>, change: Change }
 pub type Change = keep(title: Name, pattern: Pattern) | erase(title: Name)
 
 pub fn Book.revise(edit self, revision: Revision) -> News {
+  // Nobody loses an entry unless a player with their name asks to erase that one.
+  claim every key, entry in old @entries {
+    (@entries.has(key) and identical(@entries[key], entry))
+      or (revision.change is :erase(title)
+        and title.lower_ascii() == entry.title.lower_ascii()
+        and entry.keeper.equals_no_case_ascii(revision.player))
+  }
+
   Revision { player, about, change } = revision
   text = match change {
     :keep(title, pattern) => {

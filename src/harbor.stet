@@ -97,6 +97,10 @@ pub fn Harbor.end_beat(edit self, edit tx: Tx) {
 // A command that's refused has no effect, since a change that fails is dropped. A revision of the
 // book has to be saved first, so it's only returned, for the scribe to make.
 pub fn Harbor.run(edit self, edit tx: Tx, id: Int, order: Command) -> Revision? {
+  claim if order is :keep(_) | :erase(_) | :book(_) or (order is :move(:perform(_, _)) and fails) {
+    @show.is_same_game(old @show)
+  }
+
   match order {
     :play(name) => @play(edit tx, id, name)
     :move(move) => @make_move(id, move)
@@ -166,6 +170,8 @@ fn Harbor.ask_to_erase(self, arm: Arm, title: Name) -> Revision {
 
 // Puts a revised book in the old one's place.
 pub fn Harbor.publish(edit self, edit tx: Tx, book: Frozen<Book>, news: News) {
+  claim identical(@book, book) and identical(@show, old @show)
+
   @book = book
   @is_book_in_doubt = false
   @spread(edit tx, news)

@@ -99,10 +99,14 @@ pub fn Pattern.arms(self) -> List<Arm> {
 // The same throws by other arms. The rows are dealt to them in the order of `@arms()`.
 pub fn Pattern.dealt_to(self, arms: [Arm]) -> Pattern {
   proved require arms.size == @rows.size, arms.all_distinct(arm => arm)
+  claim is_dealt(self, @arms(), result, arms)
 
   own = @arms()
   var rows = Rows()
   for index, arm in own {
+    invariant rows.keys() == arms[..index]
+    invariant every at in 0..index { is_row_dealt(@rows[own[at]], own, rows[arms[at]], arms) }
+
     rows[arms[index]] = @rows[arm].map(throw => Throw {
       ..throw,
       to: arms[own.find(throw.to) else panic("a pattern passes only among its arms")],
@@ -110,6 +114,23 @@ pub fn Pattern.dealt_to(self, arms: [Arm]) -> Pattern {
   }
 
   Pattern(rows, @period) catch fault { panic("new letters can't cause the fault {fault}") }
+}
+
+// Throw for throw, each arm in `to` does what the one at its position in `from` did.
+pub spec fn is_dealt(before: Pattern, from: [Arm], after: Pattern, to: [Arm]) -> Bool {
+  after.period == before.period
+    and after.rows.keys() == to
+    and from.size == to.size
+    and every at, arm in from {
+      before.rows.has(arm) and is_row_dealt(before.rows[arm], from, after.rows[to[at]], to)
+    }
+}
+
+spec fn is_row_dealt(before: [Throw], from: [Arm], after: [Throw], to: [Arm]) -> Bool {
+  after.size == before.size and from.size == to.size and every beat, throw in before {
+    after[beat].height == throw.height
+      and every at, arm in from { (throw.to == arm) == (after[beat].to == to[at]) }
+  }
 }
 
 // Row by row, in alphabetical order.

@@ -30,6 +30,10 @@ const unsaved = "the book couldn't be saved, so it stays as it was"
 
 // With no folder, nothing is saved.
 pub fn revise(folder: Path?, revision: Revision) fails Refused {
+  claim before Harbor.publish(_, _, revised, _) {
+    folder is none or archive.save_book(_, revised) returned _
+  }
+
   semaphore.with_permit(Pen, () => {
     var book = shared_state.read(Shared, state => state.book)
     news = book.edit_value(draft => draft.revise(revision))

@@ -85,6 +85,14 @@ spec fn has_no_new_partners(before: [Act], after: [Act]) -> Bool {
   }
 }
 
+// Everything but the news is the same.
+pub spec fn Show.is_same_game(self, other: Show) -> Bool {
+  identical(@sky, other.sky)
+    and identical(@names, other.names)
+    and identical(@acts, other.acts)
+    and identical(@audience, other.audience)
+}
+
 pub fn Show.new(take audience: Audience = Audience()) -> Show { Show { audience } }
 
 pub fn Show.visit_tables(edit self, edit visitor: Visitor) { @audience.visit_tables(edit visitor) }
@@ -122,6 +130,8 @@ pub fn Show.enter(edit self, name: Name) -> Arm {
 // A free arm may still be due a high boat, which the newcomer's first pattern would have to wait
 // for.
 fn Show.arm_for_newcomer(self) -> Arm? {
+  claim if result is some(arm) { not @names.has(arm) }
+
   free = all_arms.filter(arm => not @names.has(arm))
   free.first_where(arm => (@sky.last_catch(arm) else 0) <= max_outside_height)
     else free.min_by(arm => @sky.last_catch(arm) else 0)
@@ -313,6 +323,8 @@ fn Show.accept(self, pattern: Pattern) -> Act {
 // Begins the pattern, or puts it to the others if the arm is in a troupe.
 pub fn Show.juggle(edit self, arm: Arm, pattern: Pattern) {
   require @names.has(arm)
+
+  claim if fails { identical(self, old self) }
 
   // What's begun or proposed is the pattern that was asked for, and is never altered to fit.
   claim if succeeds {
