@@ -131,10 +131,19 @@ pub fn Show.enter(edit self, name: Name) -> Arm {
 // for.
 fn Show.arm_for_newcomer(self) -> Arm? {
   claim if result is some(arm) { not @names.has(arm) }
+  claim every other in all_arms {
+    if not @names.has(other) {
+      result is some(arm) and (is_due_high_boat(@sky, other) or not is_due_high_boat(@sky, arm))
+    }
+  }
 
   free = all_arms.filter(arm => not @names.has(arm))
   free.first_where(arm => (@sky.last_catch(arm) else 0) <= max_outside_height)
     else free.min_by(arm => @sky.last_catch(arm) else 0)
+}
+
+spec fn is_due_high_boat(sky: Sky, arm: Arm) -> Bool {
+  any place in sky.places { place is :flying(f) and f.to == arm and f.left > 12 }
 }
 
 fn stock(edit sky: Sky, arm: Arm) {
