@@ -148,21 +148,32 @@ restart. Arms, boats and running patterns start afresh.
 - A throw by hand that's accepted sends one boat, to the chosen arm at the chosen height. Only the
   beat moves a flying boat. It lands in the arm that it was thrown to, or on the water if that arm
   has no player.
+- `play` finds an arm if any is free, and picks one that's due a boat in more than 12 beats only if
+  every free arm is. Which one it picks is only tested.
+- A book has at most 500 entries, and no title twice in any case. No two have the same number of
+  arms and the same list of shapes. That the shapes tell which patterns are the same is only tested.
+- An entry is the pattern that the book was given, throw for throw, relettered from A. A change to
+  the book leaves it as it is, unless that's its erasure under the keeper's name. The rows that
+  `perform` deals are the entry's, throw for throw, by the arms in the order asked for.
+- `keep`, `erase`, `book` and a refused `perform` change no boat, pattern or proposal, nor the
+  passengers' memory.
+- With a data folder, the scribe (src/scribe.stet) announces a changed book only after saving that
+  book has succeeded. What the file holds, and reading it back, are only tested.
 - No setting of a player's chart filters out a line that's marked as about their arm. Marking the
   lines and delivering them are only tested.
 
 ## Where the proofs stop
 
-- Apart from the last, they cover the game (src/show.stet and what's under it), and not the text
-  that goes in or out.
+- Apart from the last two, they cover the game and the book, and not the text that goes in or out.
 - They're about arms, and not players. A newcomer gets an arm that's still due a high boat if every
   free arm is.
 - Making a beat's throws is proved never to panic. The other claims are about calls that return, so
   their indexes, overflows and `panic` lines are checked at run time. A panic in a command drops
   that command and closes its connection, and one in a departure would leave the arm taken. One in
   the rest of a beat, such as the chart or the cheers, would stop the server.
-- Only for `throw` and `join` is it proved that a move which should be allowed is. For the other
-  moves, and for a newcomer's three boats, that's tested.
+- That relettered rows can still repeat is checked on every call.
+- Only for `throw`, `join` and the book's part in `erase` is it proved that a move which should be
+  allowed is. For the other moves, and for a newcomer's three boats, that's tested.
 
 ## What's only tested
 
@@ -171,6 +182,11 @@ restart. Arms, boats and running patterns start afresh.
   to 26 arms and 234 boats, with throws of 99 and rows of 32.
 - The cheers. They're compared with a brute-force definition of "the same pattern"
   (src/plain_audience.tests), on every small pattern and on drawn ones up to full size.
+- Which patterns the book takes for the same, by that brute-force comparison. Also when a pattern can
+  be kept, `(fits)`, and that of players who race for a title or a pattern, just one gets it.
+- Saving. The real main runs on a simulated disk, through kills, power cuts, full and failing disks
+  and damaged files. A full memory of 100,000 is saved and read back in order. test/full_book.stet
+  fills the built server's book, kills it and starts it again.
 - That the connecting throws from one running pattern to another are the fewest, by trying every
   throw for small patterns of one arm. An arm that holds several boats throws them all, even where
   keeping the last would save a beat.
