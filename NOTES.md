@@ -61,10 +61,10 @@
   side by side. The passengers remember the latest 100,000.
 - Names are 1 to 12 letters or digits, and can't differ only in case. The same goes for titles. A
   title or an arm's letter that's malformed gets advice, and not one of the book's refusals.
-- `keep` is refused for the first of these: I'm in no pattern, it hasn't gone round since it was last
-  announced, the title is taken, the pattern is in the book, or the book has its 500 entries.
-- The book counts every arm of a pattern, even one that only rests. So `3`, `A: 3 | B: 3` and
-  `A: 3 | B: 0` can all be kept, though the passengers cheer only once. So can a pattern of no boats.
+- `keep` is refused for the first of these: I'm in no pattern, it hasn't gone round since it was
+  last announced, the title is taken, the pattern is in the book, or the book has its 500 entries.
+- The book counts every arm of a pattern, even one that only rests. So `3`, `A: 3 | B: 3` and `A: 3
+  | B: 0` can all be kept, though the passengers cheer only once. So can a pattern of no boats.
 - The news of a `keep` has the arms' own letters. The entry has the starting beat and the repeats
   that were announced.
 - A `keep` or `erase` that can't be saved is refused, and leaves the book as it was. Only after a

@@ -182,8 +182,8 @@ restart. Arms, boats and running patterns start afresh.
   to 26 arms and 234 boats, with throws of 99 and rows of 32.
 - The cheers. They're compared with a brute-force definition of "the same pattern"
   (src/plain_audience.tests), on every small pattern and on drawn ones up to full size.
-- Which patterns the book takes for the same, by that brute-force comparison. Also when a pattern can
-  be kept, `(fits)`, and that of players who race for a title or a pattern, just one gets it.
+- Which patterns the book takes for the same, by that brute-force comparison. Also when a pattern
+  can be kept, `(fits)`, and that of players who race for a title or a pattern, just one gets it.
 - Saving. The real main runs on a simulated disk, through kills, power cuts, full and failing disks
   and damaged files. A full memory of 100,000 is saved and read back in order. test/full_book.stet
   fills the built server's book, kills it and starts it again.
