@@ -1,9 +1,11 @@
 # Notes
 
 ## Open questions
-- **What is a watcher told for `keep`, `erase` and `perform`?** They get `take an arm first`, as for
-  every other move, and before any of the book's refusals. For `erase`, the ticket's "others" could
-  also be read as giving them `only bob can erase Ferry`.
+- **What if the water has too few boats for a `perform`?** The ticket doesn't say, and it can
+  happen, since players may hoard. Rules 2 and 4 come first, so nothing is fetched and the pattern
+  doesn't begin. A lone `perform`, or a troupe's last `agree`, gets the usual `that pattern uses 5
+  boats, not the 3 committed to it`, and changes nothing. A proposal is still made while the water
+  is short, and goes on waiting after a refused `agree`, which can be typed again.
 
 ## Rules that must always hold
 1. I am never due to catch two boats on the same beat. A throw that would cause that is refused,
@@ -28,9 +30,17 @@
 13. With `--data`, a `keep` or `erase` is saved before it's announced, and survives a crash. A crash
     forgets at most the last five seconds of cheers, and an orderly stop forgets none.
 14. Data that the server can't read is never overwritten. It says so, and exits with 1.
+15. Nothing is fetched for a proposal that's still waiting, has lapsed or was replaced. `juggle` and
+    `surprise` never fetch.
+16. A `perform` that fits is just `juggle` with the entry's rows.
 
 ## Other rules
-- The boats "committed" to a pattern are all those that its arms hold or are due to catch.
+- The boats "committed" to a pattern are all those that its arms hold or are due to catch, including
+  any that are fetched as it begins.
+- `perform` fetches the boats that its arms are short of, unless the entry uses more than nine for
+  each arm. None is set aside for a proposal, so others may take them first.
+- Each fetched boat goes to the arm that then has the fewest. Ties and the news go by the arms'
+  letters, and not by the players' names or the order in which the rows were dealt.
 - There are 26 arms (A to Z) and 234 boats. Typed heights go up to 99, and rows up to 32 throws.
 - Anyone may join a pattern or throw a boat into it without asking, within rule 7, and it adapts.
 - A `join` is refused for a high boat only if there's no other reason. The refusal gives the
@@ -61,6 +71,8 @@
   side by side. The passengers remember the latest 100,000.
 - Names are 1 to 12 letters or digits, and can't differ only in case. The same goes for titles. A
   title or an arm's letter that's malformed gets advice, and not one of the book's refusals.
+- A watcher's `keep`, `erase` or `perform` gets `take an arm first`, before any of the book's
+  refusals.
 - `keep` is refused for the first of these: I'm in no pattern, it hasn't gone round since it was
   last announced, the title is taken, the pattern is in the book, or the book has its 500 entries.
 - The book counts every arm of a pattern, even one that only rests. So `3`, `A: 3 | B: 3` and `A: 3
