@@ -139,7 +139,7 @@ fn Harbor.make_move(edit self, id: Int, move: Move) {
     :scoop => @show.scoop(arm)
     :float => @show.set_afloat(arm)
     :juggle(written) => @show.juggle(arm, notation.parse(written, arm))
-    :perform(title, arms) => @show.juggle(arm, @book.find(title).deal(@show.troupe(arm), arms))
+    :perform(title, arms) => @show.perform(arm, @book.find(title).deal(@show.troupe(arm), arms))
     :join(host) => @show.join(arm, host)
     :surprise => {
       var rng = random.new(Random.below(1 << 60))

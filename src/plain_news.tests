@@ -18,6 +18,8 @@ pub fn Reader.about(edit self, line: Str) -> List<Text> {
     names = list.split_text(" & ").map(each => copy each)
     @previous = names.map(each => copy @letters[each])
     for each in names { @troupes[each] = @previous }
+  } else if heading == "* Fetched from the water" {
+    @previous = @troupes[words[7].trim_chars(ascii_set(",."))]
   } else if verb == "takes" {
     @letters[name] = words[3][..1]
     @troupes[name] = [@letters[name]]

@@ -10,6 +10,7 @@ import ./arm { Arm, all_arms }
 import ./audience { Audience }
 import ./chart
 import ./command { Name }
+import ./fetch
 import ./fleet
 import ./invent
 import ./notation
@@ -322,11 +323,11 @@ pub fn Show.pattern_to_keep(self, arm: Arm) -> Pattern {
 }
 
 fn Show.accept(self, pattern: Pattern) -> Act {
-  Act(pattern, @sky) catch e {
-    fail Refused {
-      reason: "that pattern uses {boats(e.used)}, not the {e.committed} committed to it",
-    }
-  }
+  Act(pattern, @sky) catch e { fail wrong_count(e.used, e.committed) }
+}
+
+fn wrong_count(used: Int, committed: Int) -> Refused {
+  Refused { reason: "that pattern uses {boats(used)}, not the {committed} committed to it" }
 }
 
 // Begins the pattern, or puts it to the others if the arm is in a troupe.
@@ -355,6 +356,34 @@ pub fn Show.juggle(edit self, arm: Arm, pattern: Pattern) {
   index = @act_index(arm) else panic("a troupe has an act")
   @acts[index].proposal = Proposal { pattern, waiting_for: troupe.filter(each => each != arm) }
   @announce(troupe, "{@name(arm)} proposes {notation.text(pattern)} - partners, type `agree`.")
+}
+
+// Like `juggle`, but the boats that the arms are short of are fetched as the pattern begins.
+pub fn Show.perform(edit self, arm: Arm, pattern: Pattern) {
+  require @names.has(arm)
+
+  claim if fails { identical(self, old self) }
+
+  troupe = @troupe(arm)
+  if troupe.size > 1 or pattern.arms() != troupe or not @may_fetch_for(pattern) {
+    return @juggle(arm, pattern)
+  }
+
+  @fetch_and_begin(pattern, @boats_to_fetch(pattern))
+}
+
+// Whether the arms are short of boats for the pattern, and it's within their share of the fleet.
+fn Show.may_fetch_for(self, pattern: Pattern) -> Bool {
+  arms = pattern.arms()
+  @sky.boats_of(arms) < pattern.boats() <= scoop_quota * arms.size
+}
+
+// Refuses the pattern unless it can begin now with exactly its boats. The water may have too few.
+fn Show.boats_to_fetch(self, pattern: Pattern) -> Int {
+  (used, committed) = (pattern.boats(), @sky.boats_of(pattern.arms()))
+  can_fetch = @may_fetch_for(pattern) and used - committed <= @sky.afloat_count()
+  if used != committed and not can_fetch { fail wrong_count(used, committed) }
+  used - committed
 }
 
 pub fn Show.surprise(edit self, arm: Arm, edit rng: Rng) {
@@ -472,6 +501,27 @@ fn Show.begin(edit self, take act: Act) {
   @acts.push(act)
 }
 
+// The arms' old act ends before they get any boat, so it isn't altered to fit.
+fn Show.fetch_and_begin(edit self, pattern: Pattern, missing: Int) {
+  arms = pattern.arms()
+  _ = take_upset(edit @acts, arms)
+  shares = fetch.hand_out(edit @sky, arms, missing)
+  if missing > 0 {
+    @announce(arms, "Fetched from the water: {@describe_shares(arms, shares)}.")
+  }
+
+  @begin(Act(pattern, @sky) catch _ { panic("the missing boats were fetched") })
+}
+
+fn Show.describe_shares(self, arms: [Arm], shares: [Int]) -> Text {
+  var parts = List<Text>()
+  for index, arm in arms {
+    if shares[index] > 0 { parts.push("{boats(shares[index])} for {@name(arm)}") }
+  }
+
+  parts.join(", ")
+}
+
 // Begins a pattern of the server's own, altered to use the boats that its arms have now.
 fn Show.begin_fitted(edit self, pattern: Pattern) {
   proved require every arm, _ in pattern.rows { @names.has(arm) }
@@ -587,7 +637,6 @@ pub fn Show.summary(self) -> Text {
 
   held = @sky.places.count(place => place is :held(_))
   flying = @sky.places.count(place => place is :flying(_))
-  afloat = @sky.places.count(place => place is :afloat)
-  lines.push("Boats: {held} held, {flying} flying, {afloat} afloat.")
+  lines.push("Boats: {held} held, {flying} flying, {@sky.afloat_count()} afloat.")
   lines.join("\n")
 }

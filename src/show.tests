@@ -398,6 +398,67 @@ test "what's kept is the running pattern, and not a proposal" {
   expect show.try_keep(each(a, c)) == "A: 3B | B: 3C | C: 3A"
 }
 
+// Returns the news, or else the reason for refusing, which has to leave everything as it was.
+fn Show.outcome_of(edit self, move: fn(edit Show) fails Refused) -> List<Text> {
+  _ = @take_news()
+  before = @summary()
+  move(edit self) catch e {
+    expect @summary() == before and @take_news().is_empty()
+    return [e.reason]
+  }
+
+  @take_lines()
+}
+
+fn Show.try_perform(edit self, arm: Arm, written: Str) -> List<Text> {
+  pattern = notation.parse(written, arm) catch _ { panic("a bad pattern") }
+  @outcome_of(show => show.perform(arm, pattern))
+}
+
+test "a lone arm's missing boats are fetched at once, and no other pattern is announced" {
+  var show = show_with(["ann"])
+  if each(false, true) { show.juggle_text(a, "3") }
+  show.play_beats(each(0, 5))
+  (written, fetched, afloat) = each(("4", "1 boat", 230), ("9", "6 boats", 225))
+  news = show.try_perform(a, written)
+  expect news[..2]
+    == ["Fetched from the water: {fetched} for ann.", "New pattern for ann: {written}"]
+  expect news.size == 3 and show.sky.afloat_count() == afloat
+  show.play_beats(12)
+  expect show.summary().contains("ann, juggling {written}\n")
+}
+
+test "nothing is fetched for too few boats, or for more than nine, which may still fit" {
+  var show = show_with(["ann", "bob"])
+  expect show.try_perform(a, "2") == ["that pattern uses 2 boats, not the 3 committed to it"]
+  for _ in 3..9 { show.scoop(a) }
+  expect show.try_perform(a, "(10)") == ["that pattern uses 10 boats, not the 9 committed to it"]
+  show.throw(b, a, 12)
+  expect show.try_perform(a, "(10)")[0] == "New pattern for ann: (10)"
+}
+
+// A newcomer is thrown boats until just this many are afloat. Returns their arm.
+fn Show.drain_to(edit self, afloat: Int) -> Arm {
+  (hoarder, helper) = (@enter("hoarder"), @enter("helper"))
+  while @sky.afloat_count() > afloat {
+    @throw(helper, hoarder, 1)
+    @scoop(helper)
+    @play_beats(1)
+  }
+
+  hoarder
+}
+
+test "if the water has too few boats, none is fetched and the old pattern goes on" {
+  var show = show_with(["ann"])
+  show.juggle_text(a, "3")
+  _ = show.drain_to(2)
+  expect show.try_perform(a, "6") == ["that pattern uses 6 boats, not the 3 committed to it"]
+  expect show.try_perform(a, "5")[0] == "Fetched from the water: 2 boats for ann."
+  expect show.try_perform(a, "6") == ["that pattern uses 6 boats, not the 5 committed to it"]
+  expect show.try_perform(a, "64")[0] == "New pattern for ann: 6 4"
+}
+
 // The letters of the arms that each line of news is about.
 fn Show.take_subjects(edit self) -> List<Text> {
   @take_news().map(news => all_arms.filter(arm => news.about.has(arm)).map(arm => "{arm}").join(""))

@@ -102,6 +102,8 @@ pub fn Sky.has_thrown(self, arm: Arm) -> Bool { @places.any(place => place.is_ju
 
 pub fn Sky.held_count(self, arm: Arm) -> Int { @places.count(place => place.is_held_by(arm)) }
 
+pub fn Sky.afloat_count(self) -> Int { @places.count(place => place is :afloat) }
+
 // The number of boats that these arms hold or are due to catch.
 pub fn Sky.boats_of(self, arms: [Arm]) -> Int {
   @places.count(place => place.keeper() is some(arm) and arms.has(arm))
