@@ -351,8 +351,13 @@ pub fn Show.juggle(edit self, arm: Arm, pattern: Pattern) {
   }
 
   act = @accept(pattern)
-  if troupe.size == 1 { return @begin(act) }
+  if troupe.size == 1 { @begin(act) } else { @propose(arm, pattern) }
+}
 
+fn Show.propose(edit self, arm: Arm, pattern: Pattern) {
+  proved require pattern.arms() == @troupe(arm)
+
+  troupe = @troupe(arm)
   index = @act_index(arm) else panic("a troupe has an act")
   @acts[index].proposal = Proposal { pattern, waiting_for: troupe.filter(each => each != arm) }
   @announce(troupe, "{@name(arm)} proposes {notation.text(pattern)} - partners, type `agree`.")
@@ -365,10 +370,8 @@ pub fn Show.perform(edit self, arm: Arm, pattern: Pattern) {
   claim if fails { identical(self, old self) }
 
   troupe = @troupe(arm)
-  if troupe.size > 1 or pattern.arms() != troupe or not @may_fetch_for(pattern) {
-    return @juggle(arm, pattern)
-  }
-
+  if pattern.arms() != troupe or not @may_fetch_for(pattern) { return @juggle(arm, pattern) }
+  if troupe.size > 1 { return @propose(arm, pattern) }
   @fetch_and_begin(pattern, @boats_to_fetch(pattern))
 }
 
@@ -397,13 +400,14 @@ pub fn Show.surprise(edit self, arm: Arm, edit rng: Rng) {
 pub fn Show.agree(edit self, arm: Arm) {
   unasked = Refused { reason: "no proposal is waiting for you" }
   index = @act_index(arm) else fail unasked
-  edit proposal = @acts[index].proposal else fail unasked
-  if not proposal.waiting_for.has(arm) { fail unasked }
+  Proposal { pattern, waiting_for } = copy @acts[index].proposal else fail unasked
+  if not waiting_for.has(arm) { fail unasked }
 
-  proposal.waiting_for.retain(each => each != arm)
-  Proposal { pattern, waiting_for } = copy proposal
+  others = waiting_for.filter(each => each != arm)
+  missing = if others.is_empty() { @boats_to_fetch(pattern) } else { 0 }
+  @acts[index].proposal = Proposal { pattern, waiting_for: others }
   @announce(@troupe(arm), "{@name(arm)} agrees.")
-  if waiting_for.is_empty() { @begin(@accept(pattern)) }
+  if others.is_empty() { @fetch_and_begin(pattern, missing) }
 }
 
 // Takes an arm into the host's pattern, along with its boats.

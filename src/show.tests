@@ -459,6 +459,94 @@ test "if the water has too few boats, none is fetched and the old pattern goes o
   expect show.try_perform(a, "64")[0] == "New pattern for ann: 6 4"
 }
 
+fn Show.try_agree(edit self, arm: Arm) -> List<Text> { @outcome_of(show => show.agree(arm)) }
+
+const eleven = "A: 3 | B: 4C | C: 4B"
+
+test "a troupe's missing boats are fetched at the last agreement, and not before" {
+  var show = troupe_of_three()
+  expect show.try_perform(c, eleven) == ["cy proposes {eleven} - partners, type `agree`."]
+  expect show.try_agree(b) == ["bob agrees."]
+  show.play_beats(10)
+  expect show.sky.afloat_count() == 225
+
+  news = show.try_agree(a)
+  expect news.size == 4
+    and news[..3] == [
+      "ann agrees.",
+      "Fetched from the water: 1 boat for ann, 1 boat for bob.",
+      "New pattern for ann & bob & cy: {eleven}",
+    ]
+
+  show.play_beats(12)
+  expect show.summary().contains("juggling {eleven}\nBoats") and show.sky.afloat_count() == 223
+}
+
+test "fetching goes by the arms' letters, and its news is about even an arm that got none" {
+  var show = show_with(["zed", "max", "abe"])
+  show.scoop(a)
+  show.juggle_text(c, "3")
+  for arm in [b, a] { show.join(arm, c) }
+  show.juggle_text(a, "A: 4 | B: 3 | C: 3")
+  for arm in [b, c] { show.agree(arm) }
+  show.play_beats(12)
+
+  _ = show.try_perform(a, "C: 6 | B: 3 | A: 3")
+  _ = show.try_agree(c)
+  show.agree(b)
+  expect show.news[1]
+    == News { about: [a, b, c], text: "Fetched from the water: 1 boat for max, 1 boat for abe." }
+}
+
+test "a troupe may be fetched up to nine boats for each arm, however the rows share them" {
+  var show = troupe_of_three()
+  expect show.try_perform(a, "A: (28) | B: 0 | C: 0")
+    == ["that pattern uses 28 boats, not the 9 committed to it"]
+  _ = show.try_perform(a, "A: (27) | B: 0 | C: 0")
+  show.agree(b)
+  expect show.try_agree(c)[1]
+    == "Fetched from the water: 6 boats for ann, 6 boats for bob, 6 boats for cy."
+}
+
+test "nothing is fetched for a proposal that has lapsed or was replaced" {
+  var show = troupe_of_three(), rng = random.new(1)
+  di = show.enter("di")
+  _ = show.try_perform(a, eleven)
+  show.agree(b)
+  match each(0..9) {
+    0 => show.juggle_text(a, "A: 3 | B: 3 | C: 3")
+    1 => show.surprise(a, edit rng)
+    2 => _ = show.try_perform(a, "A: 1 | B: 4C | C: 4B")
+    3 => show.stop(b)
+    4 => show.exit(b)
+    5 => show.join(di, a)
+    6 => show.scoop(a)
+    7 => show.set_afloat(a)
+    else => show.throw(a, b, 12)
+  }
+
+  afloat = show.sky.afloat_count()
+  for arm in show.arms() {
+    expect not show.try_agree(arm).any(line => line.starts_with("Fetched") or line.contains(eleven))
+  }
+
+  expect show.sky.afloat_count() == afloat
+}
+
+test "a last agreement is refused while the water is short, and the proposal goes on waiting" {
+  var show = troupe_of_three()
+  is_short_at_first = each(false, true)
+  if not is_short_at_first { _ = show.try_perform(a, eleven) }
+  hoarder = show.drain_to(1)
+  if is_short_at_first { _ = show.try_perform(a, eleven) }
+
+  expect show.try_agree(b) == ["bob agrees."]
+  expect show.try_agree(c) == ["that pattern uses 11 boats, not the 9 committed to it"]
+  show.set_afloat(hoarder)
+  expect show.try_agree(c)[2] == "New pattern for ann & bob & cy: {eleven}"
+  expect show.sky.afloat_count() == 0
+}
+
 // The letters of the arms that each line of news is about.
 fn Show.take_subjects(edit self) -> List<Text> {
   @take_news().map(news => all_arms.filter(arm => news.about.has(arm)).map(arm => "{arm}").join(""))
