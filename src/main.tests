@@ -739,3 +739,46 @@ fn a_newcomer_passes_over_a_high_boat() {
   wait(beat)
   expect send("hal", "play hal\n").contains("* hal takes arm D, with 3 boats.\n")
 }
+
+// The player juggles a pattern until it can be kept, and keeps it.
+fn juggle_and_keep(name: Str, pattern: Str, title: Str) {
+  _ = send(name, "juggle {pattern}\n")
+  wait_for_a_cheer(name)
+  expect answer(name, "keep {title}").starts_with("* {name} keeps {title}: ")
+}
+
+fn expect_afloat(count: Int) { expect ask("look").ends_with(" {count} afloat.\n") }
+
+test "of players who race to fetch the last boats, one gets all that they need" with scenarios {
+  set_time_limit(120s)
+  with_saving_server(() => {
+    for i in 0..26 { _ = send("p{i}", "chart Z\nplay p{i}\n") }
+    for i in 2..26 { _ = send("p{i}", "scoop\n".repeat(6)) }
+    _ = send("p2", "juggle 9\n")
+    wait(quick_beat * 10)
+    _ = send("p2", "keep Nine\n")
+    _ = send("p3", "throw 1 E\nscoop\n")
+    expect_afloat(11)
+
+    replies = simulate(only: [], () => tasks.map_index(2, i => send("p{i}", "perform Nine\n")))
+    refusal = "Refused: that pattern uses 9 boats, not the 3 committed to it."
+    expect replies.count(reply => reply.contains(refusal)) == 1
+    expect_afloat(5)
+  })
+}
+
+test "a last agreement that races with a new proposal fetches only if it comes first"
+    with scenarios {
+  with_server(() => {
+    _ = send("ann", "play ann\nscoop\njuggle 4\n")
+    _ = send("bob", "play bob\njoin A\n")
+    juggle_and_keep("bob", "A: 4B | B: 3A", "Seven")
+    _ = send("ann", "float\nperform Seven\n")
+    lines = [("ann", "juggle A: 5 | B: 1\n"), ("bob", "agree\n")]
+    replies = simulate(only: [], () => tasks.map(lines, ((who, line)) => send(who, line)))
+
+    is_first = replies[0].contains("Refused: that pattern uses 6 boats, not the 7 committed to it.")
+    expect replies[1].contains("Fetched") == is_first
+    expect_afloat(if is_first { 227 } else { 228 })
+  })
+}

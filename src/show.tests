@@ -592,6 +592,7 @@ type Step =
   | scoop(Who)
   | float(Who)
   | surprise(Who, is_agreed: Bool)
+  | perform(Who, is_agreed: Bool)
   | join(Who, host: Who)
   | agree(Who)
   | stop(Who)
@@ -617,6 +618,11 @@ fn Show.take_step(edit self, step: Step, edit spectator: Spectator, edit rng: Rn
         for partner in @troupe(arm).filter(other => other != arm) { @agree(partner) }
       }
     }
+    :perform(who, is_agreed) => {
+      arm = @played(who)
+      pattern = @draw_entry(arm, 1 + rng.below(4), edit rng)
+      if is_agreed { @perform_checked(arm, pattern) } else { @perform(arm, pattern) }
+    }
     :join(who, host) => @join(@played(who), @played(host))
     :agree(who) => @agree(@played(who))
     :stop(who) => @stop(@played(who))
@@ -624,6 +630,48 @@ fn Show.take_step(edit self, step: Step, edit spectator: Spectator, edit rng: Rn
       for _ in 0..beats { @play_checked_beat(edit spectator) }
     }
   }
+}
+
+// A pattern for the arm's troupe, with up to ten boats for each of them.
+fn Show.draw_entry(self, arm: Arm, period: Int, edit rng: Rng) -> Pattern {
+  troupe = @troupe(arm)
+  samples.draw(troupe, rng.below(10 * troupe.size + 1), period, edit rng)
+}
+
+// What some arms have once they're topped up to a total, a level at a time.
+fn leveled(take counts: List<Int>, total: Int) -> List<Int> {
+  for level in 0..total {
+    for index in 0..counts.size {
+      if counts[index] == level and counts.sum() < total { counts[index] += 1 }
+    }
+  }
+
+  counts
+}
+
+// Has the whole troupe agree to the pattern, and expects just its missing boats to be fetched.
+fn Show.perform_checked(edit self, arm: Arm, pattern: Pattern) {
+  (troupe, used) = (@troupe(arm), pattern.boats())
+  had = troupe.map(each => @sky.boats_of([each]))
+  afloat = @sky.places.count(place => place == :afloat)
+  missing = used - had.sum()
+  is_allowed = missing == 0 or (0 < missing <= afloat and used <= 9 * troupe.size)
+
+  before = copy @sky.places
+  {
+    @perform(arm, pattern)
+    for partner in troupe.filter(each => each != arm) {
+      expect @sky.places == before
+      @agree(partner)
+    }
+  } catch _ {
+    expect not is_allowed and @sky.places == before
+    return
+  }
+
+  expect is_allowed and @sky.afloat_count() == afloat - missing
+  expect troupe.map(each => @sky.boats_of([each])) == leveled(had, used)
+  expect @acts.any(act => act.pattern == pattern)
 }
 
 // An arm that has got into its pattern never has a boat to spare. The beat itself panics
@@ -686,6 +734,8 @@ test "so it is in a long and busy day" {
       :float(who),
       :surprise(who, true),
       :surprise(who, false),
+      :perform(who, true),
+      :perform(who, false),
       :join(who, other),
       :join(other, who),
       :agree(who),
@@ -703,7 +753,7 @@ test "so it is in a long and busy day" {
 fn Show.make_any_move(edit self, edit rng: Rng) {
   (arm, other) = (@played(rng.below(@names.size)), @played(rng.below(@names.size)))
   troupe = @troupe(arm)
-  match rng.below(16) {
+  match rng.below(18) {
     0 if @names.size > 1 => @exit(arm)
     0 | 1 => _ = @enter(Name.of("p{rng.below(999)}") else panic("a bad name"))
     2 => @throw(arm, other, command.max_height)
@@ -713,6 +763,7 @@ fn Show.make_any_move(edit self, edit rng: Rng) {
     8 => @stop(arm)
     9..=12 => @join(arm, other)
     13 => @surprise(arm, edit rng)
+    14 | 15 => @perform_checked(arm, @draw_entry(arm, 1 + rng.below(notation.max_period), edit rng))
     else => {
       period = 1 + rng.below(notation.max_period)
       @juggle(arm, samples.draw(troupe, @sky.boats_of(troupe), period, edit rng))
