@@ -42,7 +42,7 @@ that's above the chart, and `(2)` an arm that's just holding two boats. A throw 
 | `stop` | drop out of your pattern, and leave the others to carry on |
 | `keep Ferry`, `erase Ferry` | write your pattern in the harbor's book, or take out one that you kept |
 | `book`, `book Ferry` | list the book's patterns, or read one. A watcher can too |
-| `perform Ferry`, `perform Ferry C A` | juggle or propose a pattern from the book |
+| `perform Ferry`, `perform Ferry C A` | juggle or propose a pattern from the book, and fetch any boats that it's short of |
 | an empty line | pause the chart and the news while you type, or start them again |
 | `chart A C`, `chart on` | follow some arms or all, on the chart and in the news. Four fit in 80 columns |
 | `chart off` | hide the chart and end any pause, to get only the news of the arms that you follow |
@@ -70,8 +70,8 @@ Each line of news begins with `*`, and is about some arms:
 
 - Taking an arm, letting go, a throw, `scoop`, `float`, `join`, `agree` and `stop` are about the arm
   that did it, any receiver or host, and all of their partners just before the move.
-- A proposal, a new pattern, its connecting throws, a cheer and a `keep` are about that pattern's
-  arms.
+- A proposal, a new pattern, its fetched boats, its connecting throws, a cheer and a `keep` are
+  about that pattern's arms.
 - An `erase` is about just the arm that did it.
 
 You're sent a line if it's about your own arm, or if you aren't paused and it's about an arm that
@@ -96,7 +96,22 @@ keeper's name can `erase` an entry, which is anyone who takes that name.
 `(fits)` means that your troupe, or your arm when you're alone, has just that many arms and boats.
 An entry's arms are relettered from A. `perform Ferry` deals its rows to your troupe's arms in
 alphabetical order, and `perform Ferry C A` gives the first row to C and the second to A. From there
-it's just `juggle` with those rows, even if they're too high or long to type.
+an entry that fits is just `juggle` with those rows, even if they're too high or long to type.
+
+### Fetching
+
+If an entry uses more boats than you have, `perform` fetches the difference from the water as the
+pattern begins: at once when you're alone, or else at the last `agree`. Nothing is fetched for a
+proposal that's still waiting, has lapsed or was replaced, and `juggle` and `surprise` never fetch.
+
+    * Fetched from the water: 2 boats for ann, 1 boat for bob.
+
+The boats are handed out one at a time, each to the arm that then has the fewest, held or due. A tie
+goes to the first letter.
+
+`perform` is refused if the entry uses fewer boats than you have, or if you're short and it uses
+more than nine for each arm. If the water has too few, none is fetched, and your lone `perform` or
+the last `agree` is refused. The proposal goes on waiting, so `agree` again once enough are afloat.
 
 ## Saving
 

@@ -69,6 +69,10 @@ pub const help = """
   marks those for just as many arms and boats as you and your partners have. If the server was
   started with --data, the book and the passengers' memory outlast a restart.
 
+  If you're short of boats for a pattern in the book, `perform` fetches the rest from the water as
+  it begins, each for the arm that then has the fewest. It's refused if the pattern uses more than
+  nine boats for each arm, or if too few are afloat. `juggle` and `surprise` never fetch.
+
   You always get your replies, and the news about your own arm. News that you miss isn't sent later,
   but `look` shows every arm.
 

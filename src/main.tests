@@ -60,6 +60,7 @@ test "help explains high boats, the news and the book, even to a guest who is pa
       "book Ferry",
       "perform Ferry C A",
       "--data",
+      "fetches the rest from the water",
     ] {
       expect help.contains(topic)
     }
@@ -781,4 +782,79 @@ test "a last agreement that races with a new proposal fetches only if it comes f
     expect replies[1].contains("Fetched") == is_first
     expect_afloat(if is_first { 227 } else { 228 })
   })
+}
+
+test "perform fetches the missing boats" with scenarios {
+  set_time_limit(120s)
+  with_server(() => {
+    a_newcomer_performs_five()
+    a_pair_performs_eleven()
+    ten_is_too_many_to_fetch_for_one_arm()
+  })
+}
+
+// The news that the guest is sent for typing a line, without any from before it.
+fn news_of(name: Str, line: Str) -> List<Text> {
+  _ = receive(name)
+  news_in(send(name, "{line}\n"))
+}
+
+fn a_newcomer_performs_five() {
+  _ = send("ann", "play ann\nscoop\nscoop\n")
+  juggle_and_keep("ann", "5", "Five")
+  expect answer("bob", "play bob\nbook") == "Five: 1 arm, 5 boats, kept by ann"
+  expect answer("bob", "juggle 5")
+    == "Refused: that pattern uses 5 boats, not the 3 committed to it."
+
+  expect news_of("bob", "perform five")[..2]
+    == ["Fetched from the water: 2 boats for bob.", "New pattern for bob: 5"]
+  expect_afloat(224)
+  expect news_of("bob", "perform five")[0] == "New pattern for bob: 5"
+  expect_afloat(224)
+
+  _ = send("cat", "play cat\n")
+  juggle_and_keep("cat", "3", "Three")
+  expect answer("ann", "perform Three")
+    == "Refused: that pattern uses 3 boats, not the 5 committed to it."
+}
+
+fn a_pair_performs_eleven() {
+  _ = send("ann", "scoop\n")
+  _ = send("bob", "join A\njuggle A: 6B | B: 5A\n")
+  _ = send("ann", "agree\n")
+  wait(beat * 12)
+  expect answer("bob", "keep Eleven") == "* bob keeps Eleven: A: 6B | B: 5A"
+
+  _ = send("dan", "play dan\njoin C\njuggle C: 3 | D: 3\n")
+  _ = send("cat", "agree\n")
+  wait(beat * 12)
+  expect news_of("dan", "perform Eleven")
+    == ["dan proposes C: 6D | D: 5C - partners, type `agree`."]
+  wait(beat * 10)
+  expect ask("look").contains("cat & dan, juggling C: 3 | D: 3\n")
+  expect_afloat(217)
+
+  _ = send("dan", "juggle C: 3 | D: 3\n")
+  expect news_of("cat", "agree")[..2] == ["cat agrees.", "New pattern for cat & dan: C: 3 | D: 3"]
+  expect_afloat(217)
+
+  _ = send("dan", "perform Eleven D C\n")
+  expect news_of("cat", "agree")[..3] == [
+    "cat agrees.",
+    "Fetched from the water: 3 boats for cat, 2 boats for dan.",
+    "New pattern for cat & dan: C: 5D | D: 6C",
+  ]
+
+  expect_afloat(212)
+}
+
+fn ten_is_too_many_to_fetch_for_one_arm() {
+  _ = send("eve", "play eve\n{"scoop\n".repeat(6)}")
+  _ = send("fay", "play fay\nthrow 1 E\n")
+  _ = send("eve", "juggle (10)\n")
+  wait(beat * 12)
+  expect answer("eve", "keep Ten") == "* eve keeps Ten: (10)"
+  expect answer("fay", "perform Ten")
+    == "Refused: that pattern uses 10 boats, not the 2 committed to it."
+  expect news_of("eve", "perform Ten")[0] == "New pattern for eve: (10)"
 }
