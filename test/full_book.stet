@@ -1,5 +1,5 @@
 // Has 26 players fill the built server's book at once, with the longest pattern as its last entry,
-// and then kills the server and performs that one by other arms.
+// and then kills the server and performs that one: by arms that have no boats, and by other arms.
 import exec
 import net
 import tasks
@@ -63,6 +63,19 @@ fn fill_the_book(players: [net.Conn]) {
   say(players[0], "keep Longest", "keeps Longest: A: (97)B (97)B (65)B 1B")
 }
 
+fn fetch_the_whole_fleet(players: [net.Conn]) {
+  for index, player in players {
+    say(player, "{"float\n".repeat(3)}juggle 0", "for p{index}: 0\n")
+    if index > 0 { say(player, "join A", "p{index} joins p0") }
+  }
+
+  say(players[0], "perform longest", "p0 proposes")
+  for player in players[1..] { player.add("agree\n".bytes) }
+  shares = List.filled_by(players.size, index => "9 boats for p{index}").join(", ")
+  wait_for(players[0], "* Fetched from the water: {shares}.\n* New pattern for p0 & p1 & ")
+  say(players[0], "look", " flying, 0 afloat.\n")
+}
+
 fn main() {
   options: List<Text> = ["--beat", "10ms", "--data", "harbor"]
   first = driver.start_server(options)
@@ -70,6 +83,10 @@ fn main() {
   if exec.stop(first, :kill, 10s) is not :killed(_) { panic("the server wasn't killed") }
 
   second = driver.start_server(options)
+  fetch_the_whole_fleet(seat_players())
+  if exec.stop(second, :term, 10s) is not :exited(0) { panic("the server didn't stop cleanly") }
+
+  third = driver.start_server(options)
   players = seat_players()
   form_one_troupe(players)
   say(players[0], "book", "t99: 1 arm, 3 boats, kept by p21\n")
@@ -77,5 +94,5 @@ fn main() {
   backward = letters.bytes.reversed().map(letter => "{Char(letter)}").join(" ")
   say(players[0], "perform longest {backward}", "p0 proposes A: (97)Z (97)Z (65)Z 1Z")
   say(players[0], "erase longest", "p0 erases Longest.")
-  if exec.stop(second, :term, 10s) is not :exited(0) { panic("the server didn't stop cleanly") }
+  if exec.stop(third, :term, 10s) is not :exited(0) { panic("the server didn't stop cleanly") }
 }
