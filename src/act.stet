@@ -118,7 +118,7 @@ pub fn perform_all(acts: [Act], edit sky: Sky) {
   claim never panics
   claim every act in acts { act.is_done(sky.places) }
   claim every boat, place in old sky.places {
-    if place is :flying(_) { sky.places[boat] == place }
+    if place is not :held(_) { sky.places[boat] == place }
   }
 
   // A pattern's throws stay among its arms.
@@ -143,7 +143,7 @@ fn Act.perform(self, edit sky: Sky) {
   claim never panics
   claim @is_done(sky.places)
   claim every boat, place in old sky.places {
-    if place is :flying(_) { sky.places[boat] == place }
+    if place is not :held(_) { sky.places[boat] == place }
   }
 
   claim every arm: Arm {

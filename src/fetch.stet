@@ -1,16 +1,79 @@
 // Shares out the boats that are fetched from the water for a pattern.
 import ./arm { Arm }
-import ./sky { Sky }
+import ./sky { Place, Sky }
+
+part proofs/fetch
 
 // Gives each boat to the arm that then has the fewest, held or due, or to the first on a tie.
 // Returns the number that each arm got.
 pub fn hand_out(edit sky: Sky, arms: [Arm], count: Int) -> List<Int> {
+  proved require arms.all_distinct(arm => arm), 0 <= count <= sky.afloat_count()
+  proved require count == 0 or sky.boats_of(arms) + count <= 9 * arms.size
+  claim is_fetched(old sky.places, sky.places, arms, count)
+  claim are_shares(old sky.places, sky.places, arms, result)
+  claim is_fair(sky.places, arms, result)
+  claim stops_at_nine(old sky.places, sky.places, arms)
+
   var shares = List.filled(arms.size, 0)
-  for _ in 0..count {
-    poorest = arms.find_min_by(arm => sky.boats_of([arm])) else panic("there's no arm to fetch for")
+  for done in 0..count {
+    invariant is_fetched(old sky.places, sky.places, arms, done)
+    invariant are_shares(old sky.places, sky.places, arms, shares)
+    invariant is_fair(sky.places, arms, shares)
+    invariant stops_at_nine(old sky.places, sky.places, arms)
+
+    poorest = find_poorest(sky, arms)
     _ = sky.scoop(arms[poorest]) else panic("the water has too few boats")
     shares[poorest] += 1
   }
 
   shares
+}
+
+fn find_poorest(sky: Sky, arms: [Arm]) -> Int {
+  proved require arms.all_distinct(arm => arm)
+  claim 0 <= result < arms.size and every at, arm in arms {
+    boats_with(sky.places, arms[result]) + Int(at < result) <= boats_with(sky.places, arm)
+  }
+
+  claim boats_among(sky.places, arms) >= 9 * arms.size or boats_with(sky.places, arms[result]) < 9
+
+  proof boats_add_up(sky.places, arms)
+  arms.find_min_by(arm => sky.boats_of([arm])) else panic("there's no arm to fetch for")
+}
+
+pub spec fn boats_with(places: [Place], arm: Arm) -> Int {
+  places.count(place => place == :held(arm) or (place is :flying(f) and f.to == arm))
+}
+
+pub spec fn boats_among(places: [Place], arms: [Arm]) -> Int {
+  places.count(place => place.keeper() is some(arm) and arms.has(arm))
+}
+
+// Just this many boats went from the water to these arms, and no other boat moved.
+pub spec fn is_fetched(before: [Place], after: [Place], arms: [Arm], count: Int) -> Bool {
+  after.size == before.size
+    and boats_among(after, arms) == boats_among(before, arms) + count
+    and every boat, place in before {
+      after[boat] == place or (place == :afloat and after[boat] is :held(arm) and arms.has(arm))
+    }
+}
+
+spec fn are_shares(before: [Place], after: [Place], arms: [Arm], shares: [Int]) -> Bool {
+  shares.size == arms.size and every at, arm in arms {
+    shares[at] >= 0 and boats_with(after, arm) == boats_with(before, arm) + shares[at]
+  }
+}
+
+// An arm that got a boat ends up with no more than an earlier arm, or one more than a later one.
+spec fn is_fair(after: [Place], arms: [Arm], shares: [Int]) -> Bool {
+  shares.size == arms.size and every i, one in arms {
+    every j, other in arms {
+      shares[i] == 0 or boats_with(after, one) <= boats_with(after, other) + Int(i < j)
+    }
+  }
+}
+
+// No arm has gained a boat and ended up with more than nine.
+pub spec fn stops_at_nine(before: [Place], after: [Place], arms: [Arm]) -> Bool {
+  every arm in arms { boats_with(after, arm) <= max(boats_with(before, arm), 9) }
 }

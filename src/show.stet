@@ -10,12 +10,12 @@ import ./arm { Arm, all_arms }
 import ./audience { Audience }
 import ./chart
 import ./command { Name }
-import ./fetch
+import ./fetch { boats_among, is_fetched, stops_at_nine }
 import ./fleet
 import ./invent
 import ./notation
 import ./pattern { Pattern }
-import ./sky { Flight, Sky, just_threw, leaves_alone }
+import ./sky { Flight, Place, Sky, just_threw, leaves_alone }
 
 const starting_boats = 3
 
@@ -63,6 +63,13 @@ pub type Show {
   claim every method except [next_beat] {
     every boat, place in old @sky.places {
       if place is :flying(_) { @sky.places[boat] == place }
+    }
+  }
+
+  // Only these moves take a boat from the water. So none is taken as a proposal lapses.
+  claim every pub method except [enter, scoop, perform, agree] {
+    every boat, place in old @sky.places {
+      if place is :afloat { @sky.places[boat] is :afloat }
     }
   }
 
@@ -367,12 +374,37 @@ fn Show.propose(edit self, arm: Arm, pattern: Pattern) {
 pub fn Show.perform(edit self, arm: Arm, pattern: Pattern) {
   require @names.has(arm)
 
+  spec arms = pattern.arms()
+  spec missing = pattern.boats() - boats_among((old @sky).places, arms)
+  claim succeeds
+    == (arms == (old self).troupe(arm)
+      and (missing == 0
+        or (missing > 0
+          and pattern.boats() <= 9 * arms.size
+          and (arms.size > 1 or missing <= (old @sky).afloat_count()))))
   claim if fails { identical(self, old self) }
+
+  // A proposal moves no boat.
+  claim if succeeds and arms.size > 1 {
+    identical(@sky, old @sky) and any act in @acts {
+      act.proposal is some(proposal) and identical(proposal.pattern, pattern)
+    }
+  }
+
+  claim if succeeds and arms.size == 1 { @has_fetched_and_begun(pattern, old @sky.places) }
 
   troupe = @troupe(arm)
   if pattern.arms() != troupe or not @may_fetch_for(pattern) { return @juggle(arm, pattern) }
   if troupe.size > 1 { return @propose(arm, pattern) }
   @fetch_and_begin(pattern, @boats_to_fetch(pattern))
+}
+
+// The pattern is running, and the only boats that moved are those that it was short of.
+spec fn Show.has_fetched_and_begun(self, pattern: Pattern, before: [Place]) -> Bool {
+  arms = pattern.arms()
+  is_fetched(before, @sky.places, arms, pattern.boats() - boats_among(before, arms))
+    and stops_at_nine(before, @sky.places, arms)
+    and any act in @acts { identical(act.pattern, pattern) and act.proposal is none }
 }
 
 // Whether the arms are short of boats for the pattern, and it's within their share of the fleet.
@@ -398,6 +430,17 @@ pub fn Show.surprise(edit self, arm: Arm, edit rng: Rng) {
 }
 
 pub fn Show.agree(edit self, arm: Arm) {
+  claim if fails { identical(self, old self) }
+
+  // Boats move only for a standing proposal that was waiting for nobody else, and which then
+  // begins.
+  claim identical(@sky, old @sky) or any act in old @acts {
+    act.has(arm)
+      and act.proposal is some(proposal)
+      and (every each in proposal.waiting_for { each == arm })
+      and @has_fetched_and_begun(proposal.pattern, old @sky.places)
+  }
+
   unasked = Refused { reason: "no proposal is waiting for you" }
   index = @act_index(arm) else fail unasked
   Proposal { pattern, waiting_for } = copy @acts[index].proposal else fail unasked
@@ -507,9 +550,17 @@ fn Show.begin(edit self, take act: Act) {
 
 // The arms' old act ends before they get any boat, so it isn't altered to fit.
 fn Show.fetch_and_begin(edit self, pattern: Pattern, missing: Int) {
+  proved require every arm, _ in pattern.rows { @names.has(arm) }
+  proved require missing == pattern.boats() - @sky.boats_of(pattern.arms())
+  proved require missing == 0 or (@may_fetch_for(pattern) and missing <= @sky.afloat_count())
+  claim Act.new never failed
+  claim is_begun(pattern, old @acts, @acts) and @has_fetched_and_begun(pattern, old @sky.places)
+
   arms = pattern.arms()
   _ = take_upset(edit @acts, arms)
+  spec before = @sky.places
   shares = fetch.hand_out(edit @sky, arms, missing)
+  proof are_undisturbed(@acts, before, @sky.places)
   if missing > 0 {
     @announce(arms, "Fetched from the water: {@describe_shares(arms, shares)}.")
   }
