@@ -1,6 +1,6 @@
 // Shares out the boats that are fetched from the water for a pattern.
 import ./arm { Arm }
-import ./sky { Place, Sky }
+import ./sky { Place, Sky, leaves_alone }
 
 part proofs/fetch
 
@@ -13,6 +13,9 @@ pub fn hand_out(edit sky: Sky, arms: [Arm], count: Int) -> List<Int> {
   claim are_shares(old sky.places, sky.places, arms, result)
   claim is_fair(sky.places, arms, result)
   claim stops_at_nine(old sky.places, sky.places, arms)
+  claim every other: Arm {
+    arms.has(other) or leaves_alone(old sky.places, sky.places, other)
+  }
 
   var shares = List.filled(arms.size, 0)
   for done in 0..count {

@@ -560,6 +560,7 @@ fn Show.fetch_and_begin(edit self, pattern: Pattern, missing: Int) {
   _ = take_upset(edit @acts, arms)
   spec before = @sky.places
   shares = fetch.hand_out(edit @sky, arms, missing)
+  prove every act in @acts { act.is_left_alone(before, @sky.places) }
   proof are_undisturbed(@acts, before, @sky.places)
   if missing > 0 {
     @announce(arms, "Fetched from the water: {@describe_shares(arms, shares)}.")
