@@ -2,8 +2,8 @@
 import random { Rng }
 import shared_state { Visitor }
 import ./act {
-  Act, Proposal, advance_all, are_apart, are_partners, are_undisturbed, is_in, perform_all,
-  uses_its_boats,
+  Act, Proposal, advance_all, are_apart, are_partners, are_undisturbed, committed, is_in,
+  perform_all, uses_its_boats,
 }
 import ./arrange
 import ./arm { Arm, all_arms }
@@ -394,7 +394,10 @@ pub fn Show.perform(edit self, arm: Arm, pattern: Pattern) {
   claim if succeeds and arms.size == 1 { @has_fetched_and_begun(pattern, old @sky.places) }
 
   troupe = @troupe(arm)
-  if pattern.arms() != troupe or not @may_fetch_for(pattern) { return @juggle(arm, pattern) }
+  may_fetch = @may_fetch_for(pattern)
+  prove boats_among(@sky.places, arms) == committed(pattern, @sky.places)
+  prove uses_its_boats(pattern, @sky.places) == (missing == 0)
+  if pattern.arms() != troupe or not may_fetch { return @juggle(arm, pattern) }
   if troupe.size > 1 { return @propose(arm, pattern) }
   @fetch_and_begin(pattern, @boats_to_fetch(pattern))
 }
@@ -598,6 +601,10 @@ fn take_upset(edit acts: List<Act>, arms: [Arm]) -> List<Act> {
 
   claim every act in acts {
     (any was in old acts { identical(was, act) }) and every arm in arms { not act.has(arm) }
+  }
+
+  claim every was in old acts {
+    (any arm in arms { was.has(arm) }) or any act in acts { identical(was, act) }
   }
 
   upset = acts.filter(act => arms.any(arm => act.has(arm)))
