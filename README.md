@@ -172,6 +172,13 @@ restart. Arms, boats and running patterns start afresh.
   `perform` deals are the entry's, throw for throw, by the arms in the order asked for.
 - `keep`, `erase`, `book` and a refused `perform` change no boat, pattern or proposal, nor the
   passengers' memory.
+- Once its rows are dealt, a `perform` is refused just when its arms have too many boats, or are
+  short and it uses more than nine for each, or a lone arm needs more than the water has.
+- Only `play`, `scoop`, `perform` and `agree` take a boat from the water. A proposal moves no boat.
+  An `agree` moves some only for a standing proposal that was waiting for nobody else, which then
+  begins. A refused `agree` changes nothing. When a proposal lapses or is replaced is only tested.
+- Fetching moves just the missing boats, from the water to the pattern's arms, and takes no arm past
+  nine. Each goes to an arm that has the fewest. That a tie goes by the alphabet is only tested.
 - With a data folder, the scribe (src/scribe.stet) announces a changed book only after saving that
   book has succeeded. What the file holds, and reading it back, are only tested.
 - No setting of a player's chart filters out a line that's marked as about their arm. Marking the
@@ -187,8 +194,9 @@ restart. Arms, boats and running patterns start afresh.
   that command and closes its connection, and one in a departure would leave the arm taken. One in
   the rest of a beat, such as the chart or the cheers, would stop the server.
 - That relettered rows can still repeat is checked on every call.
-- Only for `throw`, `join` and the book's part in `erase` is it proved that a move which should be
-  allowed is. For the other moves, and for a newcomer's three boats, that's tested.
+- Only for `throw`, `join`, the game's part in `perform` and the book's part in `erase` is it proved
+  that a move which should be allowed is. For the other moves, and for a newcomer's three boats,
+  that's tested.
 
 ## What's only tested
 
@@ -199,6 +207,9 @@ restart. Arms, boats and running patterns start afresh.
   (src/plain_audience.tests), on every small pattern and on drawn ones up to full size.
 - Which patterns the book takes for the same, by that brute-force comparison. Also when a pattern
   can be kept, `(fits)`, and that of players who race for a title or a pattern, just one gets it.
+- That a `perform` that fits does just what `juggle` does, that nothing is fetched at the `agree` to
+  a `juggle` or `surprise`, the news of fetching, and races for the last boats. The drawn games
+  compare each arm's share with a plain model, and test/full_book.stet fetches all 234 at once.
 - Saving. The real main runs on a simulated disk, through kills, power cuts, full and failing disks
   and damaged files. A full memory of 100,000 is saved and read back in order. test/full_book.stet
   fills the built server's book, kills it and starts it again.
@@ -223,6 +234,7 @@ restart. Arms, boats and running patterns start afresh.
 | pattern, notation | what can repeat, and how it's written |
 | route, act | connecting throws, and a pattern in progress |
 | arrange, invent | altering a pattern, and making one up |
+| fetch | which arms get the boats that are fetched for a pattern |
 | audience | which patterns count as new |
 | show, chart | the game and its news, its picture, and which arms a guest follows |
 | book | the book's entries, and the rules for changing and performing them |
