@@ -129,74 +129,81 @@ restart. Arms, boats and running patterns start afresh.
 
 ## What's proved
 
+### Boats and throws
+
 - No arm is ever due to catch two boats on the same beat.
 - There are always 234 boats, and each is held, flying or afloat.
-- The sky (src/sky.stet) refuses a throw just when it would collide, or the arm holds no boat, or it
-  has already thrown on this beat. A refusal moves no boat. Otherwise one boat flies to the given
-  arm, and each beat brings it one nearer until that arm holds it.
+- A throw by hand is refused just when it would collide, the arm holds no boat or has already thrown
+  on this beat, the receiver has no player, or it's higher than 12 and to neither the thrower nor a
+  partner. A refused throw changes nothing. Any other sends one boat, to the chosen arm at the
+  chosen height.
+- Only the beat moves a flying boat, one beat nearer each time. It lands in the arm that it was
+  thrown to, or on the water if that arm has no player.
+- A `scoop` or a `float` that's accepted moves one boat between the water and that arm.
+- A boat that's thrown higher than 12, by hand or by a pattern, goes to the thrower or to an arm
+  that's their partner at the time.
+- A free arm is found for a newcomer if there is one, and it's due a boat in more than 12 beats only
+  if every free arm is. The rest of `play` is only tested, such as the newcomer's three boats.
+
+### Patterns
+
 - Rows make a pattern just when they're of one length, pass only among their own arms, and never
   bring two boats down together or one on a rest. Then no two of the pattern's throws land together,
   however long it's repeated.
-- A pattern is accepted just when its heights add up to its period times the number of boats that
-  its arms hold or are due to catch. That goes for the server's own patterns too. A pattern
-  that a player asks for is begun or proposed as it is, or else refused.
-- That number is the one that the pattern really keeps in the air, at every point in its period.
-- For as long as a pattern runs, its arms hold or are due exactly that many boats, whatever anyone
-  does. No arm is in two patterns, and each arm that's in one has a player.
-- Wherever the boats are, the search for connecting throws ends. The wait and the throws together
-  take no more beats than the longest flight has left, plus one for each of the arms' boats, plus
-  one.
-- The sky never refuses a connecting throw or a pattern's throw, so none collides or lacks a boat.
-  Once the connecting throws are over, the boats are due just when the pattern wants them, and an
-  arm holds one boat on each beat that it throws and none on a rest.
+- A pattern begins only if it keeps up exactly the boats that its arms hold or are due, counting any
+  that were just fetched. Its arms have that many for as long as it runs, whatever anyone does.
+- A pattern that a player asks for is begun or proposed as it is, or else refused.
+- No arm is in two patterns, and each arm that's in one has a player. It goes on juggling until that
+  player stops or leaves.
+- Connecting throws are always found, wherever the boats are. The wait and the throws together take
+  no more beats than the longest flight has left, plus one for each of the arms' boats, plus one.
+- No connecting throw or pattern's throw collides or lacks a boat. Once the connecting throws are
+  over, an arm holds one boat on each beat that it throws, and none on a rest.
 - When a pattern gains or loses a boat or an arm, the altered one can repeat, has the right arms,
-  and uses exactly their boats. An arm goes on juggling until its own player stops or leaves.
-- A `surprise` can repeat, and has the arms and the number of boats that it was made for.
-- A throw by hand is refused just for the sky's three reasons, or if its receiver has no player, or
-  if it's higher than 12 and to neither the thrower nor a partner.
-- A `join` is refused just when the host isn't in a pattern, or the joiner is in that one already,
-  or is due a boat in more than 12 beats. A refused throw or `join` changes nothing in the game.
-- A boat that's thrown higher than 12, by hand or by a pattern, goes to the thrower or to an arm
-  that's their partner at the time. Arms become partners only by `join`, which brings just the one
-  arm.
-- A `scoop` or a `float` that's accepted moves one boat between the water and that arm.
-- A throw by hand that's accepted sends one boat, to the chosen arm at the chosen height. Only the
-  beat moves a flying boat. It lands in the arm that it was thrown to, or on the water if that arm
-  has no player.
-- `play` finds an arm if any is free, and picks one that's due a boat in more than 12 beats only if
-  every free arm is. Which one it picks is only tested.
-- A book has at most 500 entries, and no title twice in any case. No two have the same number of
-  arms and the same list of shapes. That the shapes tell which patterns are the same is only tested.
-- An entry is the pattern that the book was given, throw for throw, relettered from A. A change to
-  the book leaves it as it is, unless that's its erasure under the keeper's name. The rows that
-  `perform` deals are the entry's, throw for throw, by the arms in the order asked for.
+  and uses exactly their boats. The same goes for a `surprise`.
+- Arms become partners only by `join`, which brings just the one arm. It's refused just when the
+  host isn't in a pattern, or the joiner is in that one already or is due a boat in more than 12
+  beats. A refused `join` changes nothing.
+
+### The book and fetching
+
+- The book has at most 500 entries, and no title twice, whatever its capitals. Nor has it two
+  patterns that the server takes for the same. That it compares patterns rightly is only tested.
+- An entry holds a pattern throw for throw, relettered from A, and `perform` deals it throw for
+  throw to the arms in the order asked for. That `keep` picks the pattern that you're juggling, and
+  that a title finds the right entry, are only tested.
+- While the server runs, an entry stays as it is until it's erased under its keeper's name.
+- With `--data`, a change to the book is announced only after it has been saved. What the file
+  holds, and reading it back, are only tested.
 - `keep`, `erase`, `book` and a refused `perform` change no boat, pattern or proposal, nor the
   passengers' memory.
-- Once its rows are dealt, a `perform` is refused just when its arms have too many boats, or are
-  short and it uses more than nine for each, or a lone arm needs more than the water has.
-- Only `play`, `scoop`, `perform` and `agree` take a boat from the water. A proposal moves no boat.
-  An `agree` moves some only for a standing proposal that was waiting for nobody else, which then
-  begins. A refused `agree` changes nothing. When a proposal lapses or is replaced is only tested.
+- Once an entry's rows are dealt, `perform` is refused just when the arms have too many boats, or
+  they're short and it uses more than nine for each, or a lone arm needs more than the water has.
+- Only `play`, `scoop`, `perform` and `agree` take a boat from the water. Making a proposal takes
+  none. An `agree` takes some only if the proposal was waiting for nobody else, and it then begins.
+  A refused `agree` changes nothing. Whom a proposal waits for, and when it lapses or is replaced,
+  are only tested.
 - Fetching moves just the missing boats, from the water to the pattern's arms, and takes no arm past
   nine. Each goes to an arm that has the fewest. That a tie goes by the alphabet is only tested.
-- With a data folder, the scribe (src/scribe.stet) announces a changed book only after saving that
-  book has succeeded. What the file holds, and reading it back, are only tested.
-- No setting of a player's chart filters out a line that's marked as about their arm. Marking the
-  lines and delivering them are only tested.
+
+### News
+
+- No setting of your chart hides a line that's marked as about your arm. Marking the lines and
+  delivering them are only tested.
 
 ## Where the proofs stop
 
-- Apart from the last two, they cover the game and the book, and not the text that goes in or out.
+- They cover the moves, and not the text that goes in or out. That a typed line makes the right move
+  for the right player is only tested.
 - They're about arms, and not players. A newcomer gets an arm that's still due a high boat if every
   free arm is.
-- Making a beat's throws is proved never to panic. The other claims are about calls that return, so
-  their indexes, overflows and `panic` lines are checked at run time. A panic in a command drops
-  that command and closes its connection, and one in a departure would leave the arm taken. One in
-  the rest of a beat, such as the chart or the cheers, would stop the server.
+- Where a rule above says "just when", it's proved both ways. Otherwise, that a move is accepted
+  when it should be is only tested, as for `juggle`, `agree`, `scoop` and `keep`.
+- Making a beat's throws is proved never to panic, which is to halt on an internal error. The rest
+  isn't. A panic in a command would drop that command and close its connection, and one as a player
+  leaves would leave the arm taken. One in the rest of a beat, such as the chart or the cheers,
+  would stop the server.
 - That relettered rows can still repeat is checked on every call.
-- Only for `throw`, `join`, the game's part in `perform` and the book's part in `erase` is it proved
-  that a move which should be allowed is. For the other moves, and for a newcomer's three boats,
-  that's tested.
 
 ## What's only tested
 
