@@ -1,4 +1,5 @@
 // These tests run the real main on a simulated network and clock.
+import io
 import tasks
 import server/scenarios {
   checkpoint, close, count_files_containing, kill, power_loss, read_file_bytes, send_sigterm,
@@ -656,6 +657,90 @@ test "whatever fails as a cheer is saved, the earlier ones are remembered" with 
     simulate(() => wait(2s))
     restart_after(:power_loss)
     expect not is_cheered("cat", "531")
+  })
+}
+
+// The operator's own work on the server's disk.
+fn on_disk<R>(work: fn() -> R) -> R { scenarios.main_host().run_function(work) }
+
+fn rename(from: Path, to: Path) { on_disk(() => io.rename(from, to)) }
+
+// Each name in the folder, with its file's bytes.
+fn files_in(folder: Path) -> List<(Text, List<u8>)> {
+  on_disk(() => io.list_names(folder).map(name => (copy name, io.read("{folder}/{name}"))))
+}
+
+fn ann_keeps_three() {
+  warm_up([("ann", "3")])
+  expect answer("ann", "keep Three") == "* ann keeps Three: 3"
+  wait(2s)
+}
+
+const three = "Three: 1 arm, 3 boats, kept by ann\n"
+const bobs = "Bobs: 1 arm, 3 boats, kept by bob\n"
+
+fn bob_keeps_bobs() {
+  warm_up([("bob", "441")])
+  expect answer("bob", "keep Bobs") == "* bob keeps Bobs: 4 4 1"
+}
+
+// Leaves the server running on a new folder.
+fn make_a_backup_with_bobs() {
+  bob_keeps_bobs()
+  send_sigterm()
+  rename("harbor/data", "harbor/backup")
+  start([])
+}
+
+test "a backup that's put in the data folder's place is left as it is" with scenarios {
+  with_saving_server(() => {
+    make_a_backup_with_bobs()
+    ann_keeps_three()
+    backup = files_in("harbor/backup")
+    rename("harbor/data", "harbor/old")
+    rename("harbor/backup", "harbor/data")
+
+    since = checkpoint()
+    earn_a_cheer("ann", "531")
+    expect send("ann", "keep Anns\n") == unsaved and send("ann", "erase Three\n") == unsaved
+    expect ask("book") == three
+    expect since.was_logged("was moved or replaced")
+    send_sigterm()
+    expect since.exit_codes() == [1] and files_in("harbor/data") == backup
+    start([])
+    expect ask("book") == bobs
+  })
+}
+
+test "a second server has a new folder to itself, and the first saves again once its own is back"
+    with scenarios {
+  with_saving_server(() => {
+    ann_keeps_three()
+    rename("harbor/data", "harbor/old")
+    on_disk(() => io.make_folders("harbor/data"))
+    second = scenarios.start_command("--listen 127.0.0.1:9000 --beat 10s --data harbor/data")
+    wait(1s)
+    scenarios.connect_to("bob", 9000)
+    bob_keeps_bobs()
+    earn_a_cheer("ann", "531")
+    expect send("ann", "keep Anns\n") == unsaved
+
+    second.signal(:term)
+    expect second.wait_for_exit(5s) == 0
+    rename("harbor/data", "harbor/second")
+    rename("harbor/old", "harbor/data")
+    expect send("ann", "keep Anns\n") == "* ann keeps Anns: 5 3 1\n"
+    since = checkpoint()
+    restart_after(:sigterm)
+    expect since.exit_codes() == [0]
+    expect ask("book") == "Anns: 1 arm, 3 boats, kept by ann\n{three}"
+    expect not is_cheered("cat", "531")
+
+    send_sigterm()
+    rename("harbor/data", "harbor/old")
+    rename("harbor/second", "harbor/data")
+    start([])
+    expect ask("book") == bobs
   })
 }
 
