@@ -1,6 +1,7 @@
 // The Kraken Juggles: a cooperative juggling toy, played over TCP with a line-by-line client.
 
 import cli
+import io
 import net
 import shared_state
 import tasks
@@ -8,6 +9,9 @@ import server/listener
 import ./harbor { Shared }
 import ./scribe { Pen }
 import ./talk
+
+// A path can come to lead to another folder at any moment, so nothing is ever written by one.
+claim never uses files except [files.read, scribe.lock, io.Folder.save]
 
 type BeatLength = Duration where it >= 10ms, "must be at least 10ms"
 

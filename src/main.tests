@@ -663,7 +663,7 @@ test "whatever fails as a cheer is saved, the earlier ones are remembered" with 
 // The operator's own work on the server's disk.
 fn on_disk<R>(work: fn() -> R) -> R { scenarios.main_host().run_function(work) }
 
-fn rename(from: Path, to: Path) { on_disk(() => io.rename(from, to)) }
+fn rename(from: Path, to: Path) { on_disk(() => io.rename(from, to, durable: false)) }
 
 // Each name in the folder, with its file's bytes.
 fn files_in(folder: Path) -> List<(Text, List<u8>)> {
@@ -741,6 +741,86 @@ test "a second server has a new folder to itself, and the first saves again once
     rename("harbor/second", "harbor/data")
     start([])
     expect ask("book") == bobs
+  })
+}
+
+// What the data folder's path leads to.
+type Occupant = own | nothing | empty | backup
+
+// Each folder that isn't at that path waits beside it, under its own name.
+fn swap_folders(from: Occupant, to: Occupant) {
+  if from is not :nothing { rename("harbor/data", "harbor/{from.name}") }
+  if to is not :nothing { rename("harbor/{to.name}", "harbor/data") }
+}
+
+// Keeps the player's pattern under their name, or erases it if it's among the `titles`, which are
+// those that the players have been told are in the book. Returns false if it couldn't be saved.
+fn keep_or_erase(name: Str, edit titles: Set<Text>) -> Bool {
+  verb = if titles.has(name) { "erase" } else { "keep" }
+  reply = write_bytes_until(name, "{verb} {name}\n", 60s, heard => heard.bytes().ends_with("\n"))
+  if reply.bytes() == unsaved { return false }
+  expect reply.bytes().starts_with("* {name} {verb}s {name}")
+  if not titles.add(name) { titles.swap_remove(name) }
+  true
+}
+
+fn listed_titles() -> Set<Text> {
+  Set.of(ask("book").lines().filter(line => line.has(':')).map(line => copy line.cut(':').0))
+}
+
+const new_patterns: List<Text> = ["531", "423", "51", "42", "522", "504"]
+
+type Errand = swap(Occupant) | revise | cheer
+
+test "wherever its folder is moved, a server saves just while it's in place, and nowhere else" (
+  errands: [Errand; 6],
+) with scenarios {
+  set_time_limit(120s)
+  with_saving_server(() => {
+    make_a_backup_with_bobs()
+    backup = files_in("harbor/backup")
+    on_disk(() => io.make_folders("harbor/empty"))
+    warm_up([("ann", "3")])
+
+    var occupant = Occupant.own, titles = Set<Text>(), has_unsaved = false
+    for index, errand in errands {
+      match errand {
+        :swap(next) => swap_folders(replace(edit occupant, next), next)
+        :revise => expect keep_or_erase("ann", edit titles) == (occupant is :own)
+        :cheer => earn_a_cheer("p{index}", new_patterns[index])
+      }
+
+      wait(2s)
+      has_unsaved = occupant is not :own and (has_unsaved or errand is not :swap(_))
+    }
+
+    since = checkpoint()
+    send_sigterm()
+    expect since.exit_codes() == [Int(has_unsaved)]
+    swap_folders(occupant, :own)
+    expect files_in("harbor/backup") == backup and files_in("harbor/empty").is_empty()
+    start([])
+    expect listed_titles() == titles
+  })
+}
+
+test "a swap in the middle of a save doesn't reach the other folder" with scenarios {
+  delay = each(500ms, 1500ms)  // during the file's sync, or the folder's
+  with_saving_server(() => {
+    make_a_backup_with_bobs()
+    backup = files_in("harbor/backup")
+    warm_up([("ann", "3")])
+    set_disk_fault(:slow(1s))
+    _ = tasks.all(
+      () => send("ann", "keep Three\n"),
+      () => {
+        wait(delay)
+        swap_folders(:own, :backup)
+      },
+    )
+
+    wait(5s)
+    expect files_in("harbor/data") == backup
   })
 }
 
