@@ -33,6 +33,7 @@
 15. Nothing is fetched for a proposal that's still waiting, has lapsed or was replaced. `juggle` and
     `surprise` never fetch.
 16. A `perform` that fits is just `juggle` with the entry's rows.
+17. A server never overwrites data in a folder that it didn't start with.
 
 ## Other rules
 - The boats "committed" to a pattern are all those that its arms hold or are due to catch, including
@@ -81,8 +82,10 @@
   that were announced.
 - A `keep` or `erase` that can't be saved is refused, and leaves the book as it was. Only after a
   crash, while the disk is still failing, might it turn out to have been made.
-- Cheers that can't be saved are tried again each second. If something still can't be saved at an
-  orderly stop, the server says so and exits with 1.
+- Cheers that can't be saved are tried again each second, and each new reason is logged once. If
+  something still can't be saved at an orderly stop, the server says so and exits with 1.
+- The folder's place is checked at each save, and not in between. So if it's moved, replaced or even
+  removed when everything has been saved, nothing is logged, and a stop exits with 0.
 - One server at a time may use a data folder. A second waits five seconds, and then exits with 1.
 - The chart stands still while none of the arms that it shows has a boat in the air. Boats share
   letters once more than 26 are out. A throw that wouldn't fit loses its space, as in `a100B*`.

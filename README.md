@@ -126,6 +126,11 @@ restart. Arms, boats and running patterns start afresh.
   server names it and exits with 1, without changing anything. Restore that file, or move it away to
   start without what it held.
 - Only one server at a time can use a folder.
+- The server saves only while `DIR` leads to the folder that it started with. If that's moved or
+  replaced, the log says so at the next save, and it's as if the disk were failing until the folder
+  is back. A save that has already begun ends in the server's own folder, wherever that now is, and
+  never in the one that took its place. Files that are copied into its own folder aren't noticed, so
+  stop the server before you restore a backup that way.
 
 ## What's proved
 
@@ -245,7 +250,7 @@ restart. Arms, boats and running patterns start afresh.
 | audience | which patterns count as new |
 | show, chart | the game and its news, its picture, and which arms a guest follows |
 | book | the book's entries, and the rules for changing and performing them |
-| archive, scribe | the data folder's files, and when they're saved |
+| data_folder, archive, scribe | the data folder, its files, and when they're saved |
 | harbor, outbox | the shared state, and what each guest has yet to be sent |
 | command, talk, main | the protocol, a connection, and the beat |
 | proofs/ | the lemmas behind the claims, which are never built into the server |

@@ -2,10 +2,10 @@
 // leaves part of one, and damage is never taken for data.
 import bytes { Bytes }
 import crc
-import io
 import ./audience { Audience, Memories }
 import ./book { Book }
 import ./command { Name }
+import ./data_folder { DataFolder }
 import ./pattern { Pattern, Rows }
 
 data SavedBook { entries: List<SavedEntry> }
@@ -36,10 +36,6 @@ fn without_checksum(file: [u8]) -> [u8]? {
   if sum == crc.crc32c(0, file[4..]) { file[4..] } else { none }
 }
 
-fn read_if_there(path: Path) -> List<u8>? {
-  some(io.read(path) catch io.Error { reason: :missing, .. } { return none })
-}
-
 fn encode_book(book: Book) -> List<u8> {
   entries = book.entries.values().map(entry => SavedEntry {
     title: entry.title,
@@ -62,16 +58,15 @@ fn decode_book(file: [u8]) -> Book? {
   book
 }
 
-pub fn save_book(folder: Path, book: Book) {
-  claim if succeeds { io.save(_, _, true) returned _ }
+pub fn save_book(folder: DataFolder, book: Book) {
+  claim if succeeds { DataFolder.save returned _ }
 
-  io.save("{folder}/book", encode_book(book))
+  folder.save("book", encode_book(book), may_be_link: true)
 }
 
-pub fn load_book(folder: Path) -> Book {
-  path: Path = "{folder}/book"
-  file = read_if_there(path) else return Book()
-  decode_book(file) else fail Damaged { file: path.display() }
+pub fn load_book(folder: DataFolder) -> Book {
+  file = folder.read_if_there("book") else return Book()
+  decode_book(file) else fail Damaged { file: folder.name_of("book") }
 }
 
 // The page that has the first shape after the `saved` ones, or none if there's no such shape.
@@ -82,19 +77,19 @@ pub fn next_page(passengers: Audience, saved: Size) -> Page? {
   Page { shapes: passengers.recall(start, end), end }
 }
 
-pub fn save_page(folder: Path, page: Page) {
+pub fn save_page(folder: DataFolder, page: Page) {
   slot = (page.end - 1) / page_size % page_files
-  io.save("{folder}/seen-{slot}", with_checksum(bytes.encode(page)))
+  folder.save("seen-{slot}", with_checksum(bytes.encode(page)))
 }
 
 fn decode_page(file: [u8]) -> Page? { bytes.try_decode<Page>(try without_checksum(file)) }
 
-pub fn load_memories(folder: Path) -> Memories {
+pub fn load_memories(folder: DataFolder) -> Memories {
   var pages = List<Page>()
   for slot in 0..page_files {
-    path: Path = "{folder}/seen-{slot}"
-    file = read_if_there(path) else continue
-    pages.push(decode_page(file) else fail Damaged { file: path.display() })
+    name = "seen-{slot}"
+    file = folder.read_if_there(name) else continue
+    pages.push(decode_page(file) else fail Damaged { file: folder.name_of(name) })
   }
 
   pages.sort_by(page => page.end)

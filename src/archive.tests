@@ -1,3 +1,4 @@
+import io
 import random
 import system { FakeDisk }
 import ./arm { all_arms }
@@ -55,19 +56,19 @@ fn steady(height: Size) -> Pattern {
 test "a full memory outlasts restarts in order, and its files don't pile up"
     with Fs, Disk, FileInfo, FileControl = FakeDisk.new() {
   set_time_limit(120s)
-  io.make_folders("data")
+  folder = data_folder.open("data")
   var passengers = Audience(), total = 0
   for more in [1, 999, 1, 98_999, 1, 1500, 102_000] {
     var saved = passengers.learned
     for height in total + 1..=total + more { expect passengers.watch(steady(height)) }
     total += more
     while next_page(passengers, saved) is some(page) {
-      save_page("data", page)
+      save_page(folder, page)
       saved = page.end
     }
 
     before = passengers.recall(0, total)
-    passengers = Audience.remembering(load_memories("data"))
+    passengers = Audience.remembering(load_memories(folder))
     expect passengers.recall(0, total) == before and passengers.seen_count() == min(total, 100_000)
   }
 

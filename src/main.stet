@@ -6,12 +6,18 @@ import net
 import shared_state
 import tasks
 import server/listener
+import ./data_folder
 import ./harbor { Shared }
 import ./scribe { Pen }
 import ./talk
 
 // A path can come to lead to another folder at any moment, so nothing is ever written by one.
-claim never uses files except [files.read, scribe.lock, io.Folder.save]
+claim never uses files except [files.read, data_folder.open, io.Folder.save]
+
+// Nor is anything saved unless the path was just seen to lead to the folder that was opened.
+claim before io.Folder.save inside data_folder.DataFolder.save {
+  last data_folder.DataFolder.is_in_place returned true
+}
 
 type BeatLength = Duration where it >= 10ms, "must be at least 10ms"
 
@@ -24,8 +30,7 @@ data Options is cli.Cli {
 // The exit code is 2 for a bad option, and 1 for any other failure.
 fn main() {
   Options { listen: address, beat, data } = cli.read<Options>("kraken")
-  folder = data?.path()
-  _lock = folder.map(path => scribe.lock(path))
+  folder = data.map(option => data_folder.open(option.path()))
   with Shared = scribe.restore(folder), Pen = scribe.new_pen() {
     scribe.save_during(folder, () => {
       has_listened = listener.serve(

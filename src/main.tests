@@ -1,4 +1,5 @@
 // These tests run the real main on a simulated network and clock.
+import file_details
 import io
 import tasks
 import server/scenarios {
@@ -729,6 +730,10 @@ test "a second server has a new folder to itself, and the first saves again once
     expect second.wait_for_exit(5s) == 0
     rename("harbor/data", "harbor/second")
     rename("harbor/old", "harbor/data")
+
+    // In a scene, one program's exit ends the other's connections. test/swap.stet keeps ann's.
+    close("ann")
+    warm_up([("ann", "531")])
     expect send("ann", "keep Anns\n") == "* ann keeps Anns: 5 3 1\n"
     since = checkpoint()
     restart_after(:sigterm)
@@ -821,6 +826,37 @@ test "a swap in the middle of a save doesn't reach the other folder" with scenar
 
     wait(5s)
     expect files_in("harbor/data") == backup
+  })
+}
+
+fn link(at: Path, target: Path) { on_disk(() => file_details.make_symlink(target, at)) }
+
+test "a book that's a link to a file in the folder is read and saved there" with scenarios {
+  targets: List<Path> = ["real", "../data/real", "/here/harbor/data/real"]
+  target = targets[each(0..3)]
+  with_saving_server(() => {
+    ann_keeps_three()
+    send_sigterm()
+    rename("harbor/data/book", "harbor/data/real")
+    link("harbor/data/book", target)
+    start([])
+    bob_keeps_bobs()
+    send_sigterm()
+    rename("harbor/data/real", "harbor/data/book")
+    start([])
+    expect ask("book") == bobs + three
+  })
+}
+
+test "the log tells of a move even if saving was failing already" with scenarios {
+  with_saving_server(() => {
+    set_disk_fault(:full)
+    earn_a_cheer("ann", "531")
+    wait(2s)
+    since = checkpoint()
+    swap_folders(:own, :nothing)
+    wait(5s)
+    expect since.log_lines().count(line => line.contains("was moved or replaced")) == 1
   })
 }
 

@@ -4,6 +4,7 @@ import shared_state
 import tasks
 import server/listener
 import ./command { Mistake }
+import ./data_folder { DataFolder }
 import ./harbor { Shared }
 import ./scribe
 import ./show { Refused }
@@ -29,7 +30,7 @@ fn depart(id: Int) {
   shared_state.change(Shared, (state, tx) => state.depart(edit tx, id))
 }
 
-pub fn handle_connection(edit connection: listener.Connection, folder: Path?) {
+pub fn handle_connection(edit connection: listener.Connection, folder: DataFolder?) {
   visit = Visit { id: shared_state.change(Shared, (state, tx) => state.arrive(edit tx)) }
   id = visit.id
   var is_too_long = false  // The start of the line that's arriving has been thrown away.
@@ -69,7 +70,7 @@ fn tell(id: Int, line: Str) {
   shared_state.change(Shared, (state, tx) => state.tell(edit tx, id, line))
 }
 
-fn run_line(id: Int, line: Str, folder: Path?) {
+fn run_line(id: Int, line: Str, folder: DataFolder?) {
   parsed = command.parse(line)
   asked = shared_state.change(Shared, (state, tx) => state.run(edit tx, id, parsed))
   if asked is some(revision) { scribe.revise(folder, revision) }

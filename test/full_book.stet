@@ -84,7 +84,7 @@ fn main() {
 
   second = driver.start_server(options)
   fetch_the_whole_fleet(seat_players())
-  if exec.stop(second, :term, 10s) is not :exited(0) { panic("the server didn't stop cleanly") }
+  driver.stop_server(second)
 
   third = driver.start_server(options)
   players = seat_players()
@@ -94,5 +94,5 @@ fn main() {
   backward = letters.bytes.reversed().map(letter => "{Char(letter)}").join(" ")
   say(players[0], "perform longest {backward}", "p0 proposes A: (97)Z (97)Z (65)Z 1Z")
   say(players[0], "erase longest", "p0 erases Longest.")
-  if exec.stop(third, :term, 10s) is not :exited(0) { panic("the server didn't stop cleanly") }
+  driver.stop_server(third)
 }

@@ -1,6 +1,5 @@
 // Runs the built server at full size: every arm and every boat in the longest pattern, before a
 // crowd.
-import exec
 import net
 import ./driver { connect, letters, longest_pattern, say, wait_for }
 
@@ -34,5 +33,5 @@ fn main() {
   wait_for(players[0], "New pattern for p0: ")
   say(players[0], "surprise", "The passengers cheer for p0: ")
 
-  if exec.stop(server, :term, 10s) is not :exited(0) { panic("the server didn't stop cleanly") }
+  driver.stop_server(server)
 }
