@@ -461,13 +461,16 @@ fn ask(line: Str) -> Text {
 
 type Ending = kill | power_loss | sigterm
 
-fn restart_after(ending: Ending) {
+fn end_by(ending: Ending) {
   match ending {
     :kill => kill()
     :power_loss => power_loss()
     :sigterm => send_sigterm()
   }
+}
 
+fn restart_after(ending: Ending) {
+  end_by(ending)
   start([])
 }
 
@@ -857,6 +860,62 @@ test "the log tells of a move even if saving was failing already" with scenarios
     swap_folders(:own, :nothing)
     wait(5s)
     expect since.log_lines().count(line => line.contains("was moved or replaced")) == 1
+  })
+}
+
+// A folder in a file's place makes each save of it fail, until that's removed.
+fn block(file: Str) {
+  on_disk(() => {
+    if io.exists("harbor/data/{file}") { rename("harbor/data/{file}", "harbor/{file}") }
+    io.make_folders("harbor/data/{file}", durable: false)
+  })
+}
+
+fn unblock(file: Str) {
+  on_disk(() => {
+    io.remove("harbor/data/{file}", durable: false)
+    if io.exists("harbor/{file}") { rename("harbor/{file}", "harbor/data/{file}") }
+  })
+}
+
+// Returns the stop's error, or none if it exited with 0.
+fn stop() -> Text? {
+  since = checkpoint()
+  send_sigterm()
+  errors = since.log_lines().filter(line => line.starts_with("error: "))
+  expect since.exit_codes() == [errors.size]
+  errors.first()
+}
+
+// The file is replaced, but then this sync and all later ones fail.
+fn fail_from_the_folders_sync() { set_disk_fault(:error_after(1), optional: true) }
+
+fn ann_is_refused_with_a_cheer_unsaved(line: Str) {
+  ann_keeps_three()
+  block("seen-0")
+  earn_a_cheer("ann", "531")
+  fail_from_the_folders_sync()
+  expect send("ann", line) == unsaved
+}
+
+test "a refused change is undone even while the cheers can't be saved" with scenarios {
+  (line, ending) = (each("erase Three\n", "keep Two\n"), each(Ending.all))
+  with_saving_server(() => {
+    ann_is_refused_with_a_cheer_unsaved(line)
+    set_disk_fault(:ok)
+    wait(3s)
+    end_by(ending)
+    unblock("seen-0")
+    start([])
+    expect ask("book") == three
+  })
+}
+
+test "a stop that can save neither the book nor the cheers names both" with scenarios {
+  with_saving_server(() => {
+    ann_is_refused_with_a_cheer_unsaved(each("erase Three\n", "keep Two\n"))
+    wait(3s)
+    expect stop() is some(error) and error.contains("book") and error.contains("seen-0")
   })
 }
 
