@@ -867,7 +867,8 @@ test "the log tells of a move even if saving was failing already" with scenarios
 fn block(file: Str) {
   on_disk(() => {
     if io.exists("harbor/data/{file}") { rename("harbor/data/{file}", "harbor/{file}") }
-    io.make_folders("harbor/data/{file}", durable: false)
+    io.make_folders("harbor/data/{file}")
+    io.sync("harbor")
   })
 }
 
@@ -916,6 +917,65 @@ test "a stop that can save neither the book nor the cheers names both" with scen
     ann_is_refused_with_a_cheer_unsaved(each("erase Three\n", "keep Two\n"))
     wait(3s)
     expect stop() is some(error) and error.contains("book") and error.contains("seen-0")
+  })
+}
+
+// What keeps the book from being saved. Failing syncs keep the cheers from being saved too.
+type Trouble = nothing | blocked | syncs
+
+// A stretch of time: what the players do in it, and what's wrong with the disk.
+data Spell { has_cheer: Bool, has_revision: Bool, book: Trouble, are_cheers_blocked: Bool }
+
+fn Spell.begin(self) {
+  if @are_cheers_blocked { block("seen-0") }
+  if @book is :blocked { block("book") }
+  if @book is :syncs { fail_from_the_folders_sync() }
+}
+
+fn Spell.end(self) {
+  set_disk_fault(:ok)
+  if @are_cheers_blocked { unblock("seen-0") }
+  if @book is :blocked { unblock("book") }
+}
+
+test "the book and the cheers are each saved whenever they can be, whatever befalls the other" (
+  spells: [Spell; 3],
+  ending: Ending,
+) with scenarios {
+  set_time_limit(120s)
+  with_saving_server(() => {
+    warm_up([("ann", "3")])
+    var titles = Set<Text>(), saved_cheers = List<Text>(), cheers = List<Text>()
+    var is_book_safe = true
+    for index, spell in spells {
+      if index > 0 { spells[index - 1].end() }
+      spell.begin()
+      if spell.has_revision {
+        expect keep_or_erase("ann", edit titles) == (spell.book is :nothing)
+      }
+
+      if spell.has_cheer {
+        earn_a_cheer("p{index}", new_patterns[index])
+        cheers.push(new_patterns[index])
+      }
+
+      wait(2s)
+      is_book_safe = spell.book is :nothing or (is_book_safe and not spell.has_revision)
+      if not spell.are_cheers_blocked and spell.book is not :syncs { saved_cheers = cheers }
+    }
+
+    if ending is :sigterm {
+      error = stop() else ""
+      expect error.contains("book") == not is_book_safe
+      expect error.contains("seen-0") == (saved_cheers != cheers)
+    } else {
+      end_by(ending)
+    }
+
+    spells[2].end()
+    start([])
+    if is_book_safe { expect listed_titles() == titles }
+    for pattern in saved_cheers { expect not is_cheered("q{pattern}", pattern) }
   })
 }
 
