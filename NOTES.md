@@ -34,6 +34,8 @@
     `surprise` never fetch.
 16. A `perform` that fits is just `juggle` with the entry's rows.
 17. A server never overwrites data in a folder that it didn't start with.
+18. After an orderly stop, the book is as its players were told, or else the stop's error names
+    `book`.
 
 ## Other rules
 - The boats "committed" to a pattern are all those that its arms hold or are due to catch, including
@@ -80,8 +82,8 @@
   | B: 0` can all be kept, though the passengers cheer only once. So can a pattern of no boats.
 - The news of a `keep` has the arms' own letters. The entry has the starting beat and the repeats
   that were announced.
-- A `keep` or `erase` that can't be saved is refused, and leaves the book as it was. Only after a
-  crash, while the disk is still failing, might it turn out to have been made.
+- After any `keep` or `erase` that can't be saved, the old book counts as unsaved until it has been
+  saved again, even if the file was never touched, as when the disk is full or the folder is away.
 - Cheers that can't be saved are tried again each second, and each new reason is logged once. If
   something still can't be saved at an orderly stop, the server says so and exits with 1.
 - The folder's place is checked at each save, and not in between. So if it's moved, replaced or even

@@ -120,6 +120,10 @@ restart. Arms, boats and running patterns start afresh.
 
 - A `keep` or `erase` is saved before it's announced, and survives a crash. If it can't be saved,
   the player is told so, the book stays as it was, and the game goes on.
+- A save that fails may have replaced the file all the same. So the old book is saved again at once,
+  and then each second and at a stop, until that works. Till then, a restart might find that the
+  refused change was made. If the disk still won't allow it at a stop, the server exits with 1, and
+  its error names `book`. Trouble with the cheers doesn't hold up the book, nor the other way round.
 - Cheers are saved each second. A crash may forget the last five seconds of them, and SIGTERM or
   Ctrl-C forgets none, or else says so and exits with 1.
 - The book is the file `book`, and the memory is `seen-0` to `seen-100`. If one can't be read, the

@@ -34,7 +34,7 @@ pub type Harbor {
   next_guest: Int = 0,
   pub readonly show: Show = Show(),
   pub readonly book: Frozen<Book> = Frozen.of(Book()),  // Frozen, or every change would copy it.
-  pub is_book_in_doubt: Bool = false,  // The book on the disk may have a change that was refused.
+  pub is_book_in_doubt: Bool = false,  // The book on the disk may have a change that this lacks.
 }
 
 fn Harbor.visit_tables(edit self, edit visitor: Visitor) {

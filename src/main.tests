@@ -905,7 +905,12 @@ test "a refused change is undone even while the cheers can't be saved" with scen
     ann_is_refused_with_a_cheer_unsaved(line)
     set_disk_fault(:ok)
     wait(3s)
-    end_by(ending)
+    if ending is :sigterm {
+      expect stop() is some(error) and error.contains("seen-0") and not error.contains("book")
+    } else {
+      end_by(ending)
+    }
+
     unblock("seen-0")
     start([])
     expect ask("book") == three
@@ -976,6 +981,25 @@ test "the book and the cheers are each saved whenever they can be, whatever befa
     start([])
     if is_book_safe { expect listed_titles() == titles }
     for pattern in saved_cheers { expect not is_cheered("q{pattern}", pattern) }
+  })
+}
+
+test "a cheer doesn't wait its turn behind slow changes to the book" with scenarios {
+  lead = each(0s, 10s, 20s, 30s)
+  with_saving_server(() => {
+    warm_up([("ann", "3"), ("bob", "441"), ("cat", "423"), ("dan", "51"), ("eve", "42")])
+    set_disk_fault(:slow(750ms))
+    for name in ["ann", "bob", "cat", "dan", "eve"] {
+      _ = write_bytes(name, "keep {name}\nerase {name}\n".repeat(20), 10ms)
+    }
+
+    wait(lead)
+    earn_a_cheer("fay", "531")
+    wait(4800ms)
+    kill()
+    set_disk_fault(:ok)
+    start([])
+    expect not is_cheered("gus", "531")
   })
 }
 
