@@ -1106,7 +1106,7 @@ test "of players who race to fetch the last boats, one gets all that they need" 
     expect_afloat(11)
 
     replies = simulate(only: [], () => tasks.map_index(2, i => send("p{i}", "perform Nine\n")))
-    refusal = "Refused: that pattern uses 9 boats, not the 3 committed to it."
+    refusal = "Refused: that pattern needs 6 more boats, and the water has only 5."
     expect replies.count(reply => reply.contains(refusal)) == 1
     expect_afloat(5)
   })
@@ -1201,4 +1201,58 @@ fn ten_is_too_many_to_fetch_for_one_arm() {
   expect answer("fay", "perform Ten")
     == "Refused: that pattern uses 10 boats, not the 2 committed to it."
   expect news_of("eve", "perform Ten")[0] == "New pattern for eve: (10)"
+}
+
+test "a refusal says that the water is short, if that's the only reason" with scenarios {
+  set_time_limit(120s)
+  scenarios.run(main, settings: ["--listen", "127.0.0.1:8090", "--beat", "10s"], () => {
+    five_and_eight_are_kept()
+    fay_is_thrown_all_but_one_boat()
+    a_last_agreement_is_told_of_the_water()
+    eve_waits_for_one_more_boat()
+  })
+}
+
+const two_short = "Refused: that pattern needs 2 more boats, and the water has only 1."
+
+fn five_and_eight_are_kept() {
+  _ = send("ann", "play ann\nchart Z\nscoop\nscoop\njuggle 5\n")
+  wait(quick_beat * 12)
+  expect answer("ann", "keep Five") == "* ann keeps Five: 5"
+  _ = send("bob", "play bob\nchart Z\njoin A\n")
+  wait(quick_beat * 12)
+  expect answer("bob", "keep Eight") == "* bob keeps Eight: A: 5B | B: 3A"
+  warm_up([("cat", "3")])
+  _ = send("dan", "play dan\nchart Z\njoin C\n")
+}
+
+fn fay_is_thrown_all_but_one_boat() {
+  for name in ["eve", "fay"] { _ = send(name, "play {name}\nchart Z\n") }
+  for _ in 0..213 {
+    _ = send("eve", "scoop\nthrow 1 F\n")
+    wait(quick_beat)
+  }
+
+  expect_afloat(1)
+  expect answer("eve", "perform Five") == two_short
+  expect answer("eve", "juggle 5")
+    == "Refused: that pattern uses 5 boats, not the 3 committed to it."
+  expect answer("fay", "perform Five")
+    == "Refused: that pattern uses 5 boats, not the 216 committed to it."
+}
+
+fn a_last_agreement_is_told_of_the_water() {
+  expect answer("cat", "perform Eight") == "* cat proposes C: 5D | D: 3C - partners, type `agree`."
+  expect answer("dan", "agree") == two_short and receive("cat") == ""
+  expect ask("look").contains("waiting for dan to agree to C: 5D | D: 3C\n")
+  _ = send("fay", "float\n")
+  expect news_of("dan", "agree")[1] == "Fetched from the water: 1 boat for cat, 1 boat for dan."
+}
+
+fn eve_waits_for_one_more_boat() {
+  _ = send("fay", "float\n")
+  expect answer("eve", "scoop\nperform Five")
+    == "Refused: that pattern needs 1 more boat, and the water has none."
+  _ = send("fay", "float\n")
+  expect news_of("eve", "perform Five")[0] == "Fetched from the water: 1 boat for eve."
 }

@@ -453,9 +453,9 @@ test "if the water has too few boats, none is fetched and the old pattern goes o
   var show = show_with(["ann"])
   show.juggle_text(a, "3")
   _ = show.drain_to(2)
-  expect show.try_perform(a, "6") == ["that pattern uses 6 boats, not the 3 committed to it"]
+  expect show.try_perform(a, "6") == ["that pattern needs 3 more boats, and the water has only 2"]
   expect show.try_perform(a, "5")[0] == "Fetched from the water: 2 boats for ann."
-  expect show.try_perform(a, "6") == ["that pattern uses 6 boats, not the 5 committed to it"]
+  expect show.try_perform(a, "6") == ["that pattern needs 1 more boat, and the water has none"]
   expect show.try_perform(a, "64")[0] == "New pattern for ann: 6 4"
 }
 
@@ -541,7 +541,7 @@ test "a last agreement is refused while the water is short, and the proposal goe
   if is_short_at_first { _ = show.try_perform(a, eleven) }
 
   expect show.try_agree(b) == ["bob agrees."]
-  expect show.try_agree(c) == ["that pattern uses 11 boats, not the 9 committed to it"]
+  expect show.try_agree(c) == ["that pattern needs 2 more boats, and the water has only 1"]
   show.set_afloat(hoarder)
   expect show.try_agree(c)[2] == "New pattern for ann & bob & cy: {eleven}"
   expect show.sky.afloat_count() == 0
