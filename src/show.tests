@@ -664,14 +664,31 @@ fn Show.perform_checked(edit self, arm: Arm, pattern: Pattern) {
       expect @sky.places == before
       @agree(partner)
     }
-  } catch _ {
+  } catch e {
     expect not is_allowed and @sky.places == before
+
+    // The water is blamed just when more boats in it would have been enough.
+    expect e.reason.contains("the water") == (missing > 0 and used <= 9 * troupe.size)
     return
   }
 
   expect is_allowed and @sky.afloat_count() == afloat - missing
   expect troupe.map(each => @sky.boats_of([each])) == leveled(had, used)
   expect @acts.any(act => act.pattern == pattern)
+}
+
+type Few = Int where 0 <= it <= 8
+
+test "with few boats afloat, an entry is fetched or else refused for the right reason" (
+  afloat: Few,
+  seed: u32,
+) {
+  var show = troupe_of_three(), rng = random.new(seed)
+  alone = show.enter("di")
+  _ = show.drain_to(afloat)
+  for arm in [alone, a, alone, b] {
+    show.perform_checked(arm, show.draw_entry(arm, 1 + rng.below(4), edit rng))
+  }
 }
 
 // An arm that has got into its pattern never has a boat to spare. The beat itself panics
