@@ -1,11 +1,7 @@
 # Notes
 
 ## Open questions
-- **What if the water has too few boats for a `perform`?** The ticket doesn't say, and it can
-  happen, since players may hoard. Rules 2 and 4 come first, so nothing is fetched and the pattern
-  doesn't begin. A lone `perform`, or a troupe's last `agree`, gets the usual `that pattern uses 5
-  boats, not the 3 committed to it`, and changes nothing. A proposal is still made while the water
-  is short, and goes on waiting after a refused `agree`, which can be typed again.
+None.
 
 ## Rules that must always hold
 1. I am never due to catch two boats on the same beat. A throw that would cause that is refused,
@@ -26,7 +22,7 @@
 10. Until I erase it, what I kept comes back throw for throw, whichever arms perform it, and after
     any restart with the same data.
 11. The book never holds a title or a pattern twice, even when players race.
-12. `keep`, `erase`, `book` and a refused `perform` change no boat, pattern or proposal.
+12. `keep`, `erase`, `book` and a refused `perform` or `agree` change no boat, pattern or proposal.
 13. With `--data`, a `keep` or `erase` is saved before it's announced, and survives a crash. A crash
     forgets at most the last five seconds of cheers, and an orderly stop forgets none.
 14. Data that the server can't read is never overwritten. It says so, and exits with 1.

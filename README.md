@@ -111,7 +111,12 @@ goes to the first letter.
 
 `perform` is refused if the entry uses fewer boats than you have, or if you're short and it uses
 more than nine for each arm. If the water has too few, none is fetched, and your lone `perform` or
-the last `agree` is refused. The proposal goes on waiting, so `agree` again once enough are afloat.
+the last `agree` is refused. Only the player who typed it is told:
+
+    Refused: that pattern needs 2 more boats, and the water has only 1.
+
+A proposal can be made while the water is short, and goes on waiting after that refusal, so `agree`
+again once enough are afloat.
 
 ## Saving
 

@@ -419,9 +419,16 @@ fn Show.may_fetch_for(self, pattern: Pattern) -> Bool {
 // Refuses the pattern unless it can begin now with exactly its boats. The water may have too few.
 fn Show.boats_to_fetch(self, pattern: Pattern) -> Int {
   (used, committed) = (pattern.boats(), @sky.boats_of(pattern.arms()))
-  can_fetch = @may_fetch_for(pattern) and used - committed <= @sky.afloat_count()
-  if used != committed and not can_fetch { fail wrong_count(used, committed) }
-  used - committed
+  if used != committed and not @may_fetch_for(pattern) { fail wrong_count(used, committed) }
+  (missing, afloat) = (used - committed, @sky.afloat_count())
+  if missing > afloat { fail water_is_short(missing, afloat) }
+  missing
+}
+
+fn water_is_short(missing: Int, afloat: Int) -> Refused {
+  needed = missing.with_noun("more boat", "more boats")
+  left: Text = if afloat == 0 { "none" } else { "only {afloat}" }
+  Refused { reason: "that pattern needs {needed}, and the water has {left}" }
 }
 
 pub fn Show.surprise(edit self, arm: Arm, edit rng: Rng) {
