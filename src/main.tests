@@ -1003,6 +1003,57 @@ test "a cheer doesn't wait its turn behind slow changes to the book" with scenar
   })
 }
 
+type Oddity = pipe | folder | link_to_pipe | link_to_folder | link_to_nothing
+
+fn plant(oddity: Oddity, file: Path) {
+  on_disk(() => {
+    file_details.make_pipe("harbor/data/pipe", 0o600)
+    io.make_folders("harbor/data/folder")
+    match oddity {
+      :pipe => rename("harbor/data/pipe", file)
+      :folder => rename("harbor/data/folder", file)
+      :link_to_pipe => link(file, "pipe")
+      :link_to_folder => link(file, "folder")
+      :link_to_nothing => link(file, "nothing")
+    }
+  })
+}
+
+test "the server won't start on what isn't an ordinary file, names it and changes nothing"
+    with scenarios {
+  files: List<Path> = ["harbor/data/book", "harbor/data/seen-0", "harbor/data/seen-100"]
+  (file, oddity, has_book) = (files[each(0..3)], each(Oddity.all), each(false, true))
+  with_saving_server(() => {
+    if has_book { ann_keeps_three() }
+    send_sigterm()
+    on_disk(() => io.remove(file))
+    plant(oddity, file)
+    before = on_disk(() => io.list("harbor/data"))
+
+    refused = scenarios.start_command("--listen 127.0.0.1:8090 --data harbor/data")
+    expect refused.wait_for_exit(100ms) == 1
+    expect refused.stderr().contains("error: \"{file.display()}\": ")
+    expect on_disk(() => io.list("harbor/data")) == before
+  })
+}
+
+test "a server whose folder is swapped while it waits to start reads only its own" with scenarios {
+  with_saving_server(() => {
+    make_a_backup_with_bobs()
+    ann_keeps_three()
+    send_sigterm()
+    on_disk(() => {
+      _lock = io.lock("harbor/data/")
+      _ = scenarios.start_command("--listen 127.0.0.1:8090 --data harbor/data")
+      wait(1s)
+      swap_folders(:own, :backup)
+    })
+
+    wait(1s)
+    expect ask("book") == three
+  })
+}
+
 test "the harbor keeps a book of patterns" with scenarios {
   set_time_limit(120s)
   settings = ["--listen", "127.0.0.1:8090", "--beat", "10m", "--data", "harbor"]
