@@ -84,6 +84,9 @@ None.
   something still can't be saved at an orderly stop, the server says so and exits with 1.
 - The folder's place is checked at each save, and not in between. So if it's moved, replaced or even
   removed when everything has been saved, nothing is logged, and a stop exits with 0.
+- A data file may be a link only to an ordinary file within the data folder. Any other link stops
+  the start, even one to nothing. The book is saved through its link, but a `seen-` file that's a
+  link can only be read, so its cheers count as unsaved.
 - One server at a time may use a data folder. A second waits five seconds, and then exits with 1.
 - The chart stands still while none of the arms that it shows has a boat in the air. Boats share
   letters once more than 26 are out. A throw that wouldn't fit loses its space, as in `a100B*`.

@@ -131,9 +131,9 @@ restart. Arms, boats and running patterns start afresh.
   its error names `book`. Trouble with the cheers doesn't hold up the book, nor the other way round.
 - Cheers are saved each second. A crash may forget the last five seconds of them, and SIGTERM or
   Ctrl-C forgets none, or else says so and exits with 1.
-- The book is the file `book`, and the memory is `seen-0` to `seen-100`. If one can't be read, the
-  server names it and exits with 1, without changing anything. Restore that file, or move it away to
-  start without what it held.
+- The book is the file `book`, and the memory is `seen-0` to `seen-100`. If one can't be read, or
+  is anything but an ordinary file or a link to one, the server names it and exits with 1, without
+  changing anything. Restore that file, or move it away to start without what it held.
 - Only one server at a time can use a folder.
 - The server saves only while `DIR` leads to the folder that it started with. If that's moved or
   replaced, the log says so at the next save, and it's as if the disk were failing until the folder

@@ -1,5 +1,5 @@
-// The folder that the server started with. It's held open, and its files are saved through that
-// handle, so no swap of folders can lead a save into another one.
+// The folder that the server started with. It's held open, and its files are read and saved through
+// that handle, so no swap of folders can lead a save into another one.
 import io
 
 pub type DataFolder { path: Path, opened: io.Folder, lock: io.Lock }
@@ -19,13 +19,10 @@ pub fn open(path: Path) -> DataFolder {
 
 pub fn DataFolder.name_of(self, file: Str) -> Text { @opened.name_of(file) }
 
-// A link can go out by `..` and come back only from a name that's written out in full.
-fn DataFolder.path_of(self, file: Str) -> Path {
-  if file == "book" { "{@path}/book" } else { "{@path}/{file}" }
-}
-
+// It fails, without waiting, for anything but an ordinary file or a link to one.
 pub fn DataFolder.read_if_there(self, file: Str) -> List<u8>? {
-  some(io.read(@path_of(file)) catch io.Error { reason: :missing, .. } { return none })
+  if not @opened.exists(file) { return none }
+  some(@opened.read(@follow_link(file)) catch e { fail @opened.error(file, e.reason) })
 }
 
 // Unless `may_be_link`, it fails if the file is a link.
@@ -44,6 +41,9 @@ fn DataFolder.is_in_place(self) -> Bool {
 // Returns the file's own name, or if it's a link, that of what it leads to within the folder.
 fn DataFolder.follow_link(self, file: Str) -> Text {
   if @opened.stat(file)?.kind is not some(:link) { return file }
-  target = io.real_path(@path_of(file))
+
+  // A link can go out by `..` and come back only from a name that's written out in full.
+  link: Path = if file == "book" { "{@path}/book" } else { "{@path}/{file}" }
+  target = io.real_path(link)
   target.strip_prefix("{io.real_path(@path)}/") else fail @opened.error(file, :denied)
 }

@@ -866,16 +866,15 @@ test "the log tells of a move even if saving was failing already" with scenarios
 // A folder in a file's place makes each save of it fail, until that's removed.
 fn block(file: Str) {
   on_disk(() => {
-    if io.exists("harbor/data/{file}") { rename("harbor/data/{file}", "harbor/{file}") }
+    if io.exists("harbor/data/{file}") { io.rename("harbor/data/{file}", "harbor/{file}") }
     io.make_folders("harbor/data/{file}")
-    io.sync("harbor")
   })
 }
 
 fn unblock(file: Str) {
   on_disk(() => {
-    io.remove("harbor/data/{file}", durable: false)
-    if io.exists("harbor/{file}") { rename("harbor/{file}", "harbor/data/{file}") }
+    io.remove("harbor/data/{file}")
+    if io.exists("harbor/{file}") { io.rename("harbor/{file}", "harbor/data/{file}") }
   })
 }
 
