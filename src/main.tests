@@ -851,6 +851,20 @@ test "a book that's a link to a file in the folder is read and saved there" with
   })
 }
 
+test "a change that a stop cuts short is there just if it was announced" with scenarios {
+  delay = each(1s, 3s, 6s)
+  with_saving_server(() => {
+    ann_keeps_three()
+    set_disk_fault(:slow(delay))
+    early = write_bytes("ann", "erase Three\n", 100ms).bytes().utf8_lossy()
+    expect stop() is none
+    is_announced = (early + receive("ann")).contains("* ann erases Three.")
+    set_disk_fault(:ok)
+    start([])
+    expect ask("book") == if is_announced { "The book is empty.\n" } else { three }
+  })
+}
+
 test "the log tells of a move even if saving was failing already" with scenarios {
   with_saving_server(() => {
     set_disk_fault(:full)

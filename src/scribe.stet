@@ -39,7 +39,12 @@ pub fn revise(folder: DataFolder?, revision: Revision) fails Refused {
       set_doubt(true)
       archive.save_book(opened, book) catch e {
         Log.line("couldn't save the book: {e}")
-        put_back(opened) catch _ {}  // If the doubt remains, `save_during` tries again.
+
+        // If the doubt remains, `save_during` tries again.
+        if not tasks.is_canceled() {
+          put_back(opened) catch _ {}
+        }
+
         fail Refused { reason: unsaved }
       }
     }
