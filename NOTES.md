@@ -1,7 +1,9 @@
 # Notes
 
 ## Open questions
-None.
+- **Should a stop fail if the folder is away but everything was saved?** The ticket has it exit with
+  1 for something unsaved, so this one exits with 0, and rule 18 is read as about the book in the
+  server's own folder, wherever that now is. That goes even for a folder that was deleted.
 
 ## Rules that must always hold
 1. I am never due to catch two boats on the same beat. A throw that would cause that is refused,
@@ -82,8 +84,7 @@ None.
   saved again, even if the file was never touched, as when the disk is full or the folder is away.
 - Cheers that can't be saved are tried again each second, and each new reason is logged once. If
   something still can't be saved at an orderly stop, the server says so and exits with 1.
-- The folder's place is checked at each save, and not in between. So if it's moved, replaced or even
-  removed when everything has been saved, nothing is logged, and a stop exits with 0.
+- The folder's place is checked at each save, and not in between, so a move isn't logged till then.
 - A data file may be a link only to an ordinary file within the data folder. Any other link stops
   the start, even one to nothing. The book is saved through its link, but a `seen-` file that's a
   link can only be read, so its cheers count as unsaved.

@@ -200,6 +200,14 @@ restart. Arms, boats and running patterns start afresh.
 - Fetching moves just the missing boats, from the water to the pattern's arms, and takes no arm past
   nine. Each goes to an arm that has the fewest. That a tie goes by the alphabet is only tested.
 
+### The data folder
+
+- Once the folder has been created and locked, the server never writes by path, but only through an
+  open folder, and each save comes after a check of its place that passed. That the check notices a
+  move is only tested.
+- At a stop, saving the cheers and making the book safe are both tried, and the server fails unless
+  both succeed. Knowing when the book needs saving again, and the error's words, are only tested.
+
 ### News
 
 - No setting of your chart hides a line that's marked as about your arm. Marking the lines and
@@ -234,12 +242,17 @@ restart. Arms, boats and running patterns start afresh.
 - Saving. The real main runs on a simulated disk, through kills, power cuts, full and failing disks
   and damaged files. A full memory of 100,000 is saved and read back in order. test/full_book.stet
   fills the built server's book, kills it and starts it again.
+- That a moved or replaced folder is left alone, that a refused change is undone, and that neither
+  the book nor the cheers suffer for the other's trouble, in drawn runs of swaps and faults. Also a
+  start on files that aren't ordinary. On the built server, test/swap.stet swaps the folder, and
+  test/failing_syncs.sh fails just the folder's syncs, if strace is there.
 - That the connecting throws from one running pattern to another are the fewest, by trying every
   throw for small patterns of one arm. An arm that holds several boats throws them all, even where
   keeping the last would save a beat.
 - That each guest is sent just the news that's for them, once and in order. A plain reading of the
   rules (src/plain_news.tests) follows drawn games of up to 30 guests.
-- Which reason a refusal gives, and the number of beats in a refused `join`.
+- Which reason a refusal gives, and its numbers, such as the beats in a refused `join` or the boats
+  that the water is short of.
 - That an altered pattern resembles the old one, which has a few examples.
 - Reading commands and patterns, voting on proposals, and that surprises are new.
 - Connections: races between players, pasted lines, bursts of news, a guest who stops reading, a
