@@ -85,6 +85,8 @@ fn save_cheers(folder: DataFolder, edit saved: Size) {
 // Keeps the folder up to date while `serve` runs, and once more after it. Only that last try can
 // fail this. The book and the cheers have a task each, so that neither holds up the other.
 pub fn save_during(folder: DataFolder?, serve: fn()) {
+  claim if succeeds { folder is none or save_last returned _ }
+
   opened = folder else return serve()
   var saved = shared_state.read(Shared, state => state.show.audience.learned)
   tasks.cancel_when_with(edit saved, serve, progress => {

@@ -16,7 +16,7 @@ await() {  # FILE TEXT
   die "$1 never had: $2"
 }
 
-# Its syncs fail if it's traced. With -D, the server is this shell's child either way.
+# Any arguments are a command to run it under. With strace's -D, it's still this shell's child.
 start() {
   : > out
   "$@" "$PROGRAM" --listen "127.0.0.1:$PORT" --beat 10ms --data data > out 2> log &
@@ -44,7 +44,8 @@ say 'juggle 3' 'Patterns seen'
 say 'keep Three' '* ann keeps Three: 3'
 stop TERM 0
 
-for trial in '531 TERM erase Three' '441 TERM keep Two' '423 KILL erase Three' '51 KILL keep Two'; do
+trials=('531 TERM erase Three' '441 TERM keep Two' '423 KILL erase Three' '51 KILL keep Two')
+for trial in "${trials[@]}"; do
   read -r pattern signal line <<< "$trial"
   start strace -D -f -o /dev/null -P "$PWD/data" -e trace=fsync -e inject=fsync:error=EIO
   say "juggle $pattern" 'Patterns seen'
