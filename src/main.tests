@@ -877,19 +877,13 @@ test "the log tells of a move even if saving was failing already" with scenarios
   })
 }
 
-// A folder in a file's place makes each save of it fail, until that's removed.
+// Makes each save of the file fail, until it's unblocked.
 fn block(file: Str) {
-  on_disk(() => {
-    if io.exists("harbor/data/{file}") { io.rename("harbor/data/{file}", "harbor/{file}") }
-    io.make_folders("harbor/data/{file}")
-  })
+  scenarios.main_host().edit_disk(disk => disk.denied.push("harbor/data/{file}"))
 }
 
 fn unblock(file: Str) {
-  on_disk(() => {
-    io.remove("harbor/data/{file}")
-    if io.exists("harbor/{file}") { io.rename("harbor/{file}", "harbor/data/{file}") }
-  })
+  scenarios.main_host().edit_disk(disk => disk.denied.retain(path => path != "harbor/data/{file}"))
 }
 
 // Returns the stop's error, or none if it exited with 0.
