@@ -140,6 +140,7 @@ restart. Arms, boats and running patterns start afresh.
   is back. A save that has already begun ends in the server's own folder, wherever that now is, and
   never in the one that took its place. Files that are copied into its own folder aren't noticed, so
   stop the server before you restore a backup that way.
+- A stop with nothing unsaved exits with 0, even if the folder was moved or deleted.
 
 ## What's proved
 

@@ -1,4 +1,4 @@
-// Rules 6 and 11 of NOTES.md, by brute force. This shares no code with the real audience or book.
+// Rules 5 and 10 of NOTES.md, by brute force. This shares no code with the real audience or book.
 import ./arm { Arm }
 import ./pattern { Rows, Throw }
 
