@@ -1,25 +1,45 @@
 // These tests run the real main on a simulated network and clock.
 import file_details
 import io
+import net
 import tasks
 import server/scenarios {
   checkpoint, close, count_files_containing, kill, power_loss, read_file_bytes, send_sigterm,
   set_disk_fault, start, wait, write_bytes, write_bytes_until, write_file,
 }
+import ./scenes/guest_helpers {
+  ann_keeps_three, answer, ask, bob_keeps_bobs, bobs, earn_a_cheer, expect_afloat, is_cheered,
+  juggle_and_keep, keep_or_erase, listed_titles, new_patterns, news_for, news_in, news_of, receive,
+  send, three, unsaved, wait_for_a_cheer, warm_up,
+}
+import ./scenes/operator_helpers {
+  Ending, end_by, files_in, link, on_disk, rename, restart_after, stop,
+}
 
 // A beat is long enough that a test's commands fall on the same one until it waits.
-const beat = 10m
+pub const beat = 10m
 
-fn with_server(scenario: fn()) {
-  scenarios.run(main, settings: ["--listen", "127.0.0.1:8090", "--beat", "10m"], scenario)
+// A server that saves wakes each second, so a test of one is much faster with this beat.
+pub const quick_beat = 10s
+
+pub const data_path = "harbor/data"
+
+fn settings(port: net.Port, beat_length: Duration, data: Str?) -> Text {
+  saving = if data is some(folder) { " --data {folder}" } else { "" }
+  "--listen 127.0.0.1:{port} --beat {beat_length}{saving}"
 }
 
-// Sends text on the named connection, which stays open, and returns what arrives within a second.
-fn send(connection: Str, text: Str) -> Text {
-  write_bytes(connection, text, 1s).bytes().utf8_lossy()
+pub fn with_server(beat_length: Duration = beat, data: Str? = none, scene: fn()) {
+  written = settings(scenarios.port, beat_length, data)
+  scenarios.run(main, settings: written.words().list(), scene)
 }
 
-fn receive(connection: Str) -> Text { send(connection, "") }
+pub fn with_saving_server(scene: fn()) { with_server(quick_beat, data_path, scene) }
+
+// Starts a saving server besides the scene's own. Unless that has stopped, give it another port.
+pub fn start_another_server(port: net.Port = scenarios.port) -> scenarios.HostProcess {
+  scenarios.start_command(settings(port, quick_beat, data_path))
+}
 
 test "each player gets an arm, which is free again when they go" with scenarios {
   with_server(() => {
@@ -284,12 +304,6 @@ test "whatever a guest has sent, they hear the news at once" (inputs: [Input; 3]
   })
 }
 
-fn news_in(text: Str) -> List<Text> {
-  text.lines().filter_map(line => copy try line.strip_prefix("* "))
-}
-
-fn news_for(connection: Str) -> List<Text> { news_in(receive(connection)) }
-
 fn wait_until_bob_holds_a_boat() {
   while send("bob", "look\n").contains("B bob: 0 held") { wait(beat) }
 }
@@ -436,44 +450,6 @@ test "an erasure is news of just that arm, and leaves the game and the cheers al
   })
 }
 
-// The server checks each second for something to save, so these tests have shorter beats.
-const quick_beat = 10s
-
-fn with_saving_server(scenario: fn()) {
-  settings = ["--listen", "127.0.0.1:8090", "--beat", "10s", "--data", "harbor/data"]
-  scenarios.run(main, settings: settings, scenario)
-}
-
-// Each player takes an arm, and juggles their pattern until it can be kept.
-fn warm_up(players: [(Str, Str)]) {
-  for (name, pattern) in players { _ = send(name, "play {name}\nchart Z\njuggle {pattern}\n") }
-  wait(quick_beat * 8)
-  for (name, _) in players { _ = receive(name) }
-}
-
-// Asks on a new connection.
-fn ask(line: Str) -> Text {
-  _ = send("asker", "\n")
-  reply = send("asker", "{line}\n")
-  close("asker")
-  reply
-}
-
-type Ending = kill | power_loss | sigterm
-
-fn end_by(ending: Ending) {
-  match ending {
-    :kill => kill()
-    :power_loss => power_loss()
-    :sigterm => send_sigterm()
-  }
-}
-
-fn restart_after(ending: Ending) {
-  end_by(ending)
-  start([])
-}
-
 test "a keep or an erasure that was announced outlasts any restart" with scenarios {
   ending = each(Ending.all)
   with_saving_server(() => {
@@ -502,8 +478,6 @@ test "without a data folder, nothing is saved" with scenarios {
     expect receive("bob").contains("The passengers cheer")
   })
 }
-
-const unsaved = "Refused: the book couldn't be saved, so it stays as it was.\n"
 
 test "if the book can't be saved, the player is told in place of the news" with scenarios {
   with_saving_server(() => {
@@ -558,22 +532,9 @@ test "the server won't start on a damaged file, and leaves it as it is" with sce
 
 test "a second server can't use the same data folder" with scenarios {
   with_saving_server(() => {
-    second = scenarios.run_command("--listen 127.0.0.1:8091 --data harbor/data")
-    expect second.exit_code == 1 and second.stderr.contains("harbor/data")
+    second = start_another_server(port: 9000)
+    expect second.wait_for_exit(6s) == 1 and second.stderr().contains(data_path)
   })
-}
-
-// Returns just after the cheer.
-fn earn_a_cheer(name: Str, pattern: Str) {
-  _ = send(name, "play {name}\nchart Z\njuggle {pattern}\n")
-  heard = write_bytes_until(name, "", quick_beat * 9, reply => reply.bytes().contains("shouts"))
-  expect heard.bytes().contains("The passengers cheer for {name}")
-}
-
-fn is_cheered(name: Str, pattern: Str) -> Bool {
-  _ = send(name, "play {name}\nchart Z\njuggle {pattern}\n")
-  wait(quick_beat * 9)
-  receive(name).contains("The passengers cheer for {name}")
 }
 
 test "a cheer outlasts an orderly stop at once, and a crash five seconds later" with scenarios {
@@ -664,30 +625,6 @@ test "whatever fails as a cheer is saved, the earlier ones are remembered" with 
   })
 }
 
-// The operator's own work on the server's disk.
-fn on_disk<R>(work: fn() -> R) -> R { scenarios.main_host().run_function(work) }
-
-fn rename(from: Path, to: Path) { on_disk(() => io.rename(from, to, durable: false)) }
-
-// Each name in the folder, with its file's bytes.
-fn files_in(folder: Path) -> List<(Text, List<u8>)> {
-  on_disk(() => io.list_names(folder).map(name => (copy name, io.read("{folder}/{name}"))))
-}
-
-fn ann_keeps_three() {
-  warm_up([("ann", "3")])
-  expect answer("ann", "keep Three") == "* ann keeps Three: 3"
-  wait(2s)
-}
-
-const three = "Three: 1 arm, 3 boats, kept by ann\n"
-const bobs = "Bobs: 1 arm, 3 boats, kept by bob\n"
-
-fn bob_keeps_bobs() {
-  warm_up([("bob", "441")])
-  expect answer("bob", "keep Bobs") == "* bob keeps Bobs: 4 4 1"
-}
-
 // Leaves the server running on a new folder.
 fn make_a_backup_with_bobs() {
   bob_keeps_bobs()
@@ -722,7 +659,7 @@ test "a second server has a new folder to itself, and the first saves again once
     ann_keeps_three()
     rename("harbor/data", "harbor/old")
     on_disk(() => io.make_folders("harbor/data"))
-    second = scenarios.start_command("--listen 127.0.0.1:9000 --beat 10s --data harbor/data")
+    second = start_another_server(port: 9000)
     wait(1s)
     scenarios.connect_to("bob", 9000)
     bob_keeps_bobs()
@@ -760,23 +697,6 @@ fn swap_folders(from: Occupant, to: Occupant) {
   if from is not :nothing { rename("harbor/data", "harbor/{from.name}") }
   if to is not :nothing { rename("harbor/{to.name}", "harbor/data") }
 }
-
-// Keeps the player's pattern under their name, or erases it if it's among the `titles`, which are
-// those that the players have been told are in the book. Returns false if it couldn't be saved.
-fn keep_or_erase(name: Str, edit titles: Set<Text>) -> Bool {
-  verb = if titles.has(name) { "erase" } else { "keep" }
-  reply = write_bytes_until(name, "{verb} {name}\n", 60s, heard => heard.bytes().ends_with("\n"))
-  if reply.bytes() == unsaved { return false }
-  expect reply.bytes().starts_with("* {name} {verb}s {name}")
-  if not titles.add(name) { titles.swap_remove(name) }
-  true
-}
-
-fn listed_titles() -> Set<Text> {
-  Set.of(ask("book").lines().filter(line => line.has(':')).map(line => copy line.cut(':').0))
-}
-
-const new_patterns: List<Text> = ["531", "423", "51", "42", "522", "504"]
 
 type Errand = swap(Occupant) | revise | cheer
 
@@ -832,8 +752,6 @@ test "a swap in the middle of a save doesn't reach the other folder" with scenar
   })
 }
 
-fn link(at: Path, target: Path) { on_disk(() => file_details.make_symlink(target, at)) }
-
 test "a book that's a link to a file in the folder is read and saved there" with scenarios {
   targets: List<Path> = ["real", "../data/real", "/here/harbor/data/real"]
   target = targets[each(0..3)]
@@ -884,15 +802,6 @@ fn block(file: Str) {
 
 fn unblock(file: Str) {
   scenarios.main_host().edit_disk(disk => disk.denied.retain(path => path != "harbor/data/{file}"))
-}
-
-// Returns the stop's error, or none if it exited with 0.
-fn stop() -> Text? {
-  since = checkpoint()
-  send_sigterm()
-  errors = since.log_lines().filter(line => line.starts_with("error: "))
-  expect since.exit_codes() == [errors.size]
-  errors.first()
 }
 
 // The file is replaced, but then this sync and all later ones fail.
@@ -1037,7 +946,7 @@ test "the server won't start on what isn't an ordinary file, names it and change
     plant(oddity, file)
     before = on_disk(() => io.list("harbor/data"))
 
-    refused = scenarios.start_command("--listen 127.0.0.1:8090 --data harbor/data")
+    refused = start_another_server()
     expect refused.wait_for_exit(100ms) == 1
     expect refused.stderr().contains("error: \"{file.display()}\": ")
     expect on_disk(() => io.list("harbor/data")) == before
@@ -1051,7 +960,7 @@ test "a server whose folder is swapped while it waits to start reads only its ow
     send_sigterm()
     on_disk(() => {
       _lock = io.lock("harbor/data/")
-      _ = scenarios.start_command("--listen 127.0.0.1:8090 --data harbor/data")
+      _ = start_another_server()
       wait(1s)
       swap_folders(:own, :backup)
     })
@@ -1063,22 +972,12 @@ test "a server whose folder is swapped while it waits to start reads only its ow
 
 test "the harbor keeps a book of patterns" with scenarios {
   set_time_limit(120s)
-  settings = ["--listen", "127.0.0.1:8090", "--beat", "10m", "--data", "harbor"]
-  scenarios.run(main, settings: settings, () => {
+  with_server(data: data_path, () => {
     ann_and_bob_keep_a_pattern_each()
     they_perform_and_erase()
     the_book_and_the_cheers_outlast_a_crash()
     a_newcomer_passes_over_a_high_boat()
   })
-}
-
-fn wait_for_a_cheer(name: Str) {
-  while not receive(name).contains("The passengers cheer") { wait(beat) }
-}
-
-// The last line that the guest is sent, after typing one.
-fn answer(name: Str, line: Str) -> Text {
-  send(name, "{line}\n").lines().last() else panic("{line} got no answer")
 }
 
 fn ann_and_bob_keep_a_pattern_each() {
@@ -1143,15 +1042,6 @@ fn a_newcomer_passes_over_a_high_boat() {
   expect send("hal", "play hal\n").contains("* hal takes arm D, with 3 boats.\n")
 }
 
-// The player juggles a pattern until it can be kept, and keeps it.
-fn juggle_and_keep(name: Str, pattern: Str, title: Str) {
-  _ = send(name, "juggle {pattern}\n")
-  wait_for_a_cheer(name)
-  expect answer(name, "keep {title}").starts_with("* {name} keeps {title}: ")
-}
-
-fn expect_afloat(count: Int) { expect ask("look").ends_with(" {count} afloat.\n") }
-
 test "of players who race to fetch the last boats, one gets all that they need" with scenarios {
   set_time_limit(120s)
   with_saving_server(() => {
@@ -1193,12 +1083,6 @@ test "perform fetches the missing boats" with scenarios {
     a_pair_performs_eleven()
     ten_is_too_many_to_fetch_for_one_arm()
   })
-}
-
-// The news that the guest is sent for typing a line, without any from before it.
-fn news_of(name: Str, line: Str) -> List<Text> {
-  _ = receive(name)
-  news_in(send(name, "{line}\n"))
 }
 
 fn a_newcomer_performs_five() {
@@ -1263,7 +1147,7 @@ fn ten_is_too_many_to_fetch_for_one_arm() {
 
 test "a refusal says that the water is short, if that's the only reason" with scenarios {
   set_time_limit(120s)
-  scenarios.run(main, settings: ["--listen", "127.0.0.1:8090", "--beat", "10s"], () => {
+  with_server(quick_beat, () => {
     five_and_eight_are_kept()
     fay_is_thrown_all_but_one_boat()
     a_last_agreement_is_told_of_the_water()
