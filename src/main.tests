@@ -5,12 +5,11 @@ import net
 import tasks
 import server/scenarios {
   checkpoint, close, count_files_containing, kill, power_loss, read_file_bytes, send_sigterm,
-  set_disk_fault, start, wait, write_bytes, write_bytes_until, write_file,
+  set_disk_fault, start, wait, write_bytes, write_file,
 }
 import ./scenes/guest_helpers {
-  ann_keeps_three, answer, ask, bob_keeps_bobs, bobs, earn_a_cheer, expect_afloat, is_cheered,
-  juggle_and_keep, keep_or_erase, listed_titles, new_patterns, news_for, news_in, news_of, receive,
-  send, three, unsaved, wait_for_a_cheer, warm_up,
+  ann_keeps_three, ask_as_visitor, get_ready_to_keep, hears, is_cheered, keep_or_erase, last_line,
+  listed_titles, new_patterns, news_in, receive, send, three, unsaved,
 }
 import ./scenes/operator_helpers {
   Ending, end_by, files_in, link, on_disk, rename, restart_after, stop,
@@ -298,8 +297,7 @@ test "whatever a guest has sent, they hear the news at once" (inputs: [Input; 3]
       })
 
       _ = send("ann", "scoop\n")
-      heard = write_bytes_until("guest", "", 100ms, reply => reply.bytes().contains("ann scoops"))
-      expect heard.bytes().contains("* ann scoops up")
+      expect hears("guest", "* ann scoops up", 100ms)
     }
   })
 }
@@ -325,7 +323,7 @@ fn bob_is_kept_to_12_until_he_joins_ann() {
   expect receive("ann") == ""
   expect send("bob", "look\n").contains("B bob: 3 held, 0 due\n")
 
-  while not receive("bob").contains("The passengers cheer for ann") { wait(beat) }
+  expect hears("bob", "The passengers cheer for ann", beat * 12)
   expect news_in(send("bob", "throw 12 A\n")) == [
     "bob throws the Dizzy Dab to ann, to land in 12 beats.",
     "New pattern for ann: 4",
@@ -357,16 +355,16 @@ fn a_pause_or_a_choice_of_arms_narrows_the_news() {
   scoop = news_in(send("ann", "scoop\n"))
   expect scoop.size == 3 and scoop[0].starts_with("ann scoops up")
   expect scoop[1].starts_with("New pattern for ann & bob") and scoop[2].starts_with("Connecting")
-  for guest in ["bob", "first", "second"] { expect news_for(guest) == scoop }
+  for guest in ["bob", "first", "second"] { expect news_in(receive(guest)) == scoop }
   expect receive("cat") == ""
 
   pattern = news_in(send("cat", "juggle 531\n"))
   expect pattern == ["New pattern for cat: 5 3 1", "Connecting throws: 3 3 3"]
   wait(beat * 6)
-  cheer = news_for("cat")
+  cheer = news_in(receive("cat"))
   expect cheer.size == 2 and cheer[0].contains("cheer for cat") and cheer[1].contains("shouts")
-  for guest in ["ann", "bob", "second"] { expect news_for(guest) == pattern + cheer }
-  expect news_for("first") == []
+  for guest in ["ann", "bob", "second"] { expect news_in(receive(guest)) == pattern + cheer }
+  expect news_in(receive("first")) == []
 }
 
 fn missed_news_is_never_sent() {
@@ -375,13 +373,13 @@ fn missed_news_is_never_sent() {
   for guest in ["bob", "first"] { _ = receive(guest) }
   stop = news_in(send("bob", "stop\n"))
   expect stop[0] == "bob stops juggling." and stop[1].starts_with("New pattern for ann: ")
-  expect receive("cat") == "" and news_for("first") == stop[..1]
+  expect receive("cat") == "" and news_in(receive("first")) == stop[..1]
 
   wait_until_bob_holds_a_boat()
   throw = news_in(send("bob", "throw 9 C\n"))
   expect throw.size == 3 and throw[0].ends_with("to cat, to land in 9 beats.")
   expect throw[1].starts_with("New pattern for cat: ") and throw[2].starts_with("Connecting")
-  expect news_for("cat") == throw and news_for("first") == throw[..1]
+  expect news_in(receive("cat")) == throw and news_in(receive("first")) == throw[..1]
 
   expect send("cat", "\n") == "The chart is on.\n"
   for guest in ["ann", "second"] { _ = receive(guest) }
@@ -402,7 +400,7 @@ test "a player who changes their chart while others move hears each throw to the
       ("cat", "throw 5 A\nscoop\n"),
     ]
     replies = simulate(only: [], () => tasks.map(lines, ((who, line)) => send(who, line)))
-    throws = news_for("watcher").filter(line => line.contains("to ann"))
+    throws = news_in(receive("watcher")).filter(line => line.contains("to ann"))
     expect throws.size == 2
     expect news_in(replies[0] + receive("ann")).filter(line => line.contains("to ann")) == throws
   })
@@ -420,7 +418,7 @@ test "a kept pattern is news of its arms, and anyone can read it" with scenarios
 
     news = "* cat keeps Swap: B: 3C | C: 3B\n"
     expect send("cat", "keep Swap\n") == news and receive("bob") == news
-    expect news_for("guest") == []
+    expect news_in(receive("guest")) == []
     expect send("guest", "book swap\n") == "Swap: 2 arms, 6 boats, kept by cat\nA: 3B | B: 3A\n"
     expect send("bob", "book SWAP\n").starts_with("Swap: 2 arms, 6 boats, kept by cat (fits)\n")
     expect send("bob", "scoop\nbook\n").ends_with("\nSwap: 2 arms, 6 boats, kept by cat\n")
@@ -446,23 +444,23 @@ test "an erasure is news of just that arm, and leaves the game and the cheers al
     _ = send("ann", "juggle A: 3B | B: 3A\n")
     expect send("bob", "agree\n").contains("New pattern")
     wait(beat * 8)
-    expect news_for("bob") == []
+    expect news_in(receive("bob")) == []
   })
 }
 
 test "a keep or an erasure that was announced outlasts any restart" with scenarios {
   ending = each(Ending.all)
   with_saving_server(() => {
-    warm_up([("ann", "531")])
+    get_ready_to_keep([("ann", "531")])
     expect send("ann", "keep Wave\n") == "* ann keeps Wave: 5 3 1\n"
     restart_after(ending)
-    expect ask("book wave") == "Wave: 1 arm, 3 boats, kept by ann\n5 3 1\n"
+    expect ask_as_visitor("book wave") == "Wave: 1 arm, 3 boats, kept by ann\n5 3 1\n"
 
-    warm_up([("ANN", "315")])
+    get_ready_to_keep([("ANN", "315")])
     expect send("ANN", "keep Ripple\n") == "Refused: that pattern is in the book as Wave.\n"
     expect send("ANN", "erase wave\n") == "* ANN erases Wave.\n"
     restart_after(ending)
-    expect ask("book") == "The book is empty.\n"
+    expect ask_as_visitor("book") == "The book is empty.\n"
   })
 }
 
@@ -472,7 +470,7 @@ test "without a data folder, nothing is saved" with scenarios {
     wait(beat * 5)
     expect send("ann", "keep Wave\n").ends_with("* ann keeps Wave: 3\n")
     restart_after(:sigterm)
-    expect ask("book") == "The book is empty.\n" and count_files_containing("Wave") == 0
+    expect ask_as_visitor("book") == "The book is empty.\n" and count_files_containing("Wave") == 0
     _ = send("bob", "play bob\njuggle 3\n")
     wait(beat * 5)
     expect receive("bob").contains("The passengers cheer")
@@ -481,7 +479,7 @@ test "without a data folder, nothing is saved" with scenarios {
 
 test "if the book can't be saved, the player is told in place of the news" with scenarios {
   with_saving_server(() => {
-    warm_up([("ann", "531"), ("bob", "441")])
+    get_ready_to_keep([("ann", "531"), ("bob", "441")])
     _ = send("ann", "keep Wave\n")
     _ = receive("guest")
     set_disk_fault(each(scenarios.DiskFault.full, :error))
@@ -493,30 +491,37 @@ test "if the book can't be saved, the player is told in place of the news" with 
     set_disk_fault(:ok)
     expect send("bob", "keep Box\n") == "* bob keeps Box: 4 4 1\n"
     restart_after(:power_loss)
-    expect ask("book") == "Box: 1 arm, 3 boats, kept by bob\nWave: 1 arm, 3 boats, kept by ann\n"
+    expect ask_as_visitor("book")
+      == "Box: 1 arm, 3 boats, kept by bob\nWave: 1 arm, 3 boats, kept by ann\n"
   })
 }
 
 test "of players who race to keep one title or one pattern, just one does" with scenarios {
   with_saving_server(() => {
-    warm_up([("ann", "531"), ("bob", "315"), ("cat", "441"), ("dan", "423"), ("eve", "3")])
+    get_ready_to_keep([
+      ("ann", "531"),
+      ("bob", "315"),
+      ("cat", "441"),
+      ("dan", "423"),
+      ("eve", "3"),
+    ])
     lines = [("ann", "Wave"), ("bob", "Ripple"), ("cat", "Box"), ("dan", "BOX"), ("eve", "Plain")]
     replies =
       simulate(only: [], () => tasks.map(lines, ((who, title)) => send(who, "keep {title}\n")))
 
     kept = replies.map(reply => reply.contains(" keeps "))
     expect kept[0] != kept[1] and kept[2] != kept[3] and kept[4]
-    contents = ask("book")
+    contents = ask_as_visitor("book")
     expect contents.lines().size == 3
     restart_after(:kill)
-    expect ask("book") == contents
+    expect ask_as_visitor("book") == contents
   })
 }
 
 test "the server won't start on a damaged file, and leaves it as it is" with scenarios {
   path = each("harbor/data/book", "harbor/data/seen-0")
   with_saving_server(() => {
-    warm_up([("ann", "531")])
+    get_ready_to_keep([("ann", "531")])
     _ = send("ann", "keep Wave\n")
     send_sigterm()
     whole = read_file_bytes(path) else panic("{path} wasn't saved")
@@ -541,7 +546,7 @@ test "a cheer outlasts an orderly stop at once, and a crash five seconds later" 
   ending = each(Ending.all)
   with_saving_server(() => {
     for name in ["531", "441"] {
-      earn_a_cheer(name, name)
+      expect is_cheered(name, name)
       if ending is not :sigterm { wait(4800ms) }
       restart_after(ending)
     }
@@ -555,8 +560,8 @@ test "the game goes on while cheers can't be saved, and they are once they can b
   with_saving_server(() => {
     since = checkpoint()
     set_disk_fault(each(scenarios.DiskFault.full, :error))
-    earn_a_cheer("ann", "531")
-    earn_a_cheer("bob", "441")
+    expect is_cheered("ann", "531")
+    expect is_cheered("bob", "441")
     expect since.log_lines().count(line => line.contains("couldn't save")) == 1
 
     set_disk_fault(:ok)
@@ -569,7 +574,7 @@ test "the game goes on while cheers can't be saved, and they are once they can b
 test "a stop that can't save the cheers says so" with scenarios {
   with_saving_server(() => {
     set_disk_fault(:full)
-    earn_a_cheer("ann", "531")
+    expect is_cheered("ann", "531")
     since = checkpoint()
     send_sigterm()
     expect since.exit_codes() == [1] and since.was_logged("seen-0")
@@ -580,7 +585,7 @@ test "a change that was refused when its save failed partway isn't there after a
     with scenarios {
   (line, ending) = (each("erase Wave\n", "keep Box\n"), each(Ending.all))
   with_saving_server(() => {
-    warm_up([("ann", "531")])
+    get_ready_to_keep([("ann", "531")])
     _ = send("ann", "keep Wave\njuggle 441\n")
     wait(quick_beat * 9)
     _ = receive("ann")
@@ -590,26 +595,26 @@ test "a change that was refused when its save failed partway isn't there after a
     set_disk_fault(:ok)
     if ending is not :sigterm { wait(2s) }
     restart_after(ending)
-    expect ask("book") == "Wave: 1 arm, 3 boats, kept by ann\n"
+    expect ask_as_visitor("book") == "Wave: 1 arm, 3 boats, kept by ann\n"
   })
 }
 
 test "whatever fails, the book has what was announced, and the server starts again" with scenarios {
   set_time_limit(120s)
   with_saving_server(() => {
-    warm_up([("ann", "531"), ("bob", "441"), ("cat", "414"), ("dan", "3")])
+    get_ready_to_keep([("ann", "531"), ("bob", "441"), ("cat", "414"), ("dan", "3")])
     _ = send("ann", "keep Wave\n")
     _ = send("dan", "keep Plain\n")
     lines = [("ann", "erase Wave\n"), ("bob", "keep Box\n"), ("cat", "keep Crate\n")]
     replies = simulate(() => tasks.map(lines, ((who, line)) => send(who, line)))
 
     restart_after(:power_loss)
-    contents = ask("book")
-    expect ask("book Plain") == "Plain: 1 arm, 3 boats, kept by dan\n3\n"
+    contents = ask_as_visitor("book")
+    expect ask_as_visitor("book Plain") == "Plain: 1 arm, 3 boats, kept by dan\n3\n"
     expect not (contents.contains("Box") and contents.contains("Crate"))
     if replies[0].contains("erases") { expect not contents.contains("Wave") }
-    if replies[1].contains("keeps") { expect ask("book Box").ends_with("\n4 4 1\n") }
-    if replies[2].contains("keeps") { expect ask("book Crate").ends_with("\n4 1 4\n") }
+    if replies[1].contains("keeps") { expect ask_as_visitor("book Box").ends_with("\n4 4 1\n") }
+    if replies[2].contains("keeps") { expect ask_as_visitor("book Crate").ends_with("\n4 1 4\n") }
     expect not is_cheered("eve", "531")
   })
 }
@@ -617,12 +622,19 @@ test "whatever fails, the book has what was announced, and the server starts aga
 test "whatever fails as a cheer is saved, the earlier ones are remembered" with scenarios {
   set_time_limit(120s)
   with_saving_server(() => {
-    earn_a_cheer("ann", "531")
-    earn_a_cheer("bob", "441")
+    expect is_cheered("ann", "531")
+    expect is_cheered("bob", "441")
     simulate(() => wait(2s))
     restart_after(:power_loss)
     expect not is_cheered("cat", "531")
   })
+}
+
+const bobs = "Bobs: 1 arm, 3 boats, kept by bob\n"
+
+fn bob_keeps_bobs() {
+  get_ready_to_keep([("bob", "441")])
+  expect send("bob", "keep Bobs\n") == "* bob keeps Bobs: 4 4 1\n"
 }
 
 // Leaves the server running on a new folder.
@@ -642,14 +654,14 @@ test "a backup that's put in the data folder's place is left as it is" with scen
     rename("harbor/backup", "harbor/data")
 
     since = checkpoint()
-    earn_a_cheer("ann", "531")
+    expect is_cheered("ann", "531")
     expect send("ann", "keep Anns\n") == unsaved and send("ann", "erase Three\n") == unsaved
-    expect ask("book") == three
+    expect ask_as_visitor("book") == three
     expect since.was_logged("was moved or replaced")
     send_sigterm()
     expect since.exit_codes() == [1] and files_in("harbor/data") == backup
     start([])
-    expect ask("book") == bobs
+    expect ask_as_visitor("book") == bobs
   })
 }
 
@@ -663,7 +675,7 @@ test "a second server has a new folder to itself, and the first saves again once
     wait(1s)
     scenarios.connect_to("bob", 9000)
     bob_keeps_bobs()
-    earn_a_cheer("ann", "531")
+    expect is_cheered("ann", "531")
     expect send("ann", "keep Anns\n") == unsaved
 
     second.signal(:term)
@@ -673,19 +685,19 @@ test "a second server has a new folder to itself, and the first saves again once
 
     // In a scene, one program's exit ends the other's connections. test/swap.stet keeps ann's.
     close("ann")
-    warm_up([("ann", "531")])
+    get_ready_to_keep([("ann", "531")])
     expect send("ann", "keep Anns\n") == "* ann keeps Anns: 5 3 1\n"
     since = checkpoint()
     restart_after(:sigterm)
     expect since.exit_codes() == [0]
-    expect ask("book") == "Anns: 1 arm, 3 boats, kept by ann\n{three}"
+    expect ask_as_visitor("book") == "Anns: 1 arm, 3 boats, kept by ann\n{three}"
     expect not is_cheered("cat", "531")
 
     send_sigterm()
     rename("harbor/data", "harbor/old")
     rename("harbor/second", "harbor/data")
     start([])
-    expect ask("book") == bobs
+    expect ask_as_visitor("book") == bobs
   })
 }
 
@@ -708,14 +720,14 @@ test "wherever its folder is moved, a server saves just while it's in place, and
     make_a_backup_with_bobs()
     backup = files_in("harbor/backup")
     on_disk(() => io.make_folders("harbor/empty"))
-    warm_up([("ann", "3")])
+    get_ready_to_keep([("ann", "3")])
 
     var occupant = Occupant.own, titles = Set<Text>(), has_unsaved = false
     for index, errand in errands {
       match errand {
         :swap(next) => swap_folders(replace(edit occupant, next), next)
         :revise => expect keep_or_erase("ann", edit titles) == (occupant is :own)
-        :cheer => earn_a_cheer("p{index}", new_patterns[index])
+        :cheer => expect is_cheered("p{index}", new_patterns[index])
       }
 
       wait(2s)
@@ -737,7 +749,7 @@ test "a swap in the middle of a save doesn't reach the other folder" with scenar
   with_saving_server(() => {
     make_a_backup_with_bobs()
     backup = files_in("harbor/backup")
-    warm_up([("ann", "3")])
+    get_ready_to_keep([("ann", "3")])
     set_disk_fault(:slow(1s))
     _ = tasks.all(
       () => send("ann", "keep Three\n"),
@@ -765,7 +777,7 @@ test "a book that's a link to a file in the folder is read and saved there" with
     send_sigterm()
     rename("harbor/data/real", "harbor/data/book")
     start([])
-    expect ask("book") == bobs + three
+    expect ask_as_visitor("book") == bobs + three
   })
 }
 
@@ -779,14 +791,14 @@ test "a change that a stop cuts short is there just if it was announced" with sc
     is_announced = (early + receive("ann")).contains("* ann erases Three.")
     set_disk_fault(:ok)
     start([])
-    expect ask("book") == if is_announced { "The book is empty.\n" } else { three }
+    expect ask_as_visitor("book") == if is_announced { "The book is empty.\n" } else { three }
   })
 }
 
 test "the log tells of a move even if saving was failing already" with scenarios {
   with_saving_server(() => {
     set_disk_fault(:full)
-    earn_a_cheer("ann", "531")
+    expect is_cheered("ann", "531")
     wait(2s)
     since = checkpoint()
     swap_folders(:own, :nothing)
@@ -810,7 +822,7 @@ fn fail_from_the_folders_sync() { set_disk_fault(:error_after(1), optional: true
 fn ann_is_refused_with_a_cheer_unsaved(line: Str) {
   ann_keeps_three()
   block("seen-0")
-  earn_a_cheer("ann", "531")
+  expect is_cheered("ann", "531")
   fail_from_the_folders_sync()
   expect send("ann", line) == unsaved
 }
@@ -829,7 +841,7 @@ test "a refused change is undone even while the cheers can't be saved" with scen
 
     unblock("seen-0")
     start([])
-    expect ask("book") == three
+    expect ask_as_visitor("book") == three
   })
 }
 
@@ -865,7 +877,7 @@ test "the book and the cheers are each saved whenever they can be, whatever befa
 ) with scenarios {
   set_time_limit(120s)
   with_saving_server(() => {
-    warm_up([("ann", "3")])
+    get_ready_to_keep([("ann", "3")])
     var titles = Set<Text>(), saved_cheers = List<Text>(), cheers = List<Text>()
     var is_book_safe = true
     for index, spell in spells {
@@ -876,7 +888,7 @@ test "the book and the cheers are each saved whenever they can be, whatever befa
       }
 
       if spell.has_cheer {
-        earn_a_cheer("p{index}", new_patterns[index])
+        expect is_cheered("p{index}", new_patterns[index])
         cheers.push(new_patterns[index])
       }
 
@@ -903,14 +915,14 @@ test "the book and the cheers are each saved whenever they can be, whatever befa
 test "a cheer doesn't wait its turn behind slow changes to the book" with scenarios {
   lead = each(0s, 10s, 20s, 30s)
   with_saving_server(() => {
-    warm_up([("ann", "3"), ("bob", "441"), ("cat", "423"), ("dan", "51"), ("eve", "42")])
+    get_ready_to_keep([("ann", "3"), ("bob", "441"), ("cat", "423"), ("dan", "51"), ("eve", "42")])
     set_disk_fault(:slow(750ms))
     for name in ["ann", "bob", "cat", "dan", "eve"] {
       _ = write_bytes(name, "keep {name}\nerase {name}\n".repeat(20), 10ms)
     }
 
     wait(lead)
-    earn_a_cheer("fay", "531")
+    expect is_cheered("fay", "531")
     wait(4800ms)
     kill()
     set_disk_fault(:ok)
@@ -966,7 +978,7 @@ test "a server whose folder is swapped while it waits to start reads only its ow
     })
 
     wait(1s)
-    expect ask("book") == three
+    expect ask_as_visitor("book") == three
   })
 }
 
@@ -981,22 +993,23 @@ test "the harbor keeps a book of patterns" with scenarios {
 }
 
 fn ann_and_bob_keep_a_pattern_each() {
-  expect answer("watcher", "book") == "The book is empty."
+  expect last_line(send("watcher", "book\n")) == "The book is empty."
   _ = send("ann", "play ann\n")
-  expect answer("ann", "keep Wave") == "Refused: you aren't in a pattern."
-  expect answer("ann", "juggle 531\nkeep Wave") == "Refused: juggle it for a whole period first."
-  wait_for_a_cheer("ann")
-  expect answer("ann", "keep Wave") == "* ann keeps Wave: 5 3 1"
+  expect last_line(send("ann", "keep Wave\n")) == "Refused: you aren't in a pattern."
+  expect last_line(send("ann", "juggle 531\nkeep Wave\n"))
+    == "Refused: juggle it for a whole period first."
+  expect hears("ann", "The passengers cheer", beat * 12)
+  expect last_line(send("ann", "keep Wave\n")) == "* ann keeps Wave: 5 3 1"
 
   _ = send("bob", "play bob\njuggle 315315\n")
   wait(beat * 9)
-  expect answer("bob", "keep WAVE") == "Refused: that title is taken."
-  expect answer("bob", "keep Ripple") == "Refused: that pattern is in the book as Wave."
+  expect last_line(send("bob", "keep WAVE\n")) == "Refused: that title is taken."
+  expect last_line(send("bob", "keep Ripple\n")) == "Refused: that pattern is in the book as Wave."
 
   _ = send("bob", "join A\njuggle A: 5B 3 | B: 2 2A\n")
   _ = send("ann", "agree\n")
-  wait_for_a_cheer("bob")
-  expect answer("bob", "keep Ferry") == "* bob keeps Ferry: A: 5B 3 | B: 2 2A"
+  expect hears("bob", "The passengers cheer", beat * 12)
+  expect last_line(send("bob", "keep Ferry\n")) == "* bob keeps Ferry: A: 5B 3 | B: 2 2A"
   for guest in ["ann", "watcher"] { _ = receive(guest) }
   (ferry, wave) = ("Ferry: 2 arms, 6 boats, kept by bob", "Wave: 1 arm, 3 boats, kept by ann")
   expect send("ann", "book\n") == "{ferry} (fits)\n{wave}\n"
@@ -1004,33 +1017,33 @@ fn ann_and_bob_keep_a_pattern_each() {
 }
 
 fn they_perform_and_erase() {
-  expect answer("ann", "perform wave") == "Refused: Wave is for 1 arm, not 2."
-  expect answer("ann", "perform Ferry A A") == "Refused: name each arm of your pattern once."
-  expect answer("ann", "perform ferry B A")
+  expect last_line(send("ann", "perform wave\n")) == "Refused: Wave is for 1 arm, not 2."
+  expect last_line(send("ann", "perform Ferry A A\n"))
+    == "Refused: name each arm of your pattern once."
+  expect last_line(send("ann", "perform ferry B A\n"))
     == "* ann proposes A: 2 2B | B: 5A 3 - partners, type `agree`."
   expect send("bob", "agree\n").contains("* New pattern for ann & bob: A: 2 2B | B: 5A 3\n")
   wait(beat * 12)
-  expect news_for("bob") == []
+  expect news_in(receive("bob")) == []
 
   _ = send("ann", "scoop\n")
-  expect answer("ann", "perform Ferry")
+  expect last_line(send("ann", "perform Ferry\n"))
     == "Refused: that pattern uses 6 boats, not the 7 committed to it."
-  expect answer("ann", "erase ferry") == "Refused: only bob can erase Ferry."
-  expect answer("ann", "erase wave") == "* ann erases Wave."
+  expect last_line(send("ann", "erase ferry\n")) == "Refused: only bob can erase Ferry."
+  expect last_line(send("ann", "erase wave\n")) == "* ann erases Wave."
 }
 
 fn the_book_and_the_cheers_outlast_a_crash() {
   restart_after(:kill)
-  expect answer("visitor", "look") == "Boats: 0 held, 0 flying, 234 afloat."
-  expect answer("visitor", "book Wave") == "Refused: the book has no Wave."
-  expect send("visitor", "book ferry\n")
-    == "Ferry: 2 arms, 6 boats, kept by bob\nA: 5B 3 | B: 2 2A\n"
+  expect last_line(send("guest", "look\n")) == "Boats: 0 held, 0 flying, 234 afloat."
+  expect last_line(send("guest", "book Wave\n")) == "Refused: the book has no Wave."
+  expect send("guest", "book ferry\n") == "Ferry: 2 arms, 6 boats, kept by bob\nA: 5B 3 | B: 2 2A\n"
 
   _ = send("cat", "play cat\njuggle 531\n")
   wait(beat * 9)
-  expect news_for("cat") == []
+  expect news_in(receive("cat")) == []
   _ = send("dan", "play dan\njuggle 3\n")
-  expect answer("eve", "play eve\njoin B\nperform Ferry")
+  expect last_line(send("eve", "play eve\njoin B\nperform Ferry\n"))
     == "* eve proposes B: 5C 3 | C: 2 2B - partners, type `agree`."
 }
 
@@ -1040,6 +1053,10 @@ fn a_newcomer_passes_over_a_high_boat() {
   expect send("gus", "play gus\n").contains("* gus takes arm E, with 3 boats.\n")
   wait(beat)
   expect send("hal", "play hal\n").contains("* hal takes arm D, with 3 boats.\n")
+}
+
+fn expect_afloat(count: Int) {
+  expect ask_as_visitor("look").ends_with(" {count} afloat.\n")
 }
 
 test "of players who race to fetch the last boats, one gets all that they need" with scenarios {
@@ -1065,7 +1082,9 @@ test "a last agreement that races with a new proposal fetches only if it comes f
   with_server(() => {
     _ = send("ann", "play ann\nscoop\njuggle 4\n")
     _ = send("bob", "play bob\njoin A\n")
-    juggle_and_keep("bob", "A: 4B | B: 3A", "Seven")
+    _ = send("bob", "juggle A: 4B | B: 3A\n")
+    expect hears("bob", "The passengers cheer", beat * 12)
+    expect send("bob", "keep Seven\n") == "* bob keeps Seven: A: 4B | B: 3A\n"
     _ = send("ann", "float\nperform Seven\n")
     lines = [("ann", "juggle A: 5 | B: 1\n"), ("bob", "agree\n")]
     replies = simulate(only: [], () => tasks.map(lines, ((who, line)) => send(who, line)))
@@ -1087,20 +1106,26 @@ test "perform fetches the missing boats" with scenarios {
 
 fn a_newcomer_performs_five() {
   _ = send("ann", "play ann\nscoop\nscoop\n")
-  juggle_and_keep("ann", "5", "Five")
-  expect answer("bob", "play bob\nbook") == "Five: 1 arm, 5 boats, kept by ann"
-  expect answer("bob", "juggle 5")
+  _ = send("ann", "juggle 5\n")
+  expect hears("ann", "The passengers cheer", beat * 12)
+  expect send("ann", "keep Five\n") == "* ann keeps Five: 5\n"
+  expect last_line(send("bob", "play bob\nbook\n")) == "Five: 1 arm, 5 boats, kept by ann"
+  expect last_line(send("bob", "juggle 5\n"))
     == "Refused: that pattern uses 5 boats, not the 3 committed to it."
 
-  expect news_of("bob", "perform five")[..2]
+  _ = receive("bob")
+  expect news_in(send("bob", "perform five\n"))[..2]
     == ["Fetched from the water: 2 boats for bob.", "New pattern for bob: 5"]
   expect_afloat(224)
-  expect news_of("bob", "perform five")[0] == "New pattern for bob: 5"
+  _ = receive("bob")
+  expect news_in(send("bob", "perform five\n"))[0] == "New pattern for bob: 5"
   expect_afloat(224)
 
   _ = send("cat", "play cat\n")
-  juggle_and_keep("cat", "3", "Three")
-  expect answer("ann", "perform Three")
+  _ = send("cat", "juggle 3\n")
+  expect hears("cat", "The passengers cheer", beat * 12)
+  expect send("cat", "keep Three\n") == "* cat keeps Three: 3\n"
+  expect last_line(send("ann", "perform Three\n"))
     == "Refused: that pattern uses 3 boats, not the 5 committed to it."
 }
 
@@ -1109,23 +1134,27 @@ fn a_pair_performs_eleven() {
   _ = send("bob", "join A\njuggle A: 6B | B: 5A\n")
   _ = send("ann", "agree\n")
   wait(beat * 12)
-  expect answer("bob", "keep Eleven") == "* bob keeps Eleven: A: 6B | B: 5A"
+  expect last_line(send("bob", "keep Eleven\n")) == "* bob keeps Eleven: A: 6B | B: 5A"
 
   _ = send("dan", "play dan\njoin C\njuggle C: 3 | D: 3\n")
   _ = send("cat", "agree\n")
   wait(beat * 12)
-  expect news_of("dan", "perform Eleven")
+  _ = receive("dan")
+  expect news_in(send("dan", "perform Eleven\n"))
     == ["dan proposes C: 6D | D: 5C - partners, type `agree`."]
   wait(beat * 10)
-  expect ask("look").contains("cat & dan, juggling C: 3 | D: 3\n")
+  expect ask_as_visitor("look").contains("cat & dan, juggling C: 3 | D: 3\n")
   expect_afloat(217)
 
   _ = send("dan", "juggle C: 3 | D: 3\n")
-  expect news_of("cat", "agree")[..2] == ["cat agrees.", "New pattern for cat & dan: C: 3 | D: 3"]
+  _ = receive("cat")
+  expect news_in(send("cat", "agree\n"))[..2]
+    == ["cat agrees.", "New pattern for cat & dan: C: 3 | D: 3"]
   expect_afloat(217)
 
   _ = send("dan", "perform Eleven D C\n")
-  expect news_of("cat", "agree")[..3] == [
+  _ = receive("cat")
+  expect news_in(send("cat", "agree\n"))[..3] == [
     "cat agrees.",
     "Fetched from the water: 3 boats for cat, 2 boats for dan.",
     "New pattern for cat & dan: C: 5D | D: 6C",
@@ -1139,10 +1168,11 @@ fn ten_is_too_many_to_fetch_for_one_arm() {
   _ = send("fay", "play fay\nthrow 1 E\n")
   _ = send("eve", "juggle (10)\n")
   wait(beat * 12)
-  expect answer("eve", "keep Ten") == "* eve keeps Ten: (10)"
-  expect answer("fay", "perform Ten")
+  expect last_line(send("eve", "keep Ten\n")) == "* eve keeps Ten: (10)"
+  expect last_line(send("fay", "perform Ten\n"))
     == "Refused: that pattern uses 10 boats, not the 2 committed to it."
-  expect news_of("eve", "perform Ten")[0] == "New pattern for eve: (10)"
+  _ = receive("eve")
+  expect news_in(send("eve", "perform Ten\n"))[0] == "New pattern for eve: (10)"
 }
 
 test "a refusal says that the water is short, if that's the only reason" with scenarios {
@@ -1160,11 +1190,11 @@ const two_short = "Refused: that pattern needs 2 more boats, and the water has o
 fn five_and_eight_are_kept() {
   _ = send("ann", "play ann\nchart Z\nscoop\nscoop\njuggle 5\n")
   wait(quick_beat * 12)
-  expect answer("ann", "keep Five") == "* ann keeps Five: 5"
+  expect last_line(send("ann", "keep Five\n")) == "* ann keeps Five: 5"
   _ = send("bob", "play bob\nchart Z\njoin A\n")
   wait(quick_beat * 12)
-  expect answer("bob", "keep Eight") == "* bob keeps Eight: A: 5B | B: 3A"
-  warm_up([("cat", "3")])
+  expect last_line(send("bob", "keep Eight\n")) == "* bob keeps Eight: A: 5B | B: 3A"
+  get_ready_to_keep([("cat", "3")])
   _ = send("dan", "play dan\nchart Z\njoin C\n")
 }
 
@@ -1176,25 +1206,29 @@ fn fay_is_thrown_all_but_one_boat() {
   }
 
   expect_afloat(1)
-  expect answer("eve", "perform Five") == two_short
-  expect answer("eve", "juggle 5")
+  expect last_line(send("eve", "perform Five\n")) == two_short
+  expect last_line(send("eve", "juggle 5\n"))
     == "Refused: that pattern uses 5 boats, not the 3 committed to it."
-  expect answer("fay", "perform Five")
+  expect last_line(send("fay", "perform Five\n"))
     == "Refused: that pattern uses 5 boats, not the 216 committed to it."
 }
 
 fn a_last_agreement_is_told_of_the_water() {
-  expect answer("cat", "perform Eight") == "* cat proposes C: 5D | D: 3C - partners, type `agree`."
-  expect answer("dan", "agree") == two_short and receive("cat") == ""
-  expect ask("look").contains("waiting for dan to agree to C: 5D | D: 3C\n")
+  expect last_line(send("cat", "perform Eight\n"))
+    == "* cat proposes C: 5D | D: 3C - partners, type `agree`."
+  expect last_line(send("dan", "agree\n")) == two_short and receive("cat") == ""
+  expect ask_as_visitor("look").contains("waiting for dan to agree to C: 5D | D: 3C\n")
   _ = send("fay", "float\n")
-  expect news_of("dan", "agree")[1] == "Fetched from the water: 1 boat for cat, 1 boat for dan."
+  _ = receive("dan")
+  expect news_in(send("dan", "agree\n"))[1]
+    == "Fetched from the water: 1 boat for cat, 1 boat for dan."
 }
 
 fn eve_waits_for_one_more_boat() {
   _ = send("fay", "float\n")
-  expect answer("eve", "scoop\nperform Five")
+  expect last_line(send("eve", "scoop\nperform Five\n"))
     == "Refused: that pattern needs 1 more boat, and the water has none."
   _ = send("fay", "float\n")
-  expect news_of("eve", "perform Five")[0] == "Fetched from the water: 1 boat for eve."
+  _ = receive("eve")
+  expect news_in(send("eve", "perform Five\n"))[0] == "Fetched from the water: 1 boat for eve."
 }

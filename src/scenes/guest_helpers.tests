@@ -1,87 +1,64 @@
-// What guests do in a scene. Each is known by the name of their connection.
+// What guests do in a scene. Each is known by the name of their connection, which stays open.
 import server/scenarios { close, wait, write_bytes, write_bytes_until }
-import ../main { beat, quick_beat }
+import ../main { quick_beat }
 
-// Sends text on the named connection, which stays open, and returns what arrives within a second.
-pub fn send(connection: Str, text: Str) -> Text {
-  write_bytes(connection, text, 1s).bytes().utf8_lossy()
+// Returns all that the guest had yet to read, and then the reply, if one comes within a second.
+pub fn send(guest: Str, text: Str) -> Text { write_bytes(guest, text, 1s).bytes().utf8_lossy() }
+
+pub fn receive(guest: Str) -> Text { send(guest, "") }
+
+// Lets time pass just until the guest is sent the text. Returns false if that takes too long.
+pub fn hears(guest: Str, text: Str, limit: Duration) -> Bool {
+  write_bytes_until(guest, "", limit, reply => reply.bytes().contains(text)).bytes().contains(text)
 }
 
-pub fn receive(connection: Str) -> Text { send(connection, "") }
-
-// The last line that the guest is sent, after typing one.
-pub fn answer(name: Str, line: Str) -> Text {
-  send(name, "{line}\n").lines().last() else panic("{line} got no answer")
-}
-
-pub fn news_in(text: Str) -> List<Text> {
-  text.lines().filter_map(line => copy try line.strip_prefix("* "))
-}
-
-pub fn news_for(connection: Str) -> List<Text> { news_in(receive(connection)) }
-
-// The news that the guest is sent for typing a line, without any from before it.
-pub fn news_of(name: Str, line: Str) -> List<Text> {
-  _ = receive(name)
-  news_in(send(name, "{line}\n"))
-}
-
-// Asks on a new connection.
-pub fn ask(line: Str) -> Text {
-  _ = send("asker", "\n")
-  reply = send("asker", "{line}\n")
-  close("asker")
+// A new guest types one line and leaves. Returns the reply, with no greeting, chart or news.
+pub fn ask_as_visitor(line: Str) -> Text {
+  _ = send("visitor", "\n")
+  reply = send("visitor", "{line}\n")
+  close("visitor")
   reply
 }
 
-pub fn expect_afloat(count: Int) { expect ask("look").ends_with(" {count} afloat.\n") }
+pub fn last_line(heard: Str) -> Text { heard.lines().last() else panic("nothing was heard") }
 
-// Each player takes an arm, and juggles their pattern until it can be kept.
-pub fn warm_up(players: [(Str, Str)]) {
-  for (name, pattern) in players { _ = send(name, "play {name}\nchart Z\njuggle {pattern}\n") }
+// Just the lines of news, without their stars.
+pub fn news_in(heard: Str) -> List<Text> {
+  heard.lines().filter_map(line => copy try line.strip_prefix("* "))
+}
+
+// The rest are for a server with the quick beat.
+
+// Nobody has arm Z, so following it leaves the player with only their own news.
+fn start_juggling(name: Str, pattern: Str) {
+  _ = send(name, "play {name}\nchart Z\njuggle {pattern}\n")
+}
+
+// Each player juggles their pattern until it can be kept, and any cheer for it has been saved.
+pub fn get_ready_to_keep(players: [(Str, Str)]) {
+  for (name, pattern) in players { start_juggling(name, pattern) }
   wait(quick_beat * 8)
   for (name, _) in players { _ = receive(name) }
 }
 
-// Returns just after the cheer.
-pub fn earn_a_cheer(name: Str, pattern: Str) {
-  _ = send(name, "play {name}\nchart Z\njuggle {pattern}\n")
-  heard = write_bytes_until(name, "", quick_beat * 9, reply => reply.bytes().contains("shouts"))
-  expect heard.bytes().contains("The passengers cheer for {name}")
-}
-
+// The player juggles the pattern. If it's cheered, this returns at once, before that's saved.
 pub fn is_cheered(name: Str, pattern: Str) -> Bool {
-  _ = send(name, "play {name}\nchart Z\njuggle {pattern}\n")
-  wait(quick_beat * 9)
-  receive(name).contains("The passengers cheer for {name}")
+  start_juggling(name, pattern)
+  hears(name, "The passengers cheer for {name}", quick_beat * 9)
 }
 
-pub fn wait_for_a_cheer(name: Str) {
-  while not receive(name).contains("The passengers cheer") { wait(beat) }
-}
-
-// The player juggles a pattern until it can be kept, and keeps it.
-pub fn juggle_and_keep(name: Str, pattern: Str, title: Str) {
-  _ = send(name, "juggle {pattern}\n")
-  wait_for_a_cheer(name)
-  expect answer(name, "keep {title}").starts_with("* {name} keeps {title}: ")
-}
-
-pub const unsaved = "Refused: the book couldn't be saved, so it stays as it was.\n"
+// Patterns of three boats that no helper here juggles.
+pub const new_patterns: List<Text> = ["531", "423", "51", "42", "522", "504"]
 
 pub const three = "Three: 1 arm, 3 boats, kept by ann\n"
-pub const bobs = "Bobs: 1 arm, 3 boats, kept by bob\n"
 
 pub fn ann_keeps_three() {
-  warm_up([("ann", "3")])
-  expect answer("ann", "keep Three") == "* ann keeps Three: 3"
+  get_ready_to_keep([("ann", "3")])
+  expect send("ann", "keep Three\n") == "* ann keeps Three: 3\n"
   wait(2s)
 }
 
-pub fn bob_keeps_bobs() {
-  warm_up([("bob", "441")])
-  expect answer("bob", "keep Bobs") == "* bob keeps Bobs: 4 4 1"
-}
+pub const unsaved = "Refused: the book couldn't be saved, so it stays as it was.\n"
 
 // Keeps the player's pattern under their name, or erases it if it's among the `titles`, which are
 // those that the players have been told are in the book. Returns false if it couldn't be saved.
@@ -95,7 +72,7 @@ pub fn keep_or_erase(name: Str, edit titles: Set<Text>) -> Bool {
 }
 
 pub fn listed_titles() -> Set<Text> {
-  Set.of(ask("book").lines().filter(line => line.has(':')).map(line => copy line.cut(':').0))
+  Set.of(
+    ask_as_visitor("book").lines().filter(line => line.has(':')).map(line => copy line.cut(':').0)
+  )
 }
-
-pub const new_patterns: List<Text> = ["531", "423", "51", "42", "522", "504"]
