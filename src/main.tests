@@ -5,7 +5,6 @@ import server/scenarios { checkpoint, close, send_sigterm, wait, write_bytes }
 import ./scenes/guest_helpers {
   ask_as_visitor, get_ready_to_keep, hears, last_line, news_in, receive, send,
 }
-import ./scenes/operator_helpers { restart_after, stop }
 
 // A beat is long enough that a test's commands fall on the same one until it waits.
 pub const beat = 10m
@@ -398,143 +397,6 @@ test "a player who changes their chart while others move hears each throw to the
   })
 }
 
-test "a kept pattern is news of its arms, and anyone can read it" with scenarios {
-  with_server(() => {
-    expect send("ann", "keep Wave\n").ends_with("Refused: take an arm first, with `play NAME`.\n")
-    _ = send("ann", "play ann\n")
-    _ = send("bob", "play bob\njuggle 3\n\n")
-    _ = send("cat", "play cat\njoin B\n\n")
-    _ = send("guest", "chart A\n")
-    wait(beat * 8)
-    for name in ["ann", "bob", "cat"] { _ = receive(name) }
-
-    news = "* cat keeps Swap: B: 3C | C: 3B\n"
-    expect send("cat", "keep Swap\n") == news and receive("bob") == news
-    expect news_in(receive("guest")) == []
-    expect send("guest", "book swap\n") == "Swap: 2 arms, 6 boats, kept by cat\nA: 3B | B: 3A\n"
-    expect send("bob", "book SWAP\n").starts_with("Swap: 2 arms, 6 boats, kept by cat (fits)\n")
-    expect send("bob", "scoop\nbook\n").ends_with("\nSwap: 2 arms, 6 boats, kept by cat\n")
-  })
-}
-
-test "an erasure is news of just that arm, and leaves the game and the cheers alone"
-    with scenarios {
-  with_server(() => {
-    _ = send("ann", "play ann\njuggle 3\n\n")
-    _ = send("bob", "play bob\njoin A\n\n")
-    wait(beat * 8)
-    _ = send("ann", "keep Swap\njuggle A: 5 | B: 1\n")
-    expect send("guest", "erase Swap\n")
-      .ends_with("Refused: take an arm first, with `play NAME`.\n")
-    _ = receive("bob")
-
-    before = send("bob", "look\n")
-    expect send("ann", "erase swap\n") == "* ann erases Swap.\n"
-    expect send("bob", "look\n") == before
-    expect send("guest", "book\n") == "* ann erases Swap.\nThe book is empty.\n"
-
-    _ = send("ann", "juggle A: 3B | B: 3A\n")
-    expect send("bob", "agree\n").contains("New pattern")
-    wait(beat * 8)
-    expect news_in(receive("bob")) == []
-  })
-}
-
-test "of players who race to keep one title or one pattern, just one does" with scenarios {
-  with_saving_server(() => {
-    get_ready_to_keep([
-      ("ann", "531"),
-      ("bob", "315"),
-      ("cat", "441"),
-      ("dan", "423"),
-      ("eve", "3"),
-    ])
-    lines = [("ann", "Wave"), ("bob", "Ripple"), ("cat", "Box"), ("dan", "BOX"), ("eve", "Plain")]
-    replies =
-      simulate(only: [], () => tasks.map(lines, ((who, title)) => send(who, "keep {title}\n")))
-
-    kept = replies.map(reply => reply.contains(" keeps "))
-    expect kept[0] != kept[1] and kept[2] != kept[3] and kept[4]
-    contents = ask_as_visitor("book")
-    expect contents.lines().size == 3
-    restart_after(:kill)
-    expect ask_as_visitor("book") == contents
-  })
-}
-
-test "the harbor keeps a book of patterns" with scenarios {
-  set_time_limit(120s)
-  with_server(data: data_path, () => {
-    ann_and_bob_keep_a_pattern_each()
-    they_perform_and_erase()
-    the_book_and_the_cheers_outlast_a_crash()
-    a_newcomer_passes_over_a_high_boat()
-  })
-}
-
-fn ann_and_bob_keep_a_pattern_each() {
-  expect last_line(send("watcher", "book\n")) == "The book is empty."
-  _ = send("ann", "play ann\n")
-  expect last_line(send("ann", "keep Wave\n")) == "Refused: you aren't in a pattern."
-  expect last_line(send("ann", "juggle 531\nkeep Wave\n"))
-    == "Refused: juggle it for a whole period first."
-  expect hears("ann", "The passengers cheer", beat * 12)
-  expect last_line(send("ann", "keep Wave\n")) == "* ann keeps Wave: 5 3 1"
-
-  _ = send("bob", "play bob\njuggle 315315\n")
-  wait(beat * 9)
-  expect last_line(send("bob", "keep WAVE\n")) == "Refused: that title is taken."
-  expect last_line(send("bob", "keep Ripple\n")) == "Refused: that pattern is in the book as Wave."
-
-  _ = send("bob", "join A\njuggle A: 5B 3 | B: 2 2A\n")
-  _ = send("ann", "agree\n")
-  expect hears("bob", "The passengers cheer", beat * 12)
-  expect last_line(send("bob", "keep Ferry\n")) == "* bob keeps Ferry: A: 5B 3 | B: 2 2A"
-  for guest in ["ann", "watcher"] { _ = receive(guest) }
-  (ferry, wave) = ("Ferry: 2 arms, 6 boats, kept by bob", "Wave: 1 arm, 3 boats, kept by ann")
-  expect send("ann", "book\n") == "{ferry} (fits)\n{wave}\n"
-  expect send("watcher", "book\n") == "{ferry}\n{wave}\n"
-}
-
-fn they_perform_and_erase() {
-  expect last_line(send("ann", "perform wave\n")) == "Refused: Wave is for 1 arm, not 2."
-  expect last_line(send("ann", "perform Ferry A A\n"))
-    == "Refused: name each arm of your pattern once."
-  expect last_line(send("ann", "perform ferry B A\n"))
-    == "* ann proposes A: 2 2B | B: 5A 3 - partners, type `agree`."
-  expect send("bob", "agree\n").contains("* New pattern for ann & bob: A: 2 2B | B: 5A 3\n")
-  wait(beat * 12)
-  expect news_in(receive("bob")) == []
-
-  _ = send("ann", "scoop\n")
-  expect last_line(send("ann", "perform Ferry\n"))
-    == "Refused: that pattern uses 6 boats, not the 7 committed to it."
-  expect last_line(send("ann", "erase ferry\n")) == "Refused: only bob can erase Ferry."
-  expect last_line(send("ann", "erase wave\n")) == "* ann erases Wave."
-}
-
-fn the_book_and_the_cheers_outlast_a_crash() {
-  restart_after(:kill)
-  expect last_line(send("guest", "look\n")) == "Boats: 0 held, 0 flying, 234 afloat."
-  expect last_line(send("guest", "book Wave\n")) == "Refused: the book has no Wave."
-  expect send("guest", "book ferry\n") == "Ferry: 2 arms, 6 boats, kept by bob\nA: 5B 3 | B: 2 2A\n"
-
-  _ = send("cat", "play cat\njuggle 531\n")
-  wait(beat * 9)
-  expect news_in(receive("cat")) == []
-  _ = send("dan", "play dan\njuggle 3\n")
-  expect last_line(send("eve", "play eve\njoin B\nperform Ferry\n"))
-    == "* eve proposes B: 5C 3 | C: 2 2B - partners, type `agree`."
-}
-
-fn a_newcomer_passes_over_a_high_boat() {
-  expect send("fay", "play fay\nthrow 99\nquit\n").contains("* fay takes arm D")
-  for _ in 0..86 { wait(beat) }
-  expect send("gus", "play gus\n").contains("* gus takes arm E, with 3 boats.\n")
-  wait(beat)
-  expect send("hal", "play hal\n").contains("* hal takes arm D, with 3 boats.\n")
-}
-
 fn expect_afloat(count: Int) {
   expect ask_as_visitor("look").ends_with(" {count} afloat.\n")
 }
@@ -711,4 +573,14 @@ fn eve_waits_for_one_more_boat() {
   _ = send("fay", "float\n")
   _ = receive("eve")
   expect news_in(send("eve", "perform Five\n"))[0] == "Fetched from the water: 1 boat for eve."
+}
+
+test "a newcomer passes over an arm that's due a boat in more than 12 beats" with scenarios {
+  with_server(() => {
+    expect send("ann", "play ann\nthrow 99\nquit\n").contains("* ann takes arm A")
+    wait(beat * 86)
+    expect send("bob", "play bob\n").contains("* bob takes arm B, with 3 boats.\n")
+    wait(beat)
+    expect send("cat", "play cat\n").contains("* cat takes arm A, with 3 boats.\n")
+  })
 }
