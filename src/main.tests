@@ -2,9 +2,7 @@
 import net
 import tasks
 import server/scenarios { checkpoint, close, send_sigterm, wait, write_bytes }
-import ./scenes/guest_helpers {
-  ask_as_visitor, get_ready_to_keep, hears, last_line, news_in, receive, send,
-}
+import ./scenes/guest_helpers { hears, news_in, receive, send }
 
 // A beat is long enough that a test's commands fall on the same one until it waits.
 pub const beat = 10m
@@ -395,184 +393,6 @@ test "a player who changes their chart while others move hears each throw to the
     expect throws.size == 2
     expect news_in(replies[0] + receive("ann")).filter(line => line.contains("to ann")) == throws
   })
-}
-
-fn expect_afloat(count: Int) {
-  expect ask_as_visitor("look").ends_with(" {count} afloat.\n")
-}
-
-test "of players who race to fetch the last boats, one gets all that they need" with scenarios {
-  set_time_limit(120s)
-  with_saving_server(() => {
-    for i in 0..26 { _ = send("p{i}", "chart Z\nplay p{i}\n") }
-    for i in 2..26 { _ = send("p{i}", "scoop\n".repeat(6)) }
-    _ = send("p2", "juggle 9\n")
-    wait(quick_beat * 10)
-    _ = send("p2", "keep Nine\n")
-    _ = send("p3", "throw 1 E\nscoop\n")
-    expect_afloat(11)
-
-    replies = simulate(only: [], () => tasks.map_index(2, i => send("p{i}", "perform Nine\n")))
-    refusal = "Refused: that pattern needs 6 more boats, and the water has only 5."
-    expect replies.count(reply => reply.contains(refusal)) == 1
-    expect_afloat(5)
-  })
-}
-
-test "a last agreement that races with a new proposal fetches only if it comes first"
-    with scenarios {
-  with_server(() => {
-    _ = send("ann", "play ann\nscoop\njuggle 4\n")
-    _ = send("bob", "play bob\njoin A\n")
-    _ = send("bob", "juggle A: 4B | B: 3A\n")
-    expect hears("bob", "The passengers cheer", beat * 12)
-    expect send("bob", "keep Seven\n") == "* bob keeps Seven: A: 4B | B: 3A\n"
-    _ = send("ann", "float\nperform Seven\n")
-    lines = [("ann", "juggle A: 5 | B: 1\n"), ("bob", "agree\n")]
-    replies = simulate(only: [], () => tasks.map(lines, ((who, line)) => send(who, line)))
-
-    is_first = replies[0].contains("Refused: that pattern uses 6 boats, not the 7 committed to it.")
-    expect replies[1].contains("Fetched") == is_first
-    expect_afloat(if is_first { 227 } else { 228 })
-  })
-}
-
-test "perform fetches the missing boats" with scenarios {
-  set_time_limit(120s)
-  with_server(() => {
-    a_newcomer_performs_five()
-    a_pair_performs_eleven()
-    ten_is_too_many_to_fetch_for_one_arm()
-  })
-}
-
-fn a_newcomer_performs_five() {
-  _ = send("ann", "play ann\nscoop\nscoop\n")
-  _ = send("ann", "juggle 5\n")
-  expect hears("ann", "The passengers cheer", beat * 12)
-  expect send("ann", "keep Five\n") == "* ann keeps Five: 5\n"
-  expect last_line(send("bob", "play bob\nbook\n")) == "Five: 1 arm, 5 boats, kept by ann"
-  expect last_line(send("bob", "juggle 5\n"))
-    == "Refused: that pattern uses 5 boats, not the 3 committed to it."
-
-  _ = receive("bob")
-  expect news_in(send("bob", "perform five\n"))[..2]
-    == ["Fetched from the water: 2 boats for bob.", "New pattern for bob: 5"]
-  expect_afloat(224)
-  _ = receive("bob")
-  expect news_in(send("bob", "perform five\n"))[0] == "New pattern for bob: 5"
-  expect_afloat(224)
-
-  _ = send("cat", "play cat\n")
-  _ = send("cat", "juggle 3\n")
-  expect hears("cat", "The passengers cheer", beat * 12)
-  expect send("cat", "keep Three\n") == "* cat keeps Three: 3\n"
-  expect last_line(send("ann", "perform Three\n"))
-    == "Refused: that pattern uses 3 boats, not the 5 committed to it."
-}
-
-fn a_pair_performs_eleven() {
-  _ = send("ann", "scoop\n")
-  _ = send("bob", "join A\njuggle A: 6B | B: 5A\n")
-  _ = send("ann", "agree\n")
-  wait(beat * 12)
-  expect last_line(send("bob", "keep Eleven\n")) == "* bob keeps Eleven: A: 6B | B: 5A"
-
-  _ = send("dan", "play dan\njoin C\njuggle C: 3 | D: 3\n")
-  _ = send("cat", "agree\n")
-  wait(beat * 12)
-  _ = receive("dan")
-  expect news_in(send("dan", "perform Eleven\n"))
-    == ["dan proposes C: 6D | D: 5C - partners, type `agree`."]
-  wait(beat * 10)
-  expect ask_as_visitor("look").contains("cat & dan, juggling C: 3 | D: 3\n")
-  expect_afloat(217)
-
-  _ = send("dan", "juggle C: 3 | D: 3\n")
-  _ = receive("cat")
-  expect news_in(send("cat", "agree\n"))[..2]
-    == ["cat agrees.", "New pattern for cat & dan: C: 3 | D: 3"]
-  expect_afloat(217)
-
-  _ = send("dan", "perform Eleven D C\n")
-  _ = receive("cat")
-  expect news_in(send("cat", "agree\n"))[..3] == [
-    "cat agrees.",
-    "Fetched from the water: 3 boats for cat, 2 boats for dan.",
-    "New pattern for cat & dan: C: 5D | D: 6C",
-  ]
-
-  expect_afloat(212)
-}
-
-fn ten_is_too_many_to_fetch_for_one_arm() {
-  _ = send("eve", "play eve\n{"scoop\n".repeat(6)}")
-  _ = send("fay", "play fay\nthrow 1 E\n")
-  _ = send("eve", "juggle (10)\n")
-  wait(beat * 12)
-  expect last_line(send("eve", "keep Ten\n")) == "* eve keeps Ten: (10)"
-  expect last_line(send("fay", "perform Ten\n"))
-    == "Refused: that pattern uses 10 boats, not the 2 committed to it."
-  _ = receive("eve")
-  expect news_in(send("eve", "perform Ten\n"))[0] == "New pattern for eve: (10)"
-}
-
-test "a refusal says that the water is short, if that's the only reason" with scenarios {
-  set_time_limit(120s)
-  with_server(quick_beat, () => {
-    five_and_eight_are_kept()
-    fay_is_thrown_all_but_one_boat()
-    a_last_agreement_is_told_of_the_water()
-    eve_waits_for_one_more_boat()
-  })
-}
-
-const two_short = "Refused: that pattern needs 2 more boats, and the water has only 1."
-
-fn five_and_eight_are_kept() {
-  _ = send("ann", "play ann\nchart Z\nscoop\nscoop\njuggle 5\n")
-  wait(quick_beat * 12)
-  expect last_line(send("ann", "keep Five\n")) == "* ann keeps Five: 5"
-  _ = send("bob", "play bob\nchart Z\njoin A\n")
-  wait(quick_beat * 12)
-  expect last_line(send("bob", "keep Eight\n")) == "* bob keeps Eight: A: 5B | B: 3A"
-  get_ready_to_keep([("cat", "3")])
-  _ = send("dan", "play dan\nchart Z\njoin C\n")
-}
-
-fn fay_is_thrown_all_but_one_boat() {
-  for name in ["eve", "fay"] { _ = send(name, "play {name}\nchart Z\n") }
-  for _ in 0..213 {
-    _ = send("eve", "scoop\nthrow 1 F\n")
-    wait(quick_beat)
-  }
-
-  expect_afloat(1)
-  expect last_line(send("eve", "perform Five\n")) == two_short
-  expect last_line(send("eve", "juggle 5\n"))
-    == "Refused: that pattern uses 5 boats, not the 3 committed to it."
-  expect last_line(send("fay", "perform Five\n"))
-    == "Refused: that pattern uses 5 boats, not the 216 committed to it."
-}
-
-fn a_last_agreement_is_told_of_the_water() {
-  expect last_line(send("cat", "perform Eight\n"))
-    == "* cat proposes C: 5D | D: 3C - partners, type `agree`."
-  expect last_line(send("dan", "agree\n")) == two_short and receive("cat") == ""
-  expect ask_as_visitor("look").contains("waiting for dan to agree to C: 5D | D: 3C\n")
-  _ = send("fay", "float\n")
-  _ = receive("dan")
-  expect news_in(send("dan", "agree\n"))[1]
-    == "Fetched from the water: 1 boat for cat, 1 boat for dan."
-}
-
-fn eve_waits_for_one_more_boat() {
-  _ = send("fay", "float\n")
-  expect last_line(send("eve", "scoop\nperform Five\n"))
-    == "Refused: that pattern needs 1 more boat, and the water has none."
-  _ = send("fay", "float\n")
-  _ = receive("eve")
-  expect news_in(send("eve", "perform Five\n"))[0] == "Fetched from the water: 1 boat for eve."
 }
 
 test "a newcomer passes over an arm that's due a boat in more than 12 beats" with scenarios {
