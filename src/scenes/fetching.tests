@@ -17,10 +17,10 @@ fn ann_keeps_five() {
 }
 
 // Two newcomers take the next arms, and eve throws fay this many boats from the water.
-fn fay_hoards(boats: Int, as_arm: Str) {
+fn fay_hoards(boats: Int, fays_arm: Str) {
   for name in ["eve", "fay"] { _ = send(name, "play {name}\nchart Z\n") }
   for _ in 0..boats {
-    _ = send("eve", "scoop\nthrow 1 {as_arm}\n")
+    _ = send("eve", "scoop\nthrow 1 {fays_arm}\n")
     wait(quick_beat)
   }
 
@@ -110,7 +110,7 @@ test "a lone arm is told that the water is short, if that's the only reason" wit
   set_time_limit(120s)
   with_server(quick_beat, () => {
     ann_keeps_five()
-    fay_hoards(222, as_arm: "C")
+    fay_hoards(222, fays_arm: "C")
     expect_afloat(1)
     expect send("eve", "perform Five\n") == two_short
     expect send("eve", "juggle 5\n")
@@ -135,7 +135,7 @@ test "only the last to agree is told that the water is short, and they can agree
     expect last_line(send("bob", "keep Eight\n")) == "* bob keeps Eight: A: 5B | B: 3A"
     _ = send("cat", "play cat\nchart Z\njuggle 3\n")
     _ = send("dan", "play dan\nchart Z\njoin C\n")
-    fay_hoards(213, as_arm: "F")
+    fay_hoards(213, fays_arm: "F")
     expect_afloat(1)
 
     expect last_line(send("cat", "perform Eight\n"))
