@@ -1,6 +1,5 @@
 // Scenes run the real main on a simulated network, disk and clock. This file starts it for them,
-// and tests connections. The other scenes are in scenes/, by subject, with the helpers that they
-// share.
+// and tests its options and connections. The other scenes are in scenes/, by subject.
 import net
 import server/scenarios { checkpoint, send_sigterm, wait, write_bytes }
 import ./scenes/guest_helpers { hears, receive, send }
@@ -26,12 +25,32 @@ pub fn with_server(beat_length: Duration = beat, data: Str? = none, scene: fn())
 pub fn with_saving_server(scene: fn()) { with_server(quick_beat, data_path, scene) }
 
 // Starts a saving server besides the scene's own. Unless that has stopped, give it another port.
-pub fn start_another_server(port: net.Port = scenarios.port) -> scenarios.HostProcess {
-  scenarios.start_command(settings(port, quick_beat, data_path))
+pub fn start_another_server(
+  port: net.Port = scenarios.port,
+  data: Str = data_path,
+) -> scenarios.HostProcess {
+  scenarios.start_command(settings(port, quick_beat, data))
 }
 
 type LineCount = Int where 1 <= it <= 200
 type Input = lines(LineCount) | mistakes(LineCount) | part_of_a_line | too_much_for_a_line
+
+test "a start with a missing or bad option says so, and exits with 2" with scenarios {
+  (options, error) = each(
+    ("", "error: --listen is needed"),
+    ("--listen 127.0.0.1:9000 --beat 9ms", "error: --beat: must be at least 10ms"),
+  )
+  with_server(() => {
+    refused = scenarios.run_command(options)
+    expect refused.exit_code == 2 and refused.stderr.lines().first() == error
+  })
+}
+
+test "a start on a port that another server has exits with 1" with scenarios {
+  with_server(() => {
+    expect scenarios.run_command(settings(scenarios.port, beat, none)).exit_code == 1
+  })
+}
 
 test "a mistake gets advice, and only quit ends the connection" with scenarios {
   with_server(() => {

@@ -46,6 +46,25 @@ test "a title or a pattern that's in the book can't be kept again" with scenario
   })
 }
 
+test "a pattern of no boats is never cheered but can be kept, and grows with a scoop"
+    with scenarios {
+  with_server(() => {
+    _ = send("ann", "play ann\n{"float\n".repeat(3)}")
+    expect send("ann", "surprise\n")
+      == "Refused: the kraken can't think of anything new with 0 boats.\n"
+    expect send("ann", "juggle 0\n")
+      == "* New pattern for ann: 0\n* No connecting throws are needed.\n"
+    expect not hears("ann", "The passengers cheer", beat * 12)
+    expect send("ann", "keep Still\n") == "* ann keeps Still: 0\n"
+    expect send("ann", "book\n") == "Still: 1 arm, 0 boats, kept by ann (fits)\n"
+
+    expect news_in(send("ann", "scoop\n"))[1] == "New pattern for ann: 1"
+    expect hears("ann", "The passengers cheer for ann: they've never seen 1!", beat * 12)
+    expect send("ann", "perform Still\n")
+      == "Refused: that pattern uses 0 boats, not the 1 committed to it.\n"
+  })
+}
+
 test "of players who race to keep one title or one pattern, just one does" with scenarios {
   with_saving_server(() => {
     get_ready_to_keep([

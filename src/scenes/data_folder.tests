@@ -10,7 +10,7 @@ import ./guest_helpers {
   ann_keeps_three, ask_as_visitor, get_ready_to_keep, is_cheered, keep_or_erase, listed_titles,
   new_patterns, send, three, unsaved,
 }
-import ./operator_helpers { files_in, link, on_disk, rename, restart_after }
+import ./operator_helpers { files_in, link, on_disk, rename, restart_after, stop }
 
 const bobs = "Bobs: 1 arm, 3 boats, kept by bob\n"
 
@@ -52,6 +52,13 @@ fn plant(oddity: Oddity, file: Path) {
       :link_to_nothing => link(file, "nothing")
     }
   })
+}
+
+// Stops the server, and moves the first file of cheers to `real`, behind a link.
+fn link_the_cheers(target: Path) {
+  send_sigterm()
+  rename("harbor/data/seen-0", "harbor/data/real")
+  link("harbor/data/seen-0", target)
 }
 
 // Its files.
@@ -105,6 +112,48 @@ test "a book that's a link to a file in the folder is read and saved there" with
     rename("harbor/data/real", "harbor/data/book")
     start([])
     expect ask_as_visitor("book") == bobs + three
+  })
+}
+
+test "the server won't start on a link that leads out of the folder, and leaves its file alone"
+    with scenarios {
+  files: List<Path> = ["harbor/data/book", "harbor/data/seen-0"]
+  file = files[each(0..2)]
+  with_saving_server(() => {
+    ann_keeps_three()
+    send_sigterm()
+    rename(file, "harbor/outside")
+    link(file, "../outside")
+    before = read_file_bytes("harbor/outside") else panic("it wasn't moved")
+
+    refused = start_another_server()
+    expect refused.wait_for_exit(100ms) == 1
+    expect refused.stderr().contains("error: \"{file.display()}\": ")
+    expect read_file_bytes("harbor/outside") == before
+  })
+}
+
+test "cheers are read through a link to a file in the folder, but aren't saved there"
+    with scenarios {
+  targets: List<Path> = ["real", "/here/harbor/data/real"]
+  target = targets[each(0..2)]
+  with_saving_server(() => {
+    ann_keeps_three()
+    link_the_cheers(target)
+    before = files_in("harbor/data")
+    start([])
+    expect not is_cheered("bob", "3") and is_cheered("cat", "531")
+    expect stop() is some(error) and error.contains("seen-0")
+    expect files_in("harbor/data") == before
+  })
+}
+
+test "unlike the book's link, the cheers' can't go out of the folder and come back" with scenarios {
+  with_saving_server(() => {
+    ann_keeps_three()
+    link_the_cheers("../data/real")
+    refused = start_another_server()
+    expect refused.wait_for_exit(100ms) == 1 and refused.stderr().contains("harbor/data/seen-0")
   })
 }
 
@@ -219,6 +268,52 @@ test "the log tells of a move even if saving was failing already" with scenarios
     swap_folders(:own, :nothing)
     wait(5s)
     expect since.log_lines().count(line => line.contains("was moved or replaced")) == 1
+  })
+}
+
+test "a stop with nothing unsaved exits with 0 if the folder was deleted, and doesn't make another"
+    with scenarios {
+  with_saving_server(() => {
+    ann_keeps_three()
+    on_disk(() => io.remove_tree("harbor/data"))
+    expect stop() is none
+    expect on_disk(() => io.list_names("harbor")).is_empty()
+  })
+}
+
+test "a stop with nothing unsaved exits with 0 if the folder was moved, and that has the book"
+    with scenarios {
+  with_saving_server(() => {
+    ann_keeps_three()
+    rename("harbor/data", "harbor/old")
+    expect stop() is none
+    expect on_disk(() => io.list_names("harbor")) == ["old"]
+    _ = start_another_server(data: "harbor/old")
+    wait(1s)
+    expect ask_as_visitor("book") == three
+  })
+}
+
+test "a server that was given a link to its folder saves just while the link leads there"
+    with scenarios {
+  with_saving_server(() => {
+    send_sigterm()
+    on_disk(() => io.make_folders("harbor/other"))
+    link("harbor/link", "data")
+    server = start_another_server(data: "harbor/link")
+    wait(1s)
+    get_ready_to_keep([("ann", "531")])
+    expect send("ann", "keep Wave\n") == "* ann keeps Wave: 5 3 1\n"
+    wait(2s)
+
+    rename("harbor/link", "harbor/first_link")
+    link("harbor/link", "other")
+    expect send("ann", "erase Wave\n") == unsaved
+    rename("harbor/first_link", "harbor/link")
+    expect send("ann", "erase Wave\n") == "* ann erases Wave.\n"
+
+    server.signal(:term)
+    expect server.wait_for_exit(5s) == 0 and files_in("harbor/other").is_empty()
   })
 }
 

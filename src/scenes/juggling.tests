@@ -68,6 +68,25 @@ test "a boat is passed, and a throw that would land with it is refused" with sce
   })
 }
 
+test "a refused throw, scoop or pattern is given the first reason that applies" with scenarios {
+  with_server(() => {
+    _ = send("ann", "play ann\n")
+    _ = send("bob", "play bob\n")
+    _ = send("ann", "throw 4\n")
+    expect send("ann", "throw 5\n") == "Refused: you've already thrown on this beat.\n"
+
+    _ = send("bob", "float\n".repeat(3))
+
+    // It would collide.
+    expect send("bob", "throw 4 A\n") == "Refused: you aren't holding a boat.\n"
+    expect send("bob", "scoop\n".repeat(9)).count("* bob scoops up") == 9
+    expect send("bob", "scoop\n")
+      == "Refused: an arm with 9 boats leaves the rest for the others.\n"
+    expect send("bob", "juggle A: 3 | B: 9\n")
+      == "Refused: the pattern needs a row for B, and for no arm that hasn't joined.\n"
+  })
+}
+
 test "of players who throw for one catch at once, just one gets it" with scenarios {
   with_server(() => {
     for i in 0..3 { _ = send("p{i}", "play p{i}\n") }

@@ -3,7 +3,6 @@ import tasks
 import server/scenarios { wait }
 import ../main { beat, with_server }
 import ./guest_helpers { news_in, receive, send }
-import ./operator_helpers { stop }
 
 // ann and bob are partners, whose pattern is waiting for a high boat and so makes no news. cat is
 // paused, a first watcher follows just bob's arm, and a second has turned the chart off.
@@ -28,6 +27,18 @@ test "a guest on the quay sees the chart, until they pause it" with scenarios {
     wait(beat)
     expect receive("guest") == ""
     expect receive("ann").ends_with("  (2)   |...a.....\n")
+  })
+}
+
+test "the chart's columns are in alphabetical order, however they were asked for" with scenarios {
+  with_server(() => {
+    for name in ["ann", "bob"] { _ = send(name, "play {name}\n") }
+    _ = send("watcher", "chart B A\n")
+    _ = send("ann", "throw 3 B\n")
+    _ = receive("watcher")
+    wait(beat)
+    expect receive("watcher").lines()
+      == ["  A ann             B bob", "  a 3B  |.........  (3)   |..a......"]
   })
 }
 
@@ -60,9 +71,9 @@ test "a guest hears each line that's about an arm of theirs, and is never sent w
     // Though she's paused, cat's `look` shows everything.
     while send("cat", "look\n").contains("ann & bob, connecting") { wait(beat) }
     for guest in ["bob", "first"] { _ = receive(guest) }
-    stop = news_in(send("bob", "stop\n"))
-    expect stop[0] == "bob stops juggling." and stop[1].starts_with("New pattern for ann: ")
-    expect receive("cat") == "" and news_in(receive("first")) == stop[..1]
+    stopping = news_in(send("bob", "stop\n"))
+    expect stopping[0] == "bob stops juggling." and stopping[1].starts_with("New pattern for ann: ")
+    expect receive("cat") == "" and news_in(receive("first")) == stopping[..1]
 
     while send("bob", "look\n").contains("B bob: 0 held") { wait(beat) }
     throw = news_in(send("bob", "throw 9 C\n"))
