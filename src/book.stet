@@ -2,9 +2,9 @@
 import ./arm { Arm, all_arms }
 import ./audience
 import ./command { Name }
+import ./message { News, Refused }
 import ./notation
 import ./pattern { Pattern, is_dealt }
-import ./show { News, Refused }
 
 pub const max_entries = 500
 

@@ -7,9 +7,10 @@ import ./audience { Audience }
 import ./book { Book, Cast, Revision }
 import ./chart
 import ./command { Command, Move, Name }
+import ./message { News, Refused }
 import ./notation
 import ./outbox { Line, Outbox, Output }
-import ./show { News, Refused, Show }
+import ./show { Show }
 
 pub const output_added = tasks.Notify.new()
 

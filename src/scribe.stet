@@ -9,7 +9,7 @@ import ./audience { Audience }
 import ./book { Revision }
 import ./data_folder { DataFolder }
 import ./harbor { Harbor, Shared }
-import ./show { Refused }
+import ./message { Refused }
 
 // Only its holder may change or save the book, so each revision is judged against the one before.
 pub shared port Pen = Semaphore

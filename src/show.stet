@@ -13,6 +13,7 @@ import ./command { Name }
 import ./fetch { boats_among, is_fetched, stops_at_nine }
 import ./fleet
 import ./invent
+import ./message { News, Refused }
 import ./notation
 import ./pattern { Pattern }
 import ./sky { Flight, Place, Sky, just_threw, leaves_alone }
@@ -24,12 +25,6 @@ const scoop_quota = sky.fleet_size / arm.arm_count
 
 // A pattern may have to wait for a high boat, so only a partner can bring one that's further off.
 const max_outside_height = 12
-
-// A move that isn't allowed just now.
-pub data Refused { reason: Text }
-
-// One line of news, and the arms that it's about. An arm may be listed twice.
-pub data News { about: List<Arm>, text: Text }
 
 pub type Show {
   pub readonly sky: Sky = Sky(),

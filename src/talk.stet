@@ -6,8 +6,8 @@ import server/listener
 import ./command { Mistake }
 import ./data_folder { DataFolder }
 import ./harbor { Shared }
+import ./message { Refused }
 import ./scribe
-import ./show { Refused }
 
 const max_line_size = 8 << 10
 
