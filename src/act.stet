@@ -111,7 +111,7 @@ pub fn Act.has_just_gone_round(self) -> Bool { @age == @route.length + @pattern.
 pub fn Act.has_gone_round(self) -> Bool { @age >= @route.length + @pattern.period }
 
 // Makes this beat's throws.
-pub fn perform_all(acts: [Act], edit sky: Sky) {
+pub fn make_all_throws(acts: [Act], edit sky: Sky) {
   proved require are_apart(acts), every act in acts { act.suits(sky.places) }
 
   // The sky never refuses one of them.
@@ -133,12 +133,12 @@ pub fn perform_all(acts: [Act], edit sky: Sky) {
     }
 
     spec before = sky.places
-    act.perform(edit sky)
+    act.make_throws(edit sky)
     proof are_undisturbed(acts, before, sky.places)
   }
 }
 
-fn Act.perform(self, edit sky: Sky) {
+fn Act.make_throws(self, edit sky: Sky) {
   proved require @suits(sky.places)
   claim never panics
   claim @is_done(sky.places)

@@ -3,7 +3,7 @@ import random { Rng }
 import shared_state { Visitor }
 import ./act {
   Act, Proposal, advance_all, are_apart, are_partners, are_undisturbed, committed, is_in,
-  perform_all, uses_its_boats,
+  make_all_throws, uses_its_boats,
 }
 import ./arrange
 import ./arm { Arm, all_arms }
@@ -649,7 +649,7 @@ pub fn Show.next_beat(edit self) -> List<chart.Cell> {
     }
   }
 
-  perform_all(@acts, edit @sky)
+  make_all_throws(@acts, edit @sky)
   row = chart.cells(@sky, @names, @acts)
   advance_all(edit @acts, edit @sky)
   @empty_idle_arms()
