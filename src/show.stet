@@ -18,7 +18,7 @@ import ./notation
 import ./pattern { Pattern }
 import ./sky { Flight, Place, Sky, just_threw, leaves_alone }
 
-const starting_boats = 3
+part show/seating, show/cheers, show/look
 
 // An even share of the boats. An arm can still be thrown more, so the water can run out.
 const scoop_quota = sky.fleet_size / arm.arm_count
@@ -115,99 +115,6 @@ fn Show.check_played(self, arm: Arm) {
 }
 
 fn boats(count: Int) -> Text { count.with_noun("boat", "boats") }
-
-pub fn Show.enter(edit self, name: Name) -> Arm {
-  if @names.any((_, other) => other.equals_no_case_ascii(name)) {
-    fail Refused { reason: "that name is taken" }
-  }
-
-  arm = @arm_for_newcomer() else fail Refused { reason: "every arm is taken, but you can watch" }
-  @names[arm] = name
-  spec before = @sky.places
-  stock(edit @sky, arm)
-  proof are_undisturbed(@acts, before, @sky.places)
-  @announce([arm], "{name} takes arm {arm}, with {boats(@sky.boats_of([arm]))}.")
-  arm
-}
-
-// A free arm may still be due a high boat, which the newcomer's first pattern would have to wait
-// for.
-fn Show.arm_for_newcomer(self) -> Arm? {
-  claim if result is some(arm) { not @names.has(arm) }
-  claim every other in all_arms {
-    if not @names.has(other) {
-      result is some(arm) and (is_due_high_boat(@sky, other) or not is_due_high_boat(@sky, arm))
-    }
-  }
-
-  free = all_arms.filter(arm => not @names.has(arm))
-  free.first_where(arm => (@sky.last_catch(arm) else 0) <= max_outside_height)
-    else free.min_by(arm => @sky.last_catch(arm) else 0)
-}
-
-spec fn is_due_high_boat(sky: Sky, arm: Arm) -> Bool {
-  any place in sky.places { place is :flying(f) and f.to == arm and f.left > 12 }
-}
-
-fn stock(edit sky: Sky, arm: Arm) {
-  claim every other: Arm {
-    other == arm or leaves_alone(old sky.places, sky.places, other)
-  }
-
-  for _ in sky.boats_of([arm])..starting_boats {
-    invariant every other: Arm {
-      other == arm or leaves_alone(old sky.places, sky.places, other)
-    }
-
-    _ = sky.scoop(arm) else break
-  }
-}
-
-pub fn Show.exit(edit self, arm: Arm) {
-  claim every other: Arm {
-    @names.has(other) == ((old @names).has(other) and other != arm)
-  }
-
-  claim every other: Arm {
-    is_in(@acts, other) == (is_in(old @acts, other) and other != arm)
-  }
-
-  @announce(@troupe(arm), "{@name(arm)} lets go of arm {arm}.")
-  @withdraw(arm)
-  @names.swap_remove(arm)
-  @empty_idle_arms()
-}
-
-// An arm that has no player still catches what's due to it, and sets it down on the water.
-fn Show.empty_idle_arms(edit self) {
-  claim every boat, place in old @sky.places {
-    @sky.places[boat] == if place is :held(arm) and not @names.has(arm) { :afloat } else { place }
-  }
-
-  spec before = @sky.places
-  for done, arm in all_arms {
-    invariant every boat, place in before {
-      is_idle = place is :held(holder) and not @names.has(holder) and holder.index < done
-      @sky.places[boat] == if is_idle { :afloat } else { place }
-    }
-
-    if not @names.has(arm) { empty(edit @sky, arm) }
-  }
-
-  proof are_undisturbed(@acts, before, @sky.places)
-}
-
-fn empty(edit sky: Sky, arm: Arm) {
-  claim every boat, place in old sky.places {
-    sky.places[boat] == if place == :held(arm) { :afloat } else { place }
-  }
-
-  while sky.set_afloat(arm) is not none {
-    invariant every boat, place in old sky.places {
-      sky.places[boat] == place or (place == :held(arm) and sky.places[boat] == :afloat)
-    }
-  }
-}
 
 pub fn Show.throw(edit self, from: Arm, to: Arm, height: Int) {
   claim succeeds
@@ -655,53 +562,4 @@ pub fn Show.next_beat(edit self) -> List<chart.Cell> {
   @empty_idle_arms()
   for act in @acts.filter(act => act.has_just_gone_round()) { @seek_applause(act.pattern) }
   row
-}
-
-const cheers: List<Text> = [
-  "Hooray!",
-  "Again, again!",
-  "I can see my house!",
-  "Bravo, bravo!",
-  "Hold on to your hats!",
-  "Higher!",
-  "Wheeee!",
-]
-
-fn Show.seek_applause(edit self, pattern: Pattern) {
-  if not @audience.watch(pattern) { return }
-  boat = @sky.places.find_where(place => place.keeper() is some(arm) and pattern.rows.has(arm))
-    else panic("a pattern that's worth watching has a boat")
-  count = @audience.seen_count()
-  @announce(
-    pattern.arms(),
-    `\o/ \o/ \o/  `
-      + "The passengers cheer for {@names_in(pattern)}: they've never seen {notation.text(pattern)}!",
-  )
-  @announce(
-    pattern.arms(),
-    "\"{cheers[count % cheers.size]}\" shouts someone aboard {fleet.name(boat)}. Patterns seen: {count}.",
-  )
-}
-
-// Describes the arms, and counts the boats.
-pub fn Show.summary(self) -> Text {
-  var lines = List<Text>()
-  for arm in @arms() {
-    held = @sky.held_count(arm)
-    lines.push("{arm} {@name(arm)}: {held} held, {@sky.boats_of([arm]) - held} due")
-  }
-
-  for act in @acts {
-    verb = if act.is_connecting() { "connecting to" } else { "juggling" }
-    lines.push("{@names_in(act.pattern)}, {verb} {notation.text(act.pattern)}")
-    if act.proposal is some(proposal) {
-      waiting = proposal.waiting_for.map(arm => @name(arm)).join(" & ")
-      lines.push("  waiting for {waiting} to agree to {notation.text(proposal.pattern)}")
-    }
-  }
-
-  held = @sky.places.count(place => place is :held(_))
-  flying = @sky.places.count(place => place is :flying(_))
-  lines.push("Boats: {held} held, {flying} flying, {@sky.afloat_count()} afloat.")
-  lines.join("\n")
 }
