@@ -18,7 +18,7 @@ import ./notation
 import ./pattern { Pattern }
 import ./sky { Flight, Place, Sky, just_threw, leaves_alone }
 
-part show/seating, show/cheers, show/look
+part show/seating, show/by_hand, show/troupes, show/cheers, show/look
 
 // An even share of the boats. An arm can still be thrown more, so the water can run out.
 const scoop_quota = sky.fleet_size / arm.arm_count
@@ -115,100 +115,6 @@ fn Show.check_played(self, arm: Arm) {
 }
 
 fn boats(count: Int) -> Text { count.with_noun("boat", "boats") }
-
-pub fn Show.throw(edit self, from: Arm, to: Arm, height: Int) {
-  claim succeeds
-    == (@names.has(to)
-      and (height <= 12 or to == from or are_partners(old @acts, from, to))
-      and (old @sky.places).has(:held(from))
-      and not just_threw(old @sky.places, from)
-      and every place in old @sky.places {
-        not (place is :flying(f) and f.to == to and f.left == height)
-      })
-
-  claim if fails { identical(self, old self) }
-  claim if succeeds {
-    any boat, place in old @sky.places {
-      place == :held(from)
-        and @sky.places == (old @sky.places).with_item_at(boat, :flying(Flight {
-          from,
-          to,
-          height,
-          left: height,
-        }))
-    }
-  }
-
-  claim every arm: Arm { is_in(@acts, arm) == is_in(old @acts, arm) }
-
-  @check_played(to)
-  if height > max_outside_height and not @troupe(from).has(to) {
-    fail Refused { reason: "only a partner can be thrown higher than {max_outside_height}" }
-  }
-
-  about = @troupe(from) + @troupe(to)
-  spec before = @sky.places
-  boat = @sky.throw(from, to, height) catch e {
-    fail Refused {
-      reason: match e {
-        :already_thrown => "you've already thrown on this beat"
-        :nothing_held => "you aren't holding a boat"
-        :collision(other) => "arm {to} is due to catch {fleet.name(other)} on that beat"
-      },
-    }
-  }
-
-  upset = take_upset(edit @acts, [from, to])
-  proof are_undisturbed(@acts, before, @sky.places)
-  way = if to == from { "straight up" } else { "to {@name(to)}" }
-  due = height.with_noun("beat", "beats")
-  @announce(about, "{@name(from)} throws {fleet.name(boat)} {way}, to land in {due}.")
-  @recover(upset)
-}
-
-pub fn Show.scoop(edit self, arm: Arm) {
-  claim if fails {
-    identical(@sky, old @sky)
-  } else {
-    any boat, place in old @sky.places {
-      place == :afloat and @sky.places == (old @sky.places).with_item_at(boat, :held(arm))
-    }
-  }
-
-  claim every each: Arm { is_in(@acts, each) == is_in(old @acts, each) }
-
-  if @sky.boats_of([arm]) >= scoop_quota {
-    fail Refused { reason: "an arm with {scoop_quota} boats leaves the rest for the others" }
-  }
-
-  about = @troupe(arm)
-  spec before = @sky.places
-  boat = @sky.scoop(arm) else fail Refused { reason: "no boat is afloat" }
-  upset = take_upset(edit @acts, [arm])
-  proof are_undisturbed(@acts, before, @sky.places)
-  @announce(about, "{@name(arm)} scoops up {fleet.name(boat)}.")
-  @recover(upset)
-}
-
-pub fn Show.set_afloat(edit self, arm: Arm) {
-  claim if fails {
-    identical(@sky, old @sky)
-  } else {
-    any boat, place in old @sky.places {
-      place == :held(arm) and @sky.places == (old @sky.places).with_item_at(boat, :afloat)
-    }
-  }
-
-  claim every each: Arm { is_in(@acts, each) == is_in(old @acts, each) }
-
-  about = @troupe(arm)
-  spec before = @sky.places
-  boat = @sky.set_afloat(arm) else fail Refused { reason: "you aren't holding a boat" }
-  upset = take_upset(edit @acts, [arm])
-  proof are_undisturbed(@acts, before, @sky.places)
-  @announce(about, "{@name(arm)} sets {fleet.name(boat)} afloat.")
-  @recover(upset)
-}
 
 fn Show.act_index(self, arm: Arm) -> Int? { @acts.find_where(act => act.has(arm)) }
 
@@ -365,76 +271,6 @@ pub fn Show.agree(edit self, arm: Arm) {
   if others.is_empty() { @fetch_and_begin(pattern, missing) }
 }
 
-// Takes an arm into the host's pattern, along with its boats.
-pub fn Show.join(edit self, arm: Arm, host: Arm) {
-  require @names.has(arm)
-  claim succeeds
-    == (is_in(old @acts, host)
-      and not are_partners(old @acts, arm, host)
-      and every place in old @sky.places {
-        if place is :flying(f) and f.to == arm { f.left <= 12 }
-      })
-
-  claim if fails { identical(self, old self) }
-  claim if succeeds {
-    @acts.any(act => act.has(arm) and act.has(host)) and every other: Arm {
-      other == arm or is_in(@acts, other) == is_in(old @acts, other)
-    }
-  }
-
-  // The joiner comes alone, so their old partners' boats stay behind.
-  claim every one: Arm {
-    every other: Arm {
-      if one != arm and other != arm and are_partners(@acts, one, other) {
-        are_partners(old @acts, one, other)
-      }
-    }
-  }
-
-  @check_played(host)
-  if host == arm { fail Refused { reason: "that's your own arm" } }
-  index = @act_index(host) else fail Refused { reason: "{@name(host)} isn't in a pattern" }
-  pattern = @acts[index].pattern
-  if pattern.rows.has(arm) { fail Refused { reason: "you're in that pattern already" } }
-  if @sky.last_catch(arm) is some(beats) and beats > max_outside_height {
-    fail Refused {
-      reason: "a boat is due to you in {beats} beats, "
-        + "and the most for joining is {max_outside_height}",
-    }
-  }
-
-  @announce(@troupe(arm) + @troupe(host), "{@name(arm)} joins {@name(host)}.")
-  @withdraw(arm)
-
-  // An arm that brings no boats is woven in all the same, and shares the others'.
-  @begin_fitted(arrange.with_arm(pattern, host, arm, max(@sky.boats_of([arm]), 1)))
-}
-
-pub fn Show.stop(edit self, arm: Arm) {
-  claim every other: Arm {
-    is_in(@acts, other) == (is_in(old @acts, other) and other != arm)
-  }
-
-  if @act_index(arm) is none { fail Refused { reason: "you aren't in a pattern" } }
-  @announce(@troupe(arm), "{@name(arm)} stops juggling.")
-  @withdraw(arm)
-}
-
-// Takes an arm out of its pattern, if it's in one. The others carry on with the boats they have.
-fn Show.withdraw(edit self, arm: Arm) {
-  claim every other: Arm {
-    is_in(@acts, other) == (is_in(old @acts, other) and other != arm)
-  }
-
-  claim every act in old @acts {
-    act.has(arm) or any kept in @acts { identical(kept, act) }
-  }
-
-  index = @act_index(arm) else return
-  pattern = @acts.remove(index).pattern
-  if pattern.rows.size > 1 { @begin_fitted(arrange.without_arm(pattern, arm)) }
-}
-
 // The last act has the pattern's arms, and the others are the old ones that have none of them.
 spec fn is_begun(pattern: Pattern, before: [Act], after: [Act]) -> Bool {
   after.size > 0
@@ -498,51 +334,6 @@ fn Show.begin_fitted(edit self, pattern: Pattern) {
 
   fitted = arrange.with_boats(pattern, @sky.boats_of(pattern.arms()))
   @begin(Act(fitted, @sky) catch _ { panic("a fitted pattern uses the boats that it's given") })
-}
-
-// Takes out the acts of arms whose boats were moved by hand, since their plans no longer hold.
-fn take_upset(edit acts: List<Act>, arms: [Arm]) -> List<Act> {
-  proved require are_apart(acts)
-  claim are_apart(acts) and are_apart(result) and has_no_new_partners(old acts, result)
-  claim every arm: Arm {
-    Int(is_in(old acts, arm)) == Int(is_in(acts, arm)) + Int(is_in(result, arm))
-  }
-
-  claim every act in acts {
-    (any was in old acts { identical(was, act) }) and every arm in arms { not act.has(arm) }
-  }
-
-  claim every was in old acts {
-    (any arm in arms { was.has(arm) }) or any act in acts { identical(was, act) }
-  }
-
-  upset = acts.filter(act => arms.any(arm => act.has(arm)))
-  acts.retain(act => not arms.any(arm => act.has(arm)))
-  upset
-}
-
-fn Show.recover(edit self, upset: [Act]) {
-  proved require every arm: Arm { @names.has(arm) or not is_in(upset, arm) }
-  proved require are_apart(upset), every arm: Arm { not (is_in(upset, arm) and is_in(@acts, arm)) }
-  claim every arm: Arm {
-    is_in(@acts, arm) == (is_in(old @acts, arm) or is_in(upset, arm))
-  }
-
-  claim every one: Arm {
-    every other: Arm {
-      if are_partners(@acts, one, other) {
-        are_partners(old @acts, one, other) or are_partners(upset, one, other)
-      }
-    }
-  }
-
-  for done, act in upset {
-    invariant every arm: Arm {
-      is_in(@acts, arm) == (is_in(old @acts, arm) or is_in(upset[..done], arm))
-    }
-
-    @begin_fitted(act.pattern)
-  }
 }
 
 // Ends the beat, and returns its row of the chart.
