@@ -18,7 +18,7 @@ import ./notation
 import ./pattern { Pattern }
 import ./sky { Flight, Place, Sky, just_threw, leaves_alone }
 
-part show/seating, show/by_hand, show/troupes, show/cheers, show/look
+part show/seating, show/by_hand, show/troupes, show/requests, show/fetching, show/cheers, show/look
 
 // An even share of the boats. An arm can still be thrown more, so the water can run out.
 const scoop_quota = sky.fleet_size / arm.arm_count
@@ -137,140 +137,6 @@ pub fn Show.pattern_to_keep(self, arm: Arm) -> Pattern {
   act.pattern
 }
 
-fn Show.accept(self, pattern: Pattern) -> Act {
-  Act(pattern, @sky) catch e { fail wrong_count(e.used, e.committed) }
-}
-
-fn wrong_count(used: Int, committed: Int) -> Refused {
-  Refused { reason: "that pattern uses {boats(used)}, not the {committed} committed to it" }
-}
-
-// Begins the pattern, or puts it to the others if the arm is in a troupe.
-pub fn Show.juggle(edit self, arm: Arm, pattern: Pattern) {
-  require @names.has(arm)
-
-  claim if fails { identical(self, old self) }
-
-  // What's begun or proposed is the pattern that was asked for, and is never altered to fit.
-  claim if succeeds {
-    uses_its_boats(pattern, @sky.places) and any act in @acts {
-      identical(act.pattern, pattern)
-        or (act.proposal is some(proposal) and identical(proposal.pattern, pattern))
-    }
-  }
-
-  troupe = @troupe(arm)
-  if pattern.arms() != troupe {
-    rows = troupe.map(each => "{each}").join(" and ")
-    fail Refused { reason: "the pattern needs a row for {rows}, and for no arm that hasn't joined" }
-  }
-
-  act = @accept(pattern)
-  if troupe.size == 1 { @begin(act) } else { @propose(arm, pattern) }
-}
-
-fn Show.propose(edit self, arm: Arm, pattern: Pattern) {
-  proved require pattern.arms() == @troupe(arm)
-
-  troupe = @troupe(arm)
-  index = @act_index(arm) else panic("a troupe has an act")
-  @acts[index].proposal = Proposal { pattern, waiting_for: troupe.filter(each => each != arm) }
-  @announce(troupe, "{@name(arm)} proposes {notation.text(pattern)} - partners, type `agree`.")
-}
-
-// Like `juggle`, but the boats that the arms are short of are fetched as the pattern begins.
-pub fn Show.perform(edit self, arm: Arm, pattern: Pattern) {
-  require @names.has(arm)
-
-  spec arms = pattern.arms()
-  spec missing = pattern.boats() - boats_among((old @sky).places, arms)
-  claim succeeds
-    == (arms == (old self).troupe(arm)
-      and (missing == 0
-        or (missing > 0
-          and pattern.boats() <= 9 * arms.size
-          and (arms.size > 1 or missing <= (old @sky).afloat_count()))))
-  claim if fails { identical(self, old self) }
-
-  // A proposal moves no boat.
-  claim if succeeds and arms.size > 1 {
-    identical(@sky, old @sky) and any act in @acts {
-      act.proposal is some(proposal) and identical(proposal.pattern, pattern)
-    }
-  }
-
-  claim if succeeds and arms.size == 1 { @has_fetched_and_begun(pattern, old @sky.places) }
-
-  troupe = @troupe(arm)
-  may_fetch = @may_fetch_for(pattern)
-  prove boats_among(@sky.places, arms) == committed(pattern, @sky.places)
-  prove uses_its_boats(pattern, @sky.places) == (missing == 0)
-  if pattern.arms() != troupe or not may_fetch { return @juggle(arm, pattern) }
-  if troupe.size > 1 { return @propose(arm, pattern) }
-  @fetch_and_begin(pattern, @boats_to_fetch(pattern))
-}
-
-// The pattern is running, and the only boats that moved are those that it was short of.
-spec fn Show.has_fetched_and_begun(self, pattern: Pattern, before: [Place]) -> Bool {
-  arms = pattern.arms()
-  is_fetched(before, @sky.places, arms, pattern.boats() - boats_among(before, arms))
-    and stops_at_nine(before, @sky.places, arms)
-    and any act in @acts { identical(act.pattern, pattern) and act.proposal is none }
-}
-
-// Whether the arms are short of boats for the pattern, and it's within their share of the fleet.
-fn Show.may_fetch_for(self, pattern: Pattern) -> Bool {
-  arms = pattern.arms()
-  @sky.boats_of(arms) < pattern.boats() <= scoop_quota * arms.size
-}
-
-// Refuses the pattern unless it can begin now with exactly its boats. The water may have too few.
-fn Show.boats_to_fetch(self, pattern: Pattern) -> Int {
-  (used, committed) = (pattern.boats(), @sky.boats_of(pattern.arms()))
-  if used != committed and not @may_fetch_for(pattern) { fail wrong_count(used, committed) }
-  (missing, afloat) = (used - committed, @sky.afloat_count())
-  if missing > afloat { fail water_is_short(missing, afloat) }
-  missing
-}
-
-fn water_is_short(missing: Int, afloat: Int) -> Refused {
-  needed = missing.with_noun("more boat", "more boats")
-  left: Text = if afloat == 0 { "none" } else { "only {afloat}" }
-  Refused { reason: "that pattern needs {needed}, and the water has {left}" }
-}
-
-pub fn Show.surprise(edit self, arm: Arm, edit rng: Rng) {
-  troupe = @troupe(arm)
-  count = @sky.boats_of(troupe)
-  pattern = invent.unseen(troupe, count, @audience, edit rng)
-    else fail Refused { reason: "the kraken can't think of anything new with {boats(count)}" }
-  @juggle(arm, pattern)
-}
-
-pub fn Show.agree(edit self, arm: Arm) {
-  claim if fails { identical(self, old self) }
-
-  // Boats move only for a standing proposal that was waiting for nobody else, and which then
-  // begins.
-  claim identical(@sky, old @sky) or any act in old @acts {
-    act.has(arm)
-      and act.proposal is some(proposal)
-      and (every each in proposal.waiting_for { each == arm })
-      and @has_fetched_and_begun(proposal.pattern, old @sky.places)
-  }
-
-  unasked = Refused { reason: "no proposal is waiting for you" }
-  index = @act_index(arm) else fail unasked
-  Proposal { pattern, waiting_for } = copy @acts[index].proposal else fail unasked
-  if not waiting_for.has(arm) { fail unasked }
-
-  others = waiting_for.filter(each => each != arm)
-  missing = if others.is_empty() { @boats_to_fetch(pattern) } else { 0 }
-  @acts[index].proposal = Proposal { pattern, waiting_for: others }
-  @announce(@troupe(arm), "{@name(arm)} agrees.")
-  if others.is_empty() { @fetch_and_begin(pattern, missing) }
-}
-
 // The last act has the pattern's arms, and the others are the old ones that have none of them.
 spec fn is_begun(pattern: Pattern, before: [Act], after: [Act]) -> Bool {
   after.size > 0
@@ -294,36 +160,6 @@ fn Show.begin(edit self, take act: Act) {
   @announce(arms, act.describe_route())
   @acts.retain(other => not other.pattern.rows.any((arm, _) => act.has(arm)))
   @acts.push(act)
-}
-
-// The arms' old act ends before they get any boat, so it isn't altered to fit.
-fn Show.fetch_and_begin(edit self, pattern: Pattern, missing: Int) {
-  proved require every arm, _ in pattern.rows { @names.has(arm) }
-  proved require missing == pattern.boats() - @sky.boats_of(pattern.arms())
-  proved require missing == 0 or (@may_fetch_for(pattern) and missing <= @sky.afloat_count())
-  claim Act.new never failed
-  claim is_begun(pattern, old @acts, @acts) and @has_fetched_and_begun(pattern, old @sky.places)
-
-  arms = pattern.arms()
-  _ = take_upset(edit @acts, arms)
-  spec before = @sky.places
-  shares = fetch.hand_out(edit @sky, arms, missing)
-  prove every act in @acts { act.is_left_alone(before, @sky.places) }
-  proof are_undisturbed(@acts, before, @sky.places)
-  if missing > 0 {
-    @announce(arms, "Fetched from the water: {@describe_shares(arms, shares)}.")
-  }
-
-  @begin(Act(pattern, @sky) catch _ { panic("the missing boats were fetched") })
-}
-
-fn Show.describe_shares(self, arms: [Arm], shares: [Int]) -> Text {
-  var parts = List<Text>()
-  for index, arm in arms {
-    if shares[index] > 0 { parts.push("{boats(shares[index])} for {@name(arm)}") }
-  }
-
-  parts.join(", ")
 }
 
 // Begins a pattern of the server's own, altered to use the boats that its arms have now.

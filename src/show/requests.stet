@@ -1,0 +1,107 @@
+// The patterns that players ask for. A lone arm's begins at once, and a troupe's once all agree.
+part of show
+
+// Begins the pattern, or puts it to the others if the arm is in a troupe.
+pub fn Show.juggle(edit self, arm: Arm, pattern: Pattern) {
+  require @names.has(arm)
+
+  claim if fails { identical(self, old self) }
+
+  // What's begun or proposed is the pattern that was asked for, and is never altered to fit.
+  claim if succeeds {
+    uses_its_boats(pattern, @sky.places) and any act in @acts {
+      identical(act.pattern, pattern)
+        or (act.proposal is some(proposal) and identical(proposal.pattern, pattern))
+    }
+  }
+
+  troupe = @troupe(arm)
+  if pattern.arms() != troupe {
+    rows = troupe.map(each => "{each}").join(" and ")
+    fail Refused { reason: "the pattern needs a row for {rows}, and for no arm that hasn't joined" }
+  }
+
+  act = @accept(pattern)
+  if troupe.size == 1 { @begin(act) } else { @propose(arm, pattern) }
+}
+
+// Like `juggle`, but the boats that the arms are short of are fetched as the pattern begins.
+pub fn Show.perform(edit self, arm: Arm, pattern: Pattern) {
+  require @names.has(arm)
+
+  spec arms = pattern.arms()
+  spec missing = pattern.boats() - boats_among((old @sky).places, arms)
+  claim succeeds
+    == (arms == (old self).troupe(arm)
+      and (missing == 0
+        or (missing > 0
+          and pattern.boats() <= 9 * arms.size
+          and (arms.size > 1 or missing <= (old @sky).afloat_count()))))
+  claim if fails { identical(self, old self) }
+
+  // A proposal moves no boat.
+  claim if succeeds and arms.size > 1 {
+    identical(@sky, old @sky) and any act in @acts {
+      act.proposal is some(proposal) and identical(proposal.pattern, pattern)
+    }
+  }
+
+  claim if succeeds and arms.size == 1 { @has_fetched_and_begun(pattern, old @sky.places) }
+
+  troupe = @troupe(arm)
+  may_fetch = @may_fetch_for(pattern)
+  prove boats_among(@sky.places, arms) == committed(pattern, @sky.places)
+  prove uses_its_boats(pattern, @sky.places) == (missing == 0)
+  if pattern.arms() != troupe or not may_fetch { return @juggle(arm, pattern) }
+  if troupe.size > 1 { return @propose(arm, pattern) }
+  @fetch_and_begin(pattern, @boats_to_fetch(pattern))
+}
+
+pub fn Show.surprise(edit self, arm: Arm, edit rng: Rng) {
+  troupe = @troupe(arm)
+  count = @sky.boats_of(troupe)
+  pattern = invent.unseen(troupe, count, @audience, edit rng)
+    else fail Refused { reason: "the kraken can't think of anything new with {boats(count)}" }
+  @juggle(arm, pattern)
+}
+
+pub fn Show.agree(edit self, arm: Arm) {
+  claim if fails { identical(self, old self) }
+
+  // Boats move only for a standing proposal that was waiting for nobody else, and which then
+  // begins.
+  claim identical(@sky, old @sky) or any act in old @acts {
+    act.has(arm)
+      and act.proposal is some(proposal)
+      and (every each in proposal.waiting_for { each == arm })
+      and @has_fetched_and_begun(proposal.pattern, old @sky.places)
+  }
+
+  unasked = Refused { reason: "no proposal is waiting for you" }
+  index = @act_index(arm) else fail unasked
+  Proposal { pattern, waiting_for } = copy @acts[index].proposal else fail unasked
+  if not waiting_for.has(arm) { fail unasked }
+
+  others = waiting_for.filter(each => each != arm)
+  missing = if others.is_empty() { @boats_to_fetch(pattern) } else { 0 }
+  @acts[index].proposal = Proposal { pattern, waiting_for: others }
+  @announce(@troupe(arm), "{@name(arm)} agrees.")
+  if others.is_empty() { @fetch_and_begin(pattern, missing) }
+}
+
+fn Show.propose(edit self, arm: Arm, pattern: Pattern) {
+  proved require pattern.arms() == @troupe(arm)
+
+  troupe = @troupe(arm)
+  index = @act_index(arm) else panic("a troupe has an act")
+  @acts[index].proposal = Proposal { pattern, waiting_for: troupe.filter(each => each != arm) }
+  @announce(troupe, "{@name(arm)} proposes {notation.text(pattern)} - partners, type `agree`.")
+}
+
+fn Show.accept(self, pattern: Pattern) -> Act {
+  Act(pattern, @sky) catch e { fail wrong_count(e.used, e.committed) }
+}
+
+fn wrong_count(used: Int, committed: Int) -> Refused {
+  Refused { reason: "that pattern uses {boats(used)}, not the {committed} committed to it" }
+}
