@@ -18,29 +18,19 @@ pub type Act {
 // A pattern that one of the arms would like to go on to.
 pub data Proposal { pattern: Pattern, waiting_for: List<Arm> }
 
-pub data WrongCount { used: Int, committed: Int }
-
 // This is the only way for a pattern to be accepted, whoever thought of it.
-pub fn Act.new(pattern: Pattern, sky: Sky) -> Act fails WrongCount {
+pub fn Act.new(pattern: Pattern, sky: Sky) -> Act {
   // The average height on a beat is exactly the number of boats that the arms hold or are due.
-  claim succeeds == uses_its_boats(pattern, sky.places)
-  claim if succeeds {
-    identical(result.pattern, pattern) and result.proposal is none and result.suits(sky.places)
-  }
+  proved require uses_its_boats(pattern, sky.places)
+  claim identical(result.pattern, pattern) and result.proposal is none and result.suits(sky.places)
 
-  arms = pattern.arms()
-  boats = sky.boats_of(arms)
+  spec arms = pattern.arms()
   prove every arm: Arm { arms.has(arm) == pattern.rows.has(arm) }
   proof count_same(
     sky.places,
     place => place.keeper() is some(arm) and arms.has(arm),
     place => is_committed(place, pattern),
   )
-  prove boats == committed(pattern, sky.places)
-  if pattern.total_height() != boats * pattern.period {
-    fail WrongCount { used: pattern.boats(), committed: boats }
-  }
-
   Act { pattern, route: route.find(sky, pattern) }
 }
 

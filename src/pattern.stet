@@ -196,9 +196,7 @@ pub fn Pattern.shortest_period(self, arms: [Arm]) -> Size {
   @period
 }
 
-pub fn Pattern.total_height(self) -> Int {
-  @rows.values().sum(row => row.sum(throw => throw.height))
-}
+fn Pattern.total_height(self) -> Int { @rows.values().sum(row => row.sum(throw => throw.height)) }
 
 // In each period, a boat that's in use spends just that many beats in the air. So the heights add
 // up to the period times the number of boats.

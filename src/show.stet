@@ -158,18 +158,22 @@ fn Show.begin(edit self, take act: Act) {
   arms = act.pattern.arms()
   @announce(arms, "New pattern for {@names_in(act.pattern)}: {notation.text(act.pattern)}")
   @announce(arms, act.describe_route())
-  @acts.retain(other => not other.pattern.rows.any((arm, _) => act.has(arm)))
+  @make_way_for(act.pattern)
   @acts.push(act)
+}
+
+// Ends any act that the pattern's arms are in.
+fn Show.make_way_for(edit self, pattern: Pattern) {
+  @acts.retain(act => not act.pattern.rows.any((arm, _) => pattern.rows.has(arm)))
 }
 
 // Begins a pattern of the server's own, altered to use the boats that its arms have now.
 fn Show.begin_fitted(edit self, pattern: Pattern) {
   proved require every arm, _ in pattern.rows { @names.has(arm) }
-  claim Act.new never failed
   claim is_begun(pattern, old @acts, @acts)
 
   fitted = arrange.with_boats(pattern, @sky.boats_of(pattern.arms()))
-  @begin(Act(fitted, @sky) catch _ { panic("a fitted pattern uses the boats that it's given") })
+  @begin(Act(fitted, @sky))
 }
 
 // Ends the beat, and returns its row of the chart.

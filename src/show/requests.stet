@@ -15,14 +15,7 @@ pub fn Show.juggle(edit self, arm: Arm, pattern: Pattern) {
     }
   }
 
-  troupe = @troupe(arm)
-  if pattern.arms() != troupe {
-    rows = troupe.map(each => "{each}").join(" and ")
-    fail Refused { reason: "the pattern needs a row for {rows}, and for no arm that hasn't joined" }
-  }
-
-  act = @accept(pattern)
-  if troupe.size == 1 { @begin(act) } else { @propose(arm, pattern) }
+  @begin_or_propose(arm, pattern, may_fetch: false)
 }
 
 // Like `juggle`, but the boats that the arms are short of are fetched as the pattern begins.
@@ -48,13 +41,7 @@ pub fn Show.perform(edit self, arm: Arm, pattern: Pattern) {
 
   claim if succeeds and arms.size == 1 { @has_fetched_and_begun(pattern, old @sky.places) }
 
-  troupe = @troupe(arm)
-  may_fetch = @may_fetch_for(pattern)
-  prove boats_among(@sky.places, arms) == committed(pattern, @sky.places)
-  prove uses_its_boats(pattern, @sky.places) == (missing == 0)
-  if pattern.arms() != troupe or not may_fetch { return @juggle(arm, pattern) }
-  if troupe.size > 1 { return @propose(arm, pattern) }
-  @fetch_and_begin(pattern, @boats_to_fetch(pattern))
+  @begin_or_propose(arm, pattern, may_fetch: true)
 }
 
 pub fn Show.surprise(edit self, arm: Arm, edit rng: Rng) {
@@ -63,6 +50,28 @@ pub fn Show.surprise(edit self, arm: Arm, edit rng: Rng) {
   pattern = invent.unseen(troupe, count, @audience, edit rng)
     else fail Refused { reason: "the kraken can't think of anything new with {boats(count)}" }
   @juggle(arm, pattern)
+}
+
+fn Show.begin_or_propose(edit self, arm: Arm, pattern: Pattern, may_fetch: Bool) {
+  troupe = @troupe(arm)
+  if pattern.arms() != troupe {
+    rows = troupe.map(each => "{each}").join(" and ")
+    fail Refused { reason: "the pattern needs a row for {rows}, and for no arm that hasn't joined" }
+  }
+
+  missing = @missing_boats(pattern, may_fetch)
+  if troupe.size > 1 { return @propose(arm, pattern) }
+  @check_water_has(missing)
+  @fetch_and_begin(pattern, missing)
+}
+
+fn Show.propose(edit self, arm: Arm, pattern: Pattern) {
+  proved require pattern.arms() == @troupe(arm)
+
+  troupe = @troupe(arm)
+  index = @act_index(arm) else panic("a troupe has an act")
+  @acts[index].proposal = Proposal { pattern, waiting_for: troupe.filter(each => each != arm) }
+  @announce(troupe, "{@name(arm)} proposes {notation.text(pattern)} - partners, type `agree`.")
 }
 
 pub fn Show.agree(edit self, arm: Arm) {
@@ -83,25 +92,21 @@ pub fn Show.agree(edit self, arm: Arm) {
   if not waiting_for.has(arm) { fail unasked }
 
   others = waiting_for.filter(each => each != arm)
-  missing = if others.is_empty() { @boats_to_fetch(pattern) } else { 0 }
+
+  // A proposal that was made by `juggle` has its boats already, and would lapse if it lost one.
+  missing = if others.is_empty() { @missing_boats(pattern, may_fetch: true) } else { 0 }
+  @check_water_has(missing)
   @acts[index].proposal = Proposal { pattern, waiting_for: others }
   @announce(@troupe(arm), "{@name(arm)} agrees.")
   if others.is_empty() { @fetch_and_begin(pattern, missing) }
 }
 
-fn Show.propose(edit self, arm: Arm, pattern: Pattern) {
-  proved require pattern.arms() == @troupe(arm)
-
-  troupe = @troupe(arm)
-  index = @act_index(arm) else panic("a troupe has an act")
-  @acts[index].proposal = Proposal { pattern, waiting_for: troupe.filter(each => each != arm) }
-  @announce(troupe, "{@name(arm)} proposes {notation.text(pattern)} - partners, type `agree`.")
-}
-
-fn Show.accept(self, pattern: Pattern) -> Act {
-  Act(pattern, @sky) catch e { fail wrong_count(e.used, e.committed) }
-}
-
-fn wrong_count(used: Int, committed: Int) -> Refused {
-  Refused { reason: "that pattern uses {boats(used)}, not the {committed} committed to it" }
+// The one judge of whether a pattern uses the right number of boats. Returns how many have to be
+// fetched for it, whether or not the water has them.
+fn Show.missing_boats(self, pattern: Pattern, may_fetch: Bool) -> Int {
+  arms = pattern.arms()
+  (used, committed) = (pattern.boats(), @sky.boats_of(arms))
+  if used == committed { return 0 }
+  if may_fetch and committed < used <= scoop_quota * arms.size { return used - committed }
+  fail Refused { reason: "that pattern uses {boats(used)}, not the {committed} committed to it" }
 }
