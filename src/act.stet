@@ -3,7 +3,7 @@ import ./arm { Arm }
 import ./notation
 import ./pattern { Pattern, Throw }
 import ./route { Route }
-import ./sky { Place, Sky, a_beat_on, leaves_alone }
+import ./sky { Place, Sky, a_beat_on, committed, leaves_alone }
 
 part proofs/act
 
@@ -24,30 +24,11 @@ pub fn Act.new(pattern: Pattern, sky: Sky) -> Act {
   proved require uses_its_boats(pattern, sky.places)
   claim identical(result.pattern, pattern) and result.proposal is none and result.suits(sky.places)
 
-  spec arms = pattern.arms()
-  prove every arm: Arm { arms.has(arm) == pattern.rows.has(arm) }
-  proof count_same(
-    sky.places,
-    place => place.keeper() is some(arm) and arms.has(arm),
-    place => is_committed(place, pattern),
-  )
   Act { pattern, route: route.find(sky, pattern) }
 }
 
 pub spec fn uses_its_boats(pattern: Pattern, places: [Place]) -> Bool {
-  pattern.heights() == committed(pattern, places) * pattern.period
-}
-
-pub spec fn committed(pattern: Pattern, places: [Place]) -> Int {
-  places.count(place => is_committed(place, pattern))
-}
-
-pub spec fn is_committed(place: Place, pattern: Pattern) -> Bool {
-  match place {
-    :afloat => false
-    :held(arm) => pattern.rows.has(arm)
-    :flying(flight) => pattern.rows.has(flight.to)
-  }
+  pattern.heights() == committed(places, pattern.arms()) * pattern.period
 }
 
 // Whether the act can carry on from here.
@@ -148,7 +129,7 @@ fn Act.make_throws(self, edit sky: Sky) {
   for index, arm in arms {
     // This is all that the steps below need to know of the earlier arms' throws.
     invariant @route.has_made(@pattern, @age, arms[..index], old sky.places, sky.places)
-    invariant committed(@pattern, sky.places) == committed(@pattern, old sky.places)
+    invariant committed(sky.places, arms) == committed(old sky.places, arms)
 
     spec done = arms[..index]
     spec places = sky.places

@@ -1,6 +1,6 @@
 // Shares out the boats that are fetched from the water for a pattern.
 import ./arm { Arm }
-import ./sky { Place, Sky, leaves_alone }
+import ./sky { Place, Sky, committed, leaves_alone }
 
 part proofs/fetch
 
@@ -35,27 +35,19 @@ pub fn hand_out(edit sky: Sky, arms: [Arm], count: Int) -> List<Int> {
 fn find_poorest(sky: Sky, arms: [Arm]) -> Int {
   proved require arms.all_distinct(arm => arm)
   claim 0 <= result < arms.size and every at, arm in arms {
-    boats_with(sky.places, arms[result]) + Int(at < result) <= boats_with(sky.places, arm)
+    committed(sky.places, [arms[result]]) + Int(at < result) <= committed(sky.places, [arm])
   }
 
-  claim boats_among(sky.places, arms) >= 9 * arms.size or boats_with(sky.places, arms[result]) < 9
+  claim committed(sky.places, arms) >= 9 * arms.size or committed(sky.places, [arms[result]]) < 9
 
   proof boats_add_up(sky.places, arms)
   arms.find_min_by(arm => sky.boats_of([arm])) else panic("there's no arm to fetch for")
 }
 
-pub spec fn boats_with(places: [Place], arm: Arm) -> Int {
-  places.count(place => place == :held(arm) or (place is :flying(f) and f.to == arm))
-}
-
-pub spec fn boats_among(places: [Place], arms: [Arm]) -> Int {
-  places.count(place => place.keeper() is some(arm) and arms.has(arm))
-}
-
 // Just this many boats went from the water to these arms, and no other boat moved.
 pub spec fn is_fetched(before: [Place], after: [Place], arms: [Arm], count: Int) -> Bool {
   after.size == before.size
-    and boats_among(after, arms) == boats_among(before, arms) + count
+    and committed(after, arms) == committed(before, arms) + count
     and every boat, place in before {
       after[boat] == place or (place == :afloat and after[boat] is :held(arm) and arms.has(arm))
     }
@@ -63,7 +55,7 @@ pub spec fn is_fetched(before: [Place], after: [Place], arms: [Arm], count: Int)
 
 spec fn are_shares(before: [Place], after: [Place], arms: [Arm], shares: [Int]) -> Bool {
   shares.size == arms.size and every at, arm in arms {
-    shares[at] >= 0 and boats_with(after, arm) == boats_with(before, arm) + shares[at]
+    shares[at] >= 0 and committed(after, [arm]) == committed(before, [arm]) + shares[at]
   }
 }
 
@@ -71,12 +63,12 @@ spec fn are_shares(before: [Place], after: [Place], arms: [Arm], shares: [Int]) 
 spec fn is_fair(after: [Place], arms: [Arm], shares: [Int]) -> Bool {
   shares.size == arms.size and every i, one in arms {
     every j, other in arms {
-      shares[i] == 0 or boats_with(after, one) <= boats_with(after, other) + Int(i < j)
+      shares[i] == 0 or committed(after, [one]) <= committed(after, [other]) + Int(i < j)
     }
   }
 }
 
 // No arm has gained a boat and ended up with more than nine.
 pub spec fn stops_at_nine(before: [Place], after: [Place], arms: [Arm]) -> Bool {
-  every arm in arms { boats_with(after, arm) <= max(boats_with(before, arm), 9) }
+  every arm in arms { committed(after, [arm]) <= max(committed(before, [arm]), 9) }
 }

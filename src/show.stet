@@ -2,21 +2,21 @@
 import random { Rng }
 import shared_state { Visitor }
 import ./act {
-  Act, Proposal, advance_all, are_apart, are_partners, are_undisturbed, committed, is_in,
-  make_all_throws, uses_its_boats,
+  Act, Proposal, advance_all, are_apart, are_partners, are_undisturbed, is_in, make_all_throws,
+  uses_its_boats,
 }
 import ./arrange
 import ./arm { Arm, all_arms }
 import ./audience { Audience }
 import ./chart
 import ./command { Name }
-import ./fetch { boats_among, is_fetched, stops_at_nine }
+import ./fetch { is_fetched, stops_at_nine }
 import ./fleet
 import ./invent
 import ./message { News, Refused }
 import ./notation
 import ./pattern { Pattern }
-import ./sky { Flight, Place, Sky, just_threw, leaves_alone }
+import ./sky { Flight, Place, Sky, committed, just_threw, leaves_alone }
 
 part show/seating, show/by_hand, show/troupes, show/requests, show/fetching, show/cheers, show/look
 

@@ -50,6 +50,15 @@ pub spec fn Place.is_nearer(self, arm: Arm, beats: Int) -> Bool {
   }
 }
 
+// The number of boats that these arms hold or are due to catch.
+pub spec fn committed(places: [Place], arms: [Arm]) -> Int {
+  places.count(place => match place {
+    :afloat => false
+    :held(arm) => arms.has(arm)
+    :flying(flight) => arms.has(flight.to)
+  })
+}
+
 pub spec fn boats_at(places: [Place], arm: Arm, beats: Int) -> Int {
   places.count(place => place.is_away(arm, beats))
 }
@@ -106,6 +115,8 @@ pub fn Sky.afloat_count(self) -> Int { @places.count(place => place is :afloat) 
 
 // The number of boats that these arms hold or are due to catch.
 pub fn Sky.boats_of(self, arms: [Arm]) -> Int {
+  claim result == committed(@places, arms)
+
   @places.count(place => place.keeper() is some(arm) and arms.has(arm))
 }
 

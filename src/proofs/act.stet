@@ -6,7 +6,7 @@ proof fn is_undisturbed(act: Act, before: [Place], after: [Place]) {
   claim if act.suits(before) { act.suits(after) }
   claim if act.is_done(before) { act.is_done(after) }
 
-  prove committed(act.pattern, after) == committed(act.pattern, before)
+  prove committed(after, act.pattern.arms()) == committed(before, act.pattern.arms())
   prove every arm, _ in act.pattern.rows {
     (not act.route.is_on_course(act.pattern, act.age, before, arm)
         or act.route.is_on_course(act.pattern, act.age, after, arm))
@@ -38,5 +38,5 @@ pub proof fn are_undisturbed(acts: [Act], before: [Place], after: [Place]) {
 }
 
 proof fn keeps_its_boats(pattern: Pattern, places: [Place]) {
-  claim committed(pattern, a_beat_on(places)) == committed(pattern, places)
+  claim committed(a_beat_on(places), pattern.arms()) == committed(places, pattern.arms())
 }

@@ -3,8 +3,7 @@ part of fetch
 
 proof fn boats_add_up(places: [Place], arms: [Arm]) {
   require arms.all_distinct(arm => arm)
-  claim boats_among(places, arms) >= 9 * arms.size
-    or any arm in arms { boats_with(places, arm) < 9 }
+  claim committed(places, arms) >= 9 * arms.size or any arm in arms { committed(places, [arm]) < 9 }
 
   if arms.size > 0 {
     boats_add_up(places, arms[..arms.size - 1])
@@ -14,8 +13,8 @@ proof fn boats_add_up(places: [Place], arms: [Arm]) {
 
 proof fn one_arm_more(places: [Place], arms: [Arm]) {
   require arms.size > 0, arms.all_distinct(arm => arm)
-  claim boats_among(places, arms)
-    == boats_among(places, arms[..arms.size - 1]) + boats_with(places, arms[arms.size - 1])
+  claim committed(places, arms)
+    == committed(places, arms[..arms.size - 1]) + committed(places, [arms[arms.size - 1]])
 
   if places.size > 0 { one_arm_more(places[..places.size - 1], arms) }
 }

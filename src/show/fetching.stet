@@ -12,9 +12,10 @@ fn Show.check_water_has(self, missing: Int) {
 
 fn Show.fetch_and_begin(edit self, pattern: Pattern, missing: Int) {
   proved require every arm, _ in pattern.rows { @names.has(arm) }
-  proved require missing == pattern.boats() - @sky.boats_of(pattern.arms())
+  spec used = committed(old @sky.places, pattern.arms()) + missing
+  proved require pattern.heights() == used * pattern.period
   proved require 0 <= missing <= @sky.afloat_count()
-  proved require missing == 0 or pattern.boats() <= scoop_quota * pattern.arms().size
+  proved require missing == 0 or used <= scoop_quota * pattern.arms().size
   claim is_begun(pattern, old @acts, @acts) and @has_fetched_and_begun(pattern, old @sky.places)
 
   if missing > 0 {
@@ -34,7 +35,7 @@ fn Show.fetch_and_begin(edit self, pattern: Pattern, missing: Int) {
 // The pattern is running, and the only boats that moved are those that it was short of.
 spec fn Show.has_fetched_and_begun(self, pattern: Pattern, before: [Place]) -> Bool {
   arms = pattern.arms()
-  is_fetched(before, @sky.places, arms, pattern.boats() - boats_among(before, arms))
+  is_fetched(before, @sky.places, arms, pattern.boats() - committed(before, arms))
     and stops_at_nine(before, @sky.places, arms)
     and any act in @acts { identical(act.pattern, pattern) and act.proposal is none }
 }

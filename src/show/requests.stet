@@ -23,7 +23,7 @@ pub fn Show.perform(edit self, arm: Arm, pattern: Pattern) {
   require @names.has(arm)
 
   spec arms = pattern.arms()
-  spec missing = pattern.boats() - boats_among((old @sky).places, arms)
+  spec missing = pattern.boats() - committed((old @sky).places, arms)
   claim succeeds
     == (arms == (old self).troupe(arm)
       and (missing == 0
@@ -53,6 +53,8 @@ pub fn Show.surprise(edit self, arm: Arm, edit rng: Rng) {
 }
 
 fn Show.begin_or_propose(edit self, arm: Arm, pattern: Pattern, may_fetch: Bool) {
+  proved require @names.has(arm)
+
   troupe = @troupe(arm)
   if pattern.arms() != troupe {
     rows = troupe.map(each => "{each}").join(" and ")
@@ -105,8 +107,8 @@ pub fn Show.agree(edit self, arm: Arm) {
 // fetched for it, whether or not the water has them.
 fn Show.missing_boats(self, pattern: Pattern, may_fetch: Bool) -> Int {
   arms = pattern.arms()
-  (used, committed) = (pattern.boats(), @sky.boats_of(arms))
-  if used == committed { return 0 }
-  if may_fetch and committed < used <= scoop_quota * arms.size { return used - committed }
-  fail Refused { reason: "that pattern uses {boats(used)}, not the {committed} committed to it" }
+  (used, had) = (pattern.boats(), @sky.boats_of(arms))
+  if used == had { return 0 }
+  if may_fetch and had < used <= scoop_quota * arms.size { return used - had }
+  fail Refused { reason: "that pattern uses {boats(used)}, not the {had} committed to it" }
 }
