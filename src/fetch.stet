@@ -1,6 +1,6 @@
 // Shares out the boats that are fetched from the water for a pattern.
 import ./arm { Arm }
-import ./sky { Place, Sky, committed, leaves_alone }
+import ./sky { Place, Sky, committed, even_share, leaves_alone }
 
 part proofs/fetch
 
@@ -8,11 +8,11 @@ part proofs/fetch
 // Returns the number that each arm got.
 pub fn hand_out(edit sky: Sky, arms: [Arm], count: Int) -> List<Int> {
   proved require arms.all_distinct(arm => arm), 0 <= count <= sky.afloat_count()
-  proved require count == 0 or sky.boats_of(arms) + count <= 9 * arms.size
+  proved require count == 0 or sky.boats_of(arms) + count <= even_share * arms.size
   claim is_fetched(old sky.places, sky.places, arms, count)
   claim are_shares(old sky.places, sky.places, arms, result)
   claim is_fair(sky.places, arms, result)
-  claim stops_at_nine(old sky.places, sky.places, arms)
+  claim stops_at_even_share(old sky.places, sky.places, arms)
   claim every other: Arm {
     arms.has(other) or leaves_alone(old sky.places, sky.places, other)
   }
@@ -22,7 +22,7 @@ pub fn hand_out(edit sky: Sky, arms: [Arm], count: Int) -> List<Int> {
     invariant is_fetched(old sky.places, sky.places, arms, done)
     invariant are_shares(old sky.places, sky.places, arms, shares)
     invariant is_fair(sky.places, arms, shares)
-    invariant stops_at_nine(old sky.places, sky.places, arms)
+    invariant stops_at_even_share(old sky.places, sky.places, arms)
 
     poorest = find_poorest(sky, arms)
     _ = sky.scoop(arms[poorest]) else panic("the water has too few boats")
@@ -38,9 +38,10 @@ fn find_poorest(sky: Sky, arms: [Arm]) -> Int {
     committed(sky.places, [arms[result]]) + Int(at < result) <= committed(sky.places, [arm])
   }
 
-  claim committed(sky.places, arms) >= 9 * arms.size or committed(sky.places, [arms[result]]) < 9
+  claim committed(sky.places, arms) >= even_share * arms.size
+    or committed(sky.places, [arms[result]]) < even_share
 
-  proof boats_add_up(sky.places, arms)
+  proof one_is_below_its_share(sky.places, arms)
   arms.find_min_by(arm => sky.boats_of([arm])) else panic("there's no arm to fetch for")
 }
 
@@ -68,7 +69,9 @@ spec fn is_fair(after: [Place], arms: [Arm], shares: [Int]) -> Bool {
   }
 }
 
-// No arm has gained a boat and ended up with more than nine.
-pub spec fn stops_at_nine(before: [Place], after: [Place], arms: [Arm]) -> Bool {
-  every arm in arms { committed(after, [arm]) <= max(committed(before, [arm]), 9) }
+// No arm has gained a boat and ended up with more than its even share.
+pub spec fn stops_at_even_share(before: [Place], after: [Place], arms: [Arm]) -> Bool {
+  every arm in arms {
+    committed(after, [arm]) <= max(committed(before, [arm]), even_share)
+  }
 }

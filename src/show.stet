@@ -10,18 +10,15 @@ import ./arm { Arm, all_arms }
 import ./audience { Audience }
 import ./chart
 import ./command { Name }
-import ./fetch { is_fetched, stops_at_nine }
+import ./fetch { is_fetched, stops_at_even_share }
 import ./fleet
 import ./invent
 import ./message { News, Refused }
 import ./notation
 import ./pattern { Pattern }
-import ./sky { Flight, Place, Sky, committed, just_threw, leaves_alone }
+import ./sky { Flight, Place, Sky, committed, even_share, just_threw, leaves_alone }
 
 part show/seating, show/by_hand, show/troupes, show/requests, show/fetching, show/cheers, show/look
-
-// An even share of the boats. An arm can still be thrown more, so the water can run out.
-const scoop_quota = sky.fleet_size / arm.arm_count
 
 // A pattern may have to wait for a high boat, so only a partner can bring one that's further off.
 const max_outside_height = 12

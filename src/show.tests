@@ -74,7 +74,7 @@ test "a newcomer gets only the boats that the others have left afloat" {
   expect show.summary().contains("C cy: 1 held, 0 due\nD di: 0 held, 0 due\n")
 }
 
-test "an arm scoops up to its quota, and sets down only what it holds" {
+test "an arm scoops up to its even share, and sets down only what it holds" {
   var show = show_with(["ann"])
   for _ in 3..9 { show.scoop(a) }
   expect show.scoop(a) fails Refused { .. }

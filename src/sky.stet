@@ -1,11 +1,18 @@
 // Where every boat is. Only this module moves a boat, so its claims cover the whole program.
 //
 // On each beat, an arm first catches the boat that's due, if any, and may then throw one.
-import ./arm { Arm }
+import ./arm { Arm, arm_count }
 
 part proofs/sky
 
 pub const fleet_size = 234
+
+// Scooping and fetching both stop at an arm's even share of the fleet. An arm can still be thrown
+// more, so the water can run out.
+pub const even_share = fleet_size / arm_count
+
+// Other claims use the name, so this holds them to the number that players are promised.
+claim even_share == 9
 
 pub type Boat = Int where 0 <= it < fleet_size
 

@@ -1,12 +1,13 @@
 // Why fetching leaves no arm with more than its share of the fleet.
 part of fetch
 
-proof fn boats_add_up(places: [Place], arms: [Arm]) {
+proof fn one_is_below_its_share(places: [Place], arms: [Arm]) {
   require arms.all_distinct(arm => arm)
-  claim committed(places, arms) >= 9 * arms.size or any arm in arms { committed(places, [arm]) < 9 }
+  claim committed(places, arms) >= even_share * arms.size
+    or any arm in arms { committed(places, [arm]) < even_share }
 
   if arms.size > 0 {
-    boats_add_up(places, arms[..arms.size - 1])
+    one_is_below_its_share(places, arms[..arms.size - 1])
     one_arm_more(places, arms)
   }
 }

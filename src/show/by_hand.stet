@@ -62,8 +62,8 @@ pub fn Show.scoop(edit self, arm: Arm) {
 
   claim every each: Arm { is_in(@acts, each) == is_in(old @acts, each) }
 
-  if @sky.boats_of([arm]) >= scoop_quota {
-    fail Refused { reason: "an arm with {scoop_quota} boats leaves the rest for the others" }
+  if @sky.boats_of([arm]) >= even_share {
+    fail Refused { reason: "an arm with {even_share} boats leaves the rest for the others" }
   }
 
   about = @troupe(arm)

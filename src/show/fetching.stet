@@ -15,7 +15,7 @@ fn Show.fetch_and_begin(edit self, pattern: Pattern, missing: Int) {
   spec used = committed(old @sky.places, pattern.arms()) + missing
   proved require pattern.heights() == used * pattern.period
   proved require 0 <= missing <= @sky.afloat_count()
-  proved require missing == 0 or used <= scoop_quota * pattern.arms().size
+  proved require missing == 0 or used <= even_share * pattern.arms().size
   claim is_begun(pattern, old @acts, @acts) and @has_fetched_and_begun(pattern, old @sky.places)
 
   if missing > 0 {
@@ -36,7 +36,7 @@ fn Show.fetch_and_begin(edit self, pattern: Pattern, missing: Int) {
 spec fn Show.has_fetched_and_begun(self, pattern: Pattern, before: [Place]) -> Bool {
   arms = pattern.arms()
   is_fetched(before, @sky.places, arms, pattern.boats() - committed(before, arms))
-    and stops_at_nine(before, @sky.places, arms)
+    and stops_at_even_share(before, @sky.places, arms)
     and any act in @acts { identical(act.pattern, pattern) and act.proposal is none }
 }
 

@@ -28,7 +28,7 @@ pub fn Show.perform(edit self, arm: Arm, pattern: Pattern) {
     == (arms == (old self).troupe(arm)
       and (missing == 0
         or (missing > 0
-          and pattern.boats() <= 9 * arms.size
+          and pattern.boats() <= even_share * arms.size
           and (arms.size > 1 or missing <= (old @sky).afloat_count()))))
   claim if fails { identical(self, old self) }
 
@@ -109,6 +109,6 @@ fn Show.missing_boats(self, pattern: Pattern, may_fetch: Bool) -> Int {
   arms = pattern.arms()
   (used, had) = (pattern.boats(), @sky.boats_of(arms))
   if used == had { return 0 }
-  if may_fetch and had < used <= scoop_quota * arms.size { return used - had }
+  if may_fetch and had < used <= even_share * arms.size { return used - had }
   fail Refused { reason: "that pattern uses {boats(used)}, not the {had} committed to it" }
 }
