@@ -69,10 +69,10 @@ pub fn load_book(folder: DataFolder) -> Book {
   decode_book(file) else fail Damaged { file: folder.name_of("book") }
 }
 
-// The page that has the first shape after the `saved` ones, or none if there's no such shape.
-pub fn next_page(passengers: Audience, saved: Size) -> Page? {
-  if saved >= passengers.learned { return none }
-  start = saved / page_size * page_size
+// The page that has the first shape after those that are saved, or none if there's no such shape.
+pub fn next_page(passengers: Audience, saved_shapes: Size) -> Page? {
+  if saved_shapes >= passengers.learned { return none }
+  start = saved_shapes / page_size * page_size
   end = min(start + page_size, passengers.learned)
   Page { shapes: passengers.recall(start, end), end }
 }

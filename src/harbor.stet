@@ -35,7 +35,6 @@ pub type Harbor {
   next_guest: Int = 0,
   pub readonly show: Show = Show(),
   pub readonly book: Frozen<Book> = Frozen.of(Book()),  // Frozen, or every change would copy it.
-  pub is_book_in_doubt: Bool = false,  // The book on the disk may have a change that this lacks.
 }
 
 fn Harbor.visit_tables(edit self, edit visitor: Visitor) {
@@ -96,7 +95,7 @@ pub fn Harbor.end_beat(edit self, edit tx: Tx) {
 }
 
 // A command that's refused has no effect, since a change that fails is dropped. A revision of the
-// book has to be saved first, so it's only returned, for the scribe to make.
+// book has to be saved first, so it's only returned, for `pen.revise` to make.
 pub fn Harbor.run(edit self, edit tx: Tx, id: Int, order: Command) -> Revision? {
   claim if order is :keep(_) | :erase(_) | :book(_) or (order is :move(:perform(_, _)) and fails) {
     @show.is_same_game(old @show)
@@ -174,6 +173,5 @@ pub fn Harbor.publish(edit self, edit tx: Tx, book: Frozen<Book>, news: News) {
   claim identical(@book, book) and identical(@show, old @show)
 
   @book = book
-  @is_book_in_doubt = false
   @spread(edit tx, news)
 }

@@ -1,7 +1,7 @@
 import ./arrange
 import ./pattern { Pattern, Throw }
+import ./pen
 import ./plain_news { PlainGuest, Reader }
-import ./scribe { Pen }
 import ./work
 
 test "a guest who stops reading is dropped, and the others miss nothing" {
@@ -156,7 +156,7 @@ fn read_news(id: Int) -> List<Text> {
 
 test "whatever anyone types, each guest is sent just the news that's for them, once and in order" (
   seed: u32,
-) with Shared = new(), Pen = scribe.new_pen() {
+) with Shared = new(), pen.Pen = pen.new() {
   set_time_limit(120s)
   var rng = random.new(seed), reader = Reader(), guests = Map<Int, PlainGuest>()
   (crowd, arms) = [(2, 2), (4, 3), (7, 5), (30, 26)][rng.below(4)]
@@ -173,7 +173,7 @@ test "whatever anyone types, each guest is sent just the news that's for them, o
     guests[typist].types(typed)
     {
       asked = shared_state.change(Shared, (harbor, tx) => harbor.run(edit tx, typist, order))
-      if asked is some(revision) { scribe.revise(none, revision) }
+      if asked is some(revision) { pen.revise(none, revision) }
     } catch Refused(_) {}
 
     if order is :quit {

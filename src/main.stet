@@ -8,7 +8,8 @@ import tasks
 import server/listener
 import ./data_folder
 import ./harbor { Shared }
-import ./scribe { Pen }
+import ./pen
+import ./scribe
 import ./talk
 
 // A path can come to lead to another folder at any moment, so nothing is ever written by one.
@@ -31,7 +32,7 @@ data Options is cli.Cli {
 fn main() {
   Options { listen: address, beat, data } = cli.read<Options>("kraken")
   folder = data.map(option => data_folder.open(option.path()))
-  with Shared = scribe.restore(folder), Pen = scribe.new_pen() {
+  with Shared = scribe.restore(folder), pen.Pen = pen.new() {
     scribe.save_during(folder, () => {
       has_listened = listener.serve(
         address.host,

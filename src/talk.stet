@@ -7,7 +7,7 @@ import ./command { Mistake }
 import ./data_folder { DataFolder }
 import ./harbor { Shared }
 import ./message { Refused }
-import ./scribe
+import ./pen
 
 const max_line_size = 8 << 10
 
@@ -73,7 +73,7 @@ fn tell(id: Int, line: Str) {
 fn run_line(id: Int, line: Str, folder: DataFolder?) {
   parsed = command.parse(line)
   asked = shared_state.change(Shared, (state, tx) => state.run(edit tx, id, parsed))
-  if asked is some(revision) { scribe.revise(folder, revision) }
+  if asked is some(revision) { pen.revise(folder, revision) }
 }
 
 pub fn send_goodbye(socket: net.Conn, reason: listener.EndReason) {
