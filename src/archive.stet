@@ -61,12 +61,12 @@ fn decode_book(file: [u8]) -> Book? {
 pub fn save_book(folder: DataFolder, book: Book) {
   claim if succeeds { DataFolder.save returned _ }
 
-  folder.save("book", encode_book(book), may_be_link: true)
+  folder.save(:book, encode_book(book))
 }
 
 pub fn load_book(folder: DataFolder) -> Book {
-  file = folder.read_if_there("book") else return Book()
-  decode_book(file) else fail Damaged { file: folder.name_of("book") }
+  file = folder.read_if_there(:book) else return Book()
+  decode_book(file) else fail Damaged { file: folder.name_of(:book) }
 }
 
 // The page that has the first shape after those that are saved, or none if there's no such shape.
@@ -79,7 +79,7 @@ pub fn next_page(passengers: Audience, saved_shapes: Size) -> Page? {
 
 pub fn save_page(folder: DataFolder, page: Page) {
   slot = (page.end - 1) / page_size % page_files
-  folder.save("seen-{slot}", with_checksum(bytes.encode(page)))
+  folder.save(:seen(slot), with_checksum(bytes.encode(page)))
 }
 
 fn decode_page(file: [u8]) -> Page? { bytes.try_decode<Page>(try without_checksum(file)) }
@@ -87,9 +87,8 @@ fn decode_page(file: [u8]) -> Page? { bytes.try_decode<Page>(try without_checksu
 pub fn load_memories(folder: DataFolder) -> Memories {
   var pages = List<Page>()
   for slot in 0..page_files {
-    name = "seen-{slot}"
-    file = folder.read_if_there(name) else continue
-    pages.push(decode_page(file) else fail Damaged { file: folder.name_of(name) })
+    file = folder.read_if_there(:seen(slot)) else continue
+    pages.push(decode_page(file) else fail Damaged { file: folder.name_of(:seen(slot)) })
   }
 
   pages.sort_by(page => page.end)
