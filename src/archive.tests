@@ -11,7 +11,7 @@ test "a book reads back throw for throw" (seed: u32) {
   for index in 0..rng.below(6) {
     arms = samples.some_arms(1 + rng.below(all_arms.size), edit rng)
     pattern = samples.draw(arms, rng.below(235), 1 + rng.below(notation.max_period), edit rng)
-    book.keep(Name.of("T{index}") else panic("a bad title"), "Ann", pattern) catch _ {}
+    book.keep(samples.name("T{index}"), "Ann", pattern) catch _ {}
   }
 
   expect decode_book(encode_book(book)) == book
@@ -41,7 +41,7 @@ test "so is one that breaks the book's rules" {
   (title, period) = each(("FERRY", 2), ("Wave", 2), ("Wave", 3))
   entries: List<SavedEntry> = [
     SavedEntry { title: "Ferry", keeper: "bob", rows, period: 2 },
-    SavedEntry { title: Name.of(title) else panic("a bad title"), keeper: "bob", rows, period },
+    SavedEntry { title: samples.name(title), keeper: "bob", rows, period },
   ]
   expect decode_book(with_checksum(bytes.encode(SavedBook { entries }))) is none
 }

@@ -1,11 +1,7 @@
 import random
 import ./arm { all_arms }
 import ./notation { parse, text }
-import ./samples
-
-const a = Arm { index: 0 }
-const b = Arm { index: 1 }
-const c = Arm { index: 2 }
+import ./samples { a, b, c }
 
 expect text(with_boats(parse("3", a), 4)) == "4"
 expect text(with_boats(parse("42", a), 4)) == "4"

@@ -8,7 +8,7 @@ fn pattern_of(written: Str) -> Pattern { notation.parse(written, all_arms[0]) }
 
 // Returns the reason for refusing the pattern, or else "kept".
 fn Book.try_keep(edit self, title: Str, pattern: Pattern) -> Text {
-  @keep(Name.of(title) else panic("a bad title"), "ann", pattern) catch e { return e.reason }
+  @keep(samples.name(title), "ann", pattern) catch e { return e.reason }
   "kept"
 }
 

@@ -1,8 +1,6 @@
 import ./notation
+import ./samples { a, b }
 import ./show { Show }
-
-const a = Arm { index: 0 }
-const b = Arm { index: 1 }
 
 fn ann_and_bob() -> Show {
   var show = Show()

@@ -1,14 +1,5 @@
 import ./arm { all_arms }
-
-// The first arms hold this many boats each.
-fn sky_with(held: [Int]) -> Sky {
-  var sky = Sky()
-  for index, count in held {
-    for _ in 0..count { _ = sky.scoop(all_arms[index]) }
-  }
-
-  sky
-}
+import ./samples { sky_with }
 
 fn shares_for(held: [Int], count: Int) -> List<Int> {
   var sky = sky_with(held)

@@ -2,6 +2,7 @@ import ./arrange
 import ./pattern { Pattern, Throw }
 import ./pen
 import ./plain_news { PlainGuest, Reader }
+import ./samples
 import ./work
 
 test "a guest who stops reading is dropped, and the others miss nothing" {
@@ -88,7 +89,7 @@ fn read(id: Int) -> Text {
 test "a guest who keeps up isn't dropped when every player moves at once" with Shared = new() {
   first = Arm { index: 0 }
   players = List.filled_by(26, _ => arrive())
-  for id in players { run(id, :play(Name.of("p{id}") else panic("a bad name"))) }
+  for id in players { run(id, :play(samples.name("p{id}"))) }
 
   // With most of the boats in one arm, there are many connecting throws to announce.
   for _ in 0..150 {

@@ -1,4 +1,4 @@
-const a = Arm { index: 0 }
+import ./samples { a }
 
 fn advice(written: Str) -> Text {
   _ = parse(written, a) catch e { return e.advice }

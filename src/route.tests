@@ -1,14 +1,5 @@
 import ./notation
-import ./samples
-
-const a = Arm { index: 0 }
-const b = Arm { index: 1 }
-
-fn sky_with(holders: [Arm]) -> Sky {
-  var sky = Sky()
-  for arm in holders { _ = sky.scoop(arm) }
-  sky
-}
+import ./samples { a, b, sky_with }
 
 // Follows the route, and then the pattern for two periods and twelve more beats. The sky refuses
 // any throw that can't be made. Returns the connecting throws.
@@ -29,7 +20,7 @@ fn go_to(edit sky: Sky, written: Str) -> Text {
 }
 
 test "the routes are the ones that jugglers know" {
-  var sky = sky_with([a, a, a])
+  var sky = sky_with([3])
   expect go_to(edit sky, "3") == "3 3 3"
   expect go_to(edit sky, "531") == ""
   expect go_to(edit sky, "3") == ""
@@ -38,12 +29,12 @@ test "the routes are the ones that jugglers know" {
 }
 
 test "boats are passed to an arm that needs them" {
-  var sky = sky_with([a, a, a, a])
+  var sky = sky_with([4])
   expect go_to(edit sky, "A: 1 | B: 3") == "A: 4 3B 3B 3B | B: 0 0 0 0"
 }
 
 test "a route waits for a boat that's high up, and then throws low" {
-  var sky = sky_with([a, a])
+  var sky = sky_with([2])
   _ = sky.throw(a, a, 99)
   expect go_to(edit sky, "2") == "{"0 ".repeat(97)}1"
 }
@@ -52,7 +43,7 @@ type Small = Int where 0 <= it <= 12
 type Toss { is_from_a: Bool, is_to_a: Bool, height: Small, then_wait: Bool }
 
 test "any scramble of four boats leads into a pattern" (tosses: List<Toss>, held_by_a: u8) {
-  var sky = sky_with(List.filled_by(4, i => if i < held_by_a % 5 { a } else { b }))
+  var sky = sky_with([held_by_a % 5, 4 - held_by_a % 5])
   for toss in tosses {
     from = if toss.is_from_a { a } else { b }
     _ = sky.throw(from, if toss.is_to_a { a } else { b }, toss.height + 1) catch _ {}
@@ -103,7 +94,7 @@ test "between any two small patterns for one arm, no route is shorter" {
     .filter_map(rows => some(Pattern(rows, rows[a].size)) catch _ { none })
     .filter(pattern => pattern.boats() == 3)
   for from in patterns {
-    var sky = sky_with([a, a, a])
+    var sky = sky_with([3])
     _ = go_to(edit sky, notation.text(from))
     state = coming_catches(sky, [a]).map(each => each.beat).sorted()
     for to in patterns {

@@ -1,8 +1,26 @@
-// Makes patterns for other modules' tests.
+// Makes arms, names, skies and patterns for other modules' tests.
 import random { Rng }
 import ./arm { Arm, all_arms, arm_count }
-import ./command { max_height }
+import ./command { Name, max_height }
 import ./pattern { Pattern, Rows, Throw }
+import ./sky { Sky }
+
+pub const a = Arm { index: 0 }
+pub const b = Arm { index: 1 }
+pub const c = Arm { index: 2 }
+
+// A player's name, or a title.
+pub fn name(text: Str) -> Name { Name.of(text) else panic("{text} isn't a name") }
+
+// The first arms hold this many boats each.
+pub fn sky_with(held: [Int]) -> Sky {
+  var sky = Sky()
+  for index, count in held {
+    for _ in 0..count { _ = sky.scoop(all_arms[index]) }
+  }
+
+  sky
+}
 
 // A pattern such as a player might type, which is far more lopsided than the kraken's inventions.
 // It begins as rests. Each boat raises some throw by a period, and then throws trade landings.

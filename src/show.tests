@@ -1,13 +1,9 @@
-import ./samples
+import ./samples { a, b, c }
 import ./spectator { Spectator }
-
-const a = Arm { index: 0 }
-const b = Arm { index: 1 }
-const c = Arm { index: 2 }
 
 fn show_with(names: [Str]) -> Show {
   var show = Show {}
-  for name in names { _ = show.enter(Name.of(name) else panic("a bad name")) }
+  for name in names { _ = show.enter(samples.name(name)) }
   _ = show.take_news()
   show
 }
@@ -52,13 +48,13 @@ test "a newcomer passes over an arm until its last boat is 12 beats away" {
 
 test "if every free arm is due a high boat, a newcomer gets the one that's clear soonest" {
   var show = Show {}
-  for arm in all_arms { _ = show.enter(Name.of("p{arm}") else panic("a bad name")) }
+  for arm in all_arms { _ = show.enter(samples.name("p{arm}")) }
   for index, height in [50, 20, 99, 20, 13, 12, 1] {
     show.throw(all_arms[index], all_arms[index], height)
     show.exit(all_arms[index])
   }
 
-  given = List.filled_by(7, index => "{show.enter(Name.of("q{index}") else panic("a bad name"))}")
+  given = List.filled_by(7, index => "{show.enter(samples.name("q{index}"))}")
   expect given.join("") == "FGEBDAC"
 }
 
@@ -70,7 +66,7 @@ test "a newcomer gets only the boats that the others have left afloat" {
     show.play_beats(1)
   }
 
-  for name in ["cy", "di"] { _ = show.enter(Name.of(name) else panic("a bad name")) }
+  for name in ["cy", "di"] { _ = show.enter(samples.name(name)) }
   expect show.summary().contains("C cy: 1 held, 0 due\nD di: 0 held, 0 due\n")
 }
 
@@ -606,7 +602,7 @@ fn Show.take_step(edit self, step: Step, edit spectator: Spectator, edit rng: Rn
   match step {
     :come_or_go(who) => {
       if @arms().get(who) is some(arm) { return @exit(arm) }
-      _ = @enter(Name.of("p{rng.below(99)}") else panic("a bad name"))
+      _ = @enter(samples.name("p{rng.below(99)}"))
     }
     :throw(who, to, height) => @throw(@played(who), @played(to), height)
     :scoop(who) => @scoop(@played(who))
@@ -720,7 +716,7 @@ fn Show.check_acts(self) {
 // Takes the steps, and then checks that every act gets into its pattern and keeps it up.
 fn play_out(steps: [Step], edit rng: Rng) {
   var show = Show {}, spectator = Spectator()
-  for name in ["ann", "bob", "cy"] { _ = show.enter(Name.of(name) else panic("a bad name")) }
+  for name in ["ann", "bob", "cy"] { _ = show.enter(samples.name(name)) }
   show.juggle_text(a, "3")
   for step in [Step.join(1, 0), :join(2, 1), :wait(5)] + steps {
     show.take_step(step, edit spectator, edit rng) catch _ {}
@@ -772,7 +768,7 @@ fn Show.make_any_move(edit self, edit rng: Rng) {
   troupe = @troupe(arm)
   match rng.below(18) {
     0 if @names.size > 1 => @exit(arm)
-    0 | 1 => _ = @enter(Name.of("p{rng.below(999)}") else panic("a bad name"))
+    0 | 1 => _ = @enter(samples.name("p{rng.below(999)}"))
     2 => @throw(arm, other, command.max_height)
     3 | 4 => @throw(arm, other, 1 + rng.below(command.max_height))
     5 | 6 => @scoop(arm)
@@ -797,7 +793,7 @@ test "so it is with up to 26 arms and all the boats" (seed: u32) {
   var show = Show {}, spectator = Spectator(), rng = random.new(seed)
   (arms, boats_each) = [(1, 9), (3, 1), (8, 5), (26, 9)][rng.below(4)]
   for index in 0..arms {
-    arm = show.enter(Name.of("q{index}") else panic("a bad name"))
+    arm = show.enter(samples.name("q{index}"))
     for _ in starting_boats..boats_each { show.scoop(arm) }
     for _ in boats_each..starting_boats { show.set_afloat(arm) }
     if arm == a { show.juggle_text(a, "{boats_each}") } else { show.join(arm, a) }
@@ -824,7 +820,7 @@ type Hoard = Int where 100 <= it <= 225
 test "so it is when one arm has been thrown most of the boats" (hoard: Hoard, seed: u32) {
   set_time_limit(120s)
   var show = Show {}, spectator = Spectator(), rng = random.new(seed)
-  for name in ["ann", "bob", "cy"] { _ = show.enter(Name.of(name) else panic("a bad name")) }
+  for name in ["ann", "bob", "cy"] { _ = show.enter(samples.name(name)) }
   for _ in 0..hoard {
     show.throw(b, a, 1)
     show.scoop(b)

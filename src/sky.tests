@@ -1,15 +1,8 @@
-const a = Arm { index: 0 }
-const b = Arm { index: 1 }
-
-fn sky_with(holders: [Arm]) -> Sky {
-  var sky = Sky {}
-  for arm in holders { _ = sky.scoop(arm) }
-  sky
-}
+import ./samples { a, b, sky_with }
 
 test "a boat comes down to its receiver after as many beats as its height" {
   height = each(1, 2, 99)
-  var sky = sky_with([a])
+  var sky = sky_with([1])
   boat = sky.throw(a, b, height)
   for _ in 0..height {
     expect sky.places[boat] is :flying(_)
@@ -21,7 +14,7 @@ test "a boat comes down to its receiver after as many beats as its height" {
 }
 
 test "a throw that would land with another boat is refused" {
-  var sky = sky_with([a, a, b])
+  var sky = sky_with([2, 1])
   first = sky.throw(a, a, 4)
   expect sky.throw(b, a, 4) fails :collision(_)
   sky.advance()
@@ -32,7 +25,7 @@ test "a throw that would land with another boat is refused" {
 }
 
 test "an arm throws once a beat, and only what it holds" {
-  var sky = sky_with([a, a])
+  var sky = sky_with([2])
   expect sky.throw(b, a, 3) fails :nothing_held
   _ = sky.throw(a, a, 3)
   expect sky.throw(a, a, 5) fails :already_thrown
@@ -41,7 +34,7 @@ test "an arm throws once a beat, and only what it holds" {
 }
 
 test "the harbor can be emptied, and filled again" {
-  var sky = sky_with(List.filled(fleet_size, a))
+  var sky = sky_with([fleet_size])
   expect sky.scoop(b) is none
   expect sky.set_afloat(b) is none
   boat = sky.set_afloat(a)
