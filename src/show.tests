@@ -14,6 +14,33 @@ fn Show.play_beats(edit self, count: Int) {
 
 fn Show.take_lines(edit self) -> List<Text> { @take_news().map(news => news.text) }
 
+// Returns the news, or else the reason for refusing, which has to leave everything as it was.
+fn Show.outcome_of(edit self, move: fn(edit Show) fails Refused) -> List<Text> {
+  _ = @take_news()
+  before = @summary()
+  move(edit self) catch e {
+    expect @summary() == before and @take_news().is_empty()
+    return [e.reason]
+  }
+
+  @take_lines()
+}
+
+fn Show.try_throw(edit self, from: Arm, to: Arm, height: Int) -> List<Text> {
+  @outcome_of(show => show.throw(from, to, height))
+}
+
+fn Show.try_join(edit self, arm: Arm, host: Arm) -> List<Text> {
+  @outcome_of(show => show.join(arm, host))
+}
+
+fn Show.try_perform(edit self, arm: Arm, written: Str) -> List<Text> {
+  pattern = notation.parse(written, arm) catch _ { panic("a bad pattern") }
+  @outcome_of(show => show.perform(arm, pattern))
+}
+
+fn Show.try_agree(edit self, arm: Arm) -> List<Text> { @outcome_of(show => show.agree(arm)) }
+
 test "a player who goes leaves their boats afloat, even those that are still to come down" {
   var show = show_with(["ann", "bob"])
   show.throw(a, b, 2)
@@ -222,17 +249,11 @@ test "a proposal lapses when the troupe changes" {
 
 const too_high = "only a partner can be thrown higher than 12"
 
-// Returns the reason for refusing the throw, or else "thrown".
-fn Show.try_throw(edit self, from: Arm, to: Arm, height: Int) -> Text {
-  @throw(from, to, height) catch e { return e.reason }
-  "thrown"
-}
-
 test "a throw higher than 12 can't go to an outsider, whether or not either is juggling" {
   var show = show_with(["ann", "bob"])
   if each(false, true) { show.juggle_text(a, "3") }
   if each(false, true) { show.juggle_text(b, "3") }
-  expect show.try_throw(b, a, each(13, 99)) == too_high
+  expect show.try_throw(b, a, each(13, 99)) == [too_high]
   show.throw(b, a, 12)
   show.throw(a, a, 99)
 }
@@ -241,35 +262,26 @@ test "a partner can be thrown any height, until either of the two stops" {
   var show = troupe_of_three()
   show.throw(a, c, 99)
   show.stop(each(b, c))
-  expect show.try_throw(b, c, 13) == too_high
+  expect show.try_throw(b, c, 13) == [too_high]
 }
 
 test "a throw's height is judged after its receiver, and before the sky's reasons" {
   var show = show_with(["ann", "bob"])
-  expect show.try_throw(b, c, 13) == "nobody has arm C"
+  expect show.try_throw(b, c, 13) == ["nobody has arm C"]
 
   show.throw(a, a, 13)
-  expect show.try_throw(a, b, 13) == too_high  // She has already thrown.
-  expect show.try_throw(b, a, 13) == too_high  // It would collide.
+  expect show.try_throw(a, b, 13) == [too_high]  // She has already thrown.
+  expect show.try_throw(b, a, 13) == [too_high]  // It would collide.
   for _ in 0..3 { show.set_afloat(b) }
-  expect show.try_throw(b, a, 14) == too_high  // He holds no boat.
+  expect show.try_throw(b, a, 14) == [too_high]  // He holds no boat.
 }
 
 test "a throw that's too high leaves the boats, the pattern and its proposal alone" {
   var show = troupe_of_three()
   di = show.enter("di")
   show.juggle_text(a, "A: 1 | B: 4C | C: 4B")
-  _ = show.take_news()
-  before = show.summary()
   (from, to) = each((di, a), (a, di))
-  expect show.try_throw(from, to, 13) == too_high
-  expect show.summary() == before and show.take_news().is_empty()
-}
-
-// Returns the reason for refusing the join, or else "joined".
-fn Show.try_join(edit self, arm: Arm, host: Arm) -> Text {
-  @join(arm, host) catch e { return e.reason }
-  "joined"
+  expect show.try_throw(from, to, 13) == [too_high]
 }
 
 fn too_far_off(beats: Int) -> Text {
@@ -285,7 +297,7 @@ test "an arm can join once its latest boat is 12 beats away" {
   }
 
   for beats in reverse 13..21 {
-    expect show.try_join(b, a) == too_far_off(beats)
+    expect show.try_join(b, a) == [too_far_off(beats)]
     show.play_beats(1)
   }
 
@@ -303,10 +315,10 @@ test "a high boat is the last reason to refuse a join" {
   var show = troupe_of_three()
   di = show.enter("di")
   show.throw(a, b, 99)
-  expect show.try_join(b, all_arms[25]) == "nobody has arm Z"
-  expect show.try_join(b, b) == "that's your own arm"
-  expect show.try_join(b, di) == "di isn't in a pattern"
-  expect show.try_join(b, a) == "you're in that pattern already"
+  expect show.try_join(b, all_arms[25]) == ["nobody has arm Z"]
+  expect show.try_join(b, b) == ["that's your own arm"]
+  expect show.try_join(b, di) == ["di isn't in a pattern"]
+  expect show.try_join(b, a) == ["you're in that pattern already"]
 }
 
 test "a join that's refused leaves both patterns and their proposals alone" {
@@ -316,11 +328,8 @@ test "a join that's refused leaves both patterns and their proposals alone" {
   show.throw(di, di, 30)
   show.juggle_text(di, "3")
   show.juggle_text(a, "A: 1 | B: 4C | C: 4B")
-  _ = show.take_news()
-  before = show.summary()
   (arm, host) = each((b, di), (di, b))
-  expect show.try_join(arm, host) == too_far_off(30)
-  expect show.summary() == before and show.take_news().is_empty()
+  expect show.try_join(arm, host) == [too_far_off(30)]
 }
 
 test "a pattern's own throws may be higher than 12, and count against a join" {
@@ -328,7 +337,7 @@ test "a pattern's own throws may be higher than 12, and count against a join" {
   show.juggle_text(a, "(15)0000")
   show.juggle_text(b, "3")
   while show.watch(1) != "a 15" {}
-  expect show.try_join(a, b) == too_far_off(14)
+  expect show.try_join(a, b) == [too_far_off(14)]
   show.join(b, a)
 }
 
@@ -394,23 +403,6 @@ test "what's kept is the running pattern, and not a proposal" {
   expect show.try_keep(each(a, c)) == "A: 3B | B: 3C | C: 3A"
 }
 
-// Returns the news, or else the reason for refusing, which has to leave everything as it was.
-fn Show.outcome_of(edit self, move: fn(edit Show) fails Refused) -> List<Text> {
-  _ = @take_news()
-  before = @summary()
-  move(edit self) catch e {
-    expect @summary() == before and @take_news().is_empty()
-    return [e.reason]
-  }
-
-  @take_lines()
-}
-
-fn Show.try_perform(edit self, arm: Arm, written: Str) -> List<Text> {
-  pattern = notation.parse(written, arm) catch _ { panic("a bad pattern") }
-  @outcome_of(show => show.perform(arm, pattern))
-}
-
 test "a lone arm's missing boats are fetched at once, and no other pattern is announced" {
   var show = show_with(["ann"])
   if each(false, true) { show.juggle_text(a, "3") }
@@ -454,8 +446,6 @@ test "if the water has too few boats, none is fetched and the old pattern goes o
   expect show.try_perform(a, "6") == ["that pattern needs 1 more boat, and the water has none"]
   expect show.try_perform(a, "64")[0] == "New pattern for ann: 6 4"
 }
-
-fn Show.try_agree(edit self, arm: Arm) -> List<Text> { @outcome_of(show => show.agree(arm)) }
 
 const eleven = "A: 3 | B: 4C | C: 4B"
 
