@@ -36,7 +36,7 @@ test "a book that's cut short, added to or changed in any bit is refused" {
   }
 }
 
-test "so is one that breaks the book's rules" {
+test "a saved book that breaks the book's rules is refused" {
   rows = small_book().find("Ferry").pattern.rows
   (title, period) = each(("FERRY", 2), ("Wave", 2), ("Wave", 3))
   entries: List<SavedEntry> = [

@@ -49,7 +49,7 @@ test "any changes leave a sound pattern with the right arms and boats" (changes:
   }
 }
 
-test "so they do with any number of arms, and rows of any length" (seed: u32) {
+test "a pattern of any size has the right arms and boats after each kind of change" (seed: u32) {
   var rng = random.new(seed), arms = copy all_arms
   rng.shuffle(edit arms)
   newcomer = arms.pop() else panic("there are arms")

@@ -44,7 +44,7 @@ test "a pattern is new if its heights, their order or its passes differ" {
   expect not audience.cheers("0")
 }
 
-test "when their memory is full, they forget the oldest pattern" {
+test "when their memory is full, the passengers forget the oldest pattern" {
   var audience = Audience(2)
   for written in ["1", "2", "3"] { expect audience.cheers(written) }
   expect not audience.cheers("2") and not audience.cheers("3")
@@ -56,7 +56,7 @@ test "shapes are written as they were when they were saved" {
   expect shapes(pattern) == ["2 2>0 2>1 5>0 3>1", "2 1>0 5>0"]
 }
 
-test "they recall what they haven't forgotten, and an audience that remembers it goes on alike" {
+test "the passengers recall what they haven't forgotten, and an audience that remembers it goes on alike" {
   var audience = Audience(3)
   for written in ["1", "2", "3", "4", "1"] { expect audience.cheers(written) }
   expect audience.recall(0, 4) == ["1 3>0", "1 4>0"] and audience.recall(4, 9) == ["1 1>0"]
@@ -87,7 +87,9 @@ test "every small pattern is cheered just when a plain comparison finds it new" 
   }
 }
 
-test "so are drawn ones, with a short memory or a long one" (seed: u32) {
+test "drawn patterns are cheered just when a plain comparison finds them new, whatever the memory" (
+  seed: u32,
+) {
   var rng = random.new(seed)
   memory = [1, 5, 1000][rng.below(3)]
   var audience = Audience(memory), plain = PlainAudience(memory)
@@ -98,7 +100,9 @@ test "so are drawn ones, with a short memory or a long one" (seed: u32) {
   }
 }
 
-test "a large pattern is known in any disguise, and told from one with other passes" (seed: u32) {
+test "the passengers know a large pattern in any disguise, and tell it from one with other passes" (
+  seed: u32,
+) {
   var rng = random.new(seed), audience = Audience(), plain = PlainAudience()
   arms = some_arms(1 + rng.below(arm_count), edit rng)
   pattern = samples.draw(arms, 1 + rng.below(234), 1 + rng.below(notation.max_period), edit rng)

@@ -136,7 +136,7 @@ test "every small pattern is kept just when a plain comparison finds it new" {
   }
 }
 
-test "so are drawn ones" (seed: u32) {
+test "drawn patterns are kept just when a plain comparison finds them new" (seed: u32) {
   var rng = random.new(seed), book = Book(), plain = List<Rows>()
   for _ in 0..60 {
     arms = some_arms(1 + rng.below(4), edit rng)
@@ -145,7 +145,9 @@ test "so are drawn ones" (seed: u32) {
   }
 }
 
-test "a large pattern is known in any disguise, and told from one with other passes" (seed: u32) {
+test "the book knows a large pattern in any disguise, and tells it from one with other passes" (
+  seed: u32,
+) {
   var rng = random.new(seed), book = Book(), plain = List<Rows>()
   arms = some_arms(1 + rng.below(arm_count), edit rng)
   pattern = samples.draw(arms, rng.below(235), 1 + rng.below(notation.max_period), edit rng)

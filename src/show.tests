@@ -725,7 +725,7 @@ test "whatever the players do, each pattern has its boats and is juggled as anno
   play_out(steps, edit rng)
 }
 
-test "so it is in a long and busy day" {
+test "through a long and busy day, each pattern has its boats and is juggled as announced" {
   var rng = random.new(each(0..5))
   steps = List.filled_by(1500, _ => {
     (who, other, height) = (rng.below(4), rng.below(4), 1 + rng.below(12))
@@ -778,7 +778,9 @@ fn Show.make_any_move(edit self, edit rng: Rng) {
   }
 }
 
-test "so it is with up to 26 arms and all the boats" (seed: u32) {
+test "with up to 26 arms and all the boats, each pattern has its boats and is juggled as announced" (
+  seed: u32,
+) {
   set_time_limit(120s)
   var show = Show {}, spectator = Spectator(), rng = random.new(seed)
   (arms, boats_each) = [(1, 9), (3, 1), (8, 5), (26, 9)][rng.below(4)]
@@ -807,7 +809,10 @@ test "so it is with up to 26 arms and all the boats" (seed: u32) {
 
 type Hoard = Int where 100 <= it <= 225
 
-test "so it is when one arm has been thrown most of the boats" (hoard: Hoard, seed: u32) {
+test "patterns are juggled as announced when one arm has been thrown most of the boats" (
+  hoard: Hoard,
+  seed: u32,
+) {
   set_time_limit(120s)
   var show = Show {}, spectator = Spectator(), rng = random.new(seed)
   for name in ["ann", "bob", "cy"] { _ = show.enter(samples.name(name)) }
