@@ -164,9 +164,7 @@ pub fn advance_all(edit acts: List<Act>, edit sky: Sky) {
     identical(act, Act { ..(old acts)[index], age: act.age }) and act.suits(sky.places)
   }
 
-  prove every act in acts { uses_its_boats(act.pattern, a_beat_on(sky.places)) } by {
-    keeps_its_boats(act.pattern, sky.places)
-  }
+  prove every act in acts { uses_its_boats(act.pattern, a_beat_on(sky.places)) }
 
   sky.advance()
   for edit act in acts { act.age += 1 }

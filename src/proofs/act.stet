@@ -36,7 +36,3 @@ pub proof fn are_undisturbed(acts: [Act], before: [Place], after: [Place]) {
     is_undisturbed(act, before, after)
   }
 }
-
-proof fn keeps_its_boats(pattern: Pattern, places: [Place]) {
-  claim committed(a_beat_on(places), pattern.arms()) == committed(places, pattern.arms())
-}
