@@ -68,7 +68,7 @@ spec fn Route.is_thrown_for(self, pattern: Pattern, age: Int, arm: Arm, beat: In
 // up by then have to be heading for the right catches already, and the others can be thrown to the
 // catches that remain. So the search ends once every boat has had time to come down and be thrown.
 pub fn find(sky: Sky, pattern: Pattern) -> Route {
-  require sky.boats_of(pattern.arms()) == pattern.boats()
+  proved require pattern.heights() == sky.boats_of(pattern.arms()) * pattern.period
 
   claim result.leads_into(pattern)
   claim every arm, _ in pattern.rows { result.is_on_course(pattern, 0, sky.places, arm) }

@@ -9,10 +9,7 @@ pub fn Show.juggle(edit self, arm: Arm, pattern: Pattern) {
 
   // What's begun or proposed is the pattern that was asked for, and is never altered to fit.
   claim if succeeds {
-    uses_its_boats(pattern, @sky.places) and any act in @acts {
-      identical(act.pattern, pattern)
-        or (act.proposal is some(proposal) and identical(proposal.pattern, pattern))
-    }
+    uses_its_boats(pattern, @sky.places) and @has_begun_or_proposed(pattern)
   }
 
   @begin_or_propose(arm, pattern, may_fetch: false)
@@ -54,6 +51,10 @@ pub fn Show.surprise(edit self, arm: Arm, edit rng: Rng) {
 
 fn Show.begin_or_propose(edit self, arm: Arm, pattern: Pattern, may_fetch: Bool) {
   proved require @names.has(arm)
+  claim every each: Arm { is_in(@acts, each) or not is_in(old @acts, each) }
+  claim has_no_new_partners(old @acts, @acts)
+  claim may_fetch or identical(@sky, old @sky)
+  claim if succeeds { @has_begun_or_proposed(pattern) }
 
   troupe = @troupe(arm)
   if pattern.arms() != troupe {
@@ -61,10 +62,17 @@ fn Show.begin_or_propose(edit self, arm: Arm, pattern: Pattern, may_fetch: Bool)
     fail Refused { reason: "the pattern needs a row for {rows}, and for no arm that hasn't joined" }
   }
 
-  missing = @missing_boats(pattern, may_fetch)
+  missing = @missing_boats(pattern, troupe, may_fetch)
   if troupe.size > 1 { return @propose(arm, pattern) }
   @check_water_has(missing)
   @fetch_and_begin(pattern, missing)
+}
+
+spec fn Show.has_begun_or_proposed(self, pattern: Pattern) -> Bool {
+  any act in @acts {
+    identical(act.pattern, pattern)
+      or (act.proposal is some(proposal) and identical(proposal.pattern, pattern))
+  }
 }
 
 fn Show.propose(edit self, arm: Arm, pattern: Pattern) {
@@ -94,19 +102,22 @@ pub fn Show.agree(edit self, arm: Arm) {
   if not waiting_for.has(arm) { fail unasked }
 
   others = waiting_for.filter(each => each != arm)
+  is_last = others.is_empty()
 
   // A proposal that was made by `juggle` has its boats already, and would lapse if it lost one.
-  missing = if others.is_empty() { @missing_boats(pattern, may_fetch: true) } else { 0 }
+  missing = if is_last { @missing_boats(pattern, pattern.arms(), may_fetch: true) } else { 0 }
   @check_water_has(missing)
   @acts[index].proposal = Proposal { pattern, waiting_for: others }
   @announce(@troupe(arm), "{@name(arm)} agrees.")
-  if others.is_empty() { @fetch_and_begin(pattern, missing) }
+  if is_last { @fetch_and_begin(pattern, missing) }
 }
 
 // The one judge of whether a pattern uses the right number of boats. Returns how many have to be
 // fetched for it, whether or not the water has them.
-fn Show.missing_boats(self, pattern: Pattern, may_fetch: Bool) -> Int {
-  arms = pattern.arms()
+fn Show.missing_boats(self, pattern: Pattern, arms: [Arm], may_fetch: Bool) -> Int {
+  proved require arms == pattern.arms()
+  claim may_fetch or succeeds == uses_its_boats(pattern, @sky.places)
+
   (used, had) = (pattern.boats(), @sky.boats_of(arms))
   if used == had { return 0 }
   if may_fetch and had < used <= even_share * arms.size { return used - had }
