@@ -64,7 +64,7 @@
 - `keep` is refused for the first of these: I'm in no pattern, it hasn't gone round since it was
   last announced, the title is taken, the pattern is in the book, or the book is full.
 - The book counts every arm of a pattern, even one that only rests. So `3`, `A: 3 | B: 3` and
-  `A: 3 | B: 0` can all be kept, though the passengers cheer only once. So can a pattern of no boats.
+  `A: 3 | B: 0` can all be kept, though the passengers cheer only once. So can one of no boats.
 - The news of a `keep` has the arms' own letters. The entry has the starting beat and the repeats
   that were announced.
 - The news of fetching lists the players by their arms' letters, however the rows were dealt.
@@ -75,7 +75,7 @@
 - While saves keep failing, each new reason is logged once.
 - A data file that's a link stops the start, unless it leads to an ordinary file within the data
   folder. The book is saved through its link, but a `seen-` file that's a link can only be read, so
-  its cheers count as unsaved.
+  its cheers count as unsaved. Only the book's link may go out of the folder by `..` and come back.
 - A second server on a data folder waits five seconds for it, and then exits with 1.
 
 ### The chart and connections

@@ -1,18 +1,33 @@
 # The Kraken Juggles
 
-A cooperative juggling toy. Each player is one of the kraken's arms, and throws the harbor's
-rowboats to land on future beats. It's a TCP server, and any line-by-line client will do, such as
-`nc 127.0.0.1 7000` or telnet.
+This is a cooperative juggling toy, played over TCP with any line-by-line client. A kraken keeps the
+harbor's 234 rowboats in the air, and each player is one of its 26 arms, A to Z. You throw boats to
+land on future beats, or have your arm repeat a pattern, alone or with partners. The server refuses
+any throw that would collide, and works out the throws that connect one pattern to the next. The
+passengers cheer for patterns that they haven't seen, and you can keep the best in a book.
+
+## Starting the server
+
+Build it and run it from this folder:
 
     stet build
     tmp/main --listen 127.0.0.1:7000 --beat 1s --data data
 
-There are no passwords. Without `--data`, nothing is saved.
+It prints `listening on 127.0.0.1:7000`, and runs until Ctrl-C or SIGTERM. Only `--listen` is
+needed. A beat lasts a second unless `--beat` says otherwise, and must be at least 10ms. Without
+`--data`, nothing is saved. The server exits with 2 for a bad option, and with 1 for any other
+failure. There are no passwords, so anyone who can reach it can play.
 
 ## Playing
 
-Type `play ann`, and then `juggle 531`:
+Connect from another terminal, with `nc 127.0.0.1 7000` or `telnet 127.0.0.1 7000`. Then type `play
+ann` and `juggle 531`. On a new server, this is what you'll see, with those two lines among it:
 
+    The Kraken Juggles! Type `play NAME` to take an arm, or `help`.
+    play ann
+    * ann takes arm A, with 3 boats.
+    Try `juggle 3`, `juggle 531` or `surprise`. An empty line pauses the chart.
+    juggle 531
     * New pattern for ann: 5 3 1
     * Connecting throws: 3 3 3
       A ann
@@ -23,6 +38,9 @@ Type `play ann`, and then `juggle 531`:
       b 3   |c.ba.....
       c 1   |cba......
     * \o/ \o/ \o/  The passengers cheer for ann: they've never seen 5 3 1!
+    * "Again, again!" shouts someone aboard the Merry Anchovy. Patterns seen: 1.
+
+Your arm goes on juggling until you type `stop` or `quit`.
 
 The chart has a row for each beat and a column for each arm. `a 5` is a throw of boat a with a
 height of 5, and `a 5B` would be one to arm B. After the bar come the arm's catches on the next nine
@@ -142,9 +160,18 @@ restart. Arms, boats and running patterns start afresh.
   stop the server before you restore a backup that way.
 - A stop with nothing unsaved exits with 0, even if the folder was moved or deleted.
 
-## What's proved
+## What's proved, and what's only tested
+
+`stet prove` checks the proofs, which hold for every input. `stet test --scripts` runs the tests,
+which try chosen and random cases. Each subject below lists the one and then the other.
+
+The proofs cover the moves, and not the text that goes in or out. They're about arms, and not the
+players who come and go. Where a proved rule says "just when", it's proved both ways. Otherwise only
+tests show that a move is accepted when it should be, as for `juggle`, `agree`, `scoop` and `keep`.
 
 ### Boats and throws
+
+These are proved:
 
 - No arm is ever due to catch two boats on the same beat.
 - There are always 234 boats, and each is held, flying or afloat.
@@ -158,9 +185,16 @@ restart. Arms, boats and running patterns start afresh.
 - A boat that's thrown higher than 12, by hand or by a pattern, goes to the thrower or to an arm
   that's their partner at the time.
 - A free arm is found for a newcomer if there is one, and it's due a boat in more than 12 beats only
-  if every free arm is. The rest of `play` is only tested, such as the newcomer's three boats.
+  if every free arm is.
+
+These are only tested:
+
+- The rest of `play` works as described, such as the newcomer's three boats.
+- An arm can't scoop once it has nine boats.
 
 ### Patterns
+
+These are proved:
 
 - Rows make a pattern just when they're of one length, pass only among their own arms, and never
   bring two boats down together or one on a rest. Then no two of the pattern's throws land together,
@@ -180,88 +214,107 @@ restart. Arms, boats and running patterns start afresh.
   host isn't in a pattern, or the joiner is in that one already or is due a boat in more than 12
   beats. A refused `join` changes nothing.
 
-### The book and fetching
+These are only tested:
+
+- A proposal waits for the right players, and lapses or is replaced when it should be.
+- The connecting throws from one running pattern to another are the fewest. The test tries every
+  throw for small patterns of one arm. An arm that holds several boats throws them all, even where
+  keeping the last would save a beat.
+- An altered pattern resembles the old one, in a few examples.
+- A `surprise` is new, and isn't too much work to find.
+- The passengers cheer just for new patterns. They're compared with a brute-force definition of "the
+  same pattern" (src/plain_audience.tests), on every small pattern and on random ones up to full
+  size.
+
+### The book
+
+These are proved:
 
 - The book has at most 500 entries, and no title twice, whatever its capitals. Nor has it two
-  patterns that the server takes for the same. That it compares patterns rightly is only tested.
+  patterns that the server takes for the same.
 - An entry holds a pattern throw for throw, relettered from A, and `perform` deals it throw for
-  throw to the arms in the order asked for. That `keep` picks the pattern that you're juggling, and
-  that a title finds the right entry, are only tested.
+  throw to the arms in the order asked for. That the relettered rows can still repeat isn't proved,
+  but is checked on every call.
 - While the server runs, an entry stays as it is until it's erased under its keeper's name.
-- With `--data`, a change to the book is announced only after it has been saved. What the file
-  holds, and reading it back, are only tested.
 - `keep`, `erase`, `book` and a refused `perform` change no boat, pattern or proposal, nor the
   passengers' memory.
+
+These are only tested:
+
+- The server takes the right patterns for the same, by that brute-force comparison.
+- `keep` picks the pattern that you're juggling, once it has gone round. A title finds the right
+  entry, and `(fits)` marks the right ones.
+- Of players who race for a title or a pattern, just one gets it.
+- A `perform` that fits does just what `juggle` does.
+
+### Fetching
+
+These are proved:
+
 - Once an entry's rows are dealt, `perform` is refused just when the arms have too many boats, or
   they're short and it uses more than nine for each, or a lone arm needs more than the water has.
 - Only `play`, `scoop`, `perform` and `agree` take a boat from the water. Making a proposal takes
   none. An `agree` takes some only if the proposal was waiting for nobody else, and it then begins.
-  A refused `agree` changes nothing. Whom a proposal waits for, and when it lapses or is replaced,
-  are only tested.
+  A refused `agree` changes nothing.
 - Fetching moves just the missing boats, from the water to the pattern's arms, and takes no arm past
-  nine. Each goes to an arm that has the fewest. That a tie goes by the alphabet is only tested.
+  nine. Each goes to an arm that has the fewest.
 
-### The data folder
+These are only tested:
 
+- A tie goes by the alphabet, and the news gives the right shares. Random games compare each arm's
+  share with a plain model, and test/full_book.stet fetches all 234 boats at once.
+- Nothing is fetched at the `agree` to a `juggle` or a `surprise`.
+- Of players who race for the last boats, one gets all that they need.
+
+### Saving
+
+These are proved:
+
+- With `--data`, a change to the book is announced only after it has been saved.
 - Once the folder has been created and locked, the server never writes by path, but only through an
-  open folder, and each save comes after a check of its place that passed. That the check notices a
-  move is only tested.
+  open folder, and each save comes after a check of its place that passed.
 - At a stop, saving the cheers and making the book safe are both tried, and the server fails unless
-  both succeed. Knowing when the book needs saving again, and the error's words, are only tested.
+  both succeed.
 
-### News
+These are only tested:
 
-- No setting of your chart hides a line that's marked as about your arm. Marking the lines and
-  delivering them are only tested.
+- What's saved reads back the same, through kills, power cuts, and full and failing disks. A full
+  memory of 100,000 patterns is saved and read back in order. test/full_book.stet fills the built
+  server's book, kills it and starts it again.
+- The server won't start on a file that's damaged or isn't ordinary, and follows just the links that
+  it should.
+- The check notices a folder that was moved or replaced. test/swap.stet swaps the built server's.
+- The book is saved again whenever it needs to be, so a refused change is undone. Neither the book
+  nor the cheers suffer for the other's trouble, and a stop's error names what it couldn't save.
+  test/failing_syncs.sh fails just the built server's syncs of its folder, if strace is there.
 
-## Where the proofs stop
+### The chart, the news and connections
 
-- They cover the moves, and not the text that goes in or out. That a typed line makes the right move
-  for the right player is only tested.
-- They're about arms, and not players. A newcomer gets an arm that's still due a high boat if every
-  free arm is.
-- Where a rule above says "just when", it's proved both ways. Otherwise, that a move is accepted
-  when it should be is only tested, as for `juggle`, `agree`, `scoop` and `keep`.
-- Making a beat's throws is proved never to panic, which is to halt on an internal error. The rest
-  isn't. A panic in a command would drop that command and close its connection, and one as a player
-  leaves would leave the arm taken. One in the rest of a beat, such as the chart or the cheers,
-  would stop the server.
-- That relettered rows can still repeat is checked on every call.
+These are proved:
 
-## What's only tested
+- No setting of your chart hides a line that's marked as about your arm.
+- Making a beat's throws never panics, which is to halt on an internal error.
 
-- That the chart shows what was announced: each wait, connecting throw, `*`, throw by hand, pattern
-  and cheer. A spectator who reads only that text (src/spectator.tests) follows drawn games of up
+These are only tested:
+
+- A typed line makes the right move for the right player. A refusal gives the right reason, with the
+  right numbers.
+- Each guest is sent just the news that's for them, once and in order. A plain reading of the rules
+  (src/plain_news.tests) follows random games of up to 30 guests.
+- The chart shows each wait, connecting throw, `*`, throw by hand, pattern and cheer as it was
+  announced. A spectator who reads only that text (src/spectator.tests) follows random games of up
   to 26 arms and 234 boats, with throws of 99 and rows of 32.
-- The cheers. They're compared with a brute-force definition of "the same pattern"
-  (src/plain_audience.tests), on every small pattern and on drawn ones up to full size.
-- Which patterns the book takes for the same, by that brute-force comparison. Also when a pattern
-  can be kept, `(fits)`, and that of players who race for a title or a pattern, just one gets it.
-- That a `perform` that fits does just what `juggle` does, that nothing is fetched at the `agree` to
-  a `juggle` or `surprise`, the news of fetching, and races for the last boats. The drawn games
-  compare each arm's share with a plain model, and test/full_book.stet fetches all 234 at once.
-- Saving. The real main runs on a simulated disk, through kills, power cuts, full and failing disks
-  and damaged files. A full memory of 100,000 is saved and read back in order. test/full_book.stet
-  fills the built server's book, kills it and starts it again.
-- That a moved or replaced folder is left alone, that a refused change is undone, and that neither
-  the book nor the cheers suffer for the other's trouble, in drawn runs of swaps and faults. Also a
-  start on files that aren't ordinary. On the built server, test/swap.stet swaps the folder, and
-  test/failing_syncs.sh fails just the folder's syncs, if strace is there.
-- That the connecting throws from one running pattern to another are the fewest, by trying every
-  throw for small patterns of one arm. An arm that holds several boats throws them all, even where
-  keeping the last would save a beat.
-- That each guest is sent just the news that's for them, once and in order. A plain reading of the
-  rules (src/plain_news.tests) follows drawn games of up to 30 guests.
-- Which reason a refusal gives, and its numbers, such as the beats in a refused `join` or the boats
-  that the water is short of.
-- That an altered pattern resembles the old one, which has a few examples.
-- Reading commands and patterns, voting on proposals, and that surprises are new.
-- Connections: races between players, pasted lines, bursts of news, a guest who stops reading, a
-  full server, and shutting down. test/run.stet runs the built server with all 26 arms and 234 boats
-  in one pattern, before 500 guests.
-- That unread output doesn't slow the game, and how much work a `surprise` can be.
+- The server copes with races between players, pasted lines, bursts of news, a guest who stops
+  reading, being full and shutting down. Unread output doesn't slow the game. test/run.stet runs the
+  built server with all 26 arms and 234 boats in one pattern, before 500 guests.
+- Nothing else panics. A panic in a command would drop that command and close its connection, and
+  one as a player leaves would leave the arm taken. One in the rest of a beat, such as the chart or
+  the cheers, would stop the server.
 
 ## The code
+
+SPEC.md is the owner's brief, and NOTES.md has the rules that must always hold and the finer ones
+that aren't given here.
 
 | In src/ | |
 |-|-|
@@ -271,9 +324,19 @@ restart. Arms, boats and running patterns start afresh.
 | arrange, invent | altering a pattern, and making one up |
 | fetch | which arms get the boats that are fetched for a pattern |
 | audience | which patterns count as new |
-| show, chart | the game and its news, its picture, and which arms a guest follows |
+| show | the game's state, its lasting claims, and what happens on a beat |
+| show/ | its parts: seating, moves by hand, troupes, requests for patterns, fetching, cheers and `look` |
+| message | a refusal, and a line of news |
+| chart | the game's picture, and which arms a guest follows |
 | book | the book's entries, and the rules for changing and performing them |
-| data_folder, archive, scribe | the data folder, its files, and when they're saved |
+| data_folder, archive | the data folder and its links, and what its files hold |
+| pen | changing and saving the book, and whether the one on the disk is in doubt |
+| scribe | loading at the start, and saving each second and at a stop |
 | harbor, outbox | the shared state, and what each guest has yet to be sent |
-| command, talk, main | the protocol, a connection, and the beat |
+| command, talk, main | the protocol, a connection, and the beat's timer |
 | proofs/ | the lemmas behind the claims, which are never built into the server |
+
+A module's tests are beside it, in a .tests file of the same name, and src/samples.tests makes the
+values that they share. The scenes in src/main.tests and src/scenes/ run the real main on a
+simulated network, disk and clock, with the helpers in guest_helpers.tests and
+operator_helpers.tests there. The scripts in test/ run the built server.
